@@ -1,0 +1,41 @@
+// These tests run the real server on a simulated network, disk and clock.
+import json
+import server/scenarios { Reply, TestClient, anonymous, as_user, kill, start }
+import ./board/staff { Job }
+
+with scenarios
+
+fn with_server(scene: fn()) {
+  scenarios.run(main, settings: ["ADMIN_NAME=boss", "ADMIN_PASSWORD=boss password"], scene)
+}
+
+fn try_log_in(name: Str, password: Str) -> Reply {
+  anonymous().post("/login", json.object().put("name", name).put("password", password).finish())
+}
+
+fn log_in(name: Str) -> TestClient {
+  as_user(name).with_login(try_log_in(name, "{name} password"))
+}
+
+fn new_person(name: Str, job: Job) -> Text {
+  json.object().put("name", name).put("password", "{name} password").put("job", job).finish()
+}
+
+fn hire(name: Str, job: Job) -> TestClient {
+  expect log_in("boss").post("/people", new_person(name, job)).status() == 201
+  log_in(name)
+}
+
+test "only the admin adds people, and their accounts survive a crash" {
+  with_server(() => {
+    ann = hire("ann", :physicist)
+    expect ann.post("/people", new_person("bob", :radiologist)).status() == 403
+    expect anonymous().post("/people", new_person("bob", :radiologist)).status() == 401
+    expect log_in("boss").post("/people", new_person("Ann", :radiologist)).status() == 409
+
+    kill()
+    start([])
+    expect try_log_in("ann", "ann password").status() == 200
+    expect try_log_in("ann", "wrong password").status() == 401
+  })
+}

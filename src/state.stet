@@ -1,0 +1,28 @@
+// The stored data, and the rules that every write has to pass.
+import server/saved_state { Tx }
+import server/store
+import ./board/staff { Person }
+
+pub type State {
+  pub people: store.Table<Text, Person> = store.Table(),  // by member id
+}
+
+pub State is store.Tables
+
+pub const database = saved_state.Database<State>.new()
+
+// The admin manages accounts. They have no job, so they take no part in a change.
+pub const admin_role = 1
+
+pub State is saved_state.Stored {
+  keeps_members = true
+
+  // Routes refuse bad requests themselves. These are for the day that one has a bug.
+  fn rules(before: State, after: State, edit tx: Tx) {
+    State { people } = after  // A new table won't compile until it's listed here.
+
+    added_by_admin =
+      people.all_changes(before.people, (_, was, _) => was is none and tx.role >= admin_role)
+    tx.guard_rule("only an admin adds a person, and their job never changes", added_by_admin)
+  }
+}

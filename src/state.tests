@@ -1,0 +1,27 @@
+// These tests break each rule in `State.rules` on purpose. The routes never do, so nothing else
+// would notice if a rule were weakened.
+import ./board/staff { Job }
+
+// Returns a State with a person in each job, whose id and name are the job's name.
+fn staffed() -> State {
+  var state = State {}
+  for job in Job.all { state.people.put(job.name, Person { name: job.name, job }) }
+  state
+}
+
+// Returns the name of the rule that the edit breaks, or "" if it's allowed.
+fn broken_rule(before: State, user_id: Str, make_edit: fn(edit State)) -> Text {
+  role = if user_id == "admin" { admin_role } else { 0 }
+  var after = copy before, tx = saved_state.fake_tx(user_id, Moment.epoch(), role)
+  make_edit(edit after)
+  saved_state.run_rules(before, after, edit tx)
+  tx.broken_rule.map(broken => "{broken.text()}") else ""
+}
+
+test "only an admin adds a person, and their job never changes" {
+  (before, ann) = (staffed(), Person { name: "ann", job: :physicist })
+  expect broken_rule(before, "admin", state => state.people.put("ann", ann)) == ""
+  expect broken_rule(before, "physicist", state => state.people.put("ann", ann)).contains("admin")
+  expect broken_rule(before, "admin", state => state.people.put("radiologist", ann))
+    .contains("never changes")
+}
