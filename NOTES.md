@@ -22,3 +22,8 @@ SPEC.md is a short brief, so these were decided here. The owner may want another
 5. A recipe's settings change only when a change is completed, and then to just what was approved.
 6. An increase in a scanner's exposure score is highlighted, however small it is.
 7. The record of who did what to a change is never altered or lost.
+
+## Other rules
+- Everyone who's signed in may read everything. There's no patient data to keep apart.
+- A person has one job, for good. Someone who changes jobs, or forgets their password, gets a new account.
+- Accounts are disabled and never removed. What a disabled person has already signed still counts.

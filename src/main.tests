@@ -39,3 +39,26 @@ test "only the admin adds people, and their accounts survive a crash" {
     expect try_log_in("ann", "wrong password").status() == 401
   })
 }
+
+test "a person can replace the password that the admin chose" {
+  with_server(() => {
+    ann = hire("ann", :physicist)
+    wrong = `{"old_password":"a wrong guess","new_password":"only ann knows"}`
+    expect ann.post("/password", wrong).status() == 403
+    expect ann.post("/password", wrong.replace("a wrong guess", "ann password")).status() == 200
+    expect try_log_in("ann", "ann password").status() == 401
+    expect try_log_in("ann", "only ann knows").status() == 200
+  })
+}
+
+test "a disabled person is shut out, but stays on the list" {
+  with_server(() => {
+    (ann, boss) = (hire("ann", :physicist), log_in("boss"))
+    id = ann.get("/people").text_at("items.0.id")
+    expect ann.post("/people/{id}/disable", "").status() == 403
+    expect boss.post("/people/{id}/disable", "").status() == 204
+    expect ann.get("/people").status() == 401
+    expect try_log_in("ann", "ann password").status() == 403
+    expect boss.get("/people").json_at("items.0.is_disabled") == "true"
+  })
+}
