@@ -1,0 +1,11 @@
+// Helpers that let tests write values as a client would.
+import json
+import ./values { Settings, Value }
+
+pub fn value(written: Str) -> Value {
+  json.try_decode<Value>(written) else panic("the test's value is invalid")
+}
+
+pub fn settings(written: Str) -> Settings {
+  json.try_decode<Settings>(written) else panic("the test's settings are invalid")
+}
