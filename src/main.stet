@@ -9,10 +9,12 @@ import server/http
 import server/members
 import server/saved_state
 import ./routes/people
+import ./routes/scanners
 import ./state { admin_role, database }
 
 fn add_routes(edit router: http.Router<Text>) {
   people.add_routes(edit router)
+  scanners.add_routes(edit router)
   router.health("/healthz", () => true)
 }
 

@@ -62,3 +62,20 @@ test "a disabled person is shut out, but stays on the list" {
     expect boss.get("/people").json_at("items.0.is_disabled") == "true"
   })
 }
+
+const new_ct = `{"name":"Room 1","limits":{"kvp":[80,100,120,140],"mas":{"min":10,"max":500}}}`
+const old_ct = `{"name":"Room 2","limits":{"kvp":[80,120],"mas":{"min":10,"max":300,"step":10}}}`
+
+test "a physicist registers a scanner, and changes its limits" {
+  with_server(() => {
+    (phil, tess) = (hire("phil", :physicist), hire("tess", :technologist))
+    expect tess.put("/scanners/ct", new_ct).status() == 403
+    expect log_in("boss").put("/scanners/ct", new_ct).status() == 403
+    expect phil.put("/scanners/ct", new_ct).status() == 201
+    expect phil.put("/scanners/ct", old_ct).status() == 200
+    expect phil.put("/scanners/ct", old_ct.replace("300", "300.0000001")).status() == 400
+    expect tess.get("/scanners/ct").json_at("limits.mas") == `{"min":10,"max":300,"step":10}`
+    expect tess.get("/scanners").text_at("items.0.updated.by") == "phil"
+    expect tess.get("/scanners/other").status() == 404
+  })
+}

@@ -1,10 +1,15 @@
 // The stored data, and the rules that every write has to pass.
 import server/saved_state { Tx }
 import server/store
-import ./board/staff { Person }
+import ./board/limits { Limits }
+import ./board/staff { Person, Signature }
+import ./board/values { Name, Title }
+
+pub data Scanner { name: Title, limits: Limits, updated: Signature }
 
 pub type State {
   pub people: store.Table<Text, Person> = store.Table(),  // by member id
+  pub scanners: store.Table<Name, Scanner> = store.Table(),
 }
 
 pub State is store.Tables
@@ -19,10 +24,15 @@ pub State is saved_state.Stored {
 
   // Routes refuse bad requests themselves. These are for the day that one has a bug.
   fn rules(before: State, after: State, edit tx: Tx) {
-    State { people } = after  // A new table won't compile until it's listed here.
+    State { people, scanners } = after  // A new table won't compile until it's listed here.
 
     added_by_admin =
       people.all_changes(before.people, (_, was, _) => was is none and tx.role >= admin_role)
     tx.guard_rule("only an admin adds a person, and their job never changes", added_by_admin)
+
+    is_physicist = before.people.get(tx.user_id)?.job == :physicist
+    limits_by_physicist =
+      scanners.all_changes(before.scanners, (_, _, now) => is_physicist and now is not none)
+    tx.guard_rule("only a physicist sets limits, and no scanner is removed", limits_by_physicist)
   }
 }

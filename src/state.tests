@@ -25,3 +25,15 @@ test "only an admin adds a person, and their job never changes" {
   expect broken_rule(before, "admin", state => state.people.put("radiologist", ann))
     .contains("never changes")
 }
+
+fn signed(job: Job) -> Signature { Signature { by: job.name, job, at: Moment.epoch() } }
+
+test "only a physicist sets limits, and no scanner is removed" {
+  var before = staffed()
+  scanner = Scanner { name: "Room 1", limits: Map(), updated: signed(:physicist) }
+  before.scanners.put("old", scanner)
+  job = each(Job.all)
+  is_allowed = broken_rule(before, job.name, state => state.scanners.put("new", scanner)) == ""
+  expect is_allowed == (job is :physicist)
+  expect broken_rule(before, job.name, state => state.scanners.remove("old")).contains("removed")
+}

@@ -13,7 +13,7 @@ fn is_name(text: Str) -> Bool {
 pub type Title = Text where not it.is_blank() and it.size <= 200, "must be 1 to 200 bytes of text"
 pub type Reason = Text where not it.is_blank() and it.size <= 500, "must be 1 to 500 bytes of text"
 
-type Millionths = Decimal(6)
+pub type Millionths = Decimal(6)
 
 // That's at most 15 digits, which a JavaScript client also reads without rounding.
 pub type Amount = Millionths where -1_000_000_000 < it < 1_000_000_000

@@ -1,0 +1,23 @@
+// Who may do what. Everyone who's signed in may read everything.
+import error
+import server/saved_state { Tx }
+import ./board/staff { Job, Person }
+import ./state { State }
+
+pub type Action = set_limits
+
+table may(job: Job, action: Action) -> Bool {
+  :physicist | :set_limits => true
+  _          | _           => false
+}
+
+// Returns the person who is making this write, or fails with 403 if it isn't their job.
+pub fn permit(state: State, tx: Tx, action: Action) -> Person {
+  person = state.people.get(tx.user_id)
+    else fail error.forbidden("an admin only manages accounts", code: "not_your_job")
+  if not may(person.job, action) {
+    fail error.forbidden("a {person.job} can't do that", code: "not_your_job")
+  }
+
+  person
+}

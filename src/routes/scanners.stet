@@ -1,0 +1,46 @@
+// The department's scanners, and their limits.
+import error
+import json { Json }
+import server/http { Request, Response, SignedIn }
+import server/verbs { Verbs }
+import /src/access
+import /src/board/limits { Limits }
+import /src/board/staff { Signature }
+import /src/board/values { Name, Title }
+import /src/state { database, Scanner }
+import ./paging { Page, Wanted }
+
+pub fn add_routes(edit router: http.Router<Text>) {
+  router.read("GET /scanners", list)
+  router.read("GET /scanners/:id", show)
+  router.write("PUT /scanners/:id", save)
+}
+
+data ScannerView is Json { id: Name, name: Title, limits: Limits, updated: Signature }
+
+fn view(id: Name, scanner: Scanner) -> ScannerView {
+  ScannerView { id, name: scanner.name, limits: scanner.limits, updated: scanner.updated }
+}
+
+fn list(_: SignedIn<Text>, request: Request, wanted: Wanted) -> Page<ScannerView> {
+  database.read(request, state => {
+    page = state.scanners.all().page(wanted.from, wanted.limit, (id, scanner) => view(id, scanner))
+    Page { items: page.items, next: page.next }
+  })
+}
+
+fn show(_: SignedIn<Text>, request: Request, id: Name) -> ScannerView {
+  database.read(request, state => view(id, error.found(state.scanners.get(id))))
+}
+
+data NewScanner is Json { name: Title, limits: Limits }
+
+fn save(caller: SignedIn<Text>, request: Request, id: Name, new: NewScanner) -> Response {
+  database.write(request, caller, (state, tx) => {
+    updated = access.permit(state, tx, :set_limits).sign(tx.now)
+    scanner = Scanner { name: new.name, limits: new.limits, updated }
+    status: u16 = if state.scanners.has(id) { 200 } else { 201 }
+    state.scanners.put(id, scanner)
+    http.json_of(status, view(id, scanner))
+  })
+}
