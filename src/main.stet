@@ -8,6 +8,7 @@ import server/config
 import server/http
 import server/members
 import server/saved_state
+import ./routes/formulas
 import ./routes/people
 import ./routes/scanners
 import ./state { admin_role, database }
@@ -15,6 +16,7 @@ import ./state { admin_role, database }
 fn add_routes(edit router: http.Router<Text>) {
   people.add_routes(edit router)
   scanners.add_routes(edit router)
+  formulas.add_routes(edit router)
   router.health("/healthz", () => true)
 }
 

@@ -79,3 +79,16 @@ test "a physicist registers a scanner, and changes its limits" {
     expect tess.get("/scanners/other").status() == 404
   })
 }
+
+const ct_score = `{"coefficient":0.001,"powers":{"kvp":2,"mas":1}}`
+
+test "a physicist defines the exposure score" {
+  with_server(() => {
+    (phil, rita) = (hire("phil", :physicist), hire("rita", :radiologist))
+    expect rita.put("/formulas/ct", ct_score).status() == 403
+    expect phil.put("/formulas/ct", ct_score.replace("0.001", "-1")).status() == 400
+    expect phil.put("/formulas/ct", ct_score).status() == 201
+    expect rita.get("/formulas/ct").json_at("powers") == `{"kvp":2,"mas":1}`
+    expect rita.get("/formulas").int_at("items.size") == 1
+  })
+}

@@ -1,15 +1,18 @@
 // The stored data, and the rules that every write has to pass.
 import server/saved_state { Tx }
 import server/store
+import ./board/exposure { Formula }
 import ./board/limits { Limits }
 import ./board/staff { Person, Signature }
 import ./board/values { Name, Title }
 
 pub data Scanner { name: Title, limits: Limits, updated: Signature }
+pub data SignedFormula { formula: Formula, updated: Signature }
 
 pub type State {
   pub people: store.Table<Text, Person> = store.Table(),  // by member id
   pub scanners: store.Table<Name, Scanner> = store.Table(),
+  pub formulas: store.Table<Name, SignedFormula> = store.Table(),
 }
 
 pub State is store.Tables
@@ -24,7 +27,8 @@ pub State is saved_state.Stored {
 
   // Routes refuse bad requests themselves. These are for the day that one has a bug.
   fn rules(before: State, after: State, edit tx: Tx) {
-    State { people, scanners } = after  // A new table won't compile until it's listed here.
+    // A new table won't compile until it's listed here.
+    State { people, scanners, formulas } = after
 
     added_by_admin =
       people.all_changes(before.people, (_, was, _) => was is none and tx.role >= admin_role)
@@ -34,5 +38,9 @@ pub State is saved_state.Stored {
     limits_by_physicist =
       scanners.all_changes(before.scanners, (_, _, now) => is_physicist and now is not none)
     tx.guard_rule("only a physicist sets limits, and no scanner is removed", limits_by_physicist)
+
+    score_by_physicist =
+      formulas.all_changes(before.formulas, (_, _, now) => is_physicist and now is not none)
+    tx.guard_rule("only a physicist defines a score, and no formula is removed", score_by_physicist)
   }
 }

@@ -1,5 +1,6 @@
 // These tests break each rule in `State.rules` on purpose. The routes never do, so nothing else
 // would notice if a rule were weakened.
+import ./board/samples { ct_formula }
 import ./board/staff { Job }
 
 // Returns a State with a person in each job, whose id and name are the job's name.
@@ -36,4 +37,14 @@ test "only a physicist sets limits, and no scanner is removed" {
   is_allowed = broken_rule(before, job.name, state => state.scanners.put("new", scanner)) == ""
   expect is_allowed == (job is :physicist)
   expect broken_rule(before, job.name, state => state.scanners.remove("old")).contains("removed")
+}
+
+test "only a physicist defines a score, and no formula is removed" {
+  var before = staffed()
+  row = SignedFormula { formula: ct_formula(), updated: signed(:physicist) }
+  before.formulas.put("old", row)
+  job = each(Job.all)
+  is_allowed = broken_rule(before, job.name, state => state.formulas.put("new", row)) == ""
+  expect is_allowed == (job is :physicist)
+  expect broken_rule(before, job.name, state => state.formulas.remove("old")).contains("removed")
 }

@@ -1,5 +1,6 @@
 // Helpers that let tests write values as a client would.
 import json
+import ./exposure { Formula }
 import ./limits { Limits }
 import ./values { Settings, Value }
 
@@ -13,4 +14,10 @@ pub fn settings(written: Str) -> Settings {
 
 pub fn limits(written: Str) -> Limits {
   json.try_decode<Limits>(written) else panic("the test's limits are invalid")
+}
+
+// The score is 0.001 * kvp^2 * mas / pitch.
+pub fn ct_formula() -> Formula {
+  json.try_decode<Formula>(`{"coefficient":0.001,"powers":{"kvp":2,"mas":1,"pitch":-1}}`)
+    else panic("the test's formula is invalid")
 }

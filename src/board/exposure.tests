@@ -1,0 +1,64 @@
+import ./samples { ct_formula, settings }
+
+fn from_routine(after: Str) -> Comparison {
+  ct_formula().compare(settings(`{"kvp":100,"mas":200,"pitch":1}`), settings(after))
+}
+
+test "a comparison has both scores and their ratio" {
+  expect from_routine(`{"kvp":120,"mas":200,"pitch":0.5}`)
+    == Comparison { trend: :increase, before: 2000.0, after: 5760.0, ratio: 2.88 }
+  expect from_routine(`{"kvp":80,"mas":200,"pitch":1}`).trend == :decrease
+}
+
+test "changes that cancel out are the same, though floats would differ" {
+  expect from_routine(`{"kvp":100,"mas":220,"pitch":1.1}`).trend == :same
+}
+
+test "an increase that's too small for a float is still an increase" {
+  // The product goes from n^2 - 1 to n^2, in millionths.
+  before = settings(`{"kvp":900000000,"mas":899999999.999999,"pitch":900000000}`)
+  after = settings(`{"kvp":900000000,"mas":900000000,"pitch":900000000.000001}`)
+  expect ct_formula().compare(before, after) is Comparison { trend: :increase, ratio: some(_), .. }
+  expect ct_formula().compare(before, after).ratio == 1.0
+  expect ct_formula().compare(after, before).trend == :decrease
+}
+
+test "a score that can't be worked out is unknown, and never a decrease" {
+  after = each(
+    `{"kvp":100,"mas":"auto","pitch":1}`,
+    `{"kvp":100,"mas":0,"pitch":1}`,
+    `{"kvp":100,"mas":-1,"pitch":1}`,
+    `{"kvp":100,"mas":200,"pitch":0}`,
+    `{"kvp":100,"pitch":1}`,
+  )
+  expect from_routine(after)
+    == Comparison { trend: :unknown, before: 2000.0, after: none, ratio: none }
+}
+
+test "a scanner that gains or loses the recipe has nothing to compare with" {
+  expect from_routine(`{}`).trend == :dropped
+  expect ct_formula().compare(Map(), settings(`{"kvp":100,"mas":200,"pitch":1}`))
+    == Comparison { trend: :new, before: none, after: 2000.0, ratio: none }
+}
+
+type Small = Int where 1 <= it <= 6
+data Scan { kvp: Small, mas: Small, pitch: Small }
+Scan is Json
+
+test "the trend agrees with whole-number arithmetic" (was: Scan, now: Scan) {
+  growth = now.kvp * now.kvp * now.mas * was.pitch - was.kvp * was.kvp * was.mas * now.pitch
+  expected: Trend = if growth > 0 { :increase } else if growth < 0 { :decrease } else { :same }
+  expect ct_formula().compare(settings(json.encode(was)), settings(json.encode(now))).trend
+    == expected
+}
+
+test "the most extreme formula still gives a trend" {
+  var powers = Map<Name, Power>(), tiny = Settings(), huge = Settings()
+  for name in ["a", "b", "c", "d", "e", "f", "g", "h"] {
+    powers[name] = 4
+    tiny[name] = samples.value("0.000001")
+    huge[name] = samples.value("999999999.999999")
+  }
+
+  expect Formula { ..ct_formula(), powers }.compare(tiny, huge).trend == :increase
+}
