@@ -1,6 +1,6 @@
 // These tests break each rule in `State.rules` on purpose. The routes never do, so nothing else
 // would notice if a rule were weakened.
-import ./board/samples { ct_formula }
+import ./board/samples { ct_formula, signed }
 import ./board/staff { Job }
 
 // Returns a State with a person in each job, whose id and name are the job's name.
@@ -26,8 +26,6 @@ test "only an admin adds a person, and their job never changes" {
   expect broken_rule(before, "admin", state => state.people.put("radiologist", ann))
     .contains("never changes")
 }
-
-fn signed(job: Job) -> Signature { Signature { by: job.name, job, at: Moment.epoch() } }
 
 test "only a physicist sets limits, and no scanner is removed" {
   var before = staffed()

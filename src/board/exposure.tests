@@ -15,7 +15,7 @@ test "changes that cancel out are the same, though floats would differ" {
 }
 
 test "an increase that's too small for a float is still an increase" {
-  // The product goes from n^2 - 1 to n^2, in millionths.
+  // In millionths, mas / pitch goes from (n - 1) / n to n / (n + 1).
   before = settings(`{"kvp":900000000,"mas":899999999.999999,"pitch":900000000}`)
   after = settings(`{"kvp":900000000,"mas":900000000,"pitch":900000000.000001}`)
   expect ct_formula().compare(before, after) is Comparison { trend: :increase, ratio: some(_), .. }

@@ -2,6 +2,8 @@
 import json
 import ./exposure { Formula }
 import ./limits { Limits }
+import ./derivation { Decision, Ruling, Variation, Variations }
+import ./staff { Job, Signature }
 import ./values { Settings, Value }
 
 pub fn value(written: Str) -> Value {
@@ -20,4 +22,17 @@ pub fn limits(written: Str) -> Limits {
 pub fn ct_formula() -> Formula {
   json.try_decode<Formula>(`{"coefficient":0.001,"powers":{"kvp":2,"mas":1,"pitch":-1}}`)
     else panic("the test's formula is invalid")
+}
+
+pub fn signed(job: Job) -> Signature { Signature { by: job.name, job, at: Moment.epoch() } }
+
+pub fn ruling(decision: Decision) -> Ruling {
+  Ruling { decision, reason: "as discussed", ruled: signed(:physicist) }
+}
+
+// Returns a variation for each of these settings.
+pub fn variations(written: Str) -> Variations {
+  Map.of_pairs(settings(written).map((setting, local) => {
+    (copy setting, Variation { value: local, reason: "an older tube", ruled: signed(:physicist) })
+  }))
 }
