@@ -4,11 +4,12 @@ import server/saved_state { Tx }
 import ./board/staff { Job, Person }
 import ./state { State }
 
-pub type Action = set_limits | define_score
+pub type Action = set_limits | define_score | propose
 
 table may(job: Job, action: Action) -> Bool {
-  :physicist | :set_limits or :define_score => true
-  _          | _                            => false
+  :physicist    | :set_limits or :define_score => true
+  :technologist | :propose                     => true
+  _             | _                            => false
 }
 
 // Returns the person who is making this write, or fails with 403 if it isn't their job.

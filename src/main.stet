@@ -10,6 +10,7 @@ import server/members
 import server/saved_state
 import ./routes/formulas
 import ./routes/people
+import ./routes/recipes
 import ./routes/scanners
 import ./state { admin_role, database }
 
@@ -17,6 +18,7 @@ fn add_routes(edit router: http.Router<Text>) {
   people.add_routes(edit router)
   scanners.add_routes(edit router)
   formulas.add_routes(edit router)
+  recipes.add_routes(edit router)
   router.health("/healthz", () => true)
 }
 

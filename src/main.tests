@@ -92,3 +92,38 @@ test "a physicist defines the exposure score" {
     expect rita.get("/formulas").int_at("items.size") == 1
   })
 }
+
+data Team { tess: TestClient, rita: TestClient, phil: TestClient, sam: TestClient }
+
+const head_recipe = `{"id":"head","name":"Routine head","formula":"ct"}`
+
+// Sets up a person in each job, the scanners "new" and "old", and the empty recipe "head".
+fn department() -> Team {
+  team = Team {
+    tess: hire("tess", :technologist),
+    rita: hire("rita", :radiologist),
+    phil: hire("phil", :physicist),
+    sam: hire("sam", :service_manager),
+  }
+
+  expect team.phil.put("/scanners/new", new_ct).status() == 201
+  expect team.phil.put("/scanners/old", old_ct).status() == 201
+  expect team.phil.put("/formulas/ct", ct_score).status() == 201
+  expect team.tess.post("/recipes", head_recipe).status() == 201
+  team
+}
+
+// Returns a refusal's status and code, as in "409 recipe_exists".
+fn refusal(reply: Reply) -> Text { "{reply.status()} {reply.text_at("error")}" }
+
+test "a technologist creates an empty recipe, which names its formula" {
+  with_server(() => {
+    Team { tess, sam, .. } = department()
+    expect sam.get("/recipes/head").json_at("master") == `{}`
+    expect refusal(sam.post("/recipes", head_recipe)) == "403 not_your_job"
+    expect refusal(tess.post("/recipes", head_recipe)) == "409 recipe_exists"
+    expect refusal(tess.post("/recipes", `{"id":"knee","name":"Knee","formula":"mri"}`))
+      == "422 unknown_formula"
+    expect sam.get("/recipes").int_at("items.size") == 1
+  })
+}

@@ -3,6 +3,7 @@ import server/saved_state { Tx }
 import server/store
 import ./board/exposure { Formula }
 import ./board/limits { Limits }
+import ./board/recipe { Recipe }
 import ./board/staff { Person, Signature }
 import ./board/values { Name, Title }
 
@@ -13,6 +14,7 @@ pub type State {
   pub people: store.Table<Text, Person> = store.Table(),  // by member id
   pub scanners: store.Table<Name, Scanner> = store.Table(),
   pub formulas: store.Table<Name, SignedFormula> = store.Table(),
+  pub recipes: store.Table<Name, Recipe> = store.Table(),
 }
 
 pub State is store.Tables
@@ -22,13 +24,17 @@ pub const database = saved_state.Database<State>.new()
 // The admin manages accounts. They have no job, so they take no part in a change.
 pub const admin_role = 1
 
+pub fn State.limits_of(self, scanner: Name) -> Limits {
+  @scanners.read(scanner, row => copy row.limits) else panic("scanners are never removed")
+}
+
 pub State is saved_state.Stored {
   keeps_members = true
 
   // Routes refuse bad requests themselves. These are for the day that one has a bug.
   fn rules(before: State, after: State, edit tx: Tx) {
     // A new table won't compile until it's listed here.
-    State { people, scanners, formulas } = after
+    State { people, scanners, formulas, recipes } = after
 
     added_by_admin =
       people.all_changes(before.people, (_, was, _) => was is none and tx.role >= admin_role)
@@ -42,5 +48,14 @@ pub State is saved_state.Stored {
     score_by_physicist =
       formulas.all_changes(before.formulas, (_, _, now) => is_physicist and now is not none)
     tx.guard_rule("only a physicist defines a score, and no formula is removed", score_by_physicist)
+
+    starts_empty = recipes.all_changes(
+      before.recipes,
+      (_, was, now) => was is none
+        and now is some(recipe)
+        and recipe.master.is_empty()
+        and recipe.scanners.is_empty(),
+    )
+    tx.guard_rule("a recipe starts out empty", starts_empty)
   }
 }

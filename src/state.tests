@@ -1,6 +1,6 @@
 // These tests break each rule in `State.rules` on purpose. The routes never do, so nothing else
 // would notice if a rule were weakened.
-import ./board/samples { ct_formula, signed }
+import ./board/samples { ct_formula, settings, signed }
 import ./board/staff { Job }
 
 // Returns a State with a person in each job, whose id and name are the job's name.
@@ -45,4 +45,11 @@ test "only a physicist defines a score, and no formula is removed" {
   is_allowed = broken_rule(before, job.name, state => state.formulas.put("new", row)) == ""
   expect is_allowed == (job is :physicist)
   expect broken_rule(before, job.name, state => state.formulas.remove("old")).contains("removed")
+}
+
+test "a recipe starts out empty" {
+  empty = Recipe { name: "Head", formula: "ct" }
+  filled = Recipe { ..empty, master: settings(`{"kvp":120}`) }
+  expect broken_rule(staffed(), "technologist", state => state.recipes.put("head", empty)) == ""
+  expect broken_rule(staffed(), "technologist", state => state.recipes.put("head", filled)) != ""
 }
