@@ -1,5 +1,6 @@
 // These tests run the real server on a simulated network, disk and clock.
 import json
+import tasks
 import server/scenarios { Reply, TestClient, anonymous, as_user, kill, start }
 import ./board/staff { Job }
 
@@ -125,5 +126,65 @@ test "a technologist creates an empty recipe, which names its formula" {
     expect refusal(tess.post("/recipes", `{"id":"knee","name":"Knee","formula":"mri"}`))
       == "422 unknown_formula"
     expect sam.get("/recipes").int_at("items.size") == 1
+  })
+}
+
+// Both scanners support this.
+const first_version =
+  `{"reason":"new recipe","set":{"kvp":120,"mas":200},"add_scanners":["new","old"]}`
+
+// Proposes a change to "head", and returns the change's path.
+fn Team.propose(self, proposal: Str) -> Text {
+  reply = @tess.post("/recipes/head/changes", proposal)
+  expect reply.status() == 201
+  "/changes/{reply.text_at("id")}"
+}
+
+test "a proposal is worked out for each scanner, and what one can't support is flagged" {
+  with_server(() => {
+    team = department()
+    shown = team.sam.get(team.propose(first_version.replace("200", "205")))
+    expect shown.text_at("status") == "in_review"
+    expect shown.json_at("highlights.flags") == `["old"]`
+    expect shown.json_at("scanners.old.settings") == `{"kvp":120,"mas":205}`
+    expect shown.json_at("scanners.old.flags")
+      == `[{"setting":"mas","value":205,"problem":"between_steps"}]`
+    expect shown.json_at("scanners.new.flags") == `[]`
+    expect shown.json_at("scanners.new.exposure")
+      == `{"trend":"new","before":null,"after":2952,"ratio":null}`
+
+    recipe = team.sam.get("/recipes/head")
+    expect recipe.json_at("master") == `{}` and recipe.text_at("open_change") == shown.text_at("id")
+  })
+}
+
+test "a proposal that makes no sense is refused" {
+  with_server(() => {
+    Team { tess, rita, .. } = department()
+    expect refusal(rita.post("/recipes/head/changes", first_version)) == "403 not_your_job"
+    expect tess.post("/recipes/knee/changes", first_version).status() == 404
+    for (proposal, expected) in [
+      (`{"reason":"r"}`, "422 no_settings"),
+      (`{"reason":"r","set":{"kvp":80},"remove":["kvp"]}`, "422 set_and_removed"),
+      (`{"reason":"r","set":{"kvp":80},"remove":["mas"]}`, "422 unknown_setting"),
+      (`{"reason":"r","set":{"kvp":80},"add_scanners":["mri"]}`, "422 unknown_scanner"),
+      (`{"reason":"r","set":{"kvp":80},"drop_scanners":["old"]}`, "422 not_in_recipe"),
+    ] {
+      expect refusal(tess.post("/recipes/head/changes", proposal)) == expected
+    }
+
+    expect tess.post("/recipes/head/changes", first_version.replace("200", "200.0000001")).status()
+      == 400
+  })
+}
+
+test "of two proposals for one recipe at once, only one is taken" {
+  with_server(() => {
+    tess = department().tess
+    statuses = simulate(
+      only: [],
+      () => tasks.map_index(2, _ => tess.post("/recipes/head/changes", first_version).status()),
+    )
+    expect statuses.sorted() == [201, 409]
   })
 }

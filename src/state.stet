@@ -1,6 +1,7 @@
 // The stored data, and the rules that every write has to pass.
 import server/saved_state { Tx }
 import server/store
+import ./board/change { Change }
 import ./board/exposure { Formula }
 import ./board/limits { Limits }
 import ./board/recipe { Recipe }
@@ -10,11 +11,21 @@ import ./board/values { Name, Title }
 pub data Scanner { name: Title, limits: Limits, updated: Signature }
 pub data SignedFormula { formula: Formula, updated: Signature }
 
+pub data ChangeIndexes { open_by_recipe: store.Index<Name> }
+
+pub ChangeIndexes is store.Indexes<Text, Change> {
+  fn add_keys(edit self, _id: Text, change: Change) {
+    // With two open at once, the second to finish would undo the first.
+    if change.is_open() { @open_by_recipe.add_unique(change.recipe) }
+  }
+}
+
 pub type State {
   pub people: store.Table<Text, Person> = store.Table(),  // by member id
   pub scanners: store.Table<Name, Scanner> = store.Table(),
   pub formulas: store.Table<Name, SignedFormula> = store.Table(),
   pub recipes: store.Table<Name, Recipe> = store.Table(),
+  pub changes: store.Table<Text, Change, store.InMemory, ChangeIndexes> = store.Table(),
 }
 
 pub State is store.Tables
@@ -28,13 +39,23 @@ pub fn State.limits_of(self, scanner: Name) -> Limits {
   @scanners.read(scanner, row => copy row.limits) else panic("scanners are never removed")
 }
 
+pub fn State.formula_of(self, recipe: Name) -> Formula {
+  id = @recipes.read(recipe, row => copy row.formula) else panic("recipes are never removed")
+  @formulas.get(id)?.formula else panic("formulas are never removed")
+}
+
+// Returns the id of the recipe's change that's under way.
+pub fn State.open_change(self, recipe: Name) -> Text? {
+  @changes.all_with_key(it => it.open_by_recipe, recipe).keys().first()
+}
+
 pub State is saved_state.Stored {
   keeps_members = true
 
   // Routes refuse bad requests themselves. These are for the day that one has a bug.
   fn rules(before: State, after: State, edit tx: Tx) {
     // A new table won't compile until it's listed here.
-    State { people, scanners, formulas, recipes } = after
+    State { people, scanners, formulas, recipes, changes: _ } = after
 
     added_by_admin =
       people.all_changes(before.people, (_, was, _) => was is none and tx.role >= admin_role)

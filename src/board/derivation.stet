@@ -1,4 +1,5 @@
 // Works out what one scanner would run if a recipe's master settings changed.
+import json { Json }
 import ./limits { Limits, Misfit, misfit, supports }
 import ./staff { Signature }
 import ./values { Name, Reason, Settings, Value }
@@ -6,6 +7,8 @@ import ./values { Name, Reason, Settings, Value }
 // A scanner's own value for a setting, which stands in place of the master's. If it's none, the
 // scanner runs without the setting.
 pub data Variation { value: Value?, reason: Reason, ruled: Signature }
+pub Variation is Json { writes_null = true }
+
 pub type Variations = Map<Name, Variation>
 
 // Rulings are the only way to make, alter or end a variation.

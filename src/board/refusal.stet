@@ -1,9 +1,18 @@
 // Why the board turns a request down. A case's name is the error code that the client gets.
 import error
 
-pub table Refusal | status: u16 | message: Literal {
-  unknown_formula | 422         | "there's no such formula"
-  recipe_exists   | 409         | "that recipe already exists"
+pub table Refusal     | status: u16 | message: Literal {
+  unknown_formula     | 422         | "there's no such formula"
+  recipe_exists       | 409         | "that recipe already exists"
+  change_under_way    | 409         | "this recipe already has a change under way"
+  unknown_scanner     | 422         | "one of those scanners isn't registered"
+  already_runs_recipe | 422         | "a scanner that's to be added already runs this recipe"
+  not_in_recipe       | 422         | "a scanner that's to be dropped doesn't run this recipe"
+  set_and_removed     | 422         | "a setting can't be both set and removed"
+  unknown_setting     | 422         | "the recipe has no such setting"
+  no_settings         | 422         | "a recipe needs at least one setting"
+  too_many_settings   | 422         | "a recipe may have at most 100 settings"
+  too_many_scanners   | 422         | "a change may involve at most 100 scanners"
 }
 
 pub fn Refusal.to_error(self) -> error.Error { error.new(@status, "{@message}", code: "{self}") }

@@ -43,6 +43,7 @@ pub type Settings = Map<Name, Value>
 
 // One setting that isn't the same in two sets. It's none in a set that doesn't have it.
 pub data Difference { setting: Name, from: Value?, to: Value? }
+pub Difference is Json { writes_null = true }
 
 pub fn differences(from: Settings, to: Settings) -> List<Difference> {
   settings = from.keys() + to.keys().filter(setting => not from.has(setting))

@@ -25,6 +25,7 @@ data RecipeView {
   name: Title,
   formula: Name,
   version: Int,
+  open_change: Text?,
   master: Settings,
   scanners: Map<Name, InstalledView>,
 }
@@ -45,7 +46,7 @@ fn view(state: State, id: Name, recipe: Recipe) -> RecipeView {
   }
 
   Recipe { name, formula, version, master, .. } = recipe
-  RecipeView { id, name, formula, version, master, scanners }
+  RecipeView { id, name, formula, version, open_change: state.open_change(id), master, scanners }
 }
 
 fn list(_: SignedIn<Text>, request: Request, wanted: Wanted) -> Page<RecipeSummary> {

@@ -1,0 +1,64 @@
+// A change to one recipe, from its proposal to its end. Only this module can edit one.
+import json { Json }
+import server/store
+import ./derivation { Move }
+import ./exposure { Formula }
+import ./limits { Limits }
+import ./plan { Plan, Proposal }
+import ./recipe { Installed, Recipe }
+import ./refusal { Refusal }
+import ./staff { Signature }
+import ./values { Name, Settings }
+
+pub type Status = in_review
+pub Status is Json
+
+pub type Change {
+  pub readonly recipe: Name,
+  pub readonly proposal: Proposal,
+  pub readonly proposed: Signature,
+  pub readonly old_master: Settings,
+  pub readonly new_master: Settings,
+  pub readonly formula: Formula,
+  pub readonly plans: Map<Name, Plan>,  // by scanner
+  pub readonly status: Status = :in_review,
+}
+
+pub Change is store.Row
+pub Change is Equal
+
+// `limits_of` returns none for a scanner that isn't registered.
+pub fn Change.propose(
+  recipe_id: Name,
+  recipe: Recipe,
+  proposal: Proposal,
+  proposed: Signature,
+  formula: Formula,
+  limits_of: fn(Name) -> Limits?,
+) -> Change {
+  // No scanner that runs the recipe is overlooked.
+  claim if succeeds {
+    every scanner, _ in recipe.scanners { result.plans.has(scanner) }
+  }
+
+  new_master = proposal.new_master(recipe.master)
+  var plans = Map<Name, Plan>()
+  for scanner in proposal.scanners(recipe) {
+    limits = limits_of(scanner) else fail Refusal.unknown_scanner
+    is_dropped = proposal.drop_scanners.has(scanner)
+    move = Move { from: recipe.master, to: if is_dropped { none } else { new_master } }
+    plans[scanner] = Plan(recipe.scanners.get(scanner) else Installed {}, move, Map(), limits)
+  }
+
+  Change {
+    recipe: recipe_id,
+    proposal,
+    proposed,
+    old_master: recipe.master,
+    new_master,
+    formula,
+    plans,
+  }
+}
+
+pub fn Change.is_open(self) -> Bool { @status is :in_review }

@@ -1,0 +1,70 @@
+// A proposed change, and what it means for each scanner.
+import json { Json }
+import ./derivation { Move, Outcome, Rulings }
+import ./exposure { Comparison, Formula }
+import ./limits { Limits }
+import ./recipe { Installed, Recipe }
+import ./refusal { Refusal }
+import ./values { Name, Reason, Settings }
+
+// These keep a change small enough to save and send whole.
+const max_settings = 100
+const max_scanners = 100
+
+// A proposal may alter nothing, so as to ask the reviewers for a local variation.
+pub data Proposal is Json {
+  reason: Reason,
+  set: Settings = Map(),
+  remove: List<Name> = [],
+  add_scanners: List<Name> = [],
+  drop_scanners: List<Name> = [],
+}
+
+// Returns the master as it would be after this proposal.
+pub fn Proposal.new_master(self, master: Settings) -> Settings {
+  claim if succeeds {
+    every setting: Name {
+      result.get(setting)
+        == if @remove.has(setting) { none } else { @set.get(setting) else master.get(setting) }
+    }
+  }
+
+  if @remove.any(setting => @set.has(setting)) { fail Refusal.set_and_removed }
+  if not @remove.all(setting => master.has(setting)) { fail Refusal.unknown_setting }
+
+  var edited = master.filter((setting, _) => not @remove.has(setting))
+  for setting, value in @set { edited[setting] = value }
+  if edited.is_empty() { fail Refusal.no_settings }
+  if edited.size > max_settings { fail Refusal.too_many_settings }
+  edited
+}
+
+// Returns every scanner that the proposal has to be worked out for.
+pub fn Proposal.scanners(self, recipe: Recipe) -> Set<Name> {
+  claim if succeeds {
+    every scanner, _ in recipe.scanners { result.has(scanner) }
+  }
+
+  if @add_scanners.any(scanner => recipe.scanners.has(scanner)) { fail Refusal.already_runs_recipe }
+  if not @drop_scanners.all(scanner => recipe.scanners.has(scanner)) { fail Refusal.not_in_recipe }
+
+  var scanners = Set.of(recipe.scanners.keys())
+  scanners.extend(@add_scanners)
+  if scanners.size > max_scanners { fail Refusal.too_many_scanners }
+  scanners
+}
+
+// One scanner's part in a change.
+pub data Plan { before: Installed, is_dropped: Bool, rulings: Rulings, outcome: Outcome }
+
+pub fn Plan.new(before: Installed, move: Move, rulings: Rulings, limits: Limits) -> Plan {
+  outcome = derivation.derive(move, before.variations, rulings, limits)
+  Plan { before, is_dropped: move.to is none, rulings, outcome }
+}
+
+// An affected scanner is one that a service manager has to confirm.
+pub fn Plan.is_affected(self) -> Bool { @outcome.settings != @before.settings }
+
+pub fn Plan.exposure(self, formula: Formula) -> Comparison {
+  formula.compare(@before.settings, @outcome.settings)
+}

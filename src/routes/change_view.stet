@@ -1,0 +1,94 @@
+// A change as clients see it.
+import json { Json }
+import /src/board/change { Change, Status }
+import /src/board/derivation { Variation, Variations }
+import /src/board/exposure { Comparison, Formula }
+import /src/board/limits { Misfit }
+import /src/board/plan { Plan, Proposal }
+import /src/board/staff { Signature }
+import /src/board/values { Difference, Name, Settings, Value }
+
+pub data ChangeView {
+  id: Text,
+  recipe: Name,
+  status: Status,
+  proposal: Proposal,
+  proposed: Signature,
+  highlights: Highlights,
+  master: Settings,
+  master_changes: List<Difference>,
+  formula: Formula,
+  scanners: Map<Name, PlanView>,
+}
+
+pub ChangeView is Json { writes_null = true }
+
+// The scanners that need someone's attention.
+pub data Highlights {
+  clashes: List<Name> = [],
+  flags: List<Name> = [],
+  exposure_increases: List<Name> = [],
+  exposure_unknown: List<Name> = [],
+}
+
+pub data PlanView {
+  is_affected: Bool,
+  settings: Settings,
+  changes: List<Difference>,
+  exposure: Comparison,
+  clashes: List<Clash>,
+  flags: List<Flag>,
+  variations: Variations,
+}
+
+pub data Clash { setting: Name, old_master: Value?, new_master: Value?, variation: Variation }
+pub Clash is Json { writes_null = true }
+
+pub data Flag { setting: Name, value: Value, problem: Misfit }
+
+pub fn view(id: Str, change: Change) -> ChangeView {
+  var scanners = Map<Name, PlanView>(), highlights = Highlights {}
+  for scanner, plan in change.plans {
+    shown = plan_view(change, plan)
+    if not shown.clashes.is_empty() { highlights.clashes.push(scanner) }
+    if not shown.flags.is_empty() { highlights.flags.push(scanner) }
+    if shown.exposure.trend is :increase { highlights.exposure_increases.push(scanner) }
+    if shown.exposure.trend is :unknown { highlights.exposure_unknown.push(scanner) }
+    scanners[scanner] = shown
+  }
+
+  ChangeView {
+    id,
+    recipe: change.recipe,
+    status: change.status,
+    proposal: change.proposal,
+    proposed: change.proposed,
+    highlights,
+    master: change.new_master,
+    master_changes: values.differences(change.old_master, change.new_master),
+    formula: change.formula,
+    scanners,
+  }
+}
+
+fn plan_view(change: Change, plan: Plan) -> PlanView {
+  outcome = plan.outcome
+  PlanView {
+    is_affected: plan.is_affected(),
+    settings: outcome.settings,
+    changes: values.differences(plan.before.settings, outcome.settings),
+    exposure: plan.exposure(change.formula),
+    clashes: outcome.clashes.map(setting => Clash {
+      setting,
+      old_master: change.old_master.get(setting),
+      new_master: if plan.is_dropped { none } else { change.new_master.get(setting) },
+      variation: outcome.variations[setting],
+    }),
+    flags: outcome.flags.map((setting, problem) => Flag {
+      setting,
+      value: outcome.settings[setting],
+      problem,
+    }),
+    variations: outcome.variations,
+  }
+}
