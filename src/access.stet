@@ -4,12 +4,13 @@ import server/saved_state { Tx }
 import ./board/staff { Job, Person }
 import ./state { State }
 
-pub type Action = set_limits | define_score | propose
+pub type Action = set_limits | define_score | propose | review
 
 table may(job: Job, action: Action) -> Bool {
-  :physicist    | :set_limits or :define_score => true
-  :technologist | :propose                     => true
-  _             | _                            => false
+  :physicist                 | :set_limits or :define_score => true
+  :technologist              | :propose                     => true
+  :radiologist or :physicist | :review                      => true
+  _                          | _                            => false
 }
 
 // Returns the person who is making this write, or fails with 403 if it isn't their job.

@@ -188,3 +188,29 @@ test "of two proposals for one recipe at once, only one is taken" {
     expect statuses.sorted() == [201, 409]
   })
 }
+
+// Returns the body of a ruling on the old scanner's mas.
+fn on_old_mas(decision: Str) -> Text {
+  `{"scanner":"old","setting":"mas","reason":"its tube is older","decision":` + decision + "}"
+}
+
+test "a reviewer's ruling answers a flag, and goes in the history" {
+  with_server(() => {
+    team = department()
+    change = team.propose(first_version.replace("200", "205"))
+    ruling = on_old_mas(`{"use_value":210}`)
+    expect refusal(team.tess.post("{change}/rulings", ruling)) == "403 not_your_job"
+    expect refusal(team.phil.post("{change}/rulings", ruling.replace(`"old"`, `"mri"`)))
+      == "422 not_in_change"
+
+    ruled = team.phil.post("{change}/rulings", ruling)
+    expect ruled.json_at("highlights.flags") == `[]` and ruled.int_at("revision") == 2
+    expect ruled.json_at("scanners.old.settings") == `{"kvp":120,"mas":210}`
+    expect ruled.json_at("scanners.new.settings") == `{"kvp":120,"mas":205}`
+
+    history = team.sam.get("{change}/history")
+    expect history.int_at("items.size") == 2 and history.text_at("items.0.signed.by") == "tess"
+    expect history.text_at("items.1.act.kind") == "ruled"
+      and history.text_at("items.1.signed.by") == "phil"
+  })
+}

@@ -3,6 +3,7 @@ import server/saved_state { Tx }
 import server/store
 import ./board/change { Change }
 import ./board/exposure { Formula }
+import ./board/history { Act, Event }
 import ./board/limits { Limits }
 import ./board/recipe { Recipe }
 import ./board/staff { Person, Signature }
@@ -26,6 +27,7 @@ pub type State {
   pub formulas: store.Table<Name, SignedFormula> = store.Table(),
   pub recipes: store.Table<Name, Recipe> = store.Table(),
   pub changes: store.Table<Text, Change, store.InMemory, ChangeIndexes> = store.Table(),
+  pub history: store.Table<(Text, Int), Event> = store.Table(),  // by change and position
 }
 
 pub State is store.Tables
@@ -49,13 +51,20 @@ pub fn State.open_change(self, recipe: Name) -> Text? {
   @changes.all_with_key(it => it.open_by_recipe, recipe).keys().first()
 }
 
+// Saves a change, along with the act that made it so.
+pub fn State.save_change(edit self, id: Str, take change: Change, act: Act, signed: Signature) {
+  event = Event { act, signed, revision: change.revision, status: change.status }
+  @history.insert((id, @history.count_under(id)), event)
+  @changes.put(id, change)
+}
+
 pub State is saved_state.Stored {
   keeps_members = true
 
   // Routes refuse bad requests themselves. These are for the day that one has a bug.
   fn rules(before: State, after: State, edit tx: Tx) {
     // A new table won't compile until it's listed here.
-    State { people, scanners, formulas, recipes, changes: _ } = after
+    State { people, scanners, formulas, recipes, changes, history } = after
 
     added_by_admin =
       people.all_changes(before.people, (_, was, _) => was is none and tx.role >= admin_role)
@@ -78,5 +87,12 @@ pub State is saved_state.Stored {
         and recipe.scanners.is_empty(),
     )
     tx.guard_rule("a recipe starts out empty", starts_empty)
+
+    is_recorded = changes.all_changes(
+      before.changes,
+      (id, _, now) => now is not none and history.count_under(id) > before.history.count_under(id),
+    )
+    tx.guard_rule("each edit of a change is recorded, and none is removed", is_recorded)
+    tx.guard_rule("history is never altered", history.all_old_rows(before.history, _ => false))
   }
 }

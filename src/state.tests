@@ -1,6 +1,6 @@
 // These tests break each rule in `State.rules` on purpose. The routes never do, so nothing else
 // would notice if a rule were weakened.
-import ./board/samples { ct_formula, settings, signed }
+import ./board/samples { ct_formula, head_recipe, proposed, ruling, settings, signed }
 import ./board/staff { Job }
 
 // Returns a State with a person in each job, whose id and name are the job's name.
@@ -52,4 +52,31 @@ test "a recipe starts out empty" {
   filled = Recipe { ..empty, master: settings(`{"kvp":120}`) }
   expect broken_rule(staffed(), "technologist", state => state.recipes.put("head", empty)) == ""
   expect broken_rule(staffed(), "technologist", state => state.recipes.put("head", filled)) != ""
+}
+
+// Returns a State that has the recipe "head", its scanners, and this change to it, with the id "c".
+fn with_change(change: Change) -> State {
+  var state = staffed()
+  for id in ["a", "b"] {
+    state.scanners.put(id, Scanner {
+      name: "CT",
+      limits: samples.ct_limits(),
+      updated: signed(:physicist),
+    })
+  }
+
+  state.recipes.put("head", head_recipe())
+  state.save_change("c", change, :proposed, signed(:technologist))
+  state
+}
+
+test "each edit of a change is recorded, and the record stays" {
+  var change = proposed(`{"mas":250}`)
+  before = with_change(change)
+  change.rule("b", "mas", ruling(:keep_local), samples.ct_limits())
+  expect broken_rule(before, "physicist", state => state.changes.put("c", change))
+    .contains("recorded")
+  expect broken_rule(before, "physicist", state => state.changes.remove("c")).contains("removed")
+  expect broken_rule(before, "physicist", state => state.history.remove(("c", 0)))
+    .contains("history")
 }

@@ -1,7 +1,7 @@
 // A change to one recipe, from its proposal to its end. Only this module can edit one.
 import json { Json }
 import server/store
-import ./derivation { Move }
+import ./derivation { Move, Ruling }
 import ./exposure { Formula }
 import ./limits { Limits }
 import ./plan { Plan, Proposal }
@@ -22,6 +22,7 @@ pub type Change {
   pub readonly formula: Formula,
   pub readonly plans: Map<Name, Plan>,  // by scanner
   pub readonly status: Status = :in_review,
+  pub readonly revision: Int = 1,  // goes up whenever there's something new to review
 }
 
 pub Change is store.Row
@@ -62,3 +63,14 @@ pub fn Change.propose(
 }
 
 pub fn Change.is_open(self) -> Bool { @status is :in_review }
+
+fn Change.move_for(self, plan: Plan) -> Move {
+  Move { from: @old_master, to: if plan.is_dropped { none } else { @new_master } }
+}
+
+// `limits` are the scanner's.
+pub fn Change.rule(edit self, scanner: Name, setting: Name, ruling: Ruling, limits: Limits) {
+  plan = @plans.get(scanner) else fail Refusal.not_in_change
+  @plans[scanner] = plan.with_ruling(setting, ruling, @move_for(plan), limits)
+  @revision += 1
+}

@@ -17,7 +17,7 @@ pub data Ruling { decision: Decision, reason: Reason, ruled: Signature }
 pub type Rulings = Map<Name, Ruling>
 
 // How the master changes. `to` is none for a scanner that's to stop running the recipe.
-pub data Move { from: Settings, to: Settings? }
+pub data Move { from: read Settings, to: read Settings? }
 
 pub data Outcome {
   settings: Settings,

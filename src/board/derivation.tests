@@ -2,8 +2,10 @@ import ./samples { limits, ruling, settings, value, variations }
 
 // The master has kvp 120 and mas 200, and this scanner runs mas 180.
 fn outcome(to: Str?, decided: [(Name, Decision)] = []) -> Outcome {
+  (old_master, new_master) =
+    (settings(`{"kvp":120,"mas":200}`), to.map(written => settings(written)))
   derive(
-    Move { from: settings(`{"kvp":120,"mas":200}`), to: to.map(written => settings(written)) },
+    Move { from: old_master, to: new_master },
     variations(`{"mas":180}`),
     Map.of(decided, ((setting, decision)) => (copy setting, ruling(decision))),
     limits(`{"kvp":[80,120],"mas":{"min":10,"max":300,"step":10}}`),

@@ -1,6 +1,6 @@
 // A proposed change, and what it means for each scanner.
 import json { Json }
-import ./derivation { Move, Outcome, Rulings }
+import ./derivation { Move, Outcome, Ruling, Rulings }
 import ./exposure { Comparison, Formula }
 import ./limits { Limits }
 import ./recipe { Installed, Recipe }
@@ -10,6 +10,7 @@ import ./values { Name, Reason, Settings }
 // These keep a change small enough to save and send whole.
 const max_settings = 100
 const max_scanners = 100
+const max_variations = 100
 
 // A proposal may alter nothing, so as to ask the reviewers for a local variation.
 pub data Proposal is Json {
@@ -60,6 +61,24 @@ pub data Plan { before: Installed, is_dropped: Bool, rulings: Rulings, outcome: 
 pub fn Plan.new(before: Installed, move: Move, rulings: Rulings, limits: Limits) -> Plan {
   outcome = derivation.derive(move, before.variations, rulings, limits)
   Plan { before, is_dropped: move.to is none, rulings, outcome }
+}
+
+// Returns the plan with one more ruling, which replaces any earlier one on that setting.
+pub fn Plan.with_ruling(self, setting: Name, ruling: Ruling, move: Move, limits: Limits) -> Plan {
+  // Without this test, a mistyped setting would be accepted and settle nothing.
+  has_subject = match ruling.decision {
+    :keep_local => @before.variations.has(setting)
+    :follow_master => @before.variations.has(setting) or @rulings.has(setting)
+    :use_value(_) | :leave_out => true
+  }
+
+  if not has_subject { fail Refusal.no_variation }
+
+  var rulings = copy @rulings
+  rulings[setting] = ruling
+  ruled = Plan(@before, move, rulings, limits)
+  if ruled.outcome.variations.size > max_variations { fail Refusal.too_many_variations }
+  ruled
 }
 
 // An affected scanner is one that a service manager has to confirm.

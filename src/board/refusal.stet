@@ -13,6 +13,9 @@ pub table Refusal     | status: u16 | message: Literal {
   no_settings         | 422         | "a recipe needs at least one setting"
   too_many_settings   | 422         | "a recipe may have at most 100 settings"
   too_many_scanners   | 422         | "a change may involve at most 100 scanners"
+  not_in_change       | 422         | "that scanner isn't part of this change"
+  no_variation        | 422         | "that scanner has no local variation of that setting"
+  too_many_variations | 422         | "a scanner may have at most 100 variations of a recipe"
 }
 
 pub fn Refusal.to_error(self) -> error.Error { error.new(@status, "{@message}", code: "{self}") }

@@ -2,9 +2,12 @@
 import json
 import ./exposure { Formula }
 import ./limits { Limits }
+import ./change { Change }
+import ./plan { Proposal }
+import ./recipe { Installed, Recipe }
 import ./derivation { Decision, Ruling, Variation, Variations }
 import ./staff { Job, Signature }
-import ./values { Settings, Value }
+import ./values { Name, Settings, Value }
 
 pub fn value(written: Str) -> Value {
   json.try_decode<Value>(written) else panic("the test's value is invalid")
@@ -35,4 +38,32 @@ pub fn variations(written: Str) -> Variations {
   Map.of_pairs(settings(written).map((setting, local) => {
     (copy setting, Variation { value: local, reason: "an older tube", ruled: signed(:physicist) })
   }))
+}
+
+pub fn ct_limits() -> Limits { limits(`{"kvp":[80,100,120],"mas":{"min":10,"max":300}}`) }
+
+// Scanner "a" runs the master as it is, and "b" has a variation.
+pub fn head_recipe() -> Recipe {
+  master = settings(`{"kvp":120,"mas":200}`)
+  varied = Installed {
+    settings: settings(`{"kvp":120,"mas":180}`),
+    variations: variations(`{"mas":180}`),
+  }
+
+  scanners: Map<Name, Installed> =
+    Map.of_pairs([("a", Installed { settings: master }), ("b", varied)])
+  Recipe { name: "Head", formula: "ct", version: 1, master, scanners }
+}
+
+// Returns a change that gives `head_recipe` these settings.
+pub fn proposed(set: Str) -> Change {
+  proposal = Proposal { reason: "a new guideline", set: settings(set) }
+  Change.propose(
+    "head",
+    head_recipe(),
+    proposal,
+    signed(:technologist),
+    ct_formula(),
+    _ => ct_limits(),
+  )
 }

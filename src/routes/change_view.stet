@@ -1,7 +1,7 @@
 // A change as clients see it.
 import json { Json }
 import /src/board/change { Change, Status }
-import /src/board/derivation { Variation, Variations }
+import /src/board/derivation { Rulings, Variation, Variations }
 import /src/board/exposure { Comparison, Formula }
 import /src/board/limits { Misfit }
 import /src/board/plan { Plan, Proposal }
@@ -12,6 +12,7 @@ pub data ChangeView {
   id: Text,
   recipe: Name,
   status: Status,
+  revision: Int,
   proposal: Proposal,
   proposed: Signature,
   highlights: Highlights,
@@ -39,6 +40,7 @@ pub data PlanView {
   clashes: List<Clash>,
   flags: List<Flag>,
   variations: Variations,
+  rulings: Rulings,
 }
 
 pub data Clash { setting: Name, old_master: Value?, new_master: Value?, variation: Variation }
@@ -61,6 +63,7 @@ pub fn view(id: Str, change: Change) -> ChangeView {
     id,
     recipe: change.recipe,
     status: change.status,
+    revision: change.revision,
     proposal: change.proposal,
     proposed: change.proposed,
     highlights,
@@ -90,5 +93,6 @@ fn plan_view(change: Change, plan: Plan) -> PlanView {
       problem,
     }),
     variations: outcome.variations,
+    rulings: plan.rulings,
   }
 }

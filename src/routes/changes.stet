@@ -2,21 +2,35 @@
 import error
 import server/http { Created, Reply, Request, Response, SignedIn }
 import server/verbs { Verbs }
-import /src/access
+import /src/access { Action }
 import /src/board/change { Change }
+import /src/board/derivation { Ruling }
+import /src/board/history { Act, Event, Ruled }
+import /src/board/staff { Signature }
 import /src/board/plan { Proposal }
 import /src/board/refusal { Refusal }
 import /src/board/values { Name }
-import /src/state { database }
+import /src/state { database, State }
 import ./change_view { ChangeView, view }
+import ./paging { Page, Wanted }
 
 pub fn add_routes(edit router: http.Router<Text>) {
   router.read("GET /changes/:id", show)
+  router.read("GET /changes/:id/history", show_history)
   router.write("POST /recipes/:id/changes", propose)
+  router.write("POST /changes/:id/rulings", rule)
 }
 
 fn show(_: SignedIn<Text>, request: Request, id: Str) -> ChangeView {
   database.read(request, state => view(id, error.found(state.changes.get(id))))
+}
+
+fn show_history(_: SignedIn<Text>, request: Request, id: Str, wanted: Wanted) -> Page<Event> {
+  database.read(request, state => {
+    if not state.changes.has(id) { fail error.not_found() }
+    page = state.history.all().under(id).page(wanted.from, wanted.limit, (_, event) => copy event)
+    Page { items: page.items, next: page.next }
+  })
 }
 
 fn propose(caller: SignedIn<Text>, request: Request, id: Name, proposal: Proposal) -> Response {
@@ -37,7 +51,33 @@ fn propose(caller: SignedIn<Text>, request: Request, id: Name, proposal: Proposa
     }
 
     change_id = tx.new_id()
-    state.changes.insert(change_id, change)
+    state.save_change(change_id, change, :proposed, proposed)
     Created(view(change_id, change)).respond()
+  })
+}
+
+// Checks the caller's job, takes one step on a change, records it, and replies with the change.
+fn act_on(
+  caller: SignedIn<Text>,
+  request: Request,
+  id: Str,
+  action: Action,
+  step: fn(edit Change, State, Signature) -> Act fails Refusal,
+) -> Response {
+  database.write(request, caller, (state, tx) => {
+    signed = access.permit(state, tx, action).sign(tx.now)
+    var change = error.found(state.changes.get(id))
+    act = step(edit change, state, signed) catch refusal { fail refusal.to_error() }
+    state.save_change(id, change, act, signed)
+    http.json_of(200, view(id, change))
+  })
+}
+
+fn rule(caller: SignedIn<Text>, request: Request, id: Str, sent: Ruled) -> Response {
+  act_on(caller, request, id, :review, (change, state, signed) => {
+    limits = state.scanners.get(sent.scanner)?.limits else fail Refusal.not_in_change
+    ruling = Ruling { decision: sent.decision, reason: sent.reason, ruled: signed }
+    change.rule(sent.scanner, sent.setting, ruling, limits)
+    :ruled(sent)
   })
 }
