@@ -214,3 +214,50 @@ test "a reviewer's ruling answers a flag, and goes in the history" {
       and history.text_at("items.1.signed.by") == "phil"
   })
 }
+
+fn approve(reviewer: TestClient, change: Str, revision: Int) -> Reply {
+  reviewer.post("{change}/approvals", json.object().put("revision", revision).finish())
+}
+
+// Has both reviewers approve the latest revision, and returns the second reply.
+fn Team.approve(self, change: Str) -> Reply {
+  revision = @rita.get(change).int_at("revision")
+  expect approve(@rita, change, revision).status() == 200
+  approve(@phil, change, revision)
+}
+
+test "both reviewers approve a change, once its flags have rulings" {
+  with_server(() => {
+    team = department()
+    change = team.propose(first_version.replace("200", "205"))
+    expect refusal(approve(team.rita, change, 1)) == "409 needs_rulings"
+    _ = team.rita.post("{change}/rulings", on_old_mas(`{"use_value":200}`))
+    expect refusal(approve(team.rita, change, 1)) == "409 stale_revision"
+    for outsider in [team.tess, team.sam, log_in("boss")] {
+      expect refusal(approve(outsider, change, 2)) == "403 not_your_job"
+    }
+
+    shown = team.approve(change)
+    expect shown.text_at("status") == "approved"
+      and shown.text_at("approvals.radiologist.by") == "rita"
+  })
+}
+
+test "if a ruling races the last approval, only one of them takes effect" {
+  with_server(() => {
+    team = department()
+    change = team.propose(first_version)
+    _ = approve(team.rita, change, 1)
+    statuses = simulate(only: [], () => tasks.map_index(2, i => {
+      if i == 0 { return approve(team.phil, change, 1).status() }
+      team.rita.post("{change}/rulings", on_old_mas(`{"use_value":300}`)).status()
+    }))
+
+    shown = team.sam.get(change)
+    expect (statuses, shown.text_at("status"), shown.int_at("scanners.old.settings.mas")) is (
+      [200, 409],
+      "approved",
+      200,
+    ) | ([409, 200], "in_review", 300)
+  })
+}

@@ -2,6 +2,7 @@
 import server/saved_state { Tx }
 import server/store
 import ./board/change { Change }
+import ./board/derivation
 import ./board/exposure { Formula }
 import ./board/history { Act, Event }
 import ./board/limits { Limits }
@@ -94,5 +95,33 @@ pub State is saved_state.Stored {
     )
     tx.guard_rule("each edit of a change is recorded, and none is removed", is_recorded)
     tx.guard_rule("history is never altered", history.all_old_rows(before.history, _ => false))
+
+    caller = before.people.get(tx.user_id)?.sign(tx.now)
+    signed_in_person = changes.all_new_values(
+      before.changes,
+      change => change.radiologist,
+      signed => signed is none or signed == caller,
+    )
+      and changes.all_new_values(
+        before.changes,
+        change => change.physicist,
+        signed => signed is none or signed == caller,
+      )
+    tx.guard_rule("a reviewer gives their own approval", signed_in_person)
+
+    is_supported = changes.all_changes(
+      before.changes,
+      (_, _, now) => now is not some(change)
+        or change.status is not :approved
+        or after.supports(change),
+    )
+    tx.guard_rule("the scanners support every approved value", is_supported)
   }
+}
+
+// This goes by the scanners' limits as they are now, and not by the change's own flags.
+fn State.supports(self, change: Change) -> Bool {
+  change.plans.all(
+    (scanner, plan) => derivation.flag(plan.outcome.settings, @limits_of(scanner)).is_empty()
+  )
 }

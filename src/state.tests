@@ -80,3 +80,27 @@ test "each edit of a change is recorded, and the record stays" {
   expect broken_rule(before, "physicist", state => state.history.remove(("c", 0)))
     .contains("history")
 }
+
+// Returns the rule that's broken if someone in this job saves `edited` as the change "c".
+fn broken_by_saving(before: State, job: Job, edited: Change) -> Text {
+  broken_rule(before, job.name, state => state.save_change("c", edited, :approved, signed(job)))
+}
+
+test "a reviewer gives their own approval" {
+  (reviewer, caller) = (each(Job.radiologist, Job.physicist), each(Job.all))
+  var change = proposed(`{"kvp":100}`)
+  before = with_change(change)
+  change.approve(1, signed(reviewer))
+  expect (broken_by_saving(before, caller, change) == "") == (caller == reviewer)
+}
+
+test "the scanners support every approved value" {
+  var change = proposed(`{"kvp":100}`)
+  change.approve(1, signed(:radiologist))
+  var before = with_change(change)
+  change.approve(1, signed(:physicist))
+  expect broken_by_saving(before, :physicist, change) == ""
+
+  _ = before.scanners.update("b", scanner => scanner.limits = Map())
+  expect broken_by_saving(before, :physicist, change).contains("support")
+}

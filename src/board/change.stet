@@ -10,7 +10,7 @@ import ./refusal { Refusal }
 import ./staff { Signature }
 import ./values { Name, Settings }
 
-pub type Status = in_review
+pub type Status = in_review | approved
 pub Status is Json
 
 pub type Change {
@@ -22,8 +22,28 @@ pub type Change {
   pub readonly formula: Formula,
   pub readonly plans: Map<Name, Plan>,  // by scanner
   pub readonly status: Status = :in_review,
-  pub readonly revision: Int = 1,  // goes up whenever there's something new to review
+  pub readonly revision: Int = 1,               // goes up whenever there's something new to review
+  pub readonly radiologist: Signature? = none,  // the approvals of this revision
+  pub readonly physicist: Signature? = none,
 }
+  // It takes both reviewers to approve a change.
+  claim if @status is :approved { @radiologist is not none and @physicist is not none }
+  claim if @radiologist is some(signed) { signed.job is :radiologist }
+  claim if @physicist is some(signed) { signed.job is :physicist }
+
+  // Nobody's approval stands on a change that has a clash or a flag.
+  claim if @radiologist is not none or @physicist is not none {
+    every _, plan in @plans { plan.outcome.is_clear() }
+  }
+
+  // If what was reviewed changes, the review starts again.
+  claim every method {
+    (identical(@plans, old @plans) and identical(@formula, old @formula))
+      or (@status is :in_review
+        and @radiologist is none
+        and @physicist is none
+        and @revision > old @revision)
+  }
 
 pub Change is store.Row
 pub Change is Equal
@@ -62,7 +82,7 @@ pub fn Change.propose(
   }
 }
 
-pub fn Change.is_open(self) -> Bool { @status is :in_review }
+pub fn Change.is_open(self) -> Bool { @status is :in_review | :approved }
 
 fn Change.move_for(self, plan: Plan) -> Move {
   Move { from: @old_master, to: if plan.is_dropped { none } else { @new_master } }
@@ -70,7 +90,34 @@ fn Change.move_for(self, plan: Plan) -> Move {
 
 // `limits` are the scanner's.
 pub fn Change.rule(edit self, scanner: Name, setting: Name, ruling: Ruling, limits: Limits) {
+  if @status is not :in_review { fail Refusal.not_in_review }
   plan = @plans.get(scanner) else fail Refusal.not_in_change
-  @plans[scanner] = plan.with_ruling(setting, ruling, @move_for(plan), limits)
+  ruled = plan.with_ruling(setting, ruling, @move_for(plan), limits)
+  @restart_review()
+  @plans[scanner] = ruled
+}
+
+fn Change.restart_review(edit self) {
+  @status = :in_review
   @revision += 1
+  @radiologist = none
+  @physicist = none
+}
+
+// `revision` is the one that the reviewer read.
+pub fn Change.approve(edit self, revision: Int, signed: Signature) {
+  claim if succeeds { revision == @revision }
+
+  if @status is not :in_review { fail Refusal.not_in_review }
+  if revision != @revision { fail Refusal.stale_revision }
+  if not @plans.all((_, plan) => plan.outcome.is_clear()) { fail Refusal.needs_rulings }
+
+  match signed.job {
+    :radiologist if @radiologist is none => @radiologist = signed
+    :physicist if @physicist is none => @physicist = signed
+    :radiologist | :physicist => fail Refusal.already_approved
+    :technologist | :service_manager => fail Refusal.not_a_reviewer
+  }
+
+  if @radiologist is not none and @physicist is not none { @status = :approved }
 }

@@ -8,7 +8,7 @@ import ./values { Name, Reason }
 // `revision` and `status` are the change's, just after the act.
 pub data Event is Json { act: Act, signed: Signature, revision: Int, status: Status }
 
-pub type Act = proposed | ruled(Ruled)
+pub type Act = proposed | ruled(Ruled) | approved
 pub Act is Json { tag = :member("kind") }
 
 pub data Ruled is Json { scanner: Name, setting: Name, decision: Decision, reason: Reason }

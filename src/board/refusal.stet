@@ -16,6 +16,11 @@ pub table Refusal     | status: u16 | message: Literal {
   not_in_change       | 422         | "that scanner isn't part of this change"
   no_variation        | 422         | "that scanner has no local variation of that setting"
   too_many_variations | 422         | "a scanner may have at most 100 variations of a recipe"
+  not_in_review       | 409         | "this change is no longer in review"
+  stale_revision      | 409         | "that isn't this change's latest revision, so review it again"
+  needs_rulings       | 409         | "this change has clashes or flags that need rulings"
+  already_approved    | 409         | "someone in your job has already approved this revision"
+  not_a_reviewer      | 403         | "only a radiologist or a physicist can approve a change"
 }
 
 pub fn Refusal.to_error(self) -> error.Error { error.new(@status, "{@message}", code: "{self}") }

@@ -67,3 +67,9 @@ pub fn proposed(set: Str) -> Change {
     _ => ct_limits(),
   )
 }
+
+pub fn approved(take change: Change) -> Change {
+  change.approve(change.revision, signed(:radiologist))
+  change.approve(change.revision, signed(:physicist))
+  change
+}

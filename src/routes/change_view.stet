@@ -15,6 +15,7 @@ pub data ChangeView {
   revision: Int,
   proposal: Proposal,
   proposed: Signature,
+  approvals: Approvals,
   highlights: Highlights,
   master: Settings,
   master_changes: List<Difference>,
@@ -23,6 +24,9 @@ pub data ChangeView {
 }
 
 pub ChangeView is Json { writes_null = true }
+
+pub data Approvals { radiologist: Signature?, physicist: Signature? }
+pub Approvals is Json { writes_null = true }
 
 // The scanners that need someone's attention.
 pub data Highlights {
@@ -66,6 +70,7 @@ pub fn view(id: Str, change: Change) -> ChangeView {
     revision: change.revision,
     proposal: change.proposal,
     proposed: change.proposed,
+    approvals: Approvals { radiologist: change.radiologist, physicist: change.physicist },
     highlights,
     master: change.new_master,
     master_changes: values.differences(change.old_master, change.new_master),

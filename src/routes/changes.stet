@@ -1,5 +1,6 @@
 // Proposing, reviewing and installing changes.
 import error
+import json { Json }
 import server/http { Created, Reply, Request, Response, SignedIn }
 import server/verbs { Verbs }
 import /src/access { Action }
@@ -19,6 +20,7 @@ pub fn add_routes(edit router: http.Router<Text>) {
   router.read("GET /changes/:id/history", show_history)
   router.write("POST /recipes/:id/changes", propose)
   router.write("POST /changes/:id/rulings", rule)
+  router.write("POST /changes/:id/approvals", approve)
 }
 
 fn show(_: SignedIn<Text>, request: Request, id: Str) -> ChangeView {
@@ -79,5 +81,14 @@ fn rule(caller: SignedIn<Text>, request: Request, id: Str, sent: Ruled) -> Respo
     ruling = Ruling { decision: sent.decision, reason: sent.reason, ruled: signed }
     change.rule(sent.scanner, sent.setting, ruling, limits)
     :ruled(sent)
+  })
+}
+
+data Approval is Json { revision: Int }
+
+fn approve(caller: SignedIn<Text>, request: Request, id: Str, sent: Approval) -> Response {
+  act_on(caller, request, id, :review, (change, _, signed) => {
+    change.approve(sent.revision, signed)
+    :approved
   })
 }
