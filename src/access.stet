@@ -4,12 +4,13 @@ import server/saved_state { Tx }
 import ./board/staff { Job, Person }
 import ./state { State }
 
-pub type Action = set_limits | define_score | propose | review
+pub type Action = set_limits | define_score | propose | review | report
 
 table may(job: Job, action: Action) -> Bool {
   :physicist                 | :set_limits or :define_score => true
   :technologist              | :propose                     => true
   :radiologist or :physicist | :review                      => true
+  :service_manager           | :report                      => true
   _                          | _                            => false
 }
 

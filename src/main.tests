@@ -261,3 +261,61 @@ test "if a ruling races the last approval, only one of them takes effect" {
     ) | ([409, 200], "in_review", 300)
   })
 }
+
+fn Team.report(self, change: Str, scanner: Str, settings: Str) -> Reply {
+  @sam.post("{change}/reports", "\{\"scanner\":\"{scanner}\",\"settings\":{settings}}")
+}
+
+// Puts "head" in force with kvp 120 and mas 200, except that the old scanner runs mas 180.
+fn running_department() -> Team {
+  team = department()
+  change = team.propose(first_version)
+  _ = team.phil.post("{change}/rulings", on_old_mas(`{"use_value":180}`))
+  _ = team.approve(change)
+  _ = team.report(change, "new", `{"kvp":120,"mas":200}`)
+  expect team.report(change, "old", `{"kvp":120,"mas":180}`).text_at("status") == "complete"
+  team
+}
+
+test "a change goes from a clash and a higher exposure to the new master" {
+  with_server(() => {
+    team = running_department()
+    change = team.propose(`{"reason":"less noise","set":{"mas":250}}`)
+    shown = team.rita.get(change)
+    expect shown.json_at("highlights.clashes") == `["old"]`
+    expect shown.json_at("highlights.exposure_increases") == `["new"]`
+    expect shown.int_at("scanners.old.clashes.0.variation.value") == 180
+    expect refusal(team.report(change, "new", `{"kvp":120,"mas":250}`)) == "409 not_approved"
+
+    ruled = team.rita.post("{change}/rulings", on_old_mas(`"follow_master"`))
+    expect ruled.json_at("highlights.exposure_increases") == `["new","old"]`
+    _ = team.approve(change)
+    expect team.phil.post("{change}/reports", `{"scanner":"new","settings":{}}`).status() == 403
+    _ = team.report(change, "new", `{"kvp":120,"mas":250}`)
+    wrong = team.report(change, "old", `{"kvp":120,"mas":240}`)
+    expect wrong.json_at("highlights.mismatches") == `["old"]`
+    expect wrong.json_at("scanners.old.report.mismatches")
+      == `[{"setting":"mas","approved":250,"reported":240}]`
+    expect team.sam.get("/recipes/head").int_at("master.mas") == 200
+
+    expect team.report(change, "old", `{"kvp":120,"mas":250}`).text_at("status") == "complete"
+    recipe = team.sam.get("/recipes/head")
+    expect recipe.int_at("master.mas") == 250 and recipe.int_at("version") == 2
+    expect recipe.json_at("scanners.old.variations") == `{}`
+      and recipe.json_at("open_change") == "null"
+  })
+}
+
+test "dropping a scanner takes a ruling on its variation, and an empty report" {
+  with_server(() => {
+    team = running_department()
+    expect refusal(team.tess.post("/recipes/head/changes", first_version))
+      == "422 already_runs_recipe"
+    change = team.propose(`{"reason":"retired","drop_scanners":["old"]}`)
+    expect refusal(approve(team.rita, change, 1)) == "409 needs_rulings"
+    _ = team.rita.post("{change}/rulings", on_old_mas(`"follow_master"`))
+    expect team.approve(change).json_at("highlights.unconfirmed") == `["old"]`
+    expect team.report(change, "old", `{}`).text_at("status") == "complete"
+    expect not team.sam.get("/recipes/head").contains(`"old"`)
+  })
+}

@@ -6,7 +6,7 @@ import ./board/derivation
 import ./board/exposure { Formula }
 import ./board/history { Act, Event }
 import ./board/limits { Limits }
-import ./board/recipe { Recipe }
+import ./board/recipe { Installed, Recipe }
 import ./board/staff { Person, Signature }
 import ./board/values { Name, Title }
 
@@ -56,6 +56,11 @@ pub fn State.open_change(self, recipe: Name) -> Text? {
 pub fn State.save_change(edit self, id: Str, take change: Change, act: Act, signed: Signature) {
   event = Event { act, signed, revision: change.revision, status: change.status }
   @history.insert((id, @history.count_under(id)), event)
+  if not change.is_open()
+      and not @recipes.update(change.recipe, recipe => change.apply_to(edit recipe)) {
+    panic("recipes are never removed")
+  }
+
   @changes.put(id, change)
 }
 
@@ -80,14 +85,13 @@ pub State is saved_state.Stored {
       formulas.all_changes(before.formulas, (_, _, now) => is_physicist and now is not none)
     tx.guard_rule("only a physicist defines a score, and no formula is removed", score_by_physicist)
 
-    starts_empty = recipes.all_changes(
-      before.recipes,
-      (_, was, now) => was is none
-        and now is some(recipe)
-        and recipe.master.is_empty()
-        and recipe.scanners.is_empty(),
-    )
-    tx.guard_rule("a recipe starts out empty", starts_empty)
+    by_completion = recipes.all_changes(before.recipes, (id, was, now) => match (was, now) {
+      (_, none) => false
+      (none, some(recipe)) => recipe.master.is_empty() and recipe.scanners.is_empty()
+      (some(old_recipe), some(recipe)) => follows(old_recipe, recipe, completed(before, after, id))
+    })
+
+    tx.guard_rule("a recipe changes only as was approved, ruled and confirmed", by_completion)
 
     is_recorded = changes.all_changes(
       before.changes,
@@ -109,10 +113,13 @@ pub State is saved_state.Stored {
       )
     tx.guard_rule("a reviewer gives their own approval", signed_in_person)
 
+    stays_ended = changes.all_old_rows(before.changes, change => change.is_open())
+    tx.guard_rule("a change that has ended is never edited", stays_ended)
+
     is_supported = changes.all_changes(
       before.changes,
       (_, _, now) => now is not some(change)
-        or change.status is not :approved
+        or change.status is not (:approved | :complete)
         or after.supports(change),
     )
     tx.guard_rule("the scanners support every approved value", is_supported)
@@ -124,4 +131,27 @@ fn State.supports(self, change: Change) -> Bool {
   change.plans.all(
     (scanner, plan) => derivation.flag(plan.outcome.settings, @limits_of(scanner)).is_empty()
   )
+}
+
+// Returns the recipe's change that this write completes, if there is one.
+fn completed(before: State, after: State, recipe: Name) -> Change? {
+  change = try after.changes.get(try before.open_change(recipe))
+  if change.status is :complete { change } else { none }
+}
+
+// Whether a recipe may go from `was` to `now`. It goes by the rulings and reports themselves, and
+// so doesn't depend on how the change was worked out.
+fn follows(was: Recipe, now: Recipe, completed_change: Change?) -> Bool {
+  change = completed_change else return now.master == was.master and now.scanners == was.scanners
+
+  now.master == change.new_master and (was.scanners.keys() + now.scanners.keys()).all(scanner => {
+    old_copy = was.scanners.get(scanner) else Installed {}
+    new_copy = now.scanners.get(scanner) else Installed {}
+    is_confirmed = new_copy.settings == old_copy.settings
+      or change.reports.get(scanner)?.settings == new_copy.settings
+    is_confirmed and old_copy.variations.all((setting, variation) => {
+      new_copy.variations.get(setting) == variation
+        or (change.plans.get(scanner) is some(plan) and plan.rulings.has(setting))
+    })
+  })
 }

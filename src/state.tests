@@ -1,6 +1,6 @@
 // These tests break each rule in `State.rules` on purpose. The routes never do, so nothing else
 // would notice if a rule were weakened.
-import ./board/samples { ct_formula, head_recipe, proposed, ruling, settings, signed }
+import ./board/samples { ct_formula, head_recipe, proposed, report, ruling, settings, signed }
 import ./board/staff { Job }
 
 // Returns a State with a person in each job, whose id and name are the job's name.
@@ -103,4 +103,35 @@ test "the scanners support every approved value" {
 
   _ = before.scanners.update("b", scanner => scanner.limits = Map())
   expect broken_by_saving(before, :physicist, change).contains("support")
+}
+
+test "a recipe changes only as was approved, ruled and confirmed" {
+  var change = samples.approved(proposed(`{"kvp":100}`))
+  change.report("a", report(`{"kvp":100,"mas":200}`))
+  before = with_change(change)
+  early = broken_rule(before, "physicist", state => {
+    _ = state.recipes.update("head", recipe => recipe.master = change.new_master)
+  })
+
+  expect early.contains("a recipe changes")
+
+  change.report("b", report(`{"kvp":100,"mas":180}`))
+  slip = each("none", "master", "settings", "variation", "scanner")
+  broken = broken_rule(before, "service_manager", state => {
+    state.save_change("c", change, :approved, signed(:service_manager))
+    _ = state.recipes.update("head", recipe => match slip {
+      "master" => recipe.master.clear()
+      "settings" => recipe.scanners["b"].settings = recipe.master
+      "variation" => recipe.scanners["b"].variations.clear()
+      "scanner" => recipe.scanners.swap_remove("a")
+      else => {}
+    })
+  })
+
+  expect if slip == "none" { broken == "" } else { broken.contains("a recipe changes") }
+}
+
+test "a change that has ended is never edited" {
+  before = with_change(samples.approved(proposed(`{}`)))
+  expect broken_by_saving(before, :technologist, proposed(`{}`)).contains("ended")
 }

@@ -10,8 +10,11 @@ import ./refusal { Refusal }
 import ./staff { Signature }
 import ./values { Name, Settings }
 
-pub type Status = in_review | approved
+pub type Status = in_review | approved | complete
 pub Status is Json
+
+// The settings that a service manager read off a scanner.
+pub data Report { settings: Settings, signed: Signature }
 
 pub type Change {
   pub readonly recipe: Name,
@@ -25,9 +28,10 @@ pub type Change {
   pub readonly revision: Int = 1,               // goes up whenever there's something new to review
   pub readonly radiologist: Signature? = none,  // the approvals of this revision
   pub readonly physicist: Signature? = none,
+  pub readonly reports: Map<Name, Report> = Map(),  // the latest for each scanner
 }
   // It takes both reviewers to approve a change.
-  claim if @status is :approved { @radiologist is not none and @physicist is not none }
+  claim if @status is :approved | :complete { @radiologist is not none and @physicist is not none }
   claim if @radiologist is some(signed) { signed.job is :radiologist }
   claim if @physicist is some(signed) { signed.job is :physicist }
 
@@ -35,6 +39,23 @@ pub type Change {
   claim if @radiologist is not none or @physicist is not none {
     every _, plan in @plans { plan.outcome.is_clear() }
   }
+
+  // A change is complete when each scanner whose settings it alters has reported exactly those.
+  claim if @status is :complete {
+    every scanner, plan in @plans {
+      if plan.outcome.settings != plan.before.settings {
+        @reports.get(scanner) is some(report) and report.settings == plan.outcome.settings
+      }
+    }
+  }
+
+  // It doesn't stay open after that.
+  claim if @status is :approved {
+    any scanner, plan in @plans { is_awaited(plan, @reports.get(scanner)) }
+  }
+
+  // No report from before the approval counts.
+  claim if @status is :in_review { @reports.is_empty() }
 
   // If what was reviewed changes, the review starts again.
   claim every method {
@@ -102,6 +123,7 @@ fn Change.restart_review(edit self) {
   @revision += 1
   @radiologist = none
   @physicist = none
+  @reports.clear()
 }
 
 // `revision` is the one that the reviewer read.
@@ -119,5 +141,60 @@ pub fn Change.approve(edit self, revision: Int, signed: Signature) {
     :technologist | :service_manager => fail Refusal.not_a_reviewer
   }
 
-  if @radiologist is not none and @physicist is not none { @status = :approved }
+  if @radiologist is not none and @physicist is not none {
+    @status = status_once_approved(@plans, @reports)
+  }
+}
+
+// A report that doesn't match is kept too, since it says what the scanner is really running.
+pub fn Change.report(edit self, scanner: Name, take report: Report) {
+  claim if succeeds { @reports.get(scanner) == old report }
+
+  if @status is not :approved { fail Refusal.not_approved }
+  plan = @plans.get(scanner) else fail Refusal.not_in_change
+  if not plan.is_affected() { fail Refusal.not_affected }
+
+  @reports[scanner] = report
+  @status = status_once_approved(@plans, @reports)
+}
+
+// Whether the change is still waiting for a matching report from this scanner.
+pub fn is_awaited(plan: Plan, report: read Report?) -> Bool {
+  plan.is_affected() and not (report is some(latest) and latest.settings == plan.outcome.settings)
+}
+
+fn status_once_approved(plans: Map<Name, Plan>, reports: Map<Name, Report>) -> Status {
+  if plans.any((scanner, plan) => is_awaited(plan, reports.get(scanner))) {
+    :approved
+  } else {
+    :complete
+  }
+}
+
+// Updates the recipe, once the change has ended.
+pub fn Change.apply_to(self, edit recipe: Recipe) {
+  claim if @status is :complete {
+    recipe.master == @new_master and every scanner: Name {
+      match @plans.get(scanner) {
+        some(plan) if not plan.is_dropped => recipe.scanners.get(scanner) is some(installed)
+          and installed.settings == plan.outcome.settings
+          and installed.variations == plan.outcome.variations
+        else => not recipe.scanners.has(scanner)
+      }
+    }
+  } else {
+    recipe.master == old recipe.master and recipe.scanners == old recipe.scanners
+  }
+
+  if @status is not :complete { return }
+  recipe.version += 1
+  recipe.master = @new_master
+  recipe.scanners.clear()
+  for scanner, plan in @plans {
+    if plan.is_dropped { continue }
+    recipe.scanners[scanner] = Installed {
+      settings: copy plan.outcome.settings,
+      variations: copy plan.outcome.variations,
+    }
+  }
 }

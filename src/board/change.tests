@@ -1,4 +1,6 @@
-import ./samples { approved, ct_limits, proposed, ruling, settings, signed, value }
+import ./samples {
+  approved, ct_limits, head_recipe, proposed, report, ruling, settings, signed, value,
+}
 
 test "a ruling settles a clash, and a later one replaces it" {
   var change = proposed(`{"mas":250}`)
@@ -55,3 +57,44 @@ test "a ruling voids an earlier approval, and comes too late after both" {
   change = approved(change)
   expect change.rule("a", "mas", ruling(:follow_master), ct_limits()) fails :not_in_review
 }
+
+test "only an exact report from every affected scanner completes a change" {
+  var change = approved(proposed(`{"kvp":100}`))
+  change.report("a", report(`{"mas":200,"kvp":100.0}`))
+  wrong = each(
+    `{"kvp":100,"mas":200}`,  // the master's, and not this scanner's own
+    `{"kvp":100,"mas":180.000001}`,
+    `{"kvp":"100","mas":180}`,
+    `{"kvp":100}`,
+    `{"kvp":100,"mas":180,"pitch":1}`,
+    `{}`,
+  )
+  change.report("b", report(wrong))
+  expect change.status is :approved
+
+  change.report("b", report(`{"kvp":100,"mas":180}`))
+  expect change.status is :complete
+  expect change.report("b", report(wrong)) fails :not_approved
+}
+
+test "a later mismatch takes back a scanner's confirmation" {
+  var change = approved(proposed(`{"kvp":100}`))
+  change.report("a", report(`{"kvp":100,"mas":200}`))
+  change.report("a", report(`{"kvp":120,"mas":200}`))
+  change.report("b", report(`{"kvp":100,"mas":180}`))
+  expect change.status is :approved
+}
+
+test "a scanner whose settings stay the same isn't waited for" {
+  var change = proposed(`{"mas":250}`), recipe = head_recipe()
+  change.rule("b", "mas", ruling(:keep_local), ct_limits())
+  change = approved(change)
+  expect change.report("b", report(`{"kvp":120,"mas":180}`)) fails :not_affected
+
+  change.report("a", report(`{"kvp":120,"mas":250}`))
+  change.apply_to(edit recipe)
+  expect recipe.version == 2 and recipe.master == settings(`{"kvp":120,"mas":250}`)
+  expect recipe.scanners["b"] == head_recipe().scanners["b"]
+}
+
+expect approved(proposed(`{"kvp":120}`)).status is :complete

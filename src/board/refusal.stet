@@ -21,6 +21,8 @@ pub table Refusal     | status: u16 | message: Literal {
   needs_rulings       | 409         | "this change has clashes or flags that need rulings"
   already_approved    | 409         | "someone in your job has already approved this revision"
   not_a_reviewer      | 403         | "only a radiologist or a physicist can approve a change"
+  not_approved        | 409         | "settings are reported only while a change is approved and incomplete"
+  not_affected        | 422         | "this change doesn't affect that scanner"
 }
 
 pub fn Refusal.to_error(self) -> error.Error { error.new(@status, "{@message}", code: "{self}") }

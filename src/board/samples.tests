@@ -2,7 +2,7 @@
 import json
 import ./exposure { Formula }
 import ./limits { Limits }
-import ./change { Change }
+import ./change { Change, Report }
 import ./plan { Proposal }
 import ./recipe { Installed, Recipe }
 import ./derivation { Decision, Ruling, Variation, Variations }
@@ -72,4 +72,8 @@ pub fn approved(take change: Change) -> Change {
   change.approve(change.revision, signed(:radiologist))
   change.approve(change.revision, signed(:physicist))
   change
+}
+
+pub fn report(written: Str) -> Report {
+  Report { settings: settings(written), signed: signed(:service_manager) }
 }

@@ -1,6 +1,6 @@
 // A change as clients see it.
 import json { Json }
-import /src/board/change { Change, Status }
+import /src/board/change { Change, is_awaited, Report, Status }
 import /src/board/derivation { Rulings, Variation, Variations }
 import /src/board/exposure { Comparison, Formula }
 import /src/board/limits { Misfit }
@@ -34,6 +34,8 @@ pub data Highlights {
   flags: List<Name> = [],
   exposure_increases: List<Name> = [],
   exposure_unknown: List<Name> = [],
+  unconfirmed: List<Name> = [],
+  mismatches: List<Name> = [],
 }
 
 pub data PlanView {
@@ -45,7 +47,15 @@ pub data PlanView {
   flags: List<Flag>,
   variations: Variations,
   rulings: Rulings,
+  report: ReportView?,
 }
+
+pub PlanView is Json { writes_null = true }
+
+pub data ReportView { signed: Signature, settings: Settings, mismatches: List<Mismatch> }
+
+pub data Mismatch { setting: Name, approved: Value?, reported: Value? }
+pub Mismatch is Json { writes_null = true }
 
 pub data Clash { setting: Name, old_master: Value?, new_master: Value?, variation: Variation }
 pub Clash is Json { writes_null = true }
@@ -55,11 +65,17 @@ pub data Flag { setting: Name, value: Value, problem: Misfit }
 pub fn view(id: Str, change: Change) -> ChangeView {
   var scanners = Map<Name, PlanView>(), highlights = Highlights {}
   for scanner, plan in change.plans {
-    shown = plan_view(change, plan)
+    report = change.reports.get(scanner)
+    shown = plan_view(change, plan, report)
     if not shown.clashes.is_empty() { highlights.clashes.push(scanner) }
     if not shown.flags.is_empty() { highlights.flags.push(scanner) }
     if shown.exposure.trend is :increase { highlights.exposure_increases.push(scanner) }
     if shown.exposure.trend is :unknown { highlights.exposure_unknown.push(scanner) }
+    if is_awaited(plan, report) {
+      highlights.unconfirmed.push(scanner)
+      if report is not none { highlights.mismatches.push(scanner) }
+    }
+
     scanners[scanner] = shown
   }
 
@@ -79,7 +95,7 @@ pub fn view(id: Str, change: Change) -> ChangeView {
   }
 }
 
-fn plan_view(change: Change, plan: Plan) -> PlanView {
+fn plan_view(change: Change, plan: Plan, report: read Report?) -> PlanView {
   outcome = plan.outcome
   PlanView {
     is_affected: plan.is_affected(),
@@ -99,5 +115,12 @@ fn plan_view(change: Change, plan: Plan) -> PlanView {
     }),
     variations: outcome.variations,
     rulings: plan.rulings,
+    report: report.map(latest => report_view(latest, outcome.settings)),
   }
+}
+
+fn report_view(report: Report, approved: Settings) -> ReportView {
+  mismatches = values.differences(approved, report.settings)
+    .map(found => Mismatch { setting: found.setting, approved: found.from, reported: found.to })
+  ReportView { signed: report.signed, settings: report.settings, mismatches }
 }

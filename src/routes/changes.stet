@@ -4,9 +4,9 @@ import json { Json }
 import server/http { Created, Reply, Request, Response, SignedIn }
 import server/verbs { Verbs }
 import /src/access { Action }
-import /src/board/change { Change }
+import /src/board/change { Change, Report }
 import /src/board/derivation { Ruling }
-import /src/board/history { Act, Event, Ruled }
+import /src/board/history { Act, Event, Reported, Ruled }
 import /src/board/staff { Signature }
 import /src/board/plan { Proposal }
 import /src/board/refusal { Refusal }
@@ -21,6 +21,7 @@ pub fn add_routes(edit router: http.Router<Text>) {
   router.write("POST /recipes/:id/changes", propose)
   router.write("POST /changes/:id/rulings", rule)
   router.write("POST /changes/:id/approvals", approve)
+  router.write("POST /changes/:id/reports", report)
 }
 
 fn show(_: SignedIn<Text>, request: Request, id: Str) -> ChangeView {
@@ -90,5 +91,12 @@ fn approve(caller: SignedIn<Text>, request: Request, id: Str, sent: Approval) ->
   act_on(caller, request, id, :review, (change, _, signed) => {
     change.approve(sent.revision, signed)
     :approved
+  })
+}
+
+fn report(caller: SignedIn<Text>, request: Request, id: Str, sent: Reported) -> Response {
+  act_on(caller, request, id, :report, (change, _, signed) => {
+    change.report(sent.scanner, Report { settings: sent.settings, signed })
+    :reported(sent)
   })
 }
