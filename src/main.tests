@@ -319,3 +319,59 @@ test "dropping a scanner takes a ruling on its variation, and an empty report" {
     expect not team.sam.get("/recipes/head").contains(`"old"`)
   })
 }
+
+const why = `{"reason":"not needed"}`
+
+test "a change in review can be rejected, or withdrawn by its proposer" {
+  with_server(() => {
+    team = running_department()
+    first = team.propose(`{"reason":"r","set":{"kvp":80}}`)
+    expect refusal(team.tess.post("{first}/reject", why)) == "403 not_your_job"
+    expect team.rita.post("{first}/reject", why).text_at("status") == "rejected"
+    expect refusal(team.phil.post("{first}/reject", why)) == "409 already_ended"
+    expect refusal(approve(team.phil, first, 1)) == "409 not_in_review"
+    expect team.tess.get("{first}/history").text_at("items.1.act.reason") == "not needed"
+
+    second = team.propose(`{"reason":"r","set":{"kvp":80}}`)
+    expect refusal(hire("tom", :technologist).post("{second}/withdraw", why))
+      == "403 not_the_proposer"
+    expect team.tess.post("{second}/withdraw", why).text_at("status") == "withdrawn"
+    recipe = team.sam.get("/recipes/head")
+    expect recipe.int_at("master.kvp") == 120 and recipe.json_at("in_doubt") == `[]`
+  })
+}
+
+test "scanners stay in doubt after an approved change is rejected, until they're confirmed" {
+  with_server(() => {
+    team = running_department()
+    stopped = team.propose(`{"reason":"r","set":{"kvp":80}}`)
+    _ = team.approve(stopped)
+    _ = team.report(stopped, "new", `{"kvp":80,"mas":200}`)
+    expect refusal(team.tess.post("{stopped}/withdraw", why)) == "409 not_in_review"
+    _ = team.rita.post("{stopped}/reject", why)
+    _ = team.tess.post("{team.propose(why)}/withdraw", why)
+    expect team.sam.get("/recipes/head").json_at("in_doubt") == `["new","old"]`
+
+    restore = team.propose(`{"reason":"put back the master's settings"}`)
+    approved = team.approve(restore)
+    expect approved.json_at("highlights.unconfirmed") == `["new","old"]`
+    expect approved.json_at("highlights.exposure_unknown") == `["new","old"]`
+    _ = team.report(restore, "new", `{"kvp":120,"mas":200}`)
+    expect team.report(restore, "old", `{"kvp":120,"mas":180}`).text_at("status") == "complete"
+    expect team.sam.get("/recipes/head").json_at("in_doubt") == `[]`
+  })
+}
+
+test "a scanner that a rejected change was adding has to be confirmed clear of the recipe" {
+  with_server(() => {
+    team = department()
+    stopped = team.propose(first_version)
+    _ = team.approve(stopped)
+    _ = team.phil.post("{stopped}/reject", why)
+
+    change = team.propose(first_version.replace(`,"old"`, ""))
+    expect team.approve(change).json_at("scanners.old.is_dropped") == "true"
+    expect team.report(change, "new", `{"kvp":120,"mas":200}`).text_at("status") == "approved"
+    expect team.report(change, "old", `{}`).text_at("status") == "complete"
+  })
+}

@@ -10,7 +10,7 @@ import ./refusal { Refusal }
 import ./staff { Signature }
 import ./values { Name, Settings }
 
-pub type Status = in_review | approved | complete
+pub type Status = in_review | approved | complete | rejected | withdrawn
 pub Status is Json
 
 // The settings that a service manager read off a scanner.
@@ -40,10 +40,11 @@ pub type Change {
     every _, plan in @plans { plan.outcome.is_clear() }
   }
 
-  // A change is complete when each scanner whose settings it alters has reported exactly those.
+  // A change is complete when each scanner that it alters, or that's in doubt, has reported exactly
+  // the approved settings.
   claim if @status is :complete {
     every scanner, plan in @plans {
-      if plan.outcome.settings != plan.before.settings {
+      if plan.outcome.settings != plan.before.settings or plan.is_in_doubt {
         @reports.get(scanner) is some(report) and report.settings == plan.outcome.settings
       }
     }
@@ -83,13 +84,18 @@ pub fn Change.propose(
     every scanner, _ in recipe.scanners { result.plans.has(scanner) }
   }
 
+  claim if succeeds {
+    every scanner in recipe.in_doubt { result.plans.get(scanner)?.is_in_doubt == true }
+  }
+
   new_master = proposal.new_master(recipe.master)
   var plans = Map<Name, Plan>()
   for scanner in proposal.scanners(recipe) {
     limits = limits_of(scanner) else fail Refusal.unknown_scanner
-    is_dropped = proposal.drop_scanners.has(scanner)
+    is_dropped = proposal.drops(recipe, scanner)
     move = Move { from: recipe.master, to: if is_dropped { none } else { new_master } }
-    plans[scanner] = Plan(recipe.scanners.get(scanner) else Installed {}, move, Map(), limits)
+    before = recipe.scanners.get(scanner) else Installed {}
+    plans[scanner] = Plan(before, recipe.in_doubt.has(scanner), move, Map(), limits)
   }
 
   Change {
@@ -171,6 +177,34 @@ fn status_once_approved(plans: Map<Name, Plan>, reports: Map<Name, Report>) -> S
   }
 }
 
+// A reviewer may also stop a change that's being installed.
+pub fn Change.reject(edit self) {
+  if not @is_open() { fail Refusal.already_ended }
+  @status = :rejected
+}
+
+pub fn Change.withdraw(edit self, signed: Signature) {
+  if signed.by != @proposed.by { fail Refusal.not_the_proposer }
+  if @status is not :in_review { fail Refusal.not_in_review }
+  @status = :withdrawn
+}
+
+// Returns the scanners that may not be running what the recipe says. Once a change is approved,
+// that's every affected one, since a service manager may have installed it and not yet reported.
+pub fn Change.scanners_in_doubt(self) -> Set<Name> {
+  if @status is :complete { return Set() }
+  was_approved = @radiologist is not none and @physicist is not none
+  Set.of(
+    @plans.filter_map(
+      (scanner, plan) => if plan.is_in_doubt or (was_approved and plan.is_affected()) {
+        copy scanner
+      } else {
+        none
+      }
+    )
+  )
+}
+
 // Updates the recipe, once the change has ended.
 pub fn Change.apply_to(self, edit recipe: Recipe) {
   claim if @status is :complete {
@@ -186,7 +220,9 @@ pub fn Change.apply_to(self, edit recipe: Recipe) {
     recipe.master == old recipe.master and recipe.scanners == old recipe.scanners
   }
 
+  recipe.in_doubt = @scanners_in_doubt()
   if @status is not :complete { return }
+
   recipe.version += 1
   recipe.master = @new_master
   recipe.scanners.clear()

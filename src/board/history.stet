@@ -8,10 +8,18 @@ import ./values { Name, Reason, Settings }
 // `revision` and `status` are the change's, just after the act.
 pub data Event is Json { act: Act, signed: Signature, revision: Int, status: Status }
 
-pub type Act = proposed | ruled(Ruled) | approved | reported(Reported)
+pub type Act =
+  | proposed
+  | ruled(Ruled)
+  | approved
+  | reported(Reported)
+  | rejected(Ended)
+  | withdrawn(Ended)
+
 pub Act is Json { tag = :member("kind") }
 
 pub data Ruled is Json { scanner: Name, setting: Name, decision: Decision, reason: Reason }
+pub data Ended is Json { reason: Reason }
 
 // A scanner runs at most the master's 100 settings and 100 of its own.
 pub type Entered = Settings where it.size <= 200

@@ -46,21 +46,41 @@ pub fn Proposal.scanners(self, recipe: Recipe) -> Set<Name> {
     every scanner, _ in recipe.scanners { result.has(scanner) }
   }
 
+  claim if succeeds { result.has_all(recipe.in_doubt) }
+
   if @add_scanners.any(scanner => recipe.scanners.has(scanner)) { fail Refusal.already_runs_recipe }
   if not @drop_scanners.all(scanner => recipe.scanners.has(scanner)) { fail Refusal.not_in_recipe }
 
   var scanners = Set.of(recipe.scanners.keys())
+  scanners.add_all(recipe.in_doubt)
   scanners.extend(@add_scanners)
   if scanners.size > max_scanners { fail Refusal.too_many_scanners }
   scanners
 }
 
-// One scanner's part in a change.
-pub data Plan { before: Installed, is_dropped: Bool, rulings: Rulings, outcome: Outcome }
+// Whether a scanner won't have the recipe afterward. That includes one that's only in doubt.
+pub fn Proposal.drops(self, recipe: Recipe, scanner: Name) -> Bool {
+  @drop_scanners.has(scanner) or not (recipe.scanners.has(scanner) or @add_scanners.has(scanner))
+}
 
-pub fn Plan.new(before: Installed, move: Move, rulings: Rulings, limits: Limits) -> Plan {
+// One scanner's part in a change. If it `is_in_doubt`, it may not be running `before`.
+pub data Plan {
+  before: Installed,
+  is_in_doubt: Bool,
+  is_dropped: Bool,
+  rulings: Rulings,
+  outcome: Outcome,
+}
+
+pub fn Plan.new(
+  before: Installed,
+  is_in_doubt: Bool,
+  move: Move,
+  rulings: Rulings,
+  limits: Limits,
+) -> Plan {
   outcome = derivation.derive(move, before.variations, rulings, limits)
-  Plan { before, is_dropped: move.to is none, rulings, outcome }
+  Plan { before, is_in_doubt, is_dropped: move.to is none, rulings, outcome }
 }
 
 // Returns the plan with one more ruling, which replaces any earlier one on that setting.
@@ -76,14 +96,21 @@ pub fn Plan.with_ruling(self, setting: Name, ruling: Ruling, move: Move, limits:
 
   var rulings = copy @rulings
   rulings[setting] = ruling
-  ruled = Plan(@before, move, rulings, limits)
+  ruled = Plan(@before, @is_in_doubt, move, rulings, limits)
   if ruled.outcome.variations.size > max_variations { fail Refusal.too_many_variations }
   ruled
 }
 
 // An affected scanner is one that a service manager has to confirm.
-pub fn Plan.is_affected(self) -> Bool { @outcome.settings != @before.settings }
+pub fn Plan.is_affected(self) -> Bool { @is_in_doubt or @outcome.settings != @before.settings }
 
 pub fn Plan.exposure(self, formula: Formula) -> Comparison {
-  formula.compare(@before.settings, @outcome.settings)
+  comparison = formula.compare(@before.settings, @outcome.settings)
+
+  // The scanner may now be running a lower exposure than the one that it's compared with.
+  if @is_in_doubt and comparison.trend is :same | :decrease | :new {
+    return Comparison { ..comparison, trend: :unknown }
+  }
+
+  comparison
 }

@@ -12,4 +12,8 @@ pub data Recipe {
   version: Int = 0,  // how many changes have been completed
   master: Settings = Map(),
   scanners: Map<Name, Installed> = Map(),
+
+  // Scanners that may have been given a change that was approved and then rejected. The next change
+  // has to confirm them, even if it wouldn't alter their settings.
+  in_doubt: Set<Name> = Set(),
 }

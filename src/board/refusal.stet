@@ -23,6 +23,8 @@ pub table Refusal     | status: u16 | message: Literal {
   not_a_reviewer      | 403         | "only a radiologist or a physicist can approve a change"
   not_approved        | 409         | "settings are reported only while a change is approved and incomplete"
   not_affected        | 422         | "this change doesn't affect that scanner"
+  already_ended       | 409         | "this change has already ended"
+  not_the_proposer    | 403         | "only the person who proposed a change can withdraw it"
 }
 
 pub fn Refusal.to_error(self) -> error.Error { error.new(@status, "{@message}", code: "{self}") }

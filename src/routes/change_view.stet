@@ -40,6 +40,8 @@ pub data Highlights {
 
 pub data PlanView {
   is_affected: Bool,
+  is_in_doubt: Bool,
+  is_dropped: Bool,
   settings: Settings,
   changes: List<Difference>,
   exposure: Comparison,
@@ -99,6 +101,8 @@ fn plan_view(change: Change, plan: Plan, report: read Report?) -> PlanView {
   outcome = plan.outcome
   PlanView {
     is_affected: plan.is_affected(),
+    is_in_doubt: plan.is_in_doubt,
+    is_dropped: plan.is_dropped,
     settings: outcome.settings,
     changes: values.differences(plan.before.settings, outcome.settings),
     exposure: plan.exposure(change.formula),

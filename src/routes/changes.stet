@@ -6,7 +6,7 @@ import server/verbs { Verbs }
 import /src/access { Action }
 import /src/board/change { Change, Report }
 import /src/board/derivation { Ruling }
-import /src/board/history { Act, Event, Reported, Ruled }
+import /src/board/history { Act, Ended, Event, Reported, Ruled }
 import /src/board/staff { Signature }
 import /src/board/plan { Proposal }
 import /src/board/refusal { Refusal }
@@ -22,6 +22,8 @@ pub fn add_routes(edit router: http.Router<Text>) {
   router.write("POST /changes/:id/rulings", rule)
   router.write("POST /changes/:id/approvals", approve)
   router.write("POST /changes/:id/reports", report)
+  router.write("POST /changes/:id/reject", reject)
+  router.write("POST /changes/:id/withdraw", withdraw)
 }
 
 fn show(_: SignedIn<Text>, request: Request, id: Str) -> ChangeView {
@@ -98,5 +100,19 @@ fn report(caller: SignedIn<Text>, request: Request, id: Str, sent: Reported) -> 
   act_on(caller, request, id, :report, (change, _, signed) => {
     change.report(sent.scanner, Report { settings: sent.settings, signed })
     :reported(sent)
+  })
+}
+
+fn reject(caller: SignedIn<Text>, request: Request, id: Str, sent: Ended) -> Response {
+  act_on(caller, request, id, :review, (change, _, _) => {
+    change.reject()
+    :rejected(sent)
+  })
+}
+
+fn withdraw(caller: SignedIn<Text>, request: Request, id: Str, sent: Ended) -> Response {
+  act_on(caller, request, id, :propose, (change, _, signed) => {
+    change.withdraw(signed)
+    :withdrawn(sent)
   })
 }

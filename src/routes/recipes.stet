@@ -26,6 +26,7 @@ data RecipeView {
   formula: Name,
   version: Int,
   open_change: Text?,
+  in_doubt: Set<Name>,
   master: Settings,
   scanners: Map<Name, InstalledView>,
 }
@@ -45,8 +46,15 @@ fn view(state: State, id: Name, recipe: Recipe) -> RecipeView {
     }
   }
 
+  open_change = state.open_change(id)
+  in_doubt = match open_change {
+    some(change_id) => state.changes.read(change_id, change => change.scanners_in_doubt())
+      else panic("the index has only stored changes")
+    none => copy recipe.in_doubt
+  }
+
   Recipe { name, formula, version, master, .. } = recipe
-  RecipeView { id, name, formula, version, open_change: state.open_change(id), master, scanners }
+  RecipeView { id, name, formula, version, open_change, in_doubt, master, scanners }
 }
 
 fn list(_: SignedIn<Text>, request: Request, wanted: Wanted) -> Page<RecipeSummary> {
