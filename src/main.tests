@@ -375,3 +375,65 @@ test "a scanner that a rejected change was adding has to be confirmed clear of t
     expect team.report(change, "old", `{}`).text_at("status") == "complete"
   })
 }
+
+test "new limits send an approved change back to review, only if they alter its flags" {
+  with_server(() => {
+    team = running_department()
+    change = team.propose(`{"reason":"r","set":{"kvp":80}}`)
+    _ = team.approve(change)
+    _ = team.report(change, "new", `{"kvp":80,"mas":200}`)
+    _ = team.phil.put("/scanners/old", old_ct.replace("300", "250"))
+    _ = team.phil.put("/formulas/ct", ct_score.replace("0.001", "2"))
+    shown = team.sam.get(change)
+    expect shown.text_at("status") == "approved" and shown.json_at("formula.coefficient") == "0.001"
+
+    _ = team.phil.put("/scanners/old", old_ct.replace("[80,120]", "[120]"))
+    reopened = team.sam.get(change)
+    expect reopened.text_at("status") == "in_review"
+      and reopened.json_at("formula.coefficient") == "2"
+    expect reopened.json_at("approvals") == `{"radiologist":null,"physicist":null}`
+    expect reopened.json_at("highlights.flags") == `["old"]`
+    expect reopened.json_at("scanners.new.report") == "null"
+    expect team.sam.get("{change}/history").text_at("items.4.act.kind") == "limits_changed"
+
+    // The new scanner already runs kvp 80, which giving up now mustn't hide.
+    _ = team.tess.post("{change}/withdraw", why)
+    expect team.sam.get("/recipes/head").json_at("in_doubt") == `["new","old"]`
+  })
+}
+
+test "a setting that's in force is flagged if its scanner stops supporting it" {
+  with_server(() => {
+    team = running_department()
+    _ = team.phil.put("/scanners/old", old_ct.replace("300", "100"))
+    recipe = team.sam.get("/recipes/head")
+    expect recipe.json_at("scanners.old.flags") == `{"mas":"above_max"}`
+    expect recipe.int_at("scanners.old.settings.mas") == 180
+
+    change = team.propose(`{"reason":"r","set":{"kvp":80}}`)
+    expect refusal(approve(team.rita, change, 1)) == "409 needs_rulings"
+    _ = team.phil.put("/scanners/old", old_ct)
+    expect team.approve(change).text_at("status") == "approved"
+  })
+}
+
+test "a new formula restarts a review, and may show an increase that the old one didn't" {
+  with_server(() => {
+    team = running_department()
+    _ = team.phil.put("/formulas/ct", `{"coefficient":1,"powers":{"mas":1}}`)
+    change = team.propose(`{"reason":"r","set":{"kvp":140}}`)
+    _ = team.phil.post(
+      "{change}/rulings",
+      `{"scanner":"old","setting":"kvp","decision":{"use_value":120},"reason":"r"}`,
+    )
+    expect approve(team.rita, change, 2).json_at("highlights.exposure_increases") == `[]`
+    _ = team.phil.put("/formulas/xray", ct_score)
+    expect team.sam.get(change).int_at("revision") == 2
+
+    _ = team.phil.put("/formulas/ct", ct_score)
+    expect refusal(approve(team.phil, change, 2)) == "409 stale_revision"
+    shown = team.sam.get(change)
+    expect shown.json_at("highlights.exposure_increases") == `["new"]`
+    expect shown.json_at("approvals.radiologist") == "null"
+  })
+}

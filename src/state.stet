@@ -4,8 +4,9 @@ import server/store
 import ./board/change { Change }
 import ./board/derivation
 import ./board/exposure { Formula }
-import ./board/history { Act, Event }
+import ./board/history { Act, Event, LimitsChanged }
 import ./board/limits { Limits }
+import ./board/plan { Plan }
 import ./board/recipe { Installed, Recipe }
 import ./board/staff { Person, Signature }
 import ./board/values { Name, Title }
@@ -13,12 +14,15 @@ import ./board/values { Name, Title }
 pub data Scanner { name: Title, limits: Limits, updated: Signature }
 pub data SignedFormula { formula: Formula, updated: Signature }
 
-pub data ChangeIndexes { open_by_recipe: store.Index<Name> }
+pub data ChangeIndexes { open_by_recipe: store.Index<Name>, open_by_scanner: store.Index<Name> }
 
 pub ChangeIndexes is store.Indexes<Text, Change> {
   fn add_keys(edit self, _id: Text, change: Change) {
+    if not change.is_open() { return }
+
     // With two open at once, the second to finish would undo the first.
-    if change.is_open() { @open_by_recipe.add_unique(change.recipe) }
+    @open_by_recipe.add_unique(change.recipe)
+    for scanner, _ in change.plans { @open_by_scanner.add(scanner) }
   }
 }
 
@@ -62,6 +66,30 @@ pub fn State.save_change(edit self, id: Str, take change: Change, act: Act, sign
   }
 
   @changes.put(id, change)
+}
+
+// Saves a scanner, and works out its open changes again.
+pub fn State.save_scanner(edit self, id: Name, scanner: Scanner) {
+  @scanners.put(id, scanner)
+  for change_id in @changes.all_with_key(it => it.open_by_scanner, id).keys() {
+    var change = @changes.get(change_id) else panic("the index has only stored changes")
+    if not change.apply_limits(id, scanner.limits) { continue }
+
+    // The formula may have been edited while the change was approved.
+    _ = change.apply_formula(@formula_of(change.recipe))
+    @save_change(change_id, change, :limits_changed(LimitsChanged { scanner: id }), scanner.updated)
+  }
+}
+
+// Saves a formula, and passes it on to the changes that are in review under it.
+pub fn State.save_formula(edit self, id: Name, row: SignedFormula) {
+  @formulas.put(id, row)
+  for change_id in @changes.all_by(it => it.open_by_recipe).keys() {
+    var change = @changes.get(change_id) else panic("the index has only stored changes")
+    if change.apply_formula(@formula_of(change.recipe)) {
+      @save_change(change_id, change, :formula_changed, row.updated)
+    }
+  }
 }
 
 pub State is saved_state.Stored {
@@ -120,17 +148,25 @@ pub State is saved_state.Stored {
       before.changes,
       (_, _, now) => now is not some(change)
         or change.status is not (:approved | :complete)
-        or after.supports(change),
+        or change.plans.all((scanner, plan) => after.supports(scanner, plan)),
     )
-    tx.guard_rule("the scanners support every approved value", is_supported)
+    is_still_supported = scanners.all_changes(before.scanners, (id, _, _) => {
+      changes.all_with_key(it => it.open_by_scanner, id).keys().all(change_id => {
+        changes.read(
+          change_id,
+          change => change.status is not :approved or after.supports(id, change.plans[id]),
+        ) == true
+      })
+    })
+
+    tx.guard_rule("the scanners support every approved value", is_supported and is_still_supported)
   }
 }
 
-// This goes by the scanners' limits as they are now, and not by the change's own flags.
-fn State.supports(self, change: Change) -> Bool {
-  change.plans.all(
-    (scanner, plan) => derivation.flag(plan.outcome.settings, @limits_of(scanner)).is_empty()
-  )
+// This goes by the scanner's limits as they are now, and not by the plan's own flags.
+fn State.supports(self, scanner: Name, plan: Plan) -> Bool {
+  @scanners.read(scanner, row => derivation.flag(plan.outcome.settings, row.limits).is_empty())
+    == true
 }
 
 // Returns the recipe's change that this write completes, if there is one.

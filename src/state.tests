@@ -135,3 +135,12 @@ test "a change that has ended is never edited" {
   before = with_change(samples.approved(proposed(`{}`)))
   expect broken_by_saving(before, :technologist, proposed(`{}`)).contains("ended")
 }
+
+test "limits can't be narrowed beneath an approved change" {
+  var before = with_change(samples.approved(proposed(`{"kvp":100}`)))
+  before.formulas.put("ct", SignedFormula { formula: ct_formula(), updated: signed(:physicist) })
+  narrowed = Scanner { name: "CT", limits: Map(), updated: signed(:physicist) }
+  expect broken_rule(before, "physicist", state => state.scanners.put("a", narrowed))
+    .contains("support")
+  expect broken_rule(before, "physicist", state => state.save_scanner("a", narrowed)) == ""
+}

@@ -90,7 +90,13 @@ pub fn Change.propose(
 
   new_master = proposal.new_master(recipe.master)
   var plans = Map<Name, Plan>()
-  for scanner in proposal.scanners(recipe) {
+  scanners = proposal.scanners(recipe)
+  for scanner in scanners {
+    invariant every done in scanners {
+      _rest.has(done)
+        or (plans.get(done) is some(plan) and plan.is_in_doubt == recipe.in_doubt.has(done))
+    }
+
     limits = limits_of(scanner) else fail Refusal.unknown_scanner
     is_dropped = proposal.drops(recipe, scanner)
     move = Move { from: recipe.master, to: if is_dropped { none } else { new_master } }
@@ -122,6 +128,30 @@ pub fn Change.rule(edit self, scanner: Name, setting: Name, ruling: Ruling, limi
   ruled = plan.with_ruling(setting, ruling, @move_for(plan), limits)
   @restart_review()
   @plans[scanner] = ruled
+}
+
+// Works a scanner's plan out again under new limits. If that alters it, even an approved change
+// goes back to review, and this returns true.
+pub fn Change.apply_limits(edit self, scanner: Name, limits: Limits) -> Bool {
+  if not @is_open() { return false }
+  plan = @plans.get(scanner) else return false
+  outcome = derivation.derive(@move_for(plan), plan.before.variations, plan.rulings, limits)
+  if outcome == plan.outcome { return false }
+
+  in_doubt = @scanners_in_doubt()
+  @restart_review()
+  @plans[scanner].outcome = outcome
+  for id in in_doubt { @plans[id].is_in_doubt = true }
+  true
+}
+
+// A change that's in review is judged by the latest formula, and one that's been approved keeps the
+// formula that its reviewers saw. Returns true if this alters the change.
+pub fn Change.apply_formula(edit self, formula: Formula) -> Bool {
+  if @status is not :in_review or formula == @formula { return false }
+  @restart_review()
+  @formula = formula
+  true
 }
 
 fn Change.restart_review(edit self) {

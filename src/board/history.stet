@@ -15,10 +15,13 @@ pub type Act =
   | reported(Reported)
   | rejected(Ended)
   | withdrawn(Ended)
+  | limits_changed(LimitsChanged)
+  | formula_changed
 
 pub Act is Json { tag = :member("kind") }
 
 pub data Ruled is Json { scanner: Name, setting: Name, decision: Decision, reason: Reason }
+pub data LimitsChanged is Json { scanner: Name }
 pub data Ended is Json { reason: Reason }
 
 // A scanner runs at most the master's 100 settings and 100 of its own.

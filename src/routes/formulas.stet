@@ -38,7 +38,7 @@ fn save(caller: SignedIn<Text>, request: Request, id: Name, formula: Formula) ->
   database.write(request, caller, (state, tx) => {
     row = SignedFormula { formula, updated: access.permit(state, tx, :define_score).sign(tx.now) }
     status: u16 = if state.formulas.has(id) { 200 } else { 201 }
-    state.formulas.put(id, row)
+    state.save_formula(id, row)
     http.json_of(status, view(id, row))
   })
 }

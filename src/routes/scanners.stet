@@ -40,7 +40,7 @@ fn save(caller: SignedIn<Text>, request: Request, id: Name, new: NewScanner) -> 
     updated = access.permit(state, tx, :set_limits).sign(tx.now)
     scanner = Scanner { name: new.name, limits: new.limits, updated }
     status: u16 = if state.scanners.has(id) { 200 } else { 201 }
-    state.scanners.put(id, scanner)
+    state.save_scanner(id, scanner)
     http.json_of(status, view(id, scanner))
   })
 }
