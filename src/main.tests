@@ -437,3 +437,20 @@ test "a new formula restarts a review, and may show an increase that the old one
     expect shown.json_at("approvals.radiologist") == "null"
   })
 }
+
+test "changes are listed newest first, by recipe and by status" {
+  with_server(() => {
+    Team { tess, .. } = running_department()
+    _ = tess.post("/recipes", head_recipe.replace(`"head"`, `"chest"`))
+    _ = tess.post("/recipes/chest/changes", first_version)
+    _ = tess.post("/recipes/head/changes", why)
+    expect tess.get("/changes").int_at("items.size") == 3
+    expect tess.get("/changes?status=in_review").int_at("items.size") == 2
+    expect tess.get("/changes?recipe=chest&status=complete").int_at("items.size") == 0
+
+    first = tess.get("/changes?recipe=head&limit=1")
+    expect first.text_at("items.0.reason") == "not needed"
+    second = tess.get("/changes?recipe=head&limit=1&from={first.text_at("next")}")
+    expect second.text_at("items.0.status") == "complete" and second.json_at("next") == "null"
+  })
+}

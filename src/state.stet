@@ -14,10 +14,15 @@ import ./board/values { Name, Title }
 pub data Scanner { name: Title, limits: Limits, updated: Signature }
 pub data SignedFormula { formula: Formula, updated: Signature }
 
-pub data ChangeIndexes { open_by_recipe: store.Index<Name>, open_by_scanner: store.Index<Name> }
+pub data ChangeIndexes {
+  open_by_recipe: store.Index<Name>,
+  open_by_scanner: store.Index<Name>,
+  by_recipe: store.Index<Name>,
+}
 
 pub ChangeIndexes is store.Indexes<Text, Change> {
   fn add_keys(edit self, _id: Text, change: Change) {
+    @by_recipe.add(change.recipe)
     if not change.is_open() { return }
 
     // With two open at once, the second to finish would undo the first.

@@ -6,7 +6,25 @@ import /src/board/exposure { Comparison, Formula }
 import /src/board/limits { Misfit }
 import /src/board/plan { Plan, Proposal }
 import /src/board/staff { Signature }
-import /src/board/values { Difference, Name, Settings, Value }
+import /src/board/values { Difference, Name, Reason, Settings, Value }
+
+pub data Summary is Json {
+  id: Text,
+  recipe: Name,
+  status: Status,
+  reason: Reason,
+  proposed: Signature,
+}
+
+pub fn summary(id: Str, change: Change) -> Summary {
+  Summary {
+    id,
+    recipe: change.recipe,
+    status: change.status,
+    reason: change.proposal.reason,
+    proposed: change.proposed,
+  }
+}
 
 pub data ChangeView {
   id: Text,

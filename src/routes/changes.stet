@@ -4,7 +4,7 @@ import json { Json }
 import server/http { Created, Reply, Request, Response, SignedIn }
 import server/verbs { Verbs }
 import /src/access { Action }
-import /src/board/change { Change, Report }
+import /src/board/change { Change, Report, Status }
 import /src/board/derivation { Ruling }
 import /src/board/history { Act, Ended, Event, Reported, Ruled }
 import /src/board/staff { Signature }
@@ -12,10 +12,11 @@ import /src/board/plan { Proposal }
 import /src/board/refusal { Refusal }
 import /src/board/values { Name }
 import /src/state { database, State }
-import ./change_view { ChangeView, view }
-import ./paging { Page, Wanted }
+import ./change_view { ChangeView, Summary, summary, view }
+import ./paging { Page, PageSize, Wanted }
 
 pub fn add_routes(edit router: http.Router<Text>) {
+  router.read("GET /changes", list)
   router.read("GET /changes/:id", show)
   router.read("GET /changes/:id/history", show_history)
   router.write("POST /recipes/:id/changes", propose)
@@ -24,6 +25,29 @@ pub fn add_routes(edit router: http.Router<Text>) {
   router.write("POST /changes/:id/reports", report)
   router.write("POST /changes/:id/reject", reject)
   router.write("POST /changes/:id/withdraw", withdraw)
+}
+
+data Search is http.Query { recipe: Name?, status: Status?, from: Text = "", limit: PageSize = 50 }
+
+// The newest come first.
+fn list(_: SignedIn<Text>, request: Request, search: Search) -> Page<Summary> {
+  database.read(request, state => {
+    page = match search.recipe {
+      some(recipe) => state.changes
+        .all_with_key(it => it.by_recipe, recipe)
+        .reversed()
+        .page(search.from, search.limit, (id, change) => search.item(id, change))
+      none => state.changes.all()
+        .reversed()
+        .page(search.from, search.limit, (id, change) => search.item(id, change))
+    }
+
+    Page { items: page.items, next: page.next }
+  })
+}
+
+fn Search.item(self, id: Str, change: Change) -> Summary? {
+  if @status is none or @status == change.status { summary(id, change) } else { none }
 }
 
 fn show(_: SignedIn<Text>, request: Request, id: Str) -> ChangeView {
