@@ -1,6 +1,8 @@
 // These tests run the real server on a simulated network, disk and clock.
 import json
 import tasks
+import server/access_test { Customer }
+import server/request_search
 import server/scenarios { Reply, TestClient, anonymous, as_user, kill, start }
 import ./board/staff { Job }
 
@@ -453,4 +455,103 @@ test "changes are listed newest first, by recipe and by status" {
     second = tess.get("/changes?recipe=head&limit=1&from={first.text_at("next")}")
     expect second.text_at("items.0.status") == "complete" and second.json_at("next") == "null"
   })
+}
+
+// Reports both scanners at once, under keys that make a retry harmless.
+fn Team.report_kvp_80(self, change: Str) -> List<Reply> {
+  tasks.map_index(2, i => {
+    (scanner, mas) = if i == 0 { ("new", 200) } else { ("old", 180) }
+    retrying = Team { ..self, sam: @sam.with_header("idempotency-key", scanner) }
+    retrying.report(change, scanner, json.object().put("kvp", 80).put("mas", mas).finish())
+  })
+}
+
+// This runs many times, each with a crash, a power loss, a full disk or a failed sync.
+test "whatever fails, the last report and the new master are saved together, and once" {
+  with_server(() => {
+    team = running_department()
+    change = team.propose(`{"reason":"r","set":{"kvp":80}}`)
+    _ = team.approve(change)
+    replies = simulate(() => team.report_kvp_80(change))
+
+    shown = team.sam.get(change)
+    for i, scanner in ["new", "old"] {
+      if replies[i].end is :status(200) {
+        expect shown.json_at("scanners.{scanner}.report") != "null"
+      }
+    }
+
+    is_complete = shown.text_at("status") == "complete"
+    expect team.sam.get("/recipes/head").int_at("master.kvp") == if is_complete { 80 } else { 120 }
+
+    expect team.report_kvp_80(change).all(reply => reply.status() == 200)
+    expect team.sam.get("/recipes/head").int_at("version") == 2
+    expect team.sam.get("{change}/history").int_at("items.size") == 5
+  })
+}
+
+// The next two tests find each route by themselves. They copy these requests, which take changes
+// through every status and leave one in review and one approved.
+fn set_up_department(name: Str) -> Customer {
+  team = Team {
+    tess: hire("{name}-tess", :technologist),
+    rita: hire("{name}-rita", :radiologist),
+    phil: hire("{name}-phil", :physicist),
+    sam: hire("{name}-sam", :service_manager),
+  }
+
+  Team { tess, rita, phil, sam } = team
+  _ = phil.put("/scanners/new", new_ct)
+  _ = phil.put("/scanners/old", old_ct)
+  _ = phil.put("/formulas/ct", ct_score)
+  for fate in ["complete", "rejected", "withdrawn", "approved", "in_review"] {
+    recipe = "{name}-{fate}"
+    _ = tess.post("/recipes", head_recipe.replace("head", recipe))
+    change = "/changes/{tess.post("/recipes/{recipe}/changes", first_version).text_at("id")}"
+    _ = phil.post("{change}/rulings", on_old_mas(`{"use_value":180}`))
+    if fate == "withdrawn" { _ = tess.post("{change}/withdraw", why) }
+    if fate is "withdrawn" | "in_review" { continue }
+
+    _ = team.approve(change)
+    _ = team.report(change, "new", `{"kvp":120,"mas":200}`)
+    if fate == "rejected" { _ = rita.post("{change}/reject", why) }
+    if fate == "complete" { _ = team.report(change, "old", `{"kvp":120,"mas":180}`) }
+  }
+
+  boss = log_in("boss")
+  _ = hire("{name}-leaver", :technologist)
+  _ = boss.post(
+    "/people/{try_log_in("{name}-leaver", "{name}-leaver password").text_at("id")}/disable",
+    "",
+  )
+  _ = hire("{name}-careful", :technologist).post(
+    "/password",
+    json.object()
+      .put("old_password", "{name}-careful password")
+      .put("new_password", "a better one")
+      .finish(),
+  )
+  Customer {
+    people: [phil, rita, tess, sam],
+    staff: [boss],
+    refused: [
+      (tess, "POST PUT /* except /login /logout /password /recipes/* /changes/:id/withdraw"),
+      (
+        rita,
+        "POST PUT /* except /login /logout /password /changes/:id/rulings /changes/:id/approvals /changes/:id/reject",
+      ),
+      (phil, "POST /people/* /recipes/* /changes/:id/reports /changes/:id/withdraw"),
+      (sam, "POST PUT /* except /login /logout /password /changes/:id/reports"),
+    ],
+  }
+}
+
+test "strangers are kept out, and each person is kept to their job" {
+  set_time_limit(5m)
+  access_test.run(with_server, set_up_department, [:shared("/*")])
+}
+
+test "no sequence of requests breaks a rule or causes a panic" (seed: request_search.Seed) {
+  set_time_limit(5m)
+  request_search.run(with_server, seed, set_up_department)
 }
