@@ -1,6 +1,5 @@
 // Runs random histories on the real State, under its rules, and on a model that's written from
 // SPEC.md and NOTES.md. The model also knows what each machine is really set to.
-import sim
 import server/saved_state
 import ./board/change { Change, Report, Status }
 import ./board/derivation { Decision }
@@ -32,7 +31,6 @@ type Step =
   | fumble(scanner: Index)  // enters a wrong value, and reports it
   | set_top(scanner: Index, top: Top)
   | reject
-  | push_through  // gets as far as it can, since chance alone seldom completes a change
 
 data Machine {
   top: Int = 3,  // the highest level that it supports
@@ -158,7 +156,6 @@ fn Model.apply(edit self, step: Step) -> Bool {
       if not @is_open() { return false }
       @interrupt(:rejected)
     }
-    :push_through => panic("it's made of other steps")
   }
 
   true
@@ -284,6 +281,7 @@ fn expect_agreement(state: State, model: Model) {
 
     if model.is_open() and latest is some(change) {
       outcome = change.plans[id].outcome
+      expect change.reports.get(id)?.settings == machine.reported.map(levels => as_settings(levels))
       expect outcome.settings == as_settings(model.target(scanner))
       expect setting_names.map(name => outcome.flags.has(name)) == model.flags(scanner)
       expect setting_names.map(name => outcome.clashes.has(name))
@@ -296,7 +294,18 @@ fn expect_agreement(state: State, model: Model) {
   }
 }
 
-const pushing: List<Step> = [
+data Round {
+  kvp: Top,
+  mas: Level,
+  rulings: [(Index, Index, Verdict); 3],
+  progress: Progress,
+  strays: [Step; 3],
+  cleans_up: Bool,
+}
+
+type Progress = Int where 0 <= it <= 5
+
+const usual_course: List<Step> = [
   :approve(false),
   :approve(true),
   :install(0),
@@ -305,22 +314,20 @@ const pushing: List<Step> = [
   :report(1),
 ]
 
-test "the board agrees with the model" (rounds: List<(Top, Level, List<Step>)>) {
+// Each round follows a change's usual course, since chance alone seldom gets far, and has stray
+// steps partway through.
+test "the board agrees with the model" (rounds: [Round; 8]) {
   var state = new_state(), model = Model {}
-  for (kvp, mas, steps) in rounds.first_items(6) {
-    take_step(edit state, edit model, :propose(kvp, mas))
-    for step in steps.first_items(10) {
-      if step is not :push_through {
-        take_step(edit state, edit model, step)
-        continue
-      }
-
-      // It often stops part of the way, to leave a change half installed.
-      for part in pushing[..2 + Sim.below(5)] { take_step(edit state, edit model, part) }
+  for round in rounds {
+    var steps: List<Step> = [:propose(round.kvp, round.mas)]
+    for (scanner, setting, verdict) in round.rulings {
+      steps.push(:rule(scanner, setting, verdict))
     }
 
-    if Sim.below(2) == 0 {
-      for part in pushing { take_step(edit state, edit model, part) }
-    }
+    steps.extend(usual_course[..round.progress])
+    steps.extend(round.strays)
+    steps.extend(usual_course)
+    if round.cleans_up { steps.extend([:reject, :set_top(0, 3), :set_top(1, 3)]) }
+    for step in steps { take_step(edit state, edit model, step) }
   }
 }
