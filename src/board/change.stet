@@ -30,6 +30,23 @@ pub type Change {
   pub readonly physicist: Signature? = none,
   pub readonly reports: Map<Name, Report> = Map(),  // the latest for each scanner
 }
+  // No variation is altered or lost without a ruling on it.
+  claim every _, plan in @plans {
+    every setting, variation in plan.before.variations {
+      plan.rulings.has(setting) or plan.outcome.variations.get(setting) == variation
+    }
+  }
+
+  // No scanner is given a value that nobody asked for, such as a rounded one.
+  claim every _, plan in @plans {
+    every setting, value in plan.outcome.settings {
+      match plan.outcome.variations.get(setting) {
+        some(variation) => variation.value == value
+        none => @new_master.get(setting) == value
+      }
+    }
+  }
+
   // It takes both reviewers to approve a change.
   claim if @status is :approved | :complete { @radiologist is not none and @physicist is not none }
   claim if @radiologist is some(signed) { signed.job is :radiologist }
@@ -224,15 +241,12 @@ pub fn Change.withdraw(edit self, signed: Signature) {
 pub fn Change.scanners_in_doubt(self) -> Set<Name> {
   if @status is :complete { return Set() }
   was_approved = @radiologist is not none and @physicist is not none
-  Set.of(
-    @plans.filter_map(
-      (scanner, plan) => if plan.is_in_doubt or (was_approved and plan.is_affected()) {
-        copy scanner
-      } else {
-        none
-      }
-    )
-  )
+  var in_doubt = Set<Name>()
+  for scanner, plan in @plans {
+    if plan.is_in_doubt or (was_approved and plan.is_affected()) { in_doubt.add(scanner) }
+  }
+
+  in_doubt
 }
 
 // Updates the recipe, once the change has ended.
