@@ -1,15 +1,14 @@
-// The stored data, and the rules that every write has to pass.
+// The stored data.
 import server/saved_state { Tx }
 import server/store
 import ./board/change { Change }
-import ./board/derivation
 import ./board/exposure { Formula }
 import ./board/history { Act, Event, LimitsChanged }
 import ./board/limits { Limits }
-import ./board/plan { Plan }
 import ./board/recipe { Installed, Recipe }
 import ./board/staff { Person, Signature }
 import ./board/values { Name, Title }
+import ./rules { guard }
 
 pub data Scanner { name: Title, limits: Limits, updated: Signature }
 pub data SignedFormula { formula: Formula, updated: Signature }
@@ -100,99 +99,5 @@ pub fn State.save_formula(edit self, id: Name, row: SignedFormula) {
 pub State is saved_state.Stored {
   keeps_members = true
 
-  // Routes refuse bad requests themselves. These are for the day that one has a bug.
-  fn rules(before: State, after: State, edit tx: Tx) {
-    // A new table won't compile until it's listed here.
-    State { people, scanners, formulas, recipes, changes, history } = after
-
-    added_by_admin =
-      people.all_changes(before.people, (_, was, _) => was is none and tx.role >= admin_role)
-    tx.guard_rule("only an admin adds a person, and their job never changes", added_by_admin)
-
-    is_physicist = before.people.get(tx.user_id)?.job == :physicist
-    limits_by_physicist =
-      scanners.all_changes(before.scanners, (_, _, now) => is_physicist and now is not none)
-    tx.guard_rule("only a physicist sets limits, and no scanner is removed", limits_by_physicist)
-
-    score_by_physicist =
-      formulas.all_changes(before.formulas, (_, _, now) => is_physicist and now is not none)
-    tx.guard_rule("only a physicist defines a score, and no formula is removed", score_by_physicist)
-
-    by_completion = recipes.all_changes(before.recipes, (id, was, now) => match (was, now) {
-      (_, none) => false
-      (none, some(recipe)) => recipe.master.is_empty() and recipe.scanners.is_empty()
-      (some(old_recipe), some(recipe)) => follows(old_recipe, recipe, completed(before, after, id))
-    })
-
-    tx.guard_rule("a recipe changes only as was approved, ruled and confirmed", by_completion)
-
-    is_recorded = changes.all_changes(
-      before.changes,
-      (id, _, now) => now is not none and history.count_under(id) > before.history.count_under(id),
-    )
-    tx.guard_rule("each edit of a change is recorded, and none is removed", is_recorded)
-    tx.guard_rule("history is never altered", history.all_old_rows(before.history, _ => false))
-
-    caller = before.people.get(tx.user_id)?.sign(tx.now)
-    signed_in_person = changes.all_new_values(
-      before.changes,
-      change => change.radiologist,
-      signed => signed is none or signed == caller,
-    )
-      and changes.all_new_values(
-        before.changes,
-        change => change.physicist,
-        signed => signed is none or signed == caller,
-      )
-    tx.guard_rule("a reviewer gives their own approval", signed_in_person)
-
-    stays_ended = changes.all_old_rows(before.changes, change => change.is_open())
-    tx.guard_rule("a change that has ended is never edited", stays_ended)
-
-    is_supported = changes.all_changes(
-      before.changes,
-      (_, _, now) => now is not some(change)
-        or change.status is not (:approved | :complete)
-        or change.plans.all((scanner, plan) => after.supports(scanner, plan)),
-    )
-    is_still_supported = scanners.all_changes(before.scanners, (id, _, _) => {
-      changes.all_with_key(it => it.open_by_scanner, id).keys().all(change_id => {
-        changes.read(
-          change_id,
-          change => change.status is not :approved or after.supports(id, change.plans[id]),
-        ) == true
-      })
-    })
-
-    tx.guard_rule("the scanners support every approved value", is_supported and is_still_supported)
-  }
-}
-
-// This goes by the scanner's limits as they are now, and not by the plan's own flags.
-fn State.supports(self, scanner: Name, plan: Plan) -> Bool {
-  @scanners.read(scanner, row => derivation.flag(plan.outcome.settings, row.limits).is_empty())
-    == true
-}
-
-// Returns the recipe's change that this write completes, if there is one.
-fn completed(before: State, after: State, recipe: Name) -> Change? {
-  change = try after.changes.get(try before.open_change(recipe))
-  if change.status is :complete { change } else { none }
-}
-
-// Whether a recipe may go from `was` to `now`. It goes by the rulings and reports themselves, and
-// so doesn't depend on how the change was worked out.
-fn follows(was: Recipe, now: Recipe, completed_change: Change?) -> Bool {
-  change = completed_change else return now.master == was.master and now.scanners == was.scanners
-
-  now.master == change.new_master and (was.scanners.keys() + now.scanners.keys()).all(scanner => {
-    old_copy = was.scanners.get(scanner) else Installed {}
-    new_copy = now.scanners.get(scanner) else Installed {}
-    is_confirmed = new_copy.settings == old_copy.settings
-      or change.reports.get(scanner)?.settings == new_copy.settings
-    is_confirmed and old_copy.variations.all((setting, variation) => {
-      new_copy.variations.get(setting) == variation
-        or (change.plans.get(scanner) is some(plan) and plan.rulings.has(setting))
-    })
-  })
+  fn rules(before: State, after: State, edit tx: Tx) { guard(before, after, edit tx) }
 }

@@ -1,7 +1,8 @@
-// These tests break each rule in `State.rules` on purpose. The routes never do, so nothing else
+// These tests break each rule on purpose. The routes never do, so nothing else
 // would notice if a rule were weakened.
 import ./board/samples { ct_formula, head_recipe, proposed, report, ruling, settings, signed }
-import ./board/staff { Job }
+import ./board/staff { Job, Person }
+import ./state { Scanner, SignedFormula }
 
 // Returns a State with a person in each job, whose id and name are the job's name.
 fn staffed() -> State {

@@ -1,0 +1,124 @@
+// The rules that every write has to pass, or nothing is saved. Routes refuse bad requests
+// themselves, so these are for the day that one has a bug.
+import server/saved_state { Tx }
+import ./board/change { Change }
+import ./board/derivation
+import ./board/plan { Plan }
+import ./board/recipe { Installed, Recipe }
+import ./board/values { Name }
+import ./state { admin_role, State }
+
+pub fn guard(before: State, after: State, edit tx: Tx) {
+  // A new table won't compile until it's listed here.
+  State { people: _, scanners: _, formulas: _, recipes: _, changes: _, history: _ } = after
+
+  guard_jobs(before, after, edit tx)
+  guard_record(before, after, edit tx)
+  guard_limits(before, after, edit tx)
+  guard_recipes(before, after, edit tx)
+}
+
+fn guard_jobs(before: State, after: State, edit tx: Tx) {
+  State { people, scanners, formulas, changes, .. } = after
+  caller = before.people.get(tx.user_id)?.sign(tx.now)
+
+  added_by_admin =
+    people.all_changes(before.people, (_, was, _) => was is none and tx.role >= admin_role)
+  tx.guard_rule("only an admin adds a person, and their job never changes", added_by_admin)
+
+  is_physicist = caller?.job == :physicist
+  limits_by_physicist =
+    scanners.all_changes(before.scanners, (_, _, now) => is_physicist and now is not none)
+  tx.guard_rule("only a physicist sets limits, and no scanner is removed", limits_by_physicist)
+
+  score_by_physicist =
+    formulas.all_changes(before.formulas, (_, _, now) => is_physicist and now is not none)
+  tx.guard_rule("only a physicist defines a score, and no formula is removed", score_by_physicist)
+
+  by_radiologist = changes.all_new_values(
+    before.changes,
+    change => change.radiologist,
+    signed => signed is none or signed == caller,
+  )
+  by_physicist = changes.all_new_values(
+    before.changes,
+    change => change.physicist,
+    signed => signed is none or signed == caller,
+  )
+  tx.guard_rule("a reviewer gives their own approval", by_radiologist and by_physicist)
+}
+
+fn guard_record(before: State, after: State, edit tx: Tx) {
+  State { changes, history, .. } = after
+
+  is_recorded = changes.all_changes(
+    before.changes,
+    (id, _, now) => now is not none and history.count_under(id) > before.history.count_under(id),
+  )
+  tx.guard_rule("each edit of a change is recorded, and none is removed", is_recorded)
+  tx.guard_rule("history is never altered", history.all_old_rows(before.history, _ => false))
+
+  stays_ended = changes.all_old_rows(before.changes, change => change.is_open())
+  tx.guard_rule("a change that has ended is never edited", stays_ended)
+}
+
+// This rule could be broken by saving a change, or by narrowing a scanner's limits.
+fn guard_limits(before: State, after: State, edit tx: Tx) {
+  State { scanners, changes, .. } = after
+
+  changes_fit = changes.all_changes(before.changes, (_, _, now) => {
+    change = now else return true
+    change.status is not (:approved | :complete)
+      or change.plans.all((scanner, plan) => supports(after, scanner, plan))
+  })
+
+  limits_fit = scanners.all_changes(before.scanners, (scanner, _, _) => {
+    changes.all_with_key(it => it.open_by_scanner, scanner).keys().all(id => {
+      changes.read(
+        id,
+        change => change.status is not :approved or supports(after, scanner, change.plans[scanner]),
+      ) == true
+    })
+  })
+
+  tx.guard_rule("the scanners support every approved value", changes_fit and limits_fit)
+}
+
+// This goes by the scanner's limits as they are now, and not by the plan's own flags.
+fn supports(state: State, scanner: Name, plan: Plan) -> Bool {
+  state.scanners.read(scanner, row => derivation.flag(plan.outcome.settings, row.limits).is_empty())
+    == true
+}
+
+fn guard_recipes(before: State, after: State, edit tx: Tx) {
+  by_completion = after.recipes.all_changes(before.recipes, (id, was, now) => match (was, now) {
+    (_, none) => false
+    (none, some(recipe)) => recipe.master.is_empty() and recipe.scanners.is_empty()
+    (some(old_recipe), some(recipe)) => follows(old_recipe, recipe, completed(before, after, id))
+  })
+
+  tx.guard_rule("a recipe changes only as was approved, ruled and confirmed", by_completion)
+}
+
+// Returns the recipe's change that this write completes, if there is one.
+fn completed(before: State, after: State, recipe: Name) -> Change? {
+  change = try after.changes.get(try before.open_change(recipe))
+  if change.status is :complete { change } else { none }
+}
+
+// Whether a recipe may go from `was` to `now`. It goes by the rulings and reports themselves, and
+// so doesn't depend on how the change was worked out.
+fn follows(was: Recipe, now: Recipe, completed_change: Change?) -> Bool {
+  change = completed_change else return now.master == was.master and now.scanners == was.scanners
+
+  now.master == change.new_master and (was.scanners.keys() + now.scanners.keys()).all(scanner => {
+    old_copy = was.scanners.get(scanner) else Installed {}
+    new_copy = now.scanners.get(scanner) else Installed {}
+    is_confirmed = new_copy.settings == old_copy.settings
+      or change.reports.get(scanner)?.settings == new_copy.settings
+    is_confirmed and old_copy.variations.all((setting, variation) => {
+      new_copy.variations.get(setting) == variation
+        or (change.plans.get(scanner) is some(plan) and plan.rulings.has(setting))
+    })
+  })
+}
