@@ -54,7 +54,9 @@ pub type Change {
 
   // Nobody's approval stands on a change that has a clash or a flag.
   claim if @radiologist is not none or @physicist is not none {
-    every _, plan in @plans { plan.outcome.is_clear() }
+    every _, plan in @plans {
+      plan.outcome.clashes.is_empty() and plan.outcome.flags.is_empty()
+    }
   }
 
   // A change is complete when each scanner that it alters, or that's in doubt, has reported exactly
@@ -69,7 +71,10 @@ pub type Change {
 
   // It doesn't stay open after that.
   claim if @status is :approved {
-    any scanner, plan in @plans { is_awaited(plan, @reports.get(scanner)) }
+    any scanner, plan in @plans {
+      (plan.outcome.settings != plan.before.settings or plan.is_in_doubt)
+        and not (@reports.get(scanner) is some(report) and report.settings == plan.outcome.settings)
+    }
   }
 
   // No report from before the approval counts.
@@ -96,9 +101,11 @@ pub fn Change.propose(
   formula: Formula,
   limits_of: fn(Name) -> Limits?,
 ) -> Change {
-  // No scanner that runs the recipe is overlooked.
+  // No scanner that runs the recipe is overlooked, and each plan starts from what it runs.
   claim if succeeds {
-    every scanner, _ in recipe.scanners { result.plans.has(scanner) }
+    every scanner, installed in recipe.scanners {
+      result.plans.get(scanner) is some(plan) and identical(plan.before, installed)
+    }
   }
 
   claim if succeeds {
@@ -111,7 +118,9 @@ pub fn Change.propose(
   for scanner in scanners {
     invariant every done in scanners {
       _rest.has(done)
-        or (plans.get(done) is some(plan) and plan.is_in_doubt == recipe.in_doubt.has(done))
+        or (plans.get(done) is some(plan)
+          and plan.is_in_doubt == recipe.in_doubt.has(done)
+          and identical(plan.before, recipe.scanners.get(done) else Installed {}))
     }
 
     limits = limits_of(scanner) else fail Refusal.unknown_scanner
