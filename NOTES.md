@@ -27,3 +27,26 @@ SPEC.md is a short brief, so these were decided here. The owner may want another
 - Everyone who's signed in may read everything. There's no patient data to keep apart.
 - A person has one job, for good. Someone who changes jobs, or forgets their password, gets a new account.
 - Accounts are disabled and never removed. What a disabled person has already signed still counts.
+- A recipe starts out empty, and applies only to the scanners that a change has added to it. It
+  keeps the name and the formula's id that it was created with.
+- Only a ruling makes a local variation. To ask for one, propose a change that alters nothing.
+- A variation clashes whenever the master's value for that setting changes, even to the same value as
+  the variation's. A dropped scanner's variations all clash, until they're ended by `follow_master`.
+- A scanner is affected if its settings would differ, or it's in doubt. If none is, a change is
+  complete as soon as it's approved.
+- A report has to have just the approved settings, with none missing or extra. 120 matches 120.0 but
+  not "120", and case matters. A dropped scanner is confirmed by empty settings.
+- A scanner's latest report is the one that counts, so a mismatch takes back an earlier match.
+- Rulings and withdrawal are possible only in review. A reviewer can still reject an approved change.
+- A ruling voids any approval so far. So do new limits that alter a change's flags, which also send
+  an approved change back to review and discard its reports.
+- An edited formula restarts a change that's in review. An approved change keeps the old one.
+- If an approved change is rejected or sent back to review, its affected scanners are *in doubt*,
+  since it may have been installed. They stay so until a change of that recipe is completed, and that
+  change has to confirm them. One that was being added is dropped, unless it's added again.
+- The exposure trend is `unknown`, and highlighted, if the settings change and one that the formula
+  uses isn't a number above 0. It's also `unknown` for a scanner in doubt, unless it's an increase or
+  the scanner is dropped. A scanner that's gaining the recipe is `new`, and not an increase.
+- Limits can always be narrowed, since they're facts. A setting in force that no longer fits is
+  flagged on its recipe, and needs a ruling or a new value in the recipe's next change.
+- Nothing is ever deleted. To retire a scanner or a recipe, drop the scanner from its recipes.
