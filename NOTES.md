@@ -46,7 +46,8 @@ SPEC.md is a short brief, so these were decided here. The owner may want another
   change has to confirm them. One that was being added is dropped, unless it's added again.
 - The exposure trend is `unknown`, and highlighted, if the settings change and one that the formula
   uses isn't a number above 0. It's also `unknown` for a scanner in doubt, unless it's an increase or
-  the scanner is dropped. A scanner that's gaining the recipe is `new`, and not an increase.
+  the scanner is dropped. A scanner that's gaining the recipe is `new`, and not an increase. One
+  that leaves out every setting still has the recipe, so it's neither `new` nor `dropped`.
 - Limits can always be narrowed, since they're facts. A setting in force that no longer fits is
   flagged on its recipe, and needs a ruling or a new value in the recipe's next change.
 - Nothing is ever deleted. To retire a scanner or a recipe, drop the scanner from its recipes.

@@ -47,9 +47,11 @@ pub type Trend = increase | same | decrease | unknown | new | dropped
 pub data Comparison { trend: Trend, before: F64?, after: F64?, ratio: F64? }
 pub Comparison is Json { writes_null = true }
 
-pub fn Formula.compare(self, before: Settings, after: Settings) -> Comparison {
-  old_score = if before.is_empty() { none } else { @score(before) }
-  new_score = if after.is_empty() { none } else { @score(after) }
+// The settings are none while the scanner doesn't have the recipe. Empty ones aren't the same,
+// since a scanner that leaves out every setting still scans.
+pub fn Formula.compare(self, before: read Settings?, after: read Settings?) -> Comparison {
+  old_score = if before is some(settings) { @score(settings) } else { none }
+  new_score = if after is some(settings) { @score(settings) } else { none }
   ratio = match (old_score, new_score) {
     (some(was), some(now)) => some(now.times(was.to_power(-1)))
     else => none
@@ -57,8 +59,8 @@ pub fn Formula.compare(self, before: Settings, after: Settings) -> Comparison {
 
   trend: Trend = match ratio {
     some(known) => trend_of(known)
-    none if after.is_empty() => :dropped
-    none if before.is_empty() => :new
+    none if after is none => :dropped
+    none if before is none => :new
     none if before == after => :same
     none => :unknown
   }

@@ -30,14 +30,15 @@ test "a score that can't be worked out is unknown, and never a decrease" {
     `{"kvp":100,"mas":-1,"pitch":1}`,
     `{"kvp":100,"mas":200,"pitch":0}`,
     `{"kvp":100,"pitch":1}`,
+    `{}`,
   )
   expect from_routine(after)
     == Comparison { trend: :unknown, before: 2000.0, after: none, ratio: none }
 }
 
 test "a scanner that gains or loses the recipe has nothing to compare with" {
-  expect from_routine(`{}`).trend == :dropped
-  expect ct_formula().compare(Map(), settings(`{"kvp":100,"mas":200,"pitch":1}`))
+  expect ct_formula().compare(settings(`{"kvp":100,"mas":200,"pitch":1}`), none).trend == :dropped
+  expect ct_formula().compare(none, settings(`{"kvp":100,"mas":200,"pitch":1}`))
     == Comparison { trend: :new, before: none, after: 2000.0, ratio: none }
 }
 

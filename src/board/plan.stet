@@ -105,7 +105,12 @@ pub fn Plan.with_ruling(self, setting: Name, ruling: Ruling, move: Move, limits:
 pub fn Plan.is_affected(self) -> Bool { @is_in_doubt or @outcome.settings != @before.settings }
 
 pub fn Plan.exposure(self, formula: Formula) -> Comparison {
-  comparison = formula.compare(@before.settings, @outcome.settings)
+  // A master is never empty, so a scanner that has the recipe has a setting or a variation.
+  is_new = @before.settings.is_empty() and @before.variations.is_empty()
+  comparison = formula.compare(
+    if is_new { none } else { @before.settings },
+    if @is_dropped { none } else { @outcome.settings },
+  )
 
   // The scanner may now be running a lower exposure than the one that it's compared with.
   if @is_in_doubt and comparison.trend is :same | :decrease | :new {
