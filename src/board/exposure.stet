@@ -2,6 +2,7 @@
 // neither hide an increase nor invent one.
 import big { Integer }
 import json { Json }
+import ./exact { Exact }
 import ./values { Amount, Name, Number, Settings }
 
 pub type Coefficient = Number where it.amount > 0, "must be above 0"
@@ -14,6 +15,8 @@ pub data Formula is Json { coefficient: Coefficient, powers: Powers }
 // Both parts are above 0.
 data Fraction { top: Integer, bottom: Integer }
 
+spec fn Fraction.exact(self) -> Exact { Exact { top: @top.value(), bottom: @bottom.value() } }
+
 fn Fraction.of(amount: Amount) -> Fraction {
   Fraction { top: Integer.from_int(amount.units), bottom: Integer.from_int(1_000_000) }
 }
@@ -23,6 +26,8 @@ fn Fraction.times(self, other: Fraction) -> Fraction {
 }
 
 fn Fraction.to_power(self, power: Power) -> Fraction {
+  claim result.exact() == exact.raised(@exact(), power)
+
   (top, bottom) = (@top.pow(power.abs()), @bottom.pow(power.abs()))
   if power >= 0 { Fraction { top, bottom } } else { Fraction { top: bottom, bottom: top } }
 }
@@ -30,11 +35,19 @@ fn Fraction.to_power(self, power: Power) -> Fraction {
 // Returns none unless each of the formula's settings is a number above 0. A scanner may use 0 or -1
 // to mean "automatic", which mustn't pass for a low exposure.
 fn Formula.score(self, settings: Settings) -> Fraction? {
+  claim match result {
+    some(fraction) => exact.score(self, settings) == fraction.exact()
+    none => exact.score(self, settings) is none
+  }
+
   var product = Fraction.of(@coefficient.amount)
-  for setting, power in @powers {
-    some(:number(Number { amount })) = settings.get(setting) else return none
+  terms = @powers.entry_list()
+  for done, term in terms {
+    invariant exact.product_of(@coefficient, terms[..done], settings) == product.exact()
+
+    some(:number(Number { amount })) = settings.get(term.key) else return none
     if amount <= 0 { return none }
-    product = product.times(Fraction.of(amount).to_power(power))
+    product = product.times(Fraction.of(amount).to_power(term.value))
   }
 
   product
@@ -50,6 +63,13 @@ pub Comparison is Json { writes_null = true }
 // The settings are none while the scanner doesn't have the recipe. Empty ones aren't the same,
 // since a scanner that leaves out every setting still scans.
 pub fn Formula.compare(self, before: read Settings?, after: read Settings?) -> Comparison {
+  claim result.trend == match (before, after) {
+    (_, none) => Trend.dropped
+    (none, _) => Trend.new
+    (some(was), some(now)) => exact.trend(self, was, now)
+      else if was == now { :same } else { :unknown }
+  }
+
   old_score = if before is some(settings) { @score(settings) } else { none }
   new_score = if after is some(settings) { @score(settings) } else { none }
   ratio = match (old_score, new_score) {

@@ -53,6 +53,61 @@ test "the trend agrees with whole-number arithmetic" (was: Scan, now: Scan) {
     == expected
 }
 
+// In millionths, from the least that has a score to one short of the most that can be entered.
+type Units = Int where 1 <= it <= 999_999_999_999_998
+data Term { power: Power, was: Units, now: Units }
+type Terms = List<Term> where 1 <= it.size <= 8
+
+fn compare_terms(coefficient: Coefficient, terms: [Term]) -> Comparison {
+  var powers = Map<Name, Power>(), before = Settings(), after = Settings()
+  for n, term in terms {
+    powers["s{n}"] = term.power
+    before["s{n}"] = samples.value("{term.was}e-6")
+    after["s{n}"] = samples.value("{term.now}e-6")
+  }
+
+  Formula { coefficient, powers }.compare(before, after)
+}
+
+test "under any formula, one millionth moves the score the way that its power says" (
+  coefficient: Coefficient,
+  terms: Terms,
+) {
+  for moved, term in terms {
+    var nudged = terms.map(other => Term { ..other, now: other.was })
+    nudged[moved].now = if term.was > 1 { term.was - 1 } else { 2 }
+    growth = (nudged[moved].now - term.was) * term.power
+    expected: Trend = if growth > 0 { :increase } else if growth < 0 { :decrease } else { :same }
+    expect compare_terms(coefficient, nudged).trend == expected
+  }
+}
+
+// Logarithms don't overflow, and lose less than 1e-9 here.
+fn is_near(shown: F64?, logarithm: F64) -> Bool {
+  shown is some(number) and (number.ln() - logarithm).abs() < 1e-9
+}
+
+test "under any formula, the figures and the trend agree with logarithms" (
+  coefficient: Coefficient,
+  terms: Terms,
+) {
+  var was = (F64(coefficient.amount.units) / 1e6).ln(), now = was
+  for term in terms {
+    was += F64(term.power) * (F64(term.was) / 1e6).ln()
+    now += F64(term.power) * (F64(term.now) / 1e6).ln()
+  }
+
+  found = compare_terms(coefficient, terms)
+  if (now - was).abs() > 1e-9 {
+    expect found.trend == if now > was { :increase } else { :decrease }
+  }
+
+  // Beyond e^700, a figure may not fit in a float.
+  for (shown, logarithm) in [(found.before, was), (found.after, now), (found.ratio, now - was)] {
+    if logarithm.abs() < 700.0 { expect is_near(shown, logarithm) }
+  }
+}
+
 test "the most extreme formula still gives a trend" {
   var powers = Map<Name, Power>(), tiny = Settings(), huge = Settings()
   for name in ["a", "b", "c", "d", "e", "f", "g", "h"] {

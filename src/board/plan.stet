@@ -1,6 +1,7 @@
 // A proposed change, and what it means for each scanner.
 import json { Json }
 import ./derivation { Move, Outcome, Ruling, Rulings }
+import ./exact
 import ./exposure { Comparison, Formula }
 import ./limits { Limits }
 import ./recipe { Installed, Recipe }
@@ -104,7 +105,28 @@ pub fn Plan.with_ruling(self, setting: Name, ruling: Ruling, move: Move, limits:
 // An affected scanner is one that a service manager has to confirm.
 pub fn Plan.is_affected(self) -> Bool { @is_in_doubt or @outcome.settings != @before.settings }
 
+// Whether the scanner has the recipe both before and after the change.
+spec fn Plan.keeps_recipe(self) -> Bool {
+  not @is_dropped and not (@before.settings.is_empty() and @before.variations.is_empty())
+}
+
+// Whether its score rises, by any amount at all.
+pub spec fn Plan.raises_score(self, formula: Formula) -> Bool {
+  @keeps_recipe() and exact.trend(formula, @before.settings, @outcome.settings) == :increase
+}
+
+// Whether its score might rise, though nobody can work out that it does.
+pub spec fn Plan.may_raise_score(self, formula: Formula) -> Bool {
+  if @is_in_doubt { return not @is_dropped and not @raises_score(formula) }
+  @keeps_recipe()
+    and @before.settings != @outcome.settings
+    and exact.trend(formula, @before.settings, @outcome.settings) is none
+}
+
 pub fn Plan.exposure(self, formula: Formula) -> Comparison {
+  claim (result.trend is :increase) == @raises_score(formula)
+  claim (result.trend is :unknown) == @may_raise_score(formula)
+
   // A master is never empty, so a scanner that has the recipe has a setting or a variation.
   is_new = @before.settings.is_empty() and @before.variations.is_empty()
   comparison = formula.compare(

@@ -83,6 +83,34 @@ pub Clash is Json { writes_null = true }
 pub data Flag { setting: Name, value: Value, problem: Misfit }
 
 pub fn view(id: Str, change: Change) -> ChangeView {
+  // Each list of highlights has all the scanners that it's about, and no others.
+  claim every scanner: Name {
+    result.highlights.exposure_increases.has(scanner)
+      == (change.plans.get(scanner) is some(plan) and plan.raises_score(change.formula))
+  }
+
+  claim every scanner: Name {
+    result.highlights.exposure_unknown.has(scanner)
+      == (change.plans.get(scanner) is some(plan) and plan.may_raise_score(change.formula))
+  }
+
+  claim every scanner: Name {
+    result.highlights.clashes.has(scanner)
+      == (change.plans.get(scanner) is some(plan) and not plan.outcome.clashes.is_empty())
+  }
+
+  claim every scanner: Name {
+    result.highlights.flags.has(scanner)
+      == (change.plans.get(scanner) is some(plan) and not plan.outcome.flags.is_empty())
+  }
+
+  // The reviewers are shown the very settings that will be installed.
+  claim every scanner: Name {
+    result.scanners.get(scanner)?.settings == change.plans.get(scanner)?.outcome.settings
+  }
+
+  claim result.revision == change.revision
+
   var scanners = Map<Name, PlanView>(), highlights = Highlights {}
   for scanner, plan in change.plans {
     report = change.reports.get(scanner)
