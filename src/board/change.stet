@@ -37,6 +37,52 @@ pub type Change {
     }
   }
 
+  // None appears without a ruling either, and each ruling is carried out.
+  claim every _, plan in @plans {
+    every setting, _ in plan.outcome.variations {
+      plan.rulings.has(setting) or plan.before.variations.has(setting)
+    }
+  }
+
+  claim every _, plan in @plans {
+    every setting, ruling in plan.rulings {
+      ruling.is_obeyed(plan.before.variations.get(setting), plan.outcome.variations.get(setting))
+    }
+  }
+
+  // A scanner gets each of its variations, and every other setting of the master's. One that's
+  // dropped gets nothing.
+  claim every _, plan in @plans {
+    if plan.is_dropped { plan.outcome.settings.is_empty() }
+  }
+  claim every _, plan in @plans {
+    every setting, variation in plan.outcome.variations {
+      plan.is_dropped or plan.outcome.settings.get(setting) == variation.value
+    }
+  }
+
+  // allow(slow-guard): a change has at most 100 scanners and 100 settings.
+  claim every _, plan in @plans {
+    every setting, _ in @new_master {
+      plan.is_dropped or plan.outcome.settings.has(setting) or plan.outcome.variations.has(setting)
+    }
+  }
+
+  // A variation clashes just when its scanner is dropped, or the master changes beneath it and
+  // nobody has ruled. Nothing else clashes.
+  claim every _, plan in @plans {
+    every setting, _ in plan.outcome.variations {
+      plan.outcome.clashes.has(setting)
+        == (plan.is_dropped
+          or (not plan.rulings.has(setting)
+            and @old_master.get(setting) != @new_master.get(setting)))
+    }
+  }
+
+  claim every _, plan in @plans {
+    every setting in plan.outcome.clashes { plan.outcome.variations.has(setting) }
+  }
+
   // No scanner is given a value that nobody asked for, such as a rounded one.
   claim every _, plan in @plans {
     every setting, value in plan.outcome.settings {
@@ -47,8 +93,9 @@ pub type Change {
     }
   }
 
-  // It takes both reviewers to approve a change.
+  // It takes both reviewers to approve a change, and then it's no longer in review.
   claim if @status is :approved | :complete { @radiologist is not none and @physicist is not none }
+  claim if @status is :in_review | :withdrawn { @radiologist is none or @physicist is none }
   claim if @radiologist is some(signed) { signed.job is :radiologist }
   claim if @physicist is some(signed) { signed.job is :physicist }
 
@@ -79,6 +126,25 @@ pub type Change {
 
   // No report from before the approval counts.
   claim if @status is :in_review { @reports.is_empty() }
+
+  // What was proposed, and what it starts from, never change.
+  claim every method {
+    @recipe == old @recipe
+      and identical(@proposal, old @proposal)
+      and @proposed == old @proposed
+      and identical(@old_master, old @old_master)
+      and identical(@new_master, old @new_master)
+  }
+
+  claim every method {
+    every scanner: Name {
+      match ((old @plans).get(scanner), @plans.get(scanner)) {
+        (some(was), some(now)) =>
+          identical(now.before, was.before) and now.is_dropped == was.is_dropped
+        (was, now) => was is none and now is none
+      }
+    }
+  }
 
   // If what was reviewed changes, the review starts again.
   claim every method {

@@ -16,6 +16,19 @@ pub type Decision = keep_local | follow_master | use_value(Value) | leave_out
 pub data Ruling { decision: Decision, reason: Reason, ruled: Signature }
 pub type Rulings = Map<Name, Ruling>
 
+// Whether a setting's variation is what the ruling says, given the one that it had before.
+pub spec fn Ruling.is_obeyed(self, before: Variation?, after: Variation?) -> Bool {
+  match (@decision, after) {
+    (:keep_local, _) => after == before
+    (:follow_master, none) => true
+    (:use_value(value), some(made)) =>
+      made.value == value and made.reason == @reason and made.ruled == @ruled
+    (:leave_out, some(made)) =>
+      made.value is none and made.reason == @reason and made.ruled == @ruled
+    else => false
+  }
+}
+
 // How the master changes. `to` is none for a scanner that's to stop running the recipe.
 pub data Move { from: read Settings, to: read Settings? }
 
@@ -48,6 +61,11 @@ pub fn derive(move: Move, variations: Variations, rulings: Rulings, limits: Limi
   // Without a ruling, a variation stays as it is, and none appears.
   claim every setting: Name {
     if not rulings.has(setting) { result.variations.get(setting) == variations.get(setting) }
+  }
+
+  // With one, it's just what was decided.
+  claim every setting, ruling in rulings {
+    ruling.is_obeyed(variations.get(setting), result.variations.get(setting))
   }
 
   // A variation clashes just when the master changes beneath it, and nobody has ruled.
