@@ -174,19 +174,61 @@ pub fn Change.propose(
     }
   }
 
+  // A valid proposal is accepted, and no other.
+  claim succeeds
+    == (proposal.suits(recipe) and every scanner: Name {
+      if proposal.involved(recipe).has(scanner) { limits_of(scanner) is not none }
+    })
+
+  // The change is just what was proposed, and nobody has ruled on it or approved it.
   claim if succeeds {
-    every scanner in recipe.in_doubt { result.plans.get(scanner)?.is_in_doubt == true }
+    result.recipe == recipe_id
+      and identical(result.proposal, proposal)
+      and result.proposed == proposed
+      and identical(result.formula, formula)
+      and identical(result.old_master, recipe.master)
+      and result.status is :in_review
+      and result.radiologist is none
+      and result.physicist is none
+  }
+
+  claim if succeeds {
+    every setting: Name {
+      result.new_master.get(setting)
+        == if proposal.remove.has(setting) {
+          none
+        } else {
+          proposal.set.get(setting) else recipe.master.get(setting)
+        }
+    }
+  }
+
+  claim if succeeds {
+    every scanner: Name {
+      result.plans.has(scanner) == proposal.involved(recipe).has(scanner)
+    }
+  }
+
+  claim if succeeds {
+    every scanner, plan in result.plans {
+      plan.is_first(recipe, proposal, scanner)
+        and limits_of(scanner) is some(limits)
+        and plan.is_flagged_by(limits)
+    }
   }
 
   new_master = proposal.new_master(recipe.master)
   var plans = Map<Name, Plan>()
   scanners = proposal.scanners(recipe)
   for scanner in scanners {
-    invariant every done in scanners {
-      _rest.has(done)
-        or (plans.get(done) is some(plan)
-          and plan.is_in_doubt == recipe.in_doubt.has(done)
-          and identical(plan.before, recipe.scanners.get(done) else Installed {}))
+    invariant every done: Name {
+      plans.has(done) == (scanners.has(done) and not _rest.has(done))
+    }
+
+    invariant every done, plan in plans {
+      plan.is_first(recipe, proposal, done)
+        and limits_of(done) is some(known)
+        and plan.is_flagged_by(known)
     }
 
     limits = limits_of(scanner) else fail Refusal.unknown_scanner

@@ -3,7 +3,7 @@ import json { Json }
 import ./derivation { Move, Outcome, Ruling, Rulings }
 import ./exact
 import ./exposure { Comparison, Formula }
-import ./limits { Limits }
+import ./limits { Limits, supports }
 import ./recipe { Installed, Recipe }
 import ./refusal { Refusal }
 import ./values { Name, Reason, Settings }
@@ -22,8 +22,46 @@ pub data Proposal is Json {
   drop_scanners: List<Name> = [],
 }
 
+// Whether the proposal makes sense for the recipe, and keeps it within the limits on its size.
+pub spec fn Proposal.suits(self, recipe: Recipe) -> Bool {
+  @suits_master(recipe.master) and @suits_scanners(recipe)
+}
+
+spec fn Proposal.suits_master(self, master: Settings) -> Bool {
+  1 <= @settings_left(master).size() <= 100
+    and every setting in @remove { master.has(setting) and not @set.has(setting) }
+}
+
+spec fn Proposal.settings_left(self, master: Settings) -> SpecSet<Name> {
+  SpecSet.of(master.keys()).difference(SpecSet.of(@remove)).union(SpecSet.of(@set.keys()))
+}
+
+spec fn Proposal.suits_scanners(self, recipe: Recipe) -> Bool {
+  @involved(recipe).size() <= 100
+    and (every scanner in @add_scanners { not recipe.scanners.has(scanner) })
+    and (every scanner in @drop_scanners { recipe.scanners.has(scanner) })
+}
+
+// The scanners that a change has to have a plan for.
+pub spec fn Proposal.involved(self, recipe: Recipe) -> SpecSet<Name> {
+  SpecSet.of(recipe.scanners.keys())
+    .union(SpecSet.of(recipe.in_doubt.keys()))
+    .union(SpecSet.of(@add_scanners))
+}
+
+proof fn same_size(names: [Name], set: SpecSet<Name>) {
+  require names.all_distinct(name => name)
+  require every name in names { set.has(name) }
+  require every name in set.keys() { names.has(name) }
+  claim names.size == set.size()
+
+  pigeonhole(names, name => name, set.keys())
+  pigeonhole(set.keys(), name => name, names)
+}
+
 // Returns the master as it would be after this proposal.
 pub fn Proposal.new_master(self, master: Settings) -> Settings {
+  claim succeeds == @suits_master(master)
   claim if succeeds {
     every setting: Name {
       result.get(setting)
@@ -35,7 +73,22 @@ pub fn Proposal.new_master(self, master: Settings) -> Settings {
   if not @remove.all(setting => master.has(setting)) { fail Refusal.unknown_setting }
 
   var edited = master.filter((setting, _) => not @remove.has(setting))
-  for setting, value in @set { edited[setting] = value }
+  for setting, value in @set {
+    invariant every name: Name {
+      edited.get(name)
+        == if @set.has(name) and not _rest.has(name) {
+          @set.get(name)
+        } else if @remove.has(name) {
+          none
+        } else {
+          master.get(name)
+        }
+    }
+
+    edited[setting] = value
+  }
+
+  proof same_size(edited.keys(), @settings_left(master))
   if edited.is_empty() { fail Refusal.no_settings }
   if edited.size > max_settings { fail Refusal.too_many_settings }
   edited
@@ -43,11 +96,10 @@ pub fn Proposal.new_master(self, master: Settings) -> Settings {
 
 // Returns every scanner that the proposal has to be worked out for.
 pub fn Proposal.scanners(self, recipe: Recipe) -> Set<Name> {
+  claim succeeds == @suits_scanners(recipe)
   claim if succeeds {
-    every scanner, _ in recipe.scanners { result.has(scanner) }
+    every scanner: Name { result.has(scanner) == @involved(recipe).has(scanner) }
   }
-
-  claim if succeeds { result.has_all(recipe.in_doubt) }
 
   if @add_scanners.any(scanner => recipe.scanners.has(scanner)) { fail Refusal.already_runs_recipe }
   if not @drop_scanners.all(scanner => recipe.scanners.has(scanner)) { fail Refusal.not_in_recipe }
@@ -55,6 +107,8 @@ pub fn Proposal.scanners(self, recipe: Recipe) -> Set<Name> {
   var scanners = Set.of(recipe.scanners.keys())
   scanners.add_all(recipe.in_doubt)
   scanners.extend(@add_scanners)
+  prove every scanner: Name { scanners.has(scanner) == @involved(recipe).has(scanner) }
+  proof same_size(scanners.keys(), @involved(recipe))
   if scanners.size > max_scanners { fail Refusal.too_many_scanners }
   scanners
 }
@@ -71,6 +125,31 @@ pub data Plan {
   is_dropped: Bool,
   rulings: Rulings,
   outcome: Outcome,
+}
+
+// Whether this is the scanner's plan as the proposal leaves it, before any ruling.
+pub spec fn Plan.is_first(self, recipe: Recipe, proposal: Proposal, scanner: Name) -> Bool {
+  is_kept = if recipe.scanners.has(scanner) {
+    not proposal.drop_scanners.has(scanner)
+  } else {
+    proposal.add_scanners.has(scanner)
+  }
+
+  @rulings.is_empty()
+    and @is_in_doubt == recipe.in_doubt.has(scanner)
+    and @is_dropped == not is_kept
+    and match recipe.scanners.get(scanner) {
+      some(installed) => identical(@before, installed)
+      none => @before.settings.is_empty() and @before.variations.is_empty()
+    }
+}
+
+// Whether what these limits don't allow is flagged, and nothing else is.
+pub spec fn Plan.is_flagged_by(self, limits: Limits) -> Bool {
+  every setting: Name {
+    @outcome.flags.has(setting)
+      == (@outcome.settings.get(setting) is some(value) and not supports(limits, setting, value))
+  }
 }
 
 pub fn Plan.new(
