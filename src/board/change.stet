@@ -1,7 +1,7 @@
 // A change to one recipe, from its proposal to its end. Only this module can edit one.
 import json { Json }
 import server/store
-import ./derivation { Move, Ruling }
+import ./derivation { Move, Outcome, Ruling }
 import ./exposure { Formula }
 import ./limits { Limits }
 import ./plan { Plan, Proposal }
@@ -146,6 +146,11 @@ pub type Change {
     }
   }
 
+  // Nothing alters a change that has ended.
+  claim every method {
+    old @status is :in_review | :approved or identical(self, old self)
+  }
+
   // If what was reviewed changes, the review starts again.
   claim every method {
     (identical(@plans, old @plans) and identical(@formula, old @formula))
@@ -257,6 +262,27 @@ fn Change.move_for(self, plan: Plan) -> Move {
 
 // `limits` are the scanner's.
 pub fn Change.rule(edit self, scanner: Name, setting: Name, ruling: Ruling, limits: Limits) {
+  claim succeeds
+    == (old @status is :in_review
+      and (old @plans).get(scanner) is some(plan)
+      and plan.admits(setting, ruling.decision))
+  claim if fails { identical(self, old self) }
+
+  // It records just this ruling, on just this scanner, and the review starts again.
+  claim if succeeds {
+    @plans.get(scanner) is some(plan) and plan.is_flagged_by(limits) and every name: Name {
+      plan.rulings.get(name)
+        == if name == setting { some(ruling) } else { (old @plans)[scanner].rulings.get(name) }
+    }
+  }
+
+  claim every other: Name {
+    other == scanner or identical(@plans.get(other), (old @plans).get(other))
+  }
+
+  claim identical(@formula, old @formula)
+  claim if succeeds { @is_restart_of(old self) }
+
   if @status is not :in_review { fail Refusal.not_in_review }
   plan = @plans.get(scanner) else fail Refusal.not_in_change
   ruled = plan.with_ruling(setting, ruling, @move_for(plan), limits)
@@ -264,31 +290,77 @@ pub fn Change.rule(edit self, scanner: Name, setting: Name, ruling: Ruling, limi
   @plans[scanner] = ruled
 }
 
-// Works a scanner's plan out again under new limits. If that alters it, even an approved change
+// Works a scanner's flags out again under new limits. If that alters them, even an approved change
 // goes back to review, and this returns true.
 pub fn Change.apply_limits(edit self, scanner: Name, limits: Limits) -> Bool {
+  claim if old @status is :in_review | :approved and @plans.get(scanner) is some(plan) {
+    plan.is_flagged_by(limits)
+  }
+
+  claim if result { @is_restart_of(old self) } else { identical(self, old self) }
+
+  // Limits alter only this scanner's flags. They never alter a value, a ruling or the formula.
+  claim every id, plan in @plans {
+    (old @plans).get(id) is some(was)
+      and identical(plan.rulings, was.rulings)
+      and identical(plan.outcome, Outcome { ..was.outcome, flags: plan.outcome.flags })
+      and (id == scanner or identical(plan.outcome.flags, was.outcome.flags))
+  }
+
+  claim identical(@formula, old @formula)
+
   if not @is_open() { return false }
   plan = @plans.get(scanner) else return false
-  outcome = derivation.derive(@move_for(plan), plan.before.variations, plan.rulings, limits)
-  if outcome == plan.outcome { return false }
+  flags = derivation.flag(plan.outcome.settings, limits)
+  if flags == plan.outcome.flags { return false }
 
   in_doubt = @scanners_in_doubt()
   @restart_review()
-  @plans[scanner].outcome = outcome
-  for id in in_doubt { @plans[id].is_in_doubt = true }
+  @plans[scanner].outcome.flags = flags
+  spec flagged = @plans
+  for id in in_doubt {
+    invariant every name: Name {
+      identical(@plans.get(name), match flagged.get(name) {
+        some(was) if in_doubt.has(name) and not _rest.has(name) =>
+          some(Plan { ..was, is_in_doubt: true })
+        was => was
+      })
+    }
+
+    @plans[id].is_in_doubt = true
+  }
+
   true
 }
 
 // A change that's in review is judged by the latest formula, and one that's been approved keeps the
 // formula that its reviewers saw. Returns true if this alters the change.
 pub fn Change.apply_formula(edit self, formula: Formula) -> Bool {
+  claim result == (old @status is :in_review and old @formula != formula)
+  claim if result {
+    identical(@formula, formula) and @is_restart_of(old self)
+  } else {
+    identical(self, old self)
+  }
+
+  claim identical(@plans, old @plans)
+
   if @status is not :in_review or formula == @formula { return false }
   @restart_review()
   @formula = formula
   true
 }
 
+spec fn Change.is_restart_of(self, earlier: Change) -> Bool {
+  @status is :in_review
+    and @radiologist is none
+    and @physicist is none
+    and @revision == earlier.revision + 1
+}
+
 fn Change.restart_review(edit self) {
+  proved require @status is :in_review | :approved
+
   @status = :in_review
   @revision += 1
   @radiologist = none
@@ -298,7 +370,27 @@ fn Change.restart_review(edit self) {
 
 // `revision` is the one that the reviewer read.
 pub fn Change.approve(edit self, revision: Int, signed: Signature) {
-  claim if succeeds { revision == @revision }
+  // Each reviewer can approve the latest revision once, as soon as it has no clash or flag.
+  claim succeeds
+    == (old @status is :in_review
+      and revision == old @revision
+      and ((signed.job is :radiologist and old @radiologist is none)
+        or (signed.job is :physicist and old @physicist is none))
+      and every _, plan in old @plans {
+        plan.outcome.clashes.is_empty() and plan.outcome.flags.is_empty()
+      })
+
+  claim if fails { identical(self, old self) }
+
+  // It adds their own approval, and alters nothing else but the status.
+  claim if succeeds {
+    @status is :in_review | :approved | :complete
+      and if signed.job is :radiologist {
+        identical(self, Change { ..old self, status: @status, radiologist: signed })
+      } else {
+        identical(self, Change { ..old self, status: @status, physicist: signed })
+      }
+  }
 
   if @status is not :in_review { fail Refusal.not_in_review }
   if revision != @revision { fail Refusal.stale_revision }
@@ -318,7 +410,21 @@ pub fn Change.approve(edit self, revision: Int, signed: Signature) {
 
 // A report that doesn't match is kept too, since it says what the scanner is really running.
 pub fn Change.report(edit self, scanner: Name, take report: Report) {
-  claim if succeeds { @reports.get(scanner) == old report }
+  // Any report on a scanner that has to be confirmed is accepted, and replaces just its last one.
+  claim succeeds
+    == (old @status is :approved
+      and (old @plans).get(scanner) is some(plan)
+      and (plan.outcome.settings != plan.before.settings or plan.is_in_doubt))
+  claim if fails { identical(self, old self) }
+  claim if succeeds {
+    @reports.get(scanner) == old report and @status is :approved | :complete
+  }
+
+  claim every other: Name {
+    other == scanner or identical(@reports.get(other), (old @reports).get(other))
+  }
+
+  claim identical(self, Change { ..old self, status: @status, reports: @reports })
 
   if @status is not :approved { fail Refusal.not_approved }
   plan = @plans.get(scanner) else fail Refusal.not_in_change
@@ -343,11 +449,23 @@ fn status_once_approved(plans: Map<Name, Plan>, reports: Map<Name, Report>) -> S
 
 // A reviewer may also stop a change that's being installed.
 pub fn Change.reject(edit self) {
+  claim succeeds == (old @status is :in_review | :approved)
+  claim identical(self, Change {
+    ..old self,
+    status: if succeeds { :rejected } else { old @status },
+  })
+
   if not @is_open() { fail Refusal.already_ended }
   @status = :rejected
 }
 
 pub fn Change.withdraw(edit self, signed: Signature) {
+  claim succeeds == (old @status is :in_review and signed.by == @proposed.by)
+  claim identical(self, Change {
+    ..old self,
+    status: if succeeds { :withdrawn } else { old @status },
+  })
+
   if signed.by != @proposed.by { fail Refusal.not_the_proposer }
   if @status is not :in_review { fail Refusal.not_in_review }
   @status = :withdrawn

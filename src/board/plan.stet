@@ -1,6 +1,6 @@
 // A proposed change, and what it means for each scanner.
 import json { Json }
-import ./derivation { Move, Outcome, Ruling, Rulings }
+import ./derivation { Decision, Move, Outcome, Ruling, Rulings }
 import ./exact
 import ./exposure { Comparison, Formula }
 import ./limits { Limits, supports }
@@ -163,8 +163,28 @@ pub fn Plan.new(
   Plan { before, is_in_doubt, is_dropped: move.to is none, rulings, outcome }
 }
 
+// Whether a ruling has something to decide, and leaves the scanner with at most 100 variations.
+pub spec fn Plan.admits(self, setting: Name, decision: Decision) -> Bool {
+  others = SpecSet.of(@outcome.variations.keys()).without(setting).size()
+  match decision {
+    :keep_local => @before.variations.has(setting) and others < 100
+    :follow_master => (@before.variations.has(setting) or @rulings.has(setting)) and others <= 100
+    :use_value(_) | :leave_out => others < 100
+  }
+}
+
 // Returns the plan with one more ruling, which replaces any earlier one on that setting.
 pub fn Plan.with_ruling(self, setting: Name, ruling: Ruling, move: Move, limits: Limits) -> Plan {
+  proved require every name: Name {
+    match @rulings.get(name) {
+      some(earlier) =>
+        earlier.is_obeyed(@before.variations.get(name), @outcome.variations.get(name))
+      none => @outcome.variations.get(name) == @before.variations.get(name)
+    }
+  }
+
+  claim succeeds == @admits(setting, ruling.decision)
+
   // Without this test, a mistyped setting would be accepted and settle nothing.
   has_subject = match ruling.decision {
     :keep_local => @before.variations.has(setting)
@@ -177,6 +197,10 @@ pub fn Plan.with_ruling(self, setting: Name, ruling: Ruling, move: Move, limits:
   var rulings = copy @rulings
   rulings[setting] = ruling
   ruled = Plan(@before, @is_in_doubt, move, rulings, limits)
+  spec others = SpecSet.of(@outcome.variations.keys()).without(setting)
+  spec left = if ruling.decision is :follow_master { others } else { others.with_key(setting) }
+  prove every name: Name { ruled.outcome.variations.has(name) == left.has(name) }
+  proof same_size(ruled.outcome.variations.keys(), left)
   if ruled.outcome.variations.size > max_variations { fail Refusal.too_many_variations }
   ruled
 }
