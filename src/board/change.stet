@@ -124,8 +124,12 @@ pub type Change {
     }
   }
 
-  // No report from before the approval counts.
-  claim if @status is :in_review { @reports.is_empty() }
+  // No report from before the approval counts, and only a scanner that has to be confirmed has one.
+  claim if @radiologist is none or @physicist is none { @reports.is_empty() }
+  claim every scanner, _ in @reports {
+    @plans.get(scanner) is some(plan)
+      and (plan.outcome.settings != plan.before.settings or plan.is_in_doubt)
+  }
 
   // What was proposed, and what it starts from, never change.
   claim every method {
@@ -143,6 +147,13 @@ pub type Change {
           identical(now.before, was.before) and now.is_dropped == was.is_dropped
         (was, now) => was is none and now is none
       }
+    }
+  }
+
+  // However a change is stopped or sent back, only completing it takes a scanner out of doubt.
+  claim every method {
+    every scanner: Name {
+      if (old self).doubts(scanner) { @doubts(scanner) or @status is :complete }
     }
   }
 
@@ -281,6 +292,7 @@ pub fn Change.rule(edit self, scanner: Name, setting: Name, ruling: Ruling, limi
   }
 
   claim identical(@formula, old @formula)
+  claim every id: Name { @doubts(id) == (old self).doubts(id) }
   claim if succeeds { @is_restart_of(old self) }
 
   if @status is not :in_review { fail Refusal.not_in_review }
@@ -298,6 +310,7 @@ pub fn Change.apply_limits(edit self, scanner: Name, limits: Limits) -> Bool {
   }
 
   claim if result { @is_restart_of(old self) } else { identical(self, old self) }
+  claim every id: Name { @doubts(id) == (old self).doubts(id) }
 
   // Limits alter only this scanner's flags. They never alter a value, a ruling or the formula.
   claim every id, plan in @plans {
@@ -314,22 +327,8 @@ pub fn Change.apply_limits(edit self, scanner: Name, limits: Limits) -> Bool {
   flags = derivation.flag(plan.outcome.settings, limits)
   if flags == plan.outcome.flags { return false }
 
-  in_doubt = @scanners_in_doubt()
   @restart_review()
   @plans[scanner].outcome.flags = flags
-  spec flagged = @plans
-  for id in in_doubt {
-    invariant every name: Name {
-      identical(@plans.get(name), match flagged.get(name) {
-        some(was) if in_doubt.has(name) and not _rest.has(name) =>
-          some(Plan { ..was, is_in_doubt: true })
-        was => was
-      })
-    }
-
-    @plans[id].is_in_doubt = true
-  }
-
   true
 }
 
@@ -360,6 +359,28 @@ spec fn Change.is_restart_of(self, earlier: Change) -> Bool {
 
 fn Change.restart_review(edit self) {
   proved require @status is :in_review | :approved
+  claim identical(self, Change {
+    ..old self,
+    plans: @plans,
+    status: :in_review,
+    revision: old @revision + 1,
+    radiologist: none,
+    physicist: none,
+    reports: @reports,
+  })
+
+  claim if old @status is :in_review { identical(@plans, old @plans) }
+  claim every scanner: Name {
+    identical(@plans.get(scanner), match (old @plans).get(scanner) {
+      some(was) => some(Plan { ..was, is_in_doubt: (old self).doubts(scanner) })
+      none => none
+    })
+  }
+
+  // An approved change may have been installed already.
+  if @status is :approved {
+    for _, edit plan in @plans { plan.is_in_doubt = plan.is_affected() }
+  }
 
   @status = :in_review
   @revision += 1
@@ -471,9 +492,23 @@ pub fn Change.withdraw(edit self, signed: Signature) {
   @status = :withdrawn
 }
 
-// Returns the scanners that may not be running what the recipe says. Once a change is approved,
-// that's every affected one, since a service manager may have installed it and not yet reported.
+// Whether a scanner may not be running what the recipe says. Once a change is approved, that's
+// every one that it alters, since a service manager may have installed it and not yet reported.
+pub spec fn Change.doubts(self, scanner: Name) -> Bool {
+  plan = @plans.get(scanner) else return false
+  is_altered = plan.outcome.settings != plan.before.settings
+  match @status {
+    :complete => false
+    :approved => plan.is_in_doubt or is_altered
+    :in_review | :withdrawn => plan.is_in_doubt
+    :rejected =>
+      plan.is_in_doubt or (is_altered and @radiologist is not none and @physicist is not none)
+  }
+}
+
 pub fn Change.scanners_in_doubt(self) -> Set<Name> {
+  claim every scanner: Name { result.has(scanner) == @doubts(scanner) }
+
   if @status is :complete { return Set() }
   was_approved = @radiologist is not none and @physicist is not none
   var in_doubt = Set<Name>()
@@ -499,6 +534,22 @@ pub fn Change.apply_to(self, edit recipe: Recipe) {
     recipe.master == old recipe.master and recipe.scanners == old recipe.scanners
   }
 
+  claim every scanner: Name { recipe.in_doubt.has(scanner) == @doubts(scanner) }
+  claim recipe.version == old recipe.version + if @status is :complete { 1 } else { 0 }
+  claim recipe.name == old recipe.name and recipe.formula == old recipe.formula
+
+  // The recipe never vouches for settings that a scanner was last reported not to be running.
+  claim if @status is :complete {
+    every scanner, report in @reports {
+      match recipe.scanners.get(scanner) {
+        some(installed) => report.settings == installed.settings
+        none => report.settings.is_empty()
+      }
+    }
+  } else {
+    every scanner, _ in @reports { recipe.in_doubt.has(scanner) }
+  }
+
   recipe.in_doubt = @scanners_in_doubt()
   if @status is not :complete { return }
 
@@ -510,6 +561,13 @@ pub fn Change.apply_to(self, edit recipe: Recipe) {
     recipe.scanners[scanner] = Installed {
       settings: copy plan.outcome.settings,
       variations: copy plan.outcome.variations,
+    }
+  }
+
+  prove every scanner, plan in @plans {
+    match recipe.scanners.get(scanner) {
+      some(installed) => identical(installed.settings, plan.outcome.settings)
+      none => plan.is_dropped
     }
   }
 }
