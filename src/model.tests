@@ -3,6 +3,7 @@
 import server/saved_state
 import ./board/change { Change, Report, Status }
 import ./board/derivation { Decision }
+import ./board/history { Act, Ended, Reported, Ruled }
 import ./board/plan { Proposal }
 import ./board/recipe { Installed, Recipe }
 import ./board/refusal { Refusal }
@@ -224,7 +225,7 @@ fn State.apply(edit self, step: Step, model: Model, job: Job) {
 
   id = "{@changes.size()}"
   var change = @changes.get(id) else fail Refusal.already_ended
-  match step {
+  act: Act = match step {
     :rule(scanner, setting, verdict) => {
       decision: Decision = match verdict {
         :keep => :keep_local
@@ -233,22 +234,32 @@ fn State.apply(edit self, step: Step, model: Model, job: Job) {
         :local(level) => :use_value(value("{level}"))
       }
 
-      change.rule(
-        scanner_ids[scanner],
-        setting_names[setting],
-        ruling(decision),
-        @limits_of(scanner_ids[scanner]),
-      )
+      ruled = Ruled {
+        scanner: scanner_ids[scanner],
+        setting: setting_names[setting],
+        decision,
+        reason: ruling(decision).reason,
+      }
+
+      change.rule(ruled.scanner, ruled.setting, ruling(decision), @limits_of(ruled.scanner))
+      :ruled(ruled)
     }
-    :approve(_) => change.approve(change.revision, signed(job))
-    :report(scanner) | :fumble(scanner) => change.report(scanner_ids[scanner], Report {
-      settings: as_settings(model.machines[scanner].real),
-      signed: signed(job),
-    })
-    else => change.reject()
+    :approve(_) => {
+      change.approve(change.revision, signed(job))
+      :approved
+    }
+    :report(scanner) | :fumble(scanner) => {
+      entered = as_settings(model.machines[scanner].real)
+      change.report(scanner_ids[scanner], Report { settings: entered, signed: signed(job) })
+      :reported(Reported { scanner: scanner_ids[scanner], settings: entered })
+    }
+    else => {
+      change.reject()
+      :rejected(Ended { reason: "r" })
+    }
   }
 
-  @save_change(id, change, :approved, signed(job))
+  @save_change(id, change, act, signed(job))
 }
 
 table job_for(step: Step) -> Job {

@@ -3,8 +3,10 @@
 import server/saved_state { Tx }
 import ./board/change { Change }
 import ./board/derivation
+import ./board/history { Act, Event }
 import ./board/plan { Plan }
 import ./board/recipe { Installed, Recipe }
+import ./board/staff { Job }
 import ./board/values { Name }
 import ./state { admin_role, State }
 
@@ -19,7 +21,7 @@ pub fn guard(before: State, after: State, edit tx: Tx) {
 }
 
 fn guard_jobs(before: State, after: State, edit tx: Tx) {
-  State { people, scanners, formulas, changes, .. } = after
+  State { people, scanners, formulas, changes, history, .. } = after
   caller = before.people.get(tx.user_id)?.sign(tx.now)
 
   added_by_admin =
@@ -46,6 +48,22 @@ fn guard_jobs(before: State, after: State, edit tx: Tx) {
     signed => signed is none or signed == caller,
   )
   tx.guard_rule("a reviewer gives their own approval", by_radiologist and by_physicist)
+
+  by_caller = history.all_changes(before.history, (_, _, now) => {
+    event = now else return true
+    event.signed == caller and is_job_of(event.signed.job, event.act)
+  })
+
+  tx.guard_rule("an event names the caller, whose job it was", by_caller)
+}
+
+// This is written apart from access.stet, so that one slip can't open both.
+table is_job_of(job: Job, act: Act) -> Bool {
+  :technologist              | :proposed or :withdrawn(_)             => true
+  :radiologist or :physicist | :ruled(_) or :approved or :rejected(_) => true
+  :physicist                 | :limits_changed(_) or :formula_changed => true
+  :service_manager           | :reported(_)                           => true
+  _                          | _                                      => false
 }
 
 fn guard_record(before: State, after: State, edit tx: Tx) {
@@ -60,6 +78,20 @@ fn guard_record(before: State, after: State, edit tx: Tx) {
 
   stays_ended = changes.all_old_rows(before.changes, change => change.is_open())
   tx.guard_rule("a change that has ended is never edited", stays_ended)
+
+  is_true = history.all_changes(before.history, ((id, position), _, now) => {
+    event = now else return true
+    position == before.history.count_under(id) and describes(event, id, before, after)
+  })
+
+  tx.guard_rule("a new event comes last, and says just what was done", is_true)
+}
+
+// This reads the rows in place, as a change can take megabytes.
+fn describes(event: Event, id: Str, before: State, after: State) -> Bool {
+  after.changes.read(id, now => {
+    before.changes.read(id, was => event.describes(was, now)) else event.describes(none, now)
+  }) == true
 }
 
 // This rule could be broken by saving a change, or by narrowing a scanner's limits.

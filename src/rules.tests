@@ -1,7 +1,8 @@
 // These tests break each rule on purpose. The routes never do, so nothing else
 // would notice if a rule were weakened.
+import ./board/history { Ended, LimitsChanged, Reported, Ruled }
 import ./board/samples { ct_formula, head_recipe, proposed, report, ruling, settings, signed }
-import ./board/staff { Job, Person }
+import ./board/staff { Person }
 import ./state { Scanner, SignedFormula }
 
 // Returns a State with a person in each job, whose id and name are the job's name.
@@ -66,6 +67,7 @@ fn with_change(change: Change) -> State {
     })
   }
 
+  state.formulas.put("ct", SignedFormula { formula: ct_formula(), updated: signed(:physicist) })
   state.recipes.put("head", head_recipe())
   state.save_change("c", change, :proposed, signed(:technologist))
   state
@@ -85,6 +87,59 @@ test "each edit of a change is recorded, and the record stays" {
 // Returns the rule that's broken if someone in this job saves `edited` as the change "c".
 fn broken_by_saving(before: State, job: Job, edited: Change) -> Text {
   broken_rule(before, job.name, state => state.save_change("c", edited, :approved, signed(job)))
+}
+
+fn reported(scanner: Name, written: Str) -> Act {
+  :reported(Reported { scanner, settings: settings(written) })
+}
+
+test "an event names the caller, whose job it was" {
+  (caller, named) = (each(Job.all), each(Job.all))
+  var change = proposed(`{"kvp":100}`)
+  before = with_change(change)
+  change.reject()
+  broken = broken_rule(before, caller.name, state => {
+    state.save_change("c", change, :rejected(Ended { reason: "r" }), signed(named))
+  })
+
+  is_allowed = caller == named and caller is :radiologist | :physicist
+  expect broken == if is_allowed { "" } else { "an event names the caller, whose job it was" }
+}
+
+test "each act is for just the jobs that README.md gives it" {
+  ended = Ended { reason: "r" }
+  ruled = Ruled { scanner: "a", setting: "kvp", decision: :leave_out, reason: "r" }
+  (act, jobs) = each(
+    (Act.proposed, "technologist"),
+    (Act.withdrawn(ended), "technologist"),
+    (Act.ruled(ruled), "radiologist physicist"),
+    (Act.approved, "radiologist physicist"),
+    (Act.rejected(ended), "radiologist physicist"),
+    (Act.limits_changed(LimitsChanged { scanner: "a" }), "physicist"),
+    (Act.formula_changed, "physicist"),
+    (reported("a", `{}`), "service_manager"),
+  )
+  expect Job.all.filter(job => is_job_of(job, act)).map(job => job.name).join(" ") == jobs
+}
+
+test "a new event comes last, and says just what was done" {
+  var change = proposed(`{"kvp":100}`)
+  before = with_change(change)
+  change.approve(1, signed(:physicist))
+  event = Event { act: :approved, signed: signed(:physicist), revision: 1, status: :in_review }
+  slip = each("none", "act", "position", "twice", "not done", "no such change")
+  broken = broken_rule(before, "physicist", state => {
+    if slip is not ("not done" | "no such change") { state.changes.put("c", change) }
+    match slip {
+      "act" => state.history.put(("c", 1), Event { ..event, act: :formula_changed })
+      "position" => state.history.put(("c", -1), event)
+      "twice" => for position in [1, 2] { state.history.put(("c", position), event) }
+      "no such change" => state.history.put(("d", 0), event)
+      else => state.history.put(("c", 1), event)
+    }
+  })
+
+  expect if slip == "none" { broken == "" } else { broken.contains("says just what was done") }
 }
 
 test "a reviewer gives their own approval" {
@@ -119,7 +174,7 @@ test "a recipe changes only as was approved, ruled and confirmed" {
   change.report("b", report(`{"kvp":100,"mas":180}`))
   slip = each("none", "master", "settings", "variation", "scanner")
   broken = broken_rule(before, "service_manager", state => {
-    state.save_change("c", change, :approved, signed(:service_manager))
+    state.save_change("c", change, reported("b", `{"kvp":100,"mas":180}`), signed(:service_manager))
     _ = state.recipes.update("head", recipe => match slip {
       "master" => recipe.master.clear()
       "settings" => recipe.scanners["b"].settings = recipe.master
@@ -134,12 +189,11 @@ test "a recipe changes only as was approved, ruled and confirmed" {
 
 test "a change that has ended is never edited" {
   before = with_change(samples.approved(proposed(`{}`)))
-  expect broken_by_saving(before, :technologist, proposed(`{}`)).contains("ended")
+  expect broken_by_saving(before, :physicist, proposed(`{}`)).contains("ended")
 }
 
 test "limits can't be narrowed beneath an approved change" {
-  var before = with_change(samples.approved(proposed(`{"kvp":100}`)))
-  before.formulas.put("ct", SignedFormula { formula: ct_formula(), updated: signed(:physicist) })
+  before = with_change(samples.approved(proposed(`{"kvp":100}`)))
   narrowed = Scanner { name: "CT", limits: Map(), updated: signed(:physicist) }
   expect broken_rule(before, "physicist", state => state.scanners.put("a", narrowed))
     .contains("support")
