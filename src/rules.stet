@@ -1,7 +1,7 @@
 // The rules that every write has to pass, or nothing is saved. Routes refuse bad requests
 // themselves, so these are for the day that one has a bug.
 import server/saved_state { Tx }
-import ./board/change { Change }
+import ./board/change { Change, Report }
 import ./board/derivation
 import ./board/history { Act, Event }
 import ./board/plan { Plan }
@@ -125,32 +125,99 @@ fn supports(state: State, scanner: Name, plan: Plan) -> Bool {
 fn guard_recipes(before: State, after: State, edit tx: Tx) {
   by_completion = after.recipes.all_changes(before.recipes, (id, was, now) => match (was, now) {
     (_, none) => false
-    (none, some(recipe)) => recipe.master.is_empty() and recipe.scanners.is_empty()
-    (some(old_recipe), some(recipe)) => follows(old_recipe, recipe, completed(before, after, id))
+    (none, some(recipe)) => recipe.master.is_empty()
+      and recipe.scanners.is_empty()
+      and recipe.in_doubt.is_empty()
+      and recipe.version == 0
+    (some(old_recipe), some(recipe)) => follows(old_recipe, recipe, ended(before, after, id))
   })
 
   tx.guard_rule("a recipe changes only as was approved, ruled and confirmed", by_completion)
+
+  // The rule above doesn't look at a recipe that should have been updated, and wasn't.
+  is_applied = after.changes.all_changes(before.changes, (_, _, now) => {
+    change = now else return true
+    change.is_open()
+      or match (before.recipes.get(change.recipe), after.recipes.get(change.recipe)) {
+        (some(old_recipe), some(recipe)) => follows(old_recipe, recipe, change)
+        else => false
+      }
+  })
+
+  tx.guard_rule("a change that ends is applied to its recipe", is_applied)
+
+  is_from_recipe = after.changes.all_changes(before.changes, (_, was, now) => match (was, now) {
+    (none, some(change)) =>
+      after.recipes.read(change.recipe, recipe => starts_from(change, recipe)) == true
+    else => true
+  })
+
+  tx.guard_rule("a new change starts from its recipe as it is", is_from_recipe)
 }
 
-// Returns the recipe's change that this write completes, if there is one.
-fn completed(before: State, after: State, recipe: Name) -> Change? {
+fn starts_from(change: Change, recipe: Recipe) -> Bool {
+  change.old_master == recipe.master
+    and recipe.scanners.all((scanner, _) => change.plans.has(scanner))
+    and recipe.in_doubt.all(scanner => change.plans.has(scanner))
+    and change.plans.all((scanner, plan) => {
+      plan.is_in_doubt == recipe.in_doubt.has(scanner)
+        and plan.before == (recipe.scanners.get(scanner) else Installed {})
+    })
+}
+
+// Returns the recipe's change that this write ends, if there is one.
+fn ended(before: State, after: State, recipe: Name) -> Change? {
   change = try after.changes.get(try before.open_change(recipe))
-  if change.status is :complete { change } else { none }
+  if change.is_open() { none } else { change }
 }
 
 // Whether a recipe may go from `was` to `now`. It goes by the rulings and reports themselves, and
 // so doesn't depend on how the change was worked out.
-fn follows(was: Recipe, now: Recipe, completed_change: Change?) -> Bool {
-  change = completed_change else return now.master == was.master and now.scanners == was.scanners
+fn follows(was: Recipe, now: Recipe, ended_change: read Change?) -> Bool {
+  change = ended_change else return now == was
+  if now.name != was.name or now.formula != was.formula { return false }
+  if change.status is not :complete {
+    return now.version == was.version
+      and now.master == was.master
+      and now.scanners == was.scanners
+      and keeps_doubts(was, now, change)
+  }
 
-  now.master == change.new_master and (was.scanners.keys() + now.scanners.keys()).all(scanner => {
-    old_copy = was.scanners.get(scanner) else Installed {}
-    new_copy = now.scanners.get(scanner) else Installed {}
-    is_confirmed = new_copy.settings == old_copy.settings
-      or change.reports.get(scanner)?.settings == new_copy.settings
-    is_confirmed and old_copy.variations.all((setting, variation) => {
-      new_copy.variations.get(setting) == variation
-        or (change.plans.get(scanner) is some(plan) and plan.rulings.has(setting))
+  now.version == was.version + 1
+    and now.master == change.new_master
+    and now.in_doubt.is_empty()
+    and was.in_doubt.all(scanner => change.plans.has(scanner))
+    and (was.scanners.keys() + now.scanners.keys()).all(scanner => change.plans.has(scanner))
+    and change.plans.all(
+      (scanner, plan) => is_confirmed(was, now, scanner, plan, change.reports.get(scanner))
+    )
+}
+
+// Whether a stopped change leaves in doubt each scanner that was so already, or that may have been
+// given its settings.
+fn keeps_doubts(was: Recipe, now: Recipe, change: Change) -> Bool {
+  was_approved = change.radiologist is not none and change.physicist is not none
+  now.in_doubt.has_all(was.in_doubt)
+    and now.in_doubt.all(scanner => change.plans.has(scanner))
+    and change.plans.all((scanner, plan) => {
+      is_altered = plan.outcome.settings != plan.before.settings
+      now.in_doubt.has(scanner) == (plan.is_in_doubt or (was_approved and is_altered))
     })
-  })
+}
+
+// Whether a completed change leaves the scanner with just what was approved, ruled and reported.
+fn is_confirmed(was: Recipe, now: Recipe, scanner: Name, plan: Plan, report: read Report?) -> Bool {
+  old_copy = was.scanners.get(scanner) else Installed {}
+  new_copy = now.scanners.get(scanner) else Installed {}
+  needs_report =
+    was.in_doubt.has(scanner) or plan.is_in_doubt or new_copy.settings != old_copy.settings
+
+  now.scanners.has(scanner) != plan.is_dropped
+    and new_copy.settings == plan.outcome.settings
+    and new_copy.variations == plan.outcome.variations
+    and (not needs_report or report?.settings == new_copy.settings)
+    and (old_copy.variations.keys() + new_copy.variations.keys()).all(setting => {
+      plan.rulings.has(setting)
+        or new_copy.variations.get(setting) == old_copy.variations.get(setting)
+    })
 }

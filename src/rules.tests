@@ -51,13 +51,18 @@ test "only a physicist defines a score, and no formula is removed" {
 
 test "a recipe starts out empty" {
   empty = Recipe { name: "Head", formula: "ct" }
-  filled = Recipe { ..empty, master: settings(`{"kvp":120}`) }
+  filled = each(
+    Recipe { ..empty, master: settings(`{"kvp":120}`) },
+    Recipe { ..empty, scanners: head_recipe().scanners },
+    Recipe { ..empty, in_doubt: Set.of(head_recipe().scanners.keys()) },
+    Recipe { ..empty, version: 1 },
+  )
   expect broken_rule(staffed(), "technologist", state => state.recipes.put("head", empty)) == ""
   expect broken_rule(staffed(), "technologist", state => state.recipes.put("head", filled)) != ""
 }
 
-// Returns a State that has the recipe "head", its scanners, and this change to it, with the id "c".
-fn with_change(change: Change) -> State {
+// Returns a State that has the recipe "head", with its scanners and its formula.
+fn department() -> State {
   var state = staffed()
   for id in ["a", "b"] {
     state.scanners.put(id, Scanner {
@@ -69,6 +74,12 @@ fn with_change(change: Change) -> State {
 
   state.formulas.put("ct", SignedFormula { formula: ct_formula(), updated: signed(:physicist) })
   state.recipes.put("head", head_recipe())
+  state
+}
+
+// The same, with this change to the recipe, under the id "c".
+fn with_change(change: Change) -> State {
+  var state = department()
   state.save_change("c", change, :proposed, signed(:technologist))
   state
 }
@@ -172,19 +183,112 @@ test "a recipe changes only as was approved, ruled and confirmed" {
   expect early.contains("a recipe changes")
 
   change.report("b", report(`{"kvp":100,"mas":180}`))
-  slip = each("none", "master", "settings", "variation", "scanner")
+  slip = each(
+    "none",
+    "master",
+    "settings",
+    "variation",
+    "new variation",
+    "scanner",
+    "new scanner",
+    "doubt",
+    "version",
+    "formula",
+  )
   broken = broken_rule(before, "service_manager", state => {
     state.save_change("c", change, reported("b", `{"kvp":100,"mas":180}`), signed(:service_manager))
     _ = state.recipes.update("head", recipe => match slip {
       "master" => recipe.master.clear()
       "settings" => recipe.scanners["b"].settings = recipe.master
       "variation" => recipe.scanners["b"].variations.clear()
+      "new variation" => recipe.scanners["a"].variations = samples.variations(`{"kvp":100}`)
       "scanner" => recipe.scanners.swap_remove("a")
+      "new scanner" => recipe.scanners["z"] = Installed {}
+      "doubt" => recipe.in_doubt.add("a")
+      "version" => recipe.version = 1
+      "formula" => recipe.formula = "xray"
       else => {}
     })
   })
 
   expect if slip == "none" { broken == "" } else { broken.contains("a recipe changes") }
+}
+
+const rejected: Act = :rejected(Ended { reason: "r" })
+
+test "a stopped change leaves in doubt just the scanners that may have it" {
+  var change = proposed(`{"mas":250}`)
+  change.rule("b", "mas", ruling(:keep_local), samples.ct_limits())
+  was_approved = each(false, true)
+  if was_approved { change = samples.approved(change) }
+  before = with_change(change)
+  change.reject()
+
+  doubted: List<Name> = each([], ["a"], ["b"], ["a", "b"], ["a", "z"])
+  broken = broken_rule(before, "physicist", state => {
+    state.save_change("c", change, rejected, signed(:physicist))
+    _ = state.recipes.update("head", recipe => recipe.in_doubt = Set.of(doubted))
+  })
+
+  expect (broken == "") == (doubted == if was_approved { ["a"] } else { [] })
+}
+
+test "a scanner stays in doubt until it's confirmed" {
+  // This change was worked out with nothing in doubt, so it doesn't wait for any report.
+  var change = proposed(`{}`)
+  change.approve(1, signed(:radiologist))
+  var before = with_change(change)
+  _ = before.recipes.update("head", recipe => recipe.in_doubt.add("a"))
+  cleared = broken_rule(before, "physicist", state => state.recipes.put("head", head_recipe()))
+  expect cleared.contains("a recipe changes")
+
+  act = each(Act.approved, rejected)
+  if act is :approved { change.approve(1, signed(:physicist)) } else { change.reject() }
+  ended = broken_rule(
+    before,
+    "physicist",
+    state => state.save_change("c", change, act, signed(:physicist)),
+  )
+  expect ended.contains("a recipe changes")
+}
+
+test "a change that ends is applied to its recipe" {
+  var change = samples.approved(proposed(`{"kvp":100}`))
+  change.report("a", report(`{"kvp":100,"mas":200}`))
+  before = with_change(change)
+  (act, job) =
+    each((rejected, Job.physicist), (reported("b", `{"kvp":100,"mas":180}`), Job.service_manager))
+  if act == rejected {
+    change.reject()
+  } else {
+    change.report("b", report(`{"kvp":100,"mas":180}`))
+  }
+
+  broken = broken_rule(before, job.name, state => {
+    state.save_change("c", change, act, signed(job))
+    state.recipes.put("head", head_recipe())
+  })
+
+  expect broken.contains("is applied")
+}
+
+test "a new change starts from its recipe as it is" {
+  var before = department()
+  slip = each("none", "master", "variation", "scanner", "doubt", "other doubt")
+  _ = before.recipes.update("head", recipe => match slip {
+    "master" => recipe.master.swap_remove("kvp")
+    "variation" => recipe.scanners["a"].variations = samples.variations(`{"kvp":120}`)
+    "scanner" => recipe.scanners["z"] = Installed {}
+    "doubt" => recipe.in_doubt.add("a")
+    "other doubt" => recipe.in_doubt.add("z")
+    else => {}
+  })
+
+  broken = broken_rule(before, "technologist", state => {
+    state.save_change("c", proposed(`{"kvp":100}`), :proposed, signed(:technologist))
+  })
+
+  expect if slip == "none" { broken == "" } else { broken.contains("starts from") }
 }
 
 test "a change that has ended is never edited" {
