@@ -17,6 +17,7 @@ pub fn guard(before: State, after: State, edit tx: Tx) {
   guard_jobs(before, after, edit tx)
   guard_record(before, after, edit tx)
   guard_limits(before, after, edit tx)
+  guard_reviews(before, after, edit tx)
   guard_recipes(before, after, edit tx)
 }
 
@@ -120,6 +121,61 @@ fn guard_limits(before: State, after: State, edit tx: Tx) {
 fn supports(state: State, scanner: Name, plan: Plan) -> Bool {
   state.scanners.read(scanner, row => derivation.flag(plan.outcome.settings, row.limits).is_empty())
     == true
+}
+
+// What the reviewers are shown is never out of date. As above, each rule has two sides.
+fn guard_reviews(before: State, after: State, edit tx: Tx) {
+  State { scanners, formulas, changes, .. } = after
+
+  // A plan's settings move only with its rulings, so most plans needn't be worked out again.
+  changes_flagged = changes.all_changes(before.changes, (_, was, now) => {
+    change = now else return true
+    change.plans.all((scanner, plan) => {
+      is_as_it_was = was is some(earlier)
+        and earlier.plans.get(scanner) is some(old_plan)
+        and old_plan.rulings == plan.rulings
+        and old_plan.outcome.flags == plan.outcome.flags
+      is_as_it_was or is_flagged(after, scanner, plan)
+    })
+  })
+
+  limits_flagged = scanners.all_changes(before.scanners, (scanner, _, _) => {
+    changes.all_with_key(it => it.open_by_scanner, scanner).keys().all(id => {
+      changes.read(id, change => is_flagged(after, scanner, change.plans[scanner])) == true
+    })
+  })
+
+  tx.guard_rule(
+    "an open change is flagged by the present limits",
+    changes_flagged and limits_flagged,
+  )
+
+  changes_scored = changes.all_changes(before.changes, (_, _, now) => {
+    has_present_formula(after, now else return true)
+  })
+
+  formulas_scored = formulas.all_changes(before.formulas, (_, _, _) => {
+    changes.all_by(it => it.open_by_recipe).keys().all(id => {
+      changes.read(id, change => has_present_formula(after, change)) == true
+    })
+  })
+
+  tx.guard_rule(
+    "a change in review is scored by the present formula",
+    changes_scored and formulas_scored,
+  )
+}
+
+fn is_flagged(state: State, scanner: Name, plan: Plan) -> Bool {
+  state.scanners.read(scanner, row => derivation.flag(plan.outcome.settings, row.limits))
+    == plan.outcome.flags
+}
+
+// This doesn't use `formula_of`, which is where the routes get the formula.
+fn has_present_formula(state: State, change: Change) -> Bool {
+  if change.status is not :in_review { return true }
+  id = state.recipes.read(change.recipe, recipe => copy recipe.formula) else return false
+  state.formulas.get(id)?.formula == change.formula
 }
 
 fn guard_recipes(before: State, after: State, edit tx: Tx) {

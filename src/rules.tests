@@ -1,5 +1,6 @@
 // These tests break each rule on purpose. The routes never do, so nothing else
 // would notice if a rule were weakened.
+import ./board/exposure { Formula }
 import ./board/history { Ended, LimitsChanged, Reported, Ruled }
 import ./board/samples { ct_formula, head_recipe, proposed, report, ruling, settings, signed }
 import ./board/staff { Person }
@@ -272,6 +273,13 @@ test "a change that ends is applied to its recipe" {
   expect broken.contains("is applied")
 }
 
+// Returns the rule that's broken by saving a change that was worked out for `department()`.
+fn broken_by_proposing(before: State) -> Text {
+  broken_rule(before, "technologist", state => {
+    state.save_change("c", proposed(`{"kvp":100}`), :proposed, signed(:technologist))
+  })
+}
+
 test "a new change starts from its recipe as it is" {
   var before = department()
   slip = each("none", "master", "variation", "scanner", "doubt", "other doubt")
@@ -284,10 +292,7 @@ test "a new change starts from its recipe as it is" {
     else => {}
   })
 
-  broken = broken_rule(before, "technologist", state => {
-    state.save_change("c", proposed(`{"kvp":100}`), :proposed, signed(:technologist))
-  })
-
+  broken = broken_by_proposing(before)
   expect if slip == "none" { broken == "" } else { broken.contains("starts from") }
 }
 
@@ -302,4 +307,48 @@ test "limits can't be narrowed beneath an approved change" {
   expect broken_rule(before, "physicist", state => state.scanners.put("a", narrowed))
     .contains("support")
   expect broken_rule(before, "physicist", state => state.save_scanner("a", narrowed)) == ""
+}
+
+test "an open change is flagged by the present limits" {
+  stale = "an open change is flagged by the present limits"
+  narrowed = Scanner { name: "CT", limits: Map(), updated: signed(:physicist) }
+  var change = proposed(`{"kvp":100}`), before = with_change(change)
+  expect broken_rule(before, "physicist", state => state.scanners.put("a", narrowed)) == stale
+  expect broken_rule(before, "physicist", state => state.save_scanner("a", narrowed)) == ""
+
+  // This ruling is worked out under limits that the scanner doesn't have.
+  ruled = Ruled {
+    scanner: "a",
+    setting: "kvp",
+    decision: :use_value(samples.value("90")),
+    reason: "as discussed",
+  }
+
+  change.rule("a", "kvp", ruling(ruled.decision), samples.limits(`{"kvp":[90],"mas":[200]}`))
+  expect broken_rule(
+    before,
+    "physicist",
+    state => state.save_change("c", change, :ruled(ruled), signed(:physicist)),
+  ) == stale
+
+  before = department()
+  before.scanners.put("a", narrowed)
+  expect broken_by_proposing(before) == stale
+}
+
+test "a change in review is scored by the present formula" {
+  stale = "a change in review is scored by the present formula"
+  flat = SignedFormula {
+    formula: Formula { ..ct_formula(), powers: Map() },
+    updated: signed(:physicist),
+  }
+
+  var before = with_change(proposed(`{"kvp":100}`))
+  expect broken_rule(before, "physicist", state => state.formulas.put("ct", flat)) == stale
+  expect broken_rule(before, "physicist", state => state.formulas.put("xray", flat)) == ""
+  expect broken_rule(before, "physicist", state => state.save_formula("ct", flat)) == ""
+
+  before = department()
+  before.formulas.put("ct", flat)
+  expect broken_by_proposing(before) == stale
 }
