@@ -16,9 +16,30 @@ pub fn guard(before: State, after: State, edit tx: Tx) {
 
   guard_jobs(before, after, edit tx)
   guard_record(before, after, edit tx)
-  guard_limits(before, after, edit tx)
-  guard_reviews(before, after, edit tx)
-  guard_recipes(before, after, edit tx)
+
+  edited = edited_changes(before, after)
+  guard_limits(before, after, edited, edit tx)
+  guard_reviews(before, after, edited, edit tx)
+  guard_recipes(before, after, edited, edit tx)
+}
+
+// Each call of `all_changes` copies the rows, and a change can take megabytes. So most rules share
+// this list of ids, and read each change in place. It goes by the new events, since an edit that
+// has none is refused anyway.
+fn edited_changes(before: State, after: State) -> List<Text> {
+  var ids = List<Text>()
+  _ = after.history.all_changes(before.history, ((id, _), _, _) => {
+    ids.push(id)
+    true
+  })
+
+  ids
+}
+
+// Tests a change as it was, which is none if it's new, and as it is. One that's gone fails.
+fn test_edit(before: State, after: State, id: Str, rule: fn(read Change?, Change) -> Bool) -> Bool {
+  after.changes.read(id, now => before.changes.read(id, was => rule(was, now)) else rule(none, now))
+    == true
 }
 
 fn guard_jobs(before: State, after: State, edit tx: Tx) {
@@ -38,17 +59,17 @@ fn guard_jobs(before: State, after: State, edit tx: Tx) {
     formulas.all_changes(before.formulas, (_, _, now) => is_physicist and now is not none)
   tx.guard_rule("only a physicist defines a score, and no formula is removed", score_by_physicist)
 
-  by_radiologist = changes.all_new_values(
-    before.changes,
-    change => change.radiologist,
-    signed => signed is none or signed == caller,
-  )
-  by_physicist = changes.all_new_values(
-    before.changes,
-    change => change.physicist,
-    signed => signed is none or signed == caller,
-  )
-  tx.guard_rule("a reviewer gives their own approval", by_radiologist and by_physicist)
+  is_own = changes.all_changes(before.changes, (_, was, now) => {
+    change = now else return true
+    (change.radiologist is none
+        or change.radiologist == was?.radiologist
+        or change.radiologist == caller)
+      and (change.physicist is none
+        or change.physicist == was?.physicist
+        or change.physicist == caller)
+  })
+
+  tx.guard_rule("a reviewer gives their own approval", is_own)
 
   by_caller = history.all_changes(before.history, (_, _, now) => {
     event = now else return true
@@ -82,28 +103,21 @@ fn guard_record(before: State, after: State, edit tx: Tx) {
 
   is_true = history.all_changes(before.history, ((id, position), _, now) => {
     event = now else return true
-    position == before.history.count_under(id) and describes(event, id, before, after)
+    position == before.history.count_under(id)
+      and test_edit(before, after, id, (was, change) => event.describes(was, change))
   })
 
   tx.guard_rule("a new event comes last, and says just what was done", is_true)
 }
 
-// This reads the rows in place, as a change can take megabytes.
-fn describes(event: Event, id: Str, before: State, after: State) -> Bool {
-  after.changes.read(id, now => {
-    before.changes.read(id, was => event.describes(was, now)) else event.describes(none, now)
-  }) == true
-}
-
 // This rule could be broken by saving a change, or by narrowing a scanner's limits.
-fn guard_limits(before: State, after: State, edit tx: Tx) {
+fn guard_limits(before: State, after: State, edited: [Text], edit tx: Tx) {
   State { scanners, changes, .. } = after
 
-  changes_fit = changes.all_changes(before.changes, (_, _, now) => {
-    change = now else return true
+  changes_fit = edited.all(id => test_edit(before, after, id, (_, change) => {
     change.status is not (:approved | :complete)
       or change.plans.all((scanner, plan) => supports(after, scanner, plan))
-  })
+  }))
 
   limits_fit = scanners.all_changes(before.scanners, (scanner, _, _) => {
     changes.all_with_key(it => it.open_by_scanner, scanner).keys().all(id => {
@@ -124,12 +138,11 @@ fn supports(state: State, scanner: Name, plan: Plan) -> Bool {
 }
 
 // What the reviewers are shown is never out of date. As above, each rule has two sides.
-fn guard_reviews(before: State, after: State, edit tx: Tx) {
+fn guard_reviews(before: State, after: State, edited: [Text], edit tx: Tx) {
   State { scanners, formulas, changes, .. } = after
 
   // A plan's settings move only with its rulings, so most plans needn't be worked out again.
-  changes_flagged = changes.all_changes(before.changes, (_, was, now) => {
-    change = now else return true
+  changes_flagged = edited.all(id => test_edit(before, after, id, (was, change) => {
     change.plans.all((scanner, plan) => {
       is_as_it_was = was is some(earlier)
         and earlier.plans.get(scanner) is some(old_plan)
@@ -137,7 +150,7 @@ fn guard_reviews(before: State, after: State, edit tx: Tx) {
         and old_plan.outcome.flags == plan.outcome.flags
       is_as_it_was or is_flagged(after, scanner, plan)
     })
-  })
+  }))
 
   limits_flagged = scanners.all_changes(before.scanners, (scanner, _, _) => {
     changes.all_with_key(it => it.open_by_scanner, scanner).keys().all(id => {
@@ -150,10 +163,8 @@ fn guard_reviews(before: State, after: State, edit tx: Tx) {
     changes_flagged and limits_flagged,
   )
 
-  changes_scored = changes.all_changes(before.changes, (_, _, now) => {
-    has_present_formula(after, now else return true)
-  })
-
+  changes_scored =
+    edited.all(id => changes.read(id, change => has_present_formula(after, change)) == true)
   formulas_scored = formulas.all_changes(before.formulas, (_, _, _) => {
     changes.all_by(it => it.open_by_recipe).keys().all(id => {
       changes.read(id, change => has_present_formula(after, change)) == true
@@ -178,7 +189,7 @@ fn has_present_formula(state: State, change: Change) -> Bool {
   state.formulas.get(id)?.formula == change.formula
 }
 
-fn guard_recipes(before: State, after: State, edit tx: Tx) {
+fn guard_recipes(before: State, after: State, edited: [Text], edit tx: Tx) {
   by_completion = after.recipes.all_changes(before.recipes, (id, was, now) => match (was, now) {
     (_, none) => false
     (none, some(recipe)) => recipe.master.is_empty()
@@ -191,22 +202,20 @@ fn guard_recipes(before: State, after: State, edit tx: Tx) {
   tx.guard_rule("a recipe changes only as was approved, ruled and confirmed", by_completion)
 
   // The rule above doesn't look at a recipe that should have been updated, and wasn't.
-  is_applied = after.changes.all_changes(before.changes, (_, _, now) => {
-    change = now else return true
+  is_applied = edited.all(id => test_edit(before, after, id, (_, change) => {
     change.is_open()
       or match (before.recipes.get(change.recipe), after.recipes.get(change.recipe)) {
         (some(old_recipe), some(recipe)) => follows(old_recipe, recipe, change)
         else => false
       }
-  })
+  }))
 
   tx.guard_rule("a change that ends is applied to its recipe", is_applied)
 
-  is_from_recipe = after.changes.all_changes(before.changes, (_, was, now) => match (was, now) {
-    (none, some(change)) =>
-      after.recipes.read(change.recipe, recipe => starts_from(change, recipe)) == true
-    else => true
-  })
+  is_from_recipe = edited.all(id => test_edit(before, after, id, (was, change) => {
+    was is not none
+      or after.recipes.read(change.recipe, recipe => starts_from(change, recipe)) == true
+  }))
 
   tx.guard_rule("a new change starts from its recipe as it is", is_from_recipe)
 }
