@@ -1,26 +1,80 @@
 // The rules that every write has to pass, or nothing is saved. Routes refuse bad requests
 // themselves, so these are for the day that one has a bug.
-import server/saved_state { Tx }
-import ./board/change { Change, Report }
-import ./board/derivation
-import ./board/history { Act, Event }
-import ./board/plan { Plan }
-import ./board/recipe { Installed, Recipe }
-import ./board/staff { Job }
-import ./board/values { Name }
-import ./state { admin_role, State }
+part of state
 
-pub fn guard(before: State, after: State, edit tx: Tx) {
-  // A new table won't compile until it's listed here.
-  State { people: _, scanners: _, formulas: _, recipes: _, changes: _, history: _ } = after
+pub State is saved_state.Stored {
+  keeps_members = true
 
-  guard_jobs(before, after, edit tx)
-  guard_record(before, after, edit tx)
+  // The rules that are written out here are also proved, so no route can break them.
+  fn rules(before: State, after: State, edit tx: Tx) {
+    // A new table won't compile until it's listed here.
+    State { people, scanners, formulas, recipes: _, changes, history } = after
+    caller = before.people.get(tx.user_id)?.sign(tx.now)
+    is_physicist = caller?.job == :physicist
 
-  edited = edited_changes(before, after)
-  guard_limits(before, after, edited, edit tx)
-  guard_reviews(before, after, edited, edit tx)
-  guard_recipes(before, after, edited, edit tx)
+    jobs_stay = tx.keeps_rule(
+      "only an admin adds a person, and their job never changes",
+      people.all_changes(before.people, (_, was, _) => was is none and tx.role >= admin_role),
+    )
+    proved require jobs_stay
+
+    limits_by_physicist = tx.keeps_rule(
+      "only a physicist sets limits, and no scanner is removed",
+      scanners.all_changes(before.scanners, (_, _, now) => is_physicist and now is not none),
+    )
+    proved require limits_by_physicist
+
+    score_by_physicist = tx.keeps_rule(
+      "only a physicist defines a score, and no formula is removed",
+      formulas.all_changes(before.formulas, (_, _, now) => is_physicist and now is not none),
+    )
+    proved require score_by_physicist
+
+    approval_is_own = tx.keeps_rule(
+      "a reviewer gives their own approval",
+      changes.all_changes(before.changes, (_, was, now) => {
+        is_own(was?.radiologist, now?.radiologist, caller)
+          and is_own(was?.physicist, now?.physicist, caller)
+      }),
+    )
+    proved require approval_is_own
+
+    names_caller = tx.keeps_rule(
+      "an event names the caller",
+      history.all_changes(before.history, (_, _, now) => now is none or now?.signed == caller),
+    )
+    proved require names_caller
+
+    is_recorded = tx.keeps_rule(
+      "each edit of a change is recorded, and none is removed",
+      changes.all_changes(before.changes, (id, _, now) => {
+        now is not none and history.count_under(id) > before.history.count_under(id)
+      }),
+    )
+    proved require is_recorded
+
+    history_stays =
+      tx.keeps_rule("history is never altered", history.all_old_rows(before.history, _ => false))
+    proved require history_stays
+
+    stays_ended = tx.keeps_rule(
+      "a change that has ended is never edited",
+      changes.all_old_rows(before.changes, change => change.is_open()),
+    )
+    proved require stays_ended
+
+    // These are only checked.
+    edited = edited_changes(before, after)
+    guard_events(before, after, edit tx)
+    guard_limits(before, after, edited, edit tx)
+    guard_reviews(before, after, edited, edit tx)
+    guard_recipes(before, after, edited, edit tx)
+  }
+}
+
+// Whether an approval is as it was, or void, or the caller's.
+fn is_own(was: Signature?, now: Signature?, caller: Signature?) -> Bool {
+  now == was or now is none or now == caller
 }
 
 // Each call of `all_changes` copies the rows, and a change can take megabytes. So most rules share
@@ -42,41 +96,21 @@ fn test_edit(before: State, after: State, id: Str, rule: fn(read Change?, Change
     == true
 }
 
-fn guard_jobs(before: State, after: State, edit tx: Tx) {
-  State { people, scanners, formulas, changes, history, .. } = after
-  caller = before.people.get(tx.user_id)?.sign(tx.now)
-
-  added_by_admin =
-    people.all_changes(before.people, (_, was, _) => was is none and tx.role >= admin_role)
-  tx.guard_rule("only an admin adds a person, and their job never changes", added_by_admin)
-
-  is_physicist = caller?.job == :physicist
-  limits_by_physicist =
-    scanners.all_changes(before.scanners, (_, _, now) => is_physicist and now is not none)
-  tx.guard_rule("only a physicist sets limits, and no scanner is removed", limits_by_physicist)
-
-  score_by_physicist =
-    formulas.all_changes(before.formulas, (_, _, now) => is_physicist and now is not none)
-  tx.guard_rule("only a physicist defines a score, and no formula is removed", score_by_physicist)
-
-  is_own = changes.all_changes(before.changes, (_, was, now) => {
-    change = now else return true
-    (change.radiologist is none
-        or change.radiologist == was?.radiologist
-        or change.radiologist == caller)
-      and (change.physicist is none
-        or change.physicist == was?.physicist
-        or change.physicist == caller)
-  })
-
-  tx.guard_rule("a reviewer gives their own approval", is_own)
-
-  by_caller = history.all_changes(before.history, (_, _, now) => {
+fn guard_events(before: State, after: State, edit tx: Tx) {
+  is_their_job = after.history.all_changes(before.history, (_, _, now) => {
     event = now else return true
-    event.signed == caller and is_job_of(event.signed.job, event.act)
+    is_job_of(event.signed.job, event.act)
   })
 
-  tx.guard_rule("an event names the caller, whose job it was", by_caller)
+  tx.guard_rule("an act is by someone whose job it is", is_their_job)
+
+  is_true = after.history.all_changes(before.history, ((id, position), _, now) => {
+    event = now else return true
+    position == before.history.count_under(id)
+      and test_edit(before, after, id, (was, change) => event.describes(was, change))
+  })
+
+  tx.guard_rule("a new event comes last, and says just what was done", is_true)
 }
 
 // This is written apart from access.stet, so that one slip can't open both.
@@ -86,28 +120,6 @@ table is_job_of(job: Job, act: Act) -> Bool {
   :physicist                 | :limits_changed(_) or :formula_changed => true
   :service_manager           | :reported(_)                           => true
   _                          | _                                      => false
-}
-
-fn guard_record(before: State, after: State, edit tx: Tx) {
-  State { changes, history, .. } = after
-
-  is_recorded = changes.all_changes(
-    before.changes,
-    (id, _, now) => now is not none and history.count_under(id) > before.history.count_under(id),
-  )
-  tx.guard_rule("each edit of a change is recorded, and none is removed", is_recorded)
-  tx.guard_rule("history is never altered", history.all_old_rows(before.history, _ => false))
-
-  stays_ended = changes.all_old_rows(before.changes, change => change.is_open())
-  tx.guard_rule("a change that has ended is never edited", stays_ended)
-
-  is_true = history.all_changes(before.history, ((id, position), _, now) => {
-    event = now else return true
-    position == before.history.count_under(id)
-      and test_edit(before, after, id, (was, change) => event.describes(was, change))
-  })
-
-  tx.guard_rule("a new event comes last, and says just what was done", is_true)
 }
 
 // This rule could be broken by saving a change, or by narrowing a scanner's limits.

@@ -1,7 +1,7 @@
 // These tests break each rule on purpose. The routes never do, so nothing else
 // would notice if a rule were weakened.
 import ./board/exposure { Formula }
-import ./board/history { Ended, LimitsChanged, Reported, Ruled }
+import ./board/history { Ended, Event, LimitsChanged, Reported, Ruled }
 import ./board/samples { ct_formula, head_recipe, proposed, report, ruling, settings, signed }
 import ./board/staff { Person }
 import ./state { Scanner, SignedFormula }
@@ -114,8 +114,14 @@ test "an event names the caller, whose job it was" {
     state.save_change("c", change, :rejected(Ended { reason: "r" }), signed(named))
   })
 
-  is_allowed = caller == named and caller is :radiologist | :physicist
-  expect broken == if is_allowed { "" } else { "an event names the caller, whose job it was" }
+  expect broken
+    == if caller != named {
+      "an event names the caller"
+    } else if caller is not (:radiologist | :physicist) {
+      "an act is by someone whose job it is"
+    } else {
+      ""
+    }
 }
 
 test "each act is for just the jobs that README.md gives it" {

@@ -1,14 +1,17 @@
 // The stored data.
+part rules
+
 import server/saved_state { Tx }
 import server/store
-import ./board/change { Change }
+import ./board/change { Change, Report }
+import ./board/derivation
 import ./board/exposure { Formula }
 import ./board/history { Act, Event, LimitsChanged }
 import ./board/limits { Limits }
+import ./board/plan { Plan }
 import ./board/recipe { Installed, Recipe }
-import ./board/staff { Person, Signature }
+import ./board/staff { Job, Person, Signature }
 import ./board/values { Name, Title }
-import ./rules { guard }
 
 pub data Scanner { name: Title, limits: Limits, updated: Signature }
 pub data SignedFormula { formula: Formula, updated: Signature }
@@ -63,6 +66,7 @@ pub fn State.open_change(self, recipe: Name) -> Text? {
 // Saves a change, along with the act that made it so.
 pub fn State.save_change(edit self, id: Str, take change: Change, act: Act, signed: Signature) {
   event = Event { act, signed, revision: change.revision, status: change.status }
+  if act is :proposed and @changes.has(id) { panic("a new change's id is in use") }
   @history.insert((id, @history.count_under(id)), event)
   if not change.is_open()
       and not @recipes.update(change.recipe, recipe => change.apply_to(edit recipe)) {
@@ -72,10 +76,22 @@ pub fn State.save_change(edit self, id: Str, take change: Change, act: Act, sign
   @changes.put(id, change)
 }
 
+// Whether each change is as it was, or has a longer history.
+spec fn State.has_recorded_edits_since(self, earlier: State) -> Bool {
+  every id: Text {
+    added = @history.count_in(:under(id)) - earlier.history.count_in(:under(id))
+    added >= 0
+      and (identical(@changes.row(id), earlier.changes.row(id))
+        or (@changes.row(id) is not none and added > 0))
+  }
+}
+
 // Saves a scanner, and works out its open changes again.
 pub fn State.save_scanner(edit self, id: Name, scanner: Scanner) {
   @scanners.put(id, scanner)
   for change_id in @changes.all_with_key(it => it.open_by_scanner, id).keys() {
+    invariant @has_recorded_edits_since(old self)
+
     var change = @changes.get(change_id) else panic("the index has only stored changes")
     if not change.apply_limits(id, scanner.limits) { continue }
 
@@ -89,15 +105,11 @@ pub fn State.save_scanner(edit self, id: Name, scanner: Scanner) {
 pub fn State.save_formula(edit self, id: Name, row: SignedFormula) {
   @formulas.put(id, row)
   for change_id in @changes.all_by(it => it.open_by_recipe).keys() {
+    invariant @has_recorded_edits_since(old self)
+
     var change = @changes.get(change_id) else panic("the index has only stored changes")
     if change.apply_formula(@formula_of(change.recipe)) {
       @save_change(change_id, change, :formula_changed, row.updated)
     }
   }
-}
-
-pub State is saved_state.Stored {
-  keeps_members = true
-
-  fn rules(before: State, after: State, edit tx: Tx) { guard(before, after, edit tx) }
 }
