@@ -7,24 +7,28 @@ import ./board/history { Act, Ended, Reported, Ruled }
 import ./board/plan { Proposal }
 import ./board/recipe { Installed, Recipe }
 import ./board/refusal { Refusal }
-import ./board/samples { limits, ruling, settings, signed, value }
+import ./board/samples { limits, ruling, signed, value }
 import ./board/staff { Job, Person }
-import ./board/values { Name, Settings }
+import ./board/values { Name, Settings, Value }
 import ./state { Scanner, SignedFormula, State }
 
-// There are two scanners and two settings. A level of 0 means that the setting is absent.
+// There are two recipes, two scanners and two settings. A level of 0 means that the setting is
+// absent, and the others stand for the values in `written`.
 type Index = Int where 0 <= it <= 1
-type Level = Int where 0 <= it <= 3
-type Top = Int where 1 <= it <= 3
-type Levels = [Int; 2]
+type Level = Int where 0 <= it <= 4
+type Top = Int where 1 <= it <= 4
+type Levels = [Level; 2]
 
+const recipe_ids: List<Name> = ["head", "chest"]
 const scanner_ids: List<Name> = ["a", "b"]
 const setting_names: List<Name> = ["kvp", "mas"]
+const written: List<List<Text>> = [["0.1", "0.2", "0.3", "0.4"], ["10", "20", `"auto"`, "true"]]
 
 type Verdict = keep | follow | local(Level)
 
+// Each step but `set_top` is taken on one recipe.
 type Step =
-  | propose(kvp: Top, mas: Level)
+  | propose(wanted: Levels, is_left_out: [Bool; 2])  // by scanner
   | rule(scanner: Index, setting: Index, verdict: Verdict)
   | approve(is_physicist: Bool)
   | install(scanner: Index)
@@ -32,20 +36,30 @@ type Step =
   | fumble(scanner: Index)  // enters a wrong value, and reports it
   | set_top(scanner: Index, top: Top)
   | reject
+  | withdraw
 
+// One scanner's part in one recipe.
 data Machine {
-  top: Int = 3,  // the highest level that it supports
+  top: Int = 4,  // the highest level that it supports
   real: Levels = [0, 0],
+  has_recipe: Bool = false,
   confirmed: Levels = [0, 0],
-  local: [Int?; 2] = [none, none],
+  local: [Level?; 2] = [none, none],
   is_in_doubt: Bool = false,
+
+  // These are about the latest change.
+  is_in_change: Bool = false,
+  will_have_recipe: Bool = false,
   verdicts: [Verdict?; 2] = [none, none],
   reported: Levels? = none,
 }
 
+// One recipe, and its latest change.
 data Model {
   machines: [Machine; 2] = [Machine {}, Machine {}],
   master: Levels = [0, 0],
+  version: Int = 0,
+  changes: Int = 0,
   wanted: Levels = [0, 0],
   status: Status = :complete,
   approvers: Set<Bool> = Set(),
@@ -53,7 +67,7 @@ data Model {
 
 fn Model.is_open(self) -> Bool { @status is :in_review | :approved }
 
-fn Model.new_local(self, scanner: Int, setting: Int) -> Int? {
+fn Model.new_local(self, scanner: Int, setting: Int) -> Level? {
   match @machines[scanner].verdicts[setting] {
     none | some(:keep) => @machines[scanner].local[setting]
     some(:follow) => none
@@ -62,11 +76,13 @@ fn Model.new_local(self, scanner: Int, setting: Int) -> Int? {
 }
 
 fn Model.target(self, scanner: Int) -> Levels {
+  if not @machines[scanner].will_have_recipe { return [0, 0] }
   [@new_local(scanner, 0) else @wanted[0], @new_local(scanner, 1) else @wanted[1]]
 }
 
 fn Model.clashes(self, scanner: Int, setting: Int) -> Bool {
   machine = @machines[scanner]
+  if not machine.will_have_recipe { return @new_local(scanner, setting) is not none }
   machine.local[setting] is not none
     and machine.verdicts[setting] is none
     and @wanted[setting] != @master[setting]
@@ -78,6 +94,10 @@ fn Model.flags(self, scanner: Int) -> List<Bool> {
 
 fn Model.is_affected(self, scanner: Int) -> Bool {
   @machines[scanner].is_in_doubt or @target(scanner) != @machines[scanner].confirmed
+}
+
+fn Model.is_awaited(self, scanner: Int) -> Bool {
+  @is_affected(scanner) and @machines[scanner].reported != @target(scanner)
 }
 
 // Takes back the approvals, and moves to `status`.
@@ -92,37 +112,42 @@ fn Model.interrupt(edit self, status: Status) {
 }
 
 fn Model.finish_if_confirmed(edit self) {
-  if [0, 1].any(
-    scanner => @is_affected(scanner) and @machines[scanner].reported != @target(scanner)
-  ) {
-    return
-  }
+  if @is_awaited(0) or @is_awaited(1) { return }
 
   for scanner in 0..2 {
     @machines[scanner] = Machine {
       top: @machines[scanner].top,
       real: @machines[scanner].real,
+      has_recipe: @machines[scanner].will_have_recipe,
       confirmed: @target(scanner),
       local: [@new_local(scanner, 0), @new_local(scanner, 1)],
     }
   }
 
   @master = @wanted
+  @version += 1
   @status = :complete
 }
 
 // Returns whether the board should accept the step.
 fn Model.apply(edit self, step: Step) -> Bool {
   match step {
-    :propose(kvp, mas) => {
-      if @is_open() { return false }
-      @wanted = [kvp, mas]
-      for edit machine in @machines { machine.verdicts = [none, none] }
+    :propose(wanted, is_left_out) => {
+      if @is_open() or wanted == [0, 0] { return false }
+      @changes += 1
+      @wanted = wanted
+      for scanner, edit machine in @machines {
+        machine.will_have_recipe = not is_left_out[scanner]
+        machine.is_in_change = machine.will_have_recipe or machine.has_recipe or machine.is_in_doubt
+        machine.verdicts = [none, none]
+      }
+
       @interrupt(:in_review)
     }
     :rule(scanner, setting, verdict) => {
+      if @status is not :in_review or not @machines[scanner].is_in_change { return false }
       is_new = @machines[scanner].local[setting] is none
-      if @status is not :in_review or (is_new and verdict is :keep) { return false }
+      if is_new and verdict is :keep { return false }
       if is_new and verdict is :follow and @machines[scanner].verdicts[setting] is none {
         return false
       }
@@ -144,7 +169,7 @@ fn Model.apply(edit self, step: Step) -> Bool {
     :install(scanner) => if @status is :approved { @machines[scanner].real = @target(scanner) }
     :report(scanner) | :fumble(scanner) => {
       if @status is not :approved or not @is_affected(scanner) { return false }
-      if step is :fumble(_) { @machines[scanner].real[1] = @target(scanner)[1] + 1 }
+      if step is :fumble(_) { @machines[scanner].real[1] = (@target(scanner)[1] + 1) % 5 }
       @machines[scanner].reported = @machines[scanner].real
       @finish_if_confirmed()
     }
@@ -157,81 +182,106 @@ fn Model.apply(edit self, step: Step) -> Bool {
       if not @is_open() { return false }
       @interrupt(:rejected)
     }
+    :withdraw => {
+      if @status is not :in_review { return false }
+      @interrupt(:withdrawn)
+    }
   }
 
   true
 }
 
+fn as_value(setting: Int, level: Level) -> Value? {
+  if level == 0 { none } else { value(written[setting][level - 1]) }
+}
+
 fn as_settings(levels: Levels) -> Settings {
   var made = Settings()
   for setting, level in levels {
-    if level > 0 { made[setting_names[setting]] = value("{level}") }
+    if as_value(setting, level) is some(found) { made[setting_names[setting]] = found }
   }
 
   made
 }
 
+// Its kvp has a range, and its mas has a list.
 fn scanner_up_to(top: Int) -> Scanner {
-  range = `{"min":1,"max":TOP}`.replace("TOP", "{top}")
-  Scanner {
-    name: "CT",
-    limits: limits("\{\"kvp\":{range},\"mas\":{range}}"),
-    updated: signed(:physicist),
-  }
+  both = `{"kvp":{"min":0.1,"max":MAX,"step":0.1},"mas":[LIST]}`
+    .replace("MAX", written[0][top - 1])
+    .replace("LIST", written[1][..top].join(","))
+  Scanner { name: "CT", limits: limits(both), updated: signed(:physicist) }
 }
 
 fn new_state() -> State {
   var state = State {}
   for job in Job.all { state.people.put(job.name, Person { name: job.name, job }) }
-  for id in scanner_ids { state.scanners.put(id, scanner_up_to(3)) }
+  for id in scanner_ids { state.scanners.put(id, scanner_up_to(4)) }
   state.formulas.put("ct", SignedFormula {
     formula: samples.ct_formula(),
     updated: signed(:physicist),
   })
 
-  state.recipes.put("head", Recipe { name: "Head", formula: "ct" })
+  for id in recipe_ids {
+    state.recipes.put(id, Recipe { name: "A recipe", formula: "ct" })
+  }
+
   state
 }
 
-fn State.head(self) -> Recipe { @recipes.get("head") else panic("it's in new_state") }
+fn State.recipe(self, id: Name) -> Recipe { @recipes.get(id) else panic("it's in new_state") }
+
+fn latest_change(recipe_id: Name, model: Model) -> Text { "{recipe_id}-{model.changes}" }
+
+fn proposal_for(recipe: Recipe, wanted: Levels, is_left_out: [Bool; 2]) -> Proposal {
+  var proposal = Proposal { reason: "r" }
+  for setting, name in setting_names {
+    match as_value(setting, wanted[setting]) {
+      some(found) => if recipe.master.get(name) != found { proposal.set[name] = found }
+      none => if recipe.master.has(name) { proposal.remove.push(name) }
+    }
+  }
+
+  for scanner, id in scanner_ids {
+    if is_left_out[scanner] and recipe.scanners.has(id) { proposal.drop_scanners.push(id) }
+    if not is_left_out[scanner] and not recipe.scanners.has(id) { proposal.add_scanners.push(id) }
+  }
+
+  proposal
+}
 
 // Takes the step as its route would. `model` has already taken it.
-fn State.apply(edit self, step: Step, model: Model, job: Job) {
+fn State.apply(edit self, recipe_id: Name, step: Step, model: Model, job: Job) {
   if step is :install(_) { return }
   if step is :set_top(scanner, top) {
     return @save_scanner(scanner_ids[scanner], scanner_up_to(top))
   }
 
-  if step is :propose(kvp, mas) {
-    if @open_change("head") is not none { fail Refusal.change_under_way }
-    recipe = @head()
-    proposal = Proposal {
-      reason: "r",
-      set: as_settings([kvp, mas]),
-      remove: if mas == 0 and recipe.master.has("mas") { ["mas"] } else { [] },
-      add_scanners: scanner_ids.filter(id => not recipe.scanners.has(id)),
-    }
-
+  id = latest_change(recipe_id, model)
+  if step is :propose(wanted, is_left_out) {
+    if @open_change(recipe_id) is not none { fail Refusal.change_under_way }
+    recipe = @recipe(recipe_id)
     change = Change.propose(
-      "head",
+      recipe_id,
       recipe,
-      proposal,
+      proposal_for(recipe, wanted, is_left_out),
       signed(job),
-      @formula_of("head"),
-      id => @limits_of(id),
+      @formula_of(recipe_id),
+      scanner => @limits_of(scanner),
     )
-    return @save_change("{@changes.size() + 1}", change, :proposed, signed(job))
+    return @save_change(id, change, :proposed, signed(job))
   }
 
-  id = "{@changes.size()}"
   var change = @changes.get(id) else fail Refusal.already_ended
   act: Act = match step {
     :rule(scanner, setting, verdict) => {
       decision: Decision = match verdict {
         :keep => :keep_local
         :follow => :follow_master
-        :local(0) => :leave_out
-        :local(level) => :use_value(value("{level}"))
+        :local(level) => if as_value(setting, level) is some(own) {
+          :use_value(own)
+        } else {
+          :leave_out
+        }
       }
 
       ruled = Ruled {
@@ -253,6 +303,10 @@ fn State.apply(edit self, step: Step, model: Model, job: Job) {
       change.report(scanner_ids[scanner], Report { settings: entered, signed: signed(job) })
       :reported(Reported { scanner: scanner_ids[scanner], settings: entered })
     }
+    :withdraw => {
+      change.withdraw(signed(job))
+      :withdrawn(Ended { reason: "r" })
+    }
     else => {
       change.reject()
       :rejected(Ended { reason: "r" })
@@ -263,58 +317,76 @@ fn State.apply(edit self, step: Step, model: Model, job: Job) {
 }
 
 table job_for(step: Step) -> Job {
-  :propose(_, _)           => :technologist
-  :approve(false)          => :radiologist
-  :report(_) or :fumble(_) => :service_manager
-  else                     => :physicist
+  :propose(_, _) or :withdraw => :technologist
+  :approve(false)             => :radiologist
+  :report(_) or :fumble(_)    => :service_manager
+  else                        => :physicist
 }
 
-fn take_step(edit state: State, edit model: Model, step: Step) {
+fn take_step(edit state: State, edit models: [Model; 2], recipe: Index, step: Step) {
   (before, job) = (copy state, job_for(step))
-  is_expected = model.apply(step)
+  is_expected = models[recipe].apply(step)
+  if step is :set_top(_, _) { _ = models[1 - recipe].apply(step) }
+
   var is_accepted = true, tx = saved_state.fake_tx(job.name, Moment.epoch())
-  state.apply(step, model, job) catch _ { is_accepted = false }
+  state.apply(recipe_ids[recipe], step, models[recipe], job) catch _ { is_accepted = false }
   saved_state.run_rules(before, state, edit tx)
   expect is_accepted == is_expected and tx.broken_rule is none
-  expect_agreement(state, model)
+  for index, id in recipe_ids { expect_agreement(state, id, models[index]) }
 }
 
-fn expect_agreement(state: State, model: Model) {
-  (recipe, latest) = (state.head(), state.changes.get("{state.changes.size()}"))
-  expect recipe.master == as_settings(model.master)
+fn expect_agreement(state: State, recipe_id: Name, model: Model) {
+  (recipe, latest) = (state.recipe(recipe_id), state.changes.get(latest_change(recipe_id, model)))
+  expect recipe.master == as_settings(model.master) and recipe.version == model.version
   expect (latest?.status else :complete) == model.status
+  in_doubt = if model.is_open() and latest is some(change) {
+    change.scanners_in_doubt()
+  } else {
+    copy recipe.in_doubt
+  }
+
   for scanner, id in scanner_ids {
     machine = model.machines[scanner]
     installed = recipe.scanners.get(id) else Installed {}
+    expect recipe.scanners.has(id) == machine.has_recipe
     expect installed.settings == as_settings(machine.confirmed)
-    expect setting_names.map(name => installed.variations.has(name))
-      == machine.local.map(level => level is not none)
-
-    if model.is_open() and latest is some(change) {
-      outcome = change.plans[id].outcome
-      expect change.reports.get(id)?.settings == machine.reported.map(levels => as_settings(levels))
-      expect outcome.settings == as_settings(model.target(scanner))
-      expect setting_names.map(name => outcome.flags.has(name)) == model.flags(scanner)
-      expect setting_names.map(name => outcome.clashes.has(name))
-        == [0, 1].map(setting => model.clashes(scanner, setting))
-    } else {
-      // The harm that matters most: the board vouches for settings that a machine isn't running.
-      expect recipe.in_doubt.has(id) or installed.settings == as_settings(machine.real)
-      expect recipe.in_doubt.has(id) == machine.is_in_doubt
+    for setting, name in setting_names {
+      expect installed.variations.get(name).map(variation => variation.value)
+        == machine.local[setting].map(level => as_value(setting, level))
     }
+
+    // The harm that matters most: the board vouches for settings that a machine isn't running.
+    expect in_doubt.has(id) or installed.settings == as_settings(machine.real)
+    expect in_doubt.has(id)
+      == (machine.is_in_doubt or (model.status is :approved and model.is_affected(scanner)))
+    if model.is_open() and latest is some(change) { expect_plan(change, scanner, model) }
   }
 }
 
+fn expect_plan(change: Change, scanner: Int, model: Model) {
+  (id, machine) = (scanner_ids[scanner], model.machines[scanner])
+  expect change.plans.has(id) == machine.is_in_change
+  outcome = change.plans.get(id)?.outcome else return
+  expect change.reports.get(id)?.settings == machine.reported.map(levels => as_settings(levels))
+  expect outcome.settings == as_settings(model.target(scanner))
+  expect setting_names.map(name => outcome.flags.has(name)) == model.flags(scanner)
+  expect setting_names.map(name => outcome.clashes.has(name))
+    == [0, 1].map(setting => model.clashes(scanner, setting))
+}
+
 data Round {
-  kvp: Top,
-  mas: Level,
+  recipe: Index,
+  wanted: Levels,
+  is_left_out: [Bool; 2],
   rulings: [(Index, Index, Verdict); 3],
+  leaves_clashes: Bool,
   progress: Progress,
-  strays: [Step; 3],
-  cleans_up: Bool,
+  strays: [(Index, Step); 3],
+  ending: Ending,
 }
 
 type Progress = Int where 0 <= it <= 5
+type Ending = finish | clean_up | leave_open
 
 const usual_course: List<Step> = [
   :approve(false),
@@ -326,19 +398,33 @@ const usual_course: List<Step> = [
 ]
 
 // Each round follows a change's usual course, since chance alone seldom gets far, and has stray
-// steps partway through.
-test "the board agrees with the model" (rounds: [Round; 8]) {
-  var state = new_state(), model = Model {}
-  for round in rounds {
-    var steps: List<Step> = [:propose(round.kvp, round.mas)]
-    for (scanner, setting, verdict) in round.rulings {
-      steps.push(:rule(scanner, setting, verdict))
-    }
-
-    steps.extend(usual_course[..round.progress])
-    steps.extend(round.strays)
-    steps.extend(usual_course)
-    if round.cleans_up { steps.extend([:reject, :set_top(0, 3), :set_top(1, 3)]) }
-    for step in steps { take_step(edit state, edit model, step) }
+// steps on either recipe partway through.
+fn play(edit state: State, edit models: [Model; 2], round: Round) {
+  recipe = round.recipe
+  take_step(edit state, edit models, recipe, :propose(round.wanted, round.is_left_out))
+  for (scanner, setting, verdict) in round.rulings {
+    take_step(edit state, edit models, recipe, :rule(scanner, setting, verdict))
   }
+
+  for (scanner, setting) in [(0, 0), (0, 1), (1, 0), (1, 1)] {
+    if not round.leaves_clashes and models[recipe].clashes(scanner, setting) {
+      take_step(edit state, edit models, recipe, :rule(scanner, setting, :follow))
+    }
+  }
+
+  for step in usual_course[..round.progress] { take_step(edit state, edit models, recipe, step) }
+  for (other, step) in round.strays { take_step(edit state, edit models, other, step) }
+
+  rest: List<Step> = match round.ending {
+    :finish => usual_course
+    :clean_up => usual_course + [:reject, :set_top(0, 4), :set_top(1, 4)]
+    :leave_open => []
+  }
+
+  for step in rest { take_step(edit state, edit models, recipe, step) }
+}
+
+test "the board agrees with the model" (rounds: [Round; 12]) {
+  var state = new_state(), models = [Model {}, Model {}]
+  for round in rounds { play(edit state, edit models, round) }
 }
