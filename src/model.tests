@@ -3,6 +3,7 @@
 import server/saved_state
 import ./board/change { Change, Report, Status }
 import ./board/derivation { Decision }
+import ./board/exposure { Formula, Trend }
 import ./board/history { Act, Ended, Reported, Ruled }
 import ./board/plan { Proposal }
 import ./board/recipe { Installed, Recipe }
@@ -10,6 +11,7 @@ import ./board/refusal { Refusal }
 import ./board/samples { limits, ruling, signed, value }
 import ./board/staff { Job, Person }
 import ./board/values { Name, Settings, Value }
+import ./routes/change_view { ChangeView, Highlights }
 import ./state { Scanner, SignedFormula, State }
 
 // There are two recipes, two scanners and two settings. A level of 0 means that the setting is
@@ -24,9 +26,14 @@ const scanner_ids: List<Name> = ["a", "b"]
 const setting_names: List<Name> = ["kvp", "mas"]
 const written: List<List<Text>> = [["0.1", "0.2", "0.3", "0.4"], ["10", "20", `"auto"`, "true"]]
 
+// A formula has a power for each setting that it uses.
+type Exponent = Int where -2 <= it <= 2
+type Exponents = [Exponent?; 2]
+const first_formula: Exponents = [2, 1]
+
 type Verdict = keep | follow | local(Level)
 
-// Each step but `set_top` is taken on one recipe.
+// Each step is taken on one recipe, though the other may share its scanner or formula.
 type Step =
   | propose(wanted: Levels, is_left_out: [Bool; 2])  // by scanner
   | rule(scanner: Index, setting: Index, verdict: Verdict)
@@ -35,6 +42,7 @@ type Step =
   | report(scanner: Index)
   | fumble(scanner: Index)  // enters a wrong value, and reports it
   | set_top(scanner: Index, top: Top)
+  | set_formula(Exponents)
   | reject
   | withdraw
 
@@ -59,10 +67,13 @@ data Model {
   machines: [Machine; 2] = [Machine {}, Machine {}],
   master: Levels = [0, 0],
   version: Int = 0,
+  formula: Exponents = first_formula,
   changes: Int = 0,
   wanted: Levels = [0, 0],
   status: Status = :complete,
   approvers: Set<Bool> = Set(),
+  reviewed_formula: Exponents = first_formula,
+  signers: List<Job> = [],  // one for each event
 }
 
 fn Model.is_open(self) -> Bool { @status is :in_review | :approved }
@@ -100,6 +111,41 @@ fn Model.is_awaited(self, scanner: Int) -> Bool {
   @is_affected(scanner) and @machines[scanner].reported != @target(scanner)
 }
 
+// Returns the score as a fraction, but for a constant factor. Each number is in proportion to its
+// level, and the top two levels of mas aren't numbers.
+fn score(formula: Exponents, levels: Levels) -> (Int, Int)? {
+  var top = 1, bottom = 1
+  for setting, level in levels {
+    power = formula[setting] else continue
+    if level == 0 or (setting == 1 and level > 2) { return none }
+    for _ in 0..power.abs() {
+      if power > 0 { top *= level } else { bottom *= level }
+    }
+  }
+
+  (top, bottom)
+}
+
+fn trend_between(formula: Exponents, from: Levels, to: Levels) -> Trend {
+  if from == to { return :same }
+  (old_top, old_bottom) = score(formula, from) else return :unknown
+  (top, bottom) = score(formula, to) else return :unknown
+  growth = top * old_bottom - old_top * bottom
+  if growth > 0 { :increase } else if growth < 0 { :decrease } else { :same }
+}
+
+fn Model.trend(self, scanner: Int) -> Trend {
+  machine = @machines[scanner]
+  if not machine.will_have_recipe { return :dropped }
+  trend: Trend = if machine.has_recipe {
+    trend_between(@reviewed_formula, machine.confirmed, @target(scanner))
+  } else {
+    :new
+  }
+
+  if machine.is_in_doubt and trend is not :increase { :unknown } else { trend }
+}
+
 // Takes back the approvals, and moves to `status`.
 fn Model.interrupt(edit self, status: Status) {
   for scanner in 0..2 {
@@ -108,6 +154,7 @@ fn Model.interrupt(edit self, status: Status) {
   }
 
   @approvers.clear()
+  @reviewed_formula = @formula
   @status = status
 }
 
@@ -135,6 +182,7 @@ fn Model.apply(edit self, step: Step) -> Bool {
     :propose(wanted, is_left_out) => {
       if @is_open() or wanted == [0, 0] { return false }
       @changes += 1
+      @signers.clear()
       @wanted = wanted
       for scanner, edit machine in @machines {
         machine.will_have_recipe = not is_left_out[scanner]
@@ -166,7 +214,10 @@ fn Model.apply(edit self, step: Step) -> Bool {
         @finish_if_confirmed()
       }
     }
-    :install(scanner) => if @status is :approved { @machines[scanner].real = @target(scanner) }
+    :install(scanner) => {
+      if @status is :approved { @machines[scanner].real = @target(scanner) }
+      return true
+    }
     :report(scanner) | :fumble(scanner) => {
       if @status is not :approved or not @is_affected(scanner) { return false }
       if step is :fumble(_) { @machines[scanner].real[1] = (@target(scanner)[1] + 1) % 5 }
@@ -176,7 +227,13 @@ fn Model.apply(edit self, step: Step) -> Bool {
     :set_top(scanner, top) => {
       old_flags = @flags(scanner)
       @machines[scanner].top = top
-      if @is_open() and @flags(scanner) != old_flags { @interrupt(:in_review) }
+      if not @is_open() or @flags(scanner) == old_flags { return true }
+      @interrupt(:in_review)
+    }
+    :set_formula(formula) => {
+      @formula = formula
+      if @status is not :in_review or formula == @reviewed_formula { return true }
+      @interrupt(:in_review)
     }
     :reject => {
       if not @is_open() { return false }
@@ -188,6 +245,7 @@ fn Model.apply(edit self, step: Step) -> Bool {
     }
   }
 
+  @signers.push(job_for(step))
   true
 }
 
@@ -212,17 +270,23 @@ fn scanner_up_to(top: Int) -> Scanner {
   Scanner { name: "CT", limits: limits(both), updated: signed(:physicist) }
 }
 
-fn new_state() -> State {
+fn formula_with(exponents: Exponents) -> SignedFormula {
+  var formula = Formula { ..samples.ct_formula(), powers: Map() }
+  for setting, name in setting_names {
+    if exponents[setting] is some(power) { formula.powers[name] = power }
+  }
+
+  SignedFormula { formula, updated: signed(:physicist) }
+}
+
+fn new_state(shares_formula: Bool) -> State {
   var state = State {}
   for job in Job.all { state.people.put(job.name, Person { name: job.name, job }) }
   for id in scanner_ids { state.scanners.put(id, scanner_up_to(4)) }
-  state.formulas.put("ct", SignedFormula {
-    formula: samples.ct_formula(),
-    updated: signed(:physicist),
-  })
-
   for id in recipe_ids {
-    state.recipes.put(id, Recipe { name: "A recipe", formula: "ct" })
+    formula: Name = if shares_formula { "ct" } else { copy id }
+    state.formulas.put(formula, formula_with(first_formula))
+    state.recipes.put(id, Recipe { name: "A recipe", formula })
   }
 
   state
@@ -254,6 +318,10 @@ fn State.apply(edit self, recipe_id: Name, step: Step, model: Model, job: Job) {
   if step is :install(_) { return }
   if step is :set_top(scanner, top) {
     return @save_scanner(scanner_ids[scanner], scanner_up_to(top))
+  }
+
+  if step is :set_formula(exponents) {
+    return @save_formula(@recipe(recipe_id).formula, formula_with(exponents))
   }
 
   id = latest_change(recipe_id, model)
@@ -326,7 +394,10 @@ table job_for(step: Step) -> Job {
 fn take_step(edit state: State, edit models: [Model; 2], recipe: Index, step: Step) {
   (before, job) = (copy state, job_for(step))
   is_expected = models[recipe].apply(step)
-  if step is :set_top(_, _) { _ = models[1 - recipe].apply(step) }
+  shares_formula = state.recipe("head").formula == state.recipe("chest").formula
+  if step is :set_top(_, _) or (step is :set_formula(_) and shares_formula) {
+    _ = models[1 - recipe].apply(step)
+  }
 
   var is_accepted = true, tx = saved_state.fake_tx(job.name, Moment.epoch())
   state.apply(recipe_ids[recipe], step, models[recipe], job) catch _ { is_accepted = false }
@@ -359,19 +430,58 @@ fn expect_agreement(state: State, recipe_id: Name, model: Model) {
     expect in_doubt.has(id) or installed.settings == as_settings(machine.real)
     expect in_doubt.has(id)
       == (machine.is_in_doubt or (model.status is :approved and model.is_affected(scanner)))
-    if model.is_open() and latest is some(change) { expect_plan(change, scanner, model) }
+  }
+
+  change_id = latest_change(recipe_id, model)
+  expect state.history.all().under(change_id).values().map(event => event.signed.job)
+    == model.signers
+  if model.is_open() and latest is some(change) {
+    shown = change_view.view(change_id, change)
+    expect shown.formula == formula_with(model.reviewed_formula).formula
+    expect shown.approvals.radiologist
+      == if model.approvers.has(false) { some(signed(:radiologist)) } else { none }
+    expect shown.approvals.physicist
+      == if model.approvers.has(true) { some(signed(:physicist)) } else { none }
+    for scanner in 0..2 {
+      expect_plan(shown, scanner, model)
+      expect_highlights(shown, scanner, model)
+    }
   }
 }
 
-fn expect_plan(change: Change, scanner: Int, model: Model) {
+fn expect_plan(shown: ChangeView, scanner: Int, model: Model) {
   (id, machine) = (scanner_ids[scanner], model.machines[scanner])
-  expect change.plans.has(id) == machine.is_in_change
-  outcome = change.plans.get(id)?.outcome else return
-  expect change.reports.get(id)?.settings == machine.reported.map(levels => as_settings(levels))
-  expect outcome.settings == as_settings(model.target(scanner))
-  expect setting_names.map(name => outcome.flags.has(name)) == model.flags(scanner)
-  expect setting_names.map(name => outcome.clashes.has(name))
+  expect shown.scanners.has(id) == machine.is_in_change
+  plan = shown.scanners.get(id) else return
+  expect plan.report?.settings == machine.reported.map(levels => as_settings(levels))
+  expect plan.settings == as_settings(model.target(scanner))
+  expect plan.exposure.trend == model.trend(scanner)
+  expect setting_names.map(name => plan.flags.any(flag => flag.setting == name))
+    == model.flags(scanner)
+  expect setting_names.map(name => plan.clashes.any(clash => clash.setting == name))
     == [0, 1].map(setting => model.clashes(scanner, setting))
+}
+
+fn expect_highlights(shown: ChangeView, scanner: Int, model: Model) {
+  (id, machine) = (scanner_ids[scanner], model.machines[scanner])
+  Highlights { clashes, flags, exposure_increases, exposure_unknown, unconfirmed, mismatches } =
+    shown.highlights
+  expect clashes.has(id) == (model.clashes(scanner, 0) or model.clashes(scanner, 1))
+  expect flags.has(id) == model.flags(scanner).has(true)
+  expect exposure_increases.has(id) == (model.trend(scanner) is :increase)
+  expect exposure_unknown.has(id) == (model.trend(scanner) is :unknown)
+  expect unconfirmed.has(id) == model.is_awaited(scanner)
+  expect mismatches.has(id) == (model.is_awaited(scanner) and machine.reported is not none)
+
+  // The harm: reviewers aren't warned, though a machine's real exposure would rise, or might.
+  is_running = machine.has_recipe or machine.real != [0, 0]
+  if model.status is :in_review
+      and is_running
+      and machine.will_have_recipe
+      and trend_between(model.formula, machine.real, model.target(scanner)) is :increase
+        | :unknown {
+    expect exposure_increases.has(id) or exposure_unknown.has(id)
+  }
 }
 
 data Round {
@@ -424,7 +534,7 @@ fn play(edit state: State, edit models: [Model; 2], round: Round) {
   for step in rest { take_step(edit state, edit models, recipe, step) }
 }
 
-test "the board agrees with the model" (rounds: [Round; 12]) {
-  var state = new_state(), models = [Model {}, Model {}]
+test "the board agrees with the model" (shares_formula: Bool, rounds: [Round; 12]) {
+  var state = new_state(shares_formula), models = [Model {}, Model {}]
   for round in rounds { play(edit state, edit models, round) }
 }
