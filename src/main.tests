@@ -3,7 +3,7 @@ import json
 import tasks
 import server/access_test { Customer }
 import server/request_search
-import server/scenarios { Reply, TestClient, anonymous, as_user, kill, start }
+import server/scenarios { Reply, TestClient, anonymous, as_user, kill, power_loss, start }
 import ./board/staff { Job }
 
 with scenarios
@@ -437,6 +437,74 @@ test "a new formula restarts a review, and may show an increase that the old one
     shown = team.sam.get(change)
     expect shown.json_at("highlights.exposure_increases") == `["new"]`
     expect shown.json_at("approvals.radiologist") == "null"
+  })
+}
+
+// Returns a line for each event, with who did it, the revision and status after it, and the act.
+fn Team.history(self, change: Str) -> List<Text> {
+  reply = @sam.get("{change}/history")
+  List.filled_by(reply.int_at("items.size"), n => {
+    (by, status) = (reply.text_at("items.{n}.signed.by"), reply.text_at("items.{n}.status"))
+    "{by} {reply.int_at("items.{n}.revision")} {status} {reply.json_at("items.{n}.act")}"
+  })
+}
+
+test "the history has each act and no refused one, and outlasts a power failure" {
+  with_server(() => {
+    team = running_department()
+    change = team.propose(`{"reason":"r","set":{"mas":250}}`)
+    expect approve(team.rita, change, 1).status() == 409
+    _ = team.rita.post("{change}/rulings", on_old_mas(`"keep_local"`))
+    _ = team.phil.put("/formulas/ct", ct_score.replace("0.001", "2"))
+    _ = team.approve(change)
+    _ = team.report(change, "new", `{"mas":240}`)
+    expect team.report(change, "old", `{}`).status() == 422
+    _ = hire("pam", :physicist).put("/scanners/new", new_ct.replace("500", "240"))
+    _ = team.rita.post("{change}/reject", why)
+    withdrawn = team.propose(why)
+    _ = team.tess.post("{withdrawn}/withdraw", why)
+
+    power_loss()
+    start([])
+    expect team.history(change) == [
+      `tess 1 in_review {"kind":"proposed"}`,
+      `rita 2 in_review {"kind":"ruled","scanner":"old","setting":"mas",`
+        + `"decision":"keep_local","reason":"its tube is older"}`,
+      `phil 3 in_review {"kind":"formula_changed"}`,
+      `rita 3 in_review {"kind":"approved"}`,
+      `phil 3 approved {"kind":"approved"}`,
+      `sam 3 approved {"kind":"reported","scanner":"new","settings":{"mas":240}}`,
+      `pam 4 in_review {"kind":"limits_changed","scanner":"new"}`,
+      `rita 4 rejected {"kind":"rejected","reason":"not needed"}`,
+    ]
+    expect team.history(withdrawn).last()
+      == `tess 1 withdrawn {"kind":"withdrawn","reason":"not needed"}`
+  })
+}
+
+test "if narrower limits race the last report, the value is flagged either way" {
+  with_server(() => {
+    team = running_department()
+    change = team.propose(`{"reason":"r","set":{"kvp":80}}`)
+    _ = team.approve(change)
+    _ = team.report(change, "new", `{"kvp":80,"mas":200}`)
+    statuses = simulate(only: [], () => tasks.map_index(2, i => {
+      if i == 0 {
+        return team.report(change, "old", `{"kvp":80,"mas":180}`).status()
+      }
+
+      team.phil.put("/scanners/old", old_ct.replace("[80,120]", "[120]")).status()
+    }))
+
+    (shown, recipe) = (team.sam.get(change), team.sam.get("/recipes/head"))
+    if statuses == [200, 200] {
+      expect shown.text_at("status") == "complete" and recipe.json_at("in_doubt") == `[]`
+      expect recipe.json_at("scanners.old.flags") == `{"kvp":"not_offered"}`
+    } else {
+      expect statuses == [409, 200] and shown.text_at("status") == "in_review"
+      expect shown.json_at("highlights.flags") == `["old"]`
+      expect recipe.int_at("master.kvp") == 120 and recipe.json_at("in_doubt") == `["new","old"]`
+    }
   })
 }
 

@@ -97,4 +97,24 @@ test "a scanner whose settings stay the same isn't waited for" {
   expect recipe.scanners["b"] == head_recipe().scanners["b"]
 }
 
+test "a scanner that a change doesn't alter stays in doubt when the change is sent back" {
+  var recipe = head_recipe()
+  recipe.in_doubt.add("a")
+  var change = approved(
+    Change.propose(
+      "head",
+      recipe,
+      Proposal { reason: "confirm it" },
+      signed(:technologist),
+      samples.ct_formula(),
+      _ => ct_limits(),
+    )
+  )
+  expect change.status is :approved and change.apply_limits("b", Map())
+
+  change.withdraw(signed(:technologist))
+  change.apply_to(edit recipe)
+  expect recipe.in_doubt.keys() == ["a"]
+}
+
 expect approved(proposed(`{"kvp":120}`)).status is :complete
