@@ -196,6 +196,8 @@ pub fn Change.propose(
       if proposal.involved(recipe).has(scanner) { limits_of(scanner) is not none }
     })
 
+  claim if succeeds { not result.new_master.is_empty() }
+
   // The change is just what was proposed, and nobody has ruled on it or approved it.
   claim if succeeds {
     result.recipe == recipe_id
@@ -537,6 +539,14 @@ pub fn Change.apply_to(self, edit recipe: Recipe) {
   claim every scanner: Name { recipe.in_doubt.has(scanner) == @doubts(scanner) }
   claim recipe.version == old recipe.version + if @status is :complete { 1 } else { 0 }
   claim recipe.name == old recipe.name and recipe.formula == old recipe.formula
+
+  // `Plan.exposure` relies on this, to tell a scanner that has the recipe from one that's new to
+  // it.
+  claim if @status is :complete and not @new_master.is_empty() {
+    every _, installed in recipe.scanners {
+      not installed.settings.is_empty() or not installed.variations.is_empty()
+    }
+  }
 
   // The recipe never vouches for settings that a scanner was last reported not to be running.
   claim if @status is :complete {

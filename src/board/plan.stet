@@ -62,6 +62,7 @@ proof fn same_size(names: [Name], set: SpecSet<Name>) {
 // Returns the master as it would be after this proposal.
 pub fn Proposal.new_master(self, master: Settings) -> Settings {
   claim succeeds == @suits_master(master)
+  claim if succeeds { not result.is_empty() }
   claim if succeeds {
     every setting: Name {
       result.get(setting)
