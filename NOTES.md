@@ -11,6 +11,8 @@ SPEC.md is a short brief, so these were decided here. The owner may want another
    settings that another change is replacing. A scanner that's out of service therefore holds up its
    recipe, until it's confirmed or the change is rejected.
 5. **Does a service manager look after particular scanners?** No. Any of them may report any scanner.
+6. **How many changes may be open at once?** There's no limit. But with more than about 50 of the very
+   largest open on one scanner or formula, saving that can be refused until some have ended.
 
 ## What must always hold
 1. A value that a scanner can't support is flagged, and is never approved. No value is ever rounded.
@@ -21,7 +23,7 @@ SPEC.md is a short brief, so these were decided here. The owner may want another
    will be installed.
 5. A recipe's settings change only when a change is completed, and then to just what was approved.
 6. An increase in a scanner's exposure score is highlighted, however small it is.
-7. The record of who did what to a change is never altered or lost.
+7. The record of who did what to a change is true, and is never altered or lost.
 
 ## Other rules
 - Everyone who's signed in may read everything. There's no patient data to keep apart.
@@ -40,7 +42,8 @@ SPEC.md is a short brief, so these were decided here. The owner may want another
 - Rulings and withdrawal are possible only in review. A reviewer can still reject an approved change.
 - A ruling voids any approval so far. So do new limits that alter a change's flags, which also send
   an approved change back to review and discard its reports.
-- An edited formula restarts a change that's in review. An approved change keeps the old one.
+- An edited formula restarts a change that's in review. An approved change keeps the old one,
+  unless new limits send it back. Its `limits_changed` event then stands for the new formula too.
 - If an approved change is rejected or sent back to review, its affected scanners are *in doubt*,
   since it may have been installed. They stay so until a change of that recipe is completed, and that
   change has to confirm them. One that was being added is dropped, unless it's added again.

@@ -86,30 +86,55 @@ call $tess GET /recipes/head
   write can be retried safely under an `Idempotency-Key` header.
 
 A recipe may have 100 settings, 100 scanners, and 100 variations on each. Saving a scanner or a
-formula revises its open changes in one write, which has about a second. That took 0.3 s for 500 open
-changes of 20 scanners and 30 settings, and 1.1 s for 100 of the largest size.
+formula revises its open changes in one write, which has about a second and 64 MiB. That took 0.5 s
+for 500 open changes of 20 scanners and 30 settings. With 100 of each, and the longest names and
+values, it took 0.7 s for 50 open changes, and was refused with 413 for 100.
 
 ## What's proved, checked and tested
 
-**Proved,** of the code in src/board/ that makes the decisions:
-- Each value that's worked out for a scanner is exactly the master's or a local variation's, and it's
-  flagged just when the limits it was worked out under don't allow it.
-- No change alters or loses a variation without a ruling on it. A variation that has no ruling is a
-  clash if the master changes beneath it.
-- A proposal gets a plan for every scanner that runs the recipe, starting from what it runs.
-- An approved change has both reviewers' approvals, and no clash or flag. Altering a scanner's plan
-  or the formula voids the approvals, and a reviewer can approve only the latest revision.
-- An approved change is complete exactly when every affected scanner's latest report equals its
-  approved settings. Applying it gives the recipe just those settings.
+**Proved,** of the code that works out a change and what's shown of it:
+- **Plans.** There's one for each scanner that runs the recipe, is in doubt or is being added, and it
+  starts from what the recipe says that scanner runs. It has each of the master's settings, exactly,
+  except where a variation stands in. A dropped scanner's has none.
+- **Flags.** A value is flagged just when the limits that it was last worked out under don't allow it.
+- **Variations.** None is made, altered or lost without a ruling, and each decision does just what
+  it says. One clashes just when its scanner is dropped, or the master changes beneath it and nobody
+  has ruled. A ruling is recorded as it was given, and alters no other ruling or scanner.
+- **Approval.** An approved change has both reviewers' approvals, and no clash or flag. Altering a
+  plan or the formula voids the approvals, and a reviewer can approve only the latest revision.
+- **Completion.** An approved change is complete exactly when every affected scanner's latest report
+  equals its approved settings. Applying it gives the recipe just those settings.
+- **Doubt.** Approval puts each scanner that a change alters in doubt. Rejecting the change, sending
+  it back or withdrawing it clears none, and applying it hands just those scanners on to the recipe.
+- **Exposure.** A scanner that keeps the recipe is in `exposure_increases` just when its exact score
+  rises under the change's formula, by however little. It's in `exposure_unknown` just as NOTES.md
+  says. `clashes` and `flags` list just the scanners that have them, and the settings that are shown
+  are the plan's. This relies on the claims of Stet's library for big integers.
+- **Valid requests.** A proposal, ruling, approval, report, rejection or withdrawal is accepted just
+  when it's valid, and one that's refused leaves the change as it was.
+
+Those proofs are about calls that return, so they don't rule out a panic. They stop short of the
+routes, which pass in the request, the recipe, the limits and the formula, and save the result.
+
+**Proved for every route,** by src/rules.stet, and checked on every write too:
+- Only the admin adds a person, and their job never changes. Only a physicist edits limits and
+  formulas, and a reviewer gives their own approval.
+- Each edit of a change adds an event to its history, and every event names the caller.
+- No event is ever altered or removed. No change is removed, and one that has ended is never edited.
+
+These rely on Stet's store, and on its sign-in to say who the caller is.
 
 **Checked on every write,** by src/rules.stet, which refuses to save otherwise:
-- The scanners' present limits allow every value of a change that's being installed.
-- A recipe's settings change only as a change completes, to what was reported, and a variation only
-  with a ruling.
-- Only a physicist edits limits and formulas, and a reviewer gives their own approval.
-- Each edit of a change adds to its history, which is never altered. An ended change is never edited.
+- A new event says just what was done, and is by someone whose job it is.
+- A new change starts from its recipe as it is, and a recipe has only one open change.
+- An open change is flagged by the scanners' present limits, and those allow every value of one
+  that's being installed. A change in review has the present formula.
+- A recipe changes only as one of its changes ends, and always takes that change's result. Its
+  settings change only to what was approved and reported, and a variation only with a ruling. A
+  scanner is in doubt after a change that may have reached it is stopped, and until it's confirmed.
 
-**Only tested:** that each scanner is worked out from the right master and limits, the exposure score
-and the highlights, reading numbers exactly, what each decision does, which scanners are left in
-doubt, who may call each route, the JSON replies, and surviving crashes and races. src/model.tests
-compares random histories with a model of the real machines.
+**Only tested:** that the routes pass on what was sent, that a valid request gets through them and
+through the checks above, reading numbers exactly, why a value is flagged, the rounded scores that
+are shown, `unconfirmed` and `mismatches`, the JSON replies, the rest of who may call each route,
+and surviving crashes and races. src/model.tests compares random histories of two recipes with a
+model of the real machines, and src/main.tests goes through HTTP.
