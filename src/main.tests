@@ -322,6 +322,33 @@ test "dropping a scanner takes a ruling on its variation, and an empty report" {
   })
 }
 
+// Makes the same ruling on each of the old scanner's settings.
+fn Team.rule_on_all_of_old(self, change: Str, decision: Str) {
+  for setting in ["kvp", "mas"] {
+    ruling = on_old_mas(decision).replace(`"mas"`, json.quote(setting))
+    expect @phil.post("{change}/rulings", ruling).status() == 200
+  }
+}
+
+test "a scanner that leaves out every setting is still confirmed when it's added or dropped" {
+  with_server(() => {
+    team = department()
+    adding = team.propose(first_version)
+    team.rule_on_all_of_old(adding, `"leave_out"`)
+    _ = team.approve(adding)
+    shown = team.report(adding, "new", `{"kvp":120,"mas":200}`)
+    expect shown.text_at("status") == "approved"
+    expect shown.json_at("highlights.unconfirmed") == `["old"]`
+    expect team.report(adding, "old", `{}`).text_at("status") == "complete"
+
+    dropping = team.propose(`{"reason":"retired","drop_scanners":["old"]}`)
+    team.rule_on_all_of_old(dropping, `"follow_master"`)
+    expect team.approve(dropping).text_at("status") == "approved"
+    expect team.sam.get("/recipes/head").json_at("in_doubt") == `["old"]`
+    expect team.report(dropping, "old", `{}`).text_at("status") == "complete"
+  })
+}
+
 const why = `{"reason":"not needed"}`
 
 test "a change in review can be rejected, or withdrawn by its proposer" {
@@ -375,6 +402,17 @@ test "a scanner that a rejected change was adding has to be confirmed clear of t
     expect team.approve(change).json_at("scanners.old.is_dropped") == "true"
     expect team.report(change, "new", `{"kvp":120,"mas":200}`).text_at("status") == "approved"
     expect team.report(change, "old", `{}`).text_at("status") == "complete"
+  })
+}
+
+test "a scanner that a rejected change was adding is in doubt, though it left out every setting" {
+  with_server(() => {
+    team = department()
+    stopped = team.propose(first_version)
+    team.rule_on_all_of_old(stopped, `"leave_out"`)
+    _ = team.approve(stopped)
+    _ = team.phil.post("{stopped}/reject", why)
+    expect team.sam.get("/recipes/head").json_at("in_doubt") == `["new","old"]`
   })
 }
 
