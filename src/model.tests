@@ -104,7 +104,10 @@ fn Model.flags(self, scanner: Int) -> List<Bool> {
 }
 
 fn Model.is_affected(self, scanner: Int) -> Bool {
-  @machines[scanner].is_in_doubt or @target(scanner) != @machines[scanner].confirmed
+  machine = @machines[scanner]
+  machine.is_in_doubt
+    or machine.will_have_recipe != machine.has_recipe
+    or @target(scanner) != machine.confirmed
 }
 
 fn Model.is_awaited(self, scanner: Int) -> Bool {

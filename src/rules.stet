@@ -277,7 +277,8 @@ fn keeps_doubts(was: Recipe, now: Recipe, change: Change) -> Bool {
   now.in_doubt.has_all(was.in_doubt)
     and now.in_doubt.all(scanner => change.plans.has(scanner))
     and change.plans.all((scanner, plan) => {
-      is_altered = plan.outcome.settings != plan.before.settings
+      approved = if plan.is_dropped { none } else { some(copy plan.outcome.settings) }
+      is_altered = approved != was.scanners.get(scanner)?.settings
       now.in_doubt.has(scanner) == (plan.is_in_doubt or (was_approved and is_altered))
     })
 }
@@ -286,8 +287,9 @@ fn keeps_doubts(was: Recipe, now: Recipe, change: Change) -> Bool {
 fn is_confirmed(was: Recipe, now: Recipe, scanner: Name, plan: Plan, report: read Report?) -> Bool {
   old_copy = was.scanners.get(scanner) else Installed {}
   new_copy = now.scanners.get(scanner) else Installed {}
-  needs_report =
-    was.in_doubt.has(scanner) or plan.is_in_doubt or new_copy.settings != old_copy.settings
+  needs_report = was.in_doubt.has(scanner)
+    or plan.is_in_doubt
+    or now.scanners.get(scanner)?.settings != was.scanners.get(scanner)?.settings
 
   now.scanners.has(scanner) != plan.is_dropped
     and new_copy.settings == plan.outcome.settings

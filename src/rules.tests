@@ -2,6 +2,7 @@
 // would notice if a rule were weakened.
 import ./board/exposure { Formula }
 import ./board/history { Ended, Event, LimitsChanged, Reported, Ruled }
+import ./board/plan { Proposal }
 import ./board/samples { ct_formula, head_recipe, proposed, report, ruling, settings, signed }
 import ./board/staff { Person }
 import ./state { Scanner, SignedFormula }
@@ -257,6 +258,35 @@ test "a scanner stays in doubt until it's confirmed" {
     state => state.save_change("c", change, act, signed(:physicist)),
   )
   expect ended.contains("a recipe changes")
+}
+
+test "a scanner with no settings can't gain the recipe unnoticed" {
+  // This change was worked out as if "b" had the recipe already, so it doesn't wait for "b".
+  var recipe = head_recipe()
+  recipe.scanners["b"].settings.clear()
+  var change = Change.propose(
+    "head",
+    recipe,
+    Proposal { reason: "r", set: settings(`{"kvp":100}`) },
+    signed(:technologist),
+    ct_formula(),
+    _ => samples.ct_limits(),
+  )
+  for setting in recipe.master.keys() {
+    change.rule("b", setting, ruling(:leave_out), samples.ct_limits())
+  }
+
+  change = samples.approved(change)
+  var before = with_change(change)
+  had_recipe = each(true, false)
+  if not had_recipe { recipe.scanners.swap_remove("b") }
+  before.recipes.put("head", recipe)
+
+  entered = `{"kvp":100,"mas":200}`
+  (act, job) = each((rejected, Job.physicist), (reported("a", entered), Job.service_manager))
+  if act == rejected { change.reject() } else { change.report("a", report(entered)) }
+  broken = broken_rule(before, job.name, state => state.save_change("c", change, act, signed(job)))
+  expect if had_recipe { broken == "" } else { broken.contains("a recipe changes") }
 }
 
 test "a change that ends is applied to its recipe" {

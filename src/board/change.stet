@@ -106,8 +106,20 @@ pub type Change {
     }
   }
 
-  // A change is complete when each scanner that it alters, or that's in doubt, has reported exactly
-  // the approved settings.
+  // A change is completed only when each scanner that it alters, or that's in doubt, has reported
+  // exactly the approved settings.
+  claim every method {
+    if @status is :complete and old @status is not :complete {
+      every scanner, plan in @plans {
+        if plan.alters_scanner() or plan.is_in_doubt {
+          @reports.get(scanner) is some(report) and report.settings == plan.outcome.settings
+        }
+      }
+    }
+  }
+
+  // This part of that is also tested as a saved change is read. It can't say more, since a saved
+  // one may have added or dropped a scanner that has no settings, with no report.
   claim if @status is :complete {
     every scanner, plan in @plans {
       if plan.outcome.settings != plan.before.settings or plan.is_in_doubt {
@@ -498,7 +510,7 @@ pub fn Change.withdraw(edit self, signed: Signature) {
 // every one that it alters, since a service manager may have installed it and not yet reported.
 pub spec fn Change.doubts(self, scanner: Name) -> Bool {
   plan = @plans.get(scanner) else return false
-  is_altered = plan.outcome.settings != plan.before.settings
+  is_altered = plan.alters_scanner()
   match @status {
     :complete => false
     :approved => plan.is_in_doubt or is_altered

@@ -206,13 +206,22 @@ pub fn Plan.with_ruling(self, setting: Name, ruling: Ruling, move: Move, limits:
   ruled
 }
 
+// Whether the scanner has the recipe before the change. A master is never empty, so one that does
+// has a setting or a variation.
+spec fn Plan.had_recipe(self) -> Bool {
+  not (@before.settings.is_empty() and @before.variations.is_empty())
+}
+
+// Whether someone has to go to the machine: it gains the recipe, loses it, or gets other settings.
+pub spec fn Plan.alters_scanner(self) -> Bool {
+  if @had_recipe() { @is_dropped or @outcome.settings != @before.settings } else { not @is_dropped }
+}
+
 // An affected scanner is one that a service manager has to confirm.
 pub fn Plan.is_affected(self) -> Bool { @is_in_doubt or @outcome.settings != @before.settings }
 
 // Whether the scanner has the recipe both before and after the change.
-spec fn Plan.keeps_recipe(self) -> Bool {
-  not @is_dropped and not (@before.settings.is_empty() and @before.variations.is_empty())
-}
+spec fn Plan.keeps_recipe(self) -> Bool { @had_recipe() and not @is_dropped }
 
 // Whether its score rises, by any amount at all.
 pub spec fn Plan.raises_score(self, formula: Formula) -> Bool {
