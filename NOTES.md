@@ -34,10 +34,11 @@ SPEC.md is a short brief, so these were decided here. The owner may want another
 - Only a ruling makes a local variation. To ask for one, propose a change that alters nothing.
 - A variation clashes whenever the master's value for that setting changes, even to the same value as
   the variation's. A dropped scanner's variations all clash, until they're ended by `follow_master`.
-- A scanner is affected if its settings would differ, or it's in doubt. If none is, a change is
-  complete as soon as it's approved.
+- A scanner is affected if it gains or loses the recipe, its settings would differ, or it's in doubt.
+  If none is, a change is complete as soon as it's approved.
 - A report has to have just the approved settings, with none missing or extra. 120 matches 120.0 but
-  not "120", and case matters. A dropped scanner is confirmed by empty settings.
+  not "120", and case matters. A dropped scanner is confirmed by empty settings, and so is one that
+  leaves out every setting.
 - A scanner's latest report is the one that counts, so a mismatch takes back an earlier match.
 - Rulings and withdrawal are possible only in review. A reviewer can still reject an approved change.
 - A ruling voids any approval so far. So do new limits that alter a change's flags, which also send

@@ -118,11 +118,13 @@ pub type Change {
     }
   }
 
-  // This part of that is also tested as a saved change is read. It can't say more, since a saved
-  // one may have added or dropped a scanner that has no settings, with no report.
+  // This is tested as a saved change is read, so it has to say less: an earlier build could add or
+  // drop a scanner that has no settings, with no report.
   claim if @status is :complete {
     every scanner, plan in @plans {
-      if plan.outcome.settings != plan.before.settings or plan.is_in_doubt {
+      if plan.outcome.settings != plan.before.settings
+          or plan.is_in_doubt
+          or @reports.has(scanner) {
         @reports.get(scanner) is some(report) and report.settings == plan.outcome.settings
       }
     }
@@ -131,7 +133,7 @@ pub type Change {
   // It doesn't stay open after that.
   claim if @status is :approved {
     any scanner, plan in @plans {
-      (plan.outcome.settings != plan.before.settings or plan.is_in_doubt)
+      (plan.alters_scanner() or plan.is_in_doubt)
         and not (@reports.get(scanner) is some(report) and report.settings == plan.outcome.settings)
     }
   }
@@ -139,8 +141,7 @@ pub type Change {
   // No report from before the approval counts, and only a scanner that has to be confirmed has one.
   claim if @radiologist is none or @physicist is none { @reports.is_empty() }
   claim every scanner, _ in @reports {
-    @plans.get(scanner) is some(plan)
-      and (plan.outcome.settings != plan.before.settings or plan.is_in_doubt)
+    @plans.get(scanner) is some(plan) and (plan.alters_scanner() or plan.is_in_doubt)
   }
 
   // What was proposed, and what it starts from, never change.
@@ -449,7 +450,7 @@ pub fn Change.report(edit self, scanner: Name, take report: Report) {
   claim succeeds
     == (old @status is :approved
       and (old @plans).get(scanner) is some(plan)
-      and (plan.outcome.settings != plan.before.settings or plan.is_in_doubt))
+      and (plan.alters_scanner() or plan.is_in_doubt))
   claim if fails { identical(self, old self) }
   claim if succeeds {
     @reports.get(scanner) == old report and @status is :approved | :complete
@@ -552,8 +553,7 @@ pub fn Change.apply_to(self, edit recipe: Recipe) {
   claim recipe.version == old recipe.version + if @status is :complete { 1 } else { 0 }
   claim recipe.name == old recipe.name and recipe.formula == old recipe.formula
 
-  // `Plan.exposure` relies on this, to tell a scanner that has the recipe from one that's new to
-  // it.
+  // A plan relies on this, to tell a scanner that has the recipe from one that's new to it.
   claim if @status is :complete and not @new_master.is_empty() {
     every _, installed in recipe.scanners {
       not installed.settings.is_empty() or not installed.variations.is_empty()

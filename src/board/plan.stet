@@ -217,8 +217,26 @@ pub spec fn Plan.alters_scanner(self) -> Bool {
   if @had_recipe() { @is_dropped or @outcome.settings != @before.settings } else { not @is_dropped }
 }
 
+// These are none while the scanner doesn't have the recipe. Empty settings aren't the same, since a
+// scanner that leaves out every setting still scans.
+fn Plan.settings_before(self) -> read Settings? {
+  if @before.settings.is_empty() and @before.variations.is_empty() {
+    none
+  } else {
+    @before.settings
+  }
+}
+
+fn Plan.settings_after(self) -> read Settings? {
+  if @is_dropped { none } else { @outcome.settings }
+}
+
 // An affected scanner is one that a service manager has to confirm.
-pub fn Plan.is_affected(self) -> Bool { @is_in_doubt or @outcome.settings != @before.settings }
+pub fn Plan.is_affected(self) -> Bool {
+  claim result == (@is_in_doubt or @alters_scanner())
+
+  @is_in_doubt or @settings_after() != @settings_before()
+}
 
 // Whether the scanner has the recipe both before and after the change.
 spec fn Plan.keeps_recipe(self) -> Bool { @had_recipe() and not @is_dropped }
@@ -240,12 +258,7 @@ pub fn Plan.exposure(self, formula: Formula) -> Comparison {
   claim (result.trend is :increase) == @raises_score(formula)
   claim (result.trend is :unknown) == @may_raise_score(formula)
 
-  // A master is never empty, so a scanner that has the recipe has a setting or a variation.
-  is_new = @before.settings.is_empty() and @before.variations.is_empty()
-  comparison = formula.compare(
-    if is_new { none } else { @before.settings },
-    if @is_dropped { none } else { @outcome.settings },
-  )
+  comparison = formula.compare(@settings_before(), @settings_after())
 
   // The scanner may now be running a lower exposure than the one that it's compared with.
   if @is_in_doubt and comparison.trend is :same | :decrease | :new {
