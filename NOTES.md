@@ -11,8 +11,18 @@ SPEC.md is a short brief, so these were decided here. The owner may want another
    settings that another change is replacing. A scanner that's out of service therefore holds up its
    recipe, until it's confirmed or the change is rejected.
 5. **Does a service manager look after particular scanners?** No. Any of them may report any scanner.
-6. **How many changes may be open at once?** There's no limit. But with more than about 50 of the very
-   largest open on one scanner or formula, saving that can be refused until some have ended.
+6. **How many changes may be open at once?** There's no limit. But if those on one scanner or formula
+   come to over 64 MiB, saving it can be refused until some have ended (README.md has sizes). An
+   approved change then stays approved, though the scanner may no longer support it.
+7. **Can an admin be shut out?** No. Starting with a new `ADMIN_NAME` adds another admin, but neither
+   can disable the other. So one who leaves without handing over their password can still make a
+   radiologist's and a physicist's account, and approve a change alone.
+8. **Is the exposure of a scanner that's gaining the recipe highlighted?** No, as there's nothing to
+   compare it with. That goes for one that was dropped at mas 100 and comes back at 400, too.
+9. **May a ruling leave out a setting that the scanner wouldn't run anyway?** Yes, and that's kept as
+   a variation. So a mistyped name is accepted, and the setting that was meant stays in.
+10. **How many rulings may a change have?** There's no limit, and one that's taken back is still
+    listed. Each makes the change's later writes a little slower.
 
 ## What must always hold
 1. A value that a scanner can't support is flagged, and is never approved. No value is ever rounded.
@@ -52,6 +62,6 @@ SPEC.md is a short brief, so these were decided here. The owner may want another
   uses isn't a number above 0. It's also `unknown` for a scanner in doubt, unless it's an increase or
   the scanner is dropped. A scanner that's gaining the recipe is `new`, and not an increase. One
   that leaves out every setting still has the recipe, so it's neither `new` nor `dropped`.
-- Limits can always be narrowed, since they're facts. A setting in force that no longer fits is
-  flagged on its recipe, and needs a ruling or a new value in the recipe's next change.
+- Limits are facts, so they may be narrowed whatever is in force (but see question 6). A setting that
+  no longer fits is flagged on its recipe, and needs a ruling or a new value in its next change.
 - Nothing is ever deleted. To retire a scanner or a recipe, drop the scanner from its recipes.

@@ -83,12 +83,16 @@ call $tess GET /recipes/head
 - **A status** is `in_review`, `approved`, `complete`, `rejected` or `withdrawn`.
 - **A report that doesn't match** gets 200 too. It's saved, and shown with its `mismatches`.
 - Lists have `items` and `next`, which you pass as `?from=`. Errors have `error` and `message`. A
-  write can be retried safely under an `Idempotency-Key` header.
+  write can be retried safely for a day under an `Idempotency-Key` header.
 
 A recipe may have 100 settings, 100 scanners, and 100 variations on each. Saving a scanner or a
-formula revises its open changes in one write, which has about a second and 64 MiB. That took 0.5 s
-for 500 open changes of 20 scanners and 30 settings. With 100 of each, and the longest names and
-values, it took 0.7 s for 50 open changes, and was refused with 413 for 100.
+formula revises its open changes in one write, which has about a second and 64 MiB:
+
+| Each open change has | It worked for | It was refused with 413 for |
+|-|-|-|
+| 20 scanners and 30 settings | 2,000, in 0.9 s | |
+| 100 of each, with the longest names and values | 50, in 0.7 s | 60 |
+| The same, and 100 new variations on each scanner | 4, in 0.6 s | 5 |
 
 ## What's proved, checked and tested
 
@@ -102,10 +106,11 @@ values, it took 0.7 s for 50 open changes, and was refused with 413 for 100.
   has ruled. A ruling is recorded as it was given, and alters no other ruling or scanner.
 - **Approval.** An approved change has both reviewers' approvals, and no clash or flag. Altering a
   plan or the formula voids the approvals, and a reviewer can approve only the latest revision.
-- **Completion.** An approved change is complete exactly when every affected scanner's latest report
-  equals its approved settings. Applying it gives the recipe just those settings.
-- **Doubt.** Approval puts each scanner that a change alters in doubt. Rejecting the change, sending
-  it back or withdrawing it clears none, and applying it hands just those scanners on to the recipe.
+- **Completion.** An approved change is completed exactly when every affected scanner's latest report
+  equals its approved settings. That includes each one that's added or dropped. Applying it gives
+  the recipe just those settings.
+- **Doubt.** Approval puts each affected scanner in doubt. Rejecting the change, sending it back or
+  withdrawing it clears none, and applying it hands just those scanners on to the recipe.
 - **Exposure.** A scanner that keeps the recipe is in `exposure_increases` just when its exact score
   rises under the change's formula, by however little. It's in `exposure_unknown` just as NOTES.md
   says. `clashes` and `flags` list just the scanners that have them, and the settings that are shown
