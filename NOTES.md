@@ -1,28 +1,8 @@
 # Notes
 
 ## Open questions about the spec
-SPEC.md is a short brief, so these were decided here. The owner may want another answer.
-
-1. **What is the exposure score?** A physicist defines it, as a coefficient times a product of
-   settings, each raised to a whole power. An increase is highlighted, and doesn't block approval.
-2. **Who makes a ruling?** Either a radiologist or a physicist. Both then have to approve the result.
-3. **May a flagged value be approved anyway?** No. It has to be ruled on first.
-4. **May a recipe have several changes under way?** No, just one, so that a review is never about
-   settings that another change is replacing. A scanner that's out of service therefore holds up its
-   recipe, until it's confirmed or the change is rejected.
-5. **Does a service manager look after particular scanners?** No. Any of them may report any scanner.
-6. **How many changes may be open at once?** There's no limit. But if those on one scanner or formula
-   come to over 64 MiB, saving it can be refused until some have ended (README.md has sizes). An
-   approved change then stays approved, though the scanner may no longer support it.
-7. **Can an admin be shut out?** No. Starting with a new `ADMIN_NAME` adds another admin, but neither
-   can disable the other. So one who leaves without handing over their password can still make a
-   radiologist's and a physicist's account, and approve a change alone.
-8. **Is the exposure of a scanner that's gaining the recipe highlighted?** No, as there's nothing to
-   compare it with. That goes for one that was dropped at mas 100 and comes back at 400, too.
-9. **May a ruling leave out a setting that the scanner wouldn't run anyway?** Yes, and that's kept as
-   a variation. So a mistyped name is accepted, and the setting that was meant stays in.
-10. **How many rulings may a change have?** There's no limit, and one that's taken back is still
-    listed. Each makes the change's later writes a little slower.
+- **May a ruling leave out a setting that the scanner wouldn't run anyway?** Yes, and that's kept as
+  a variation. So a mistyped name is accepted, and the setting that was meant stays in.
 
 ## What must always hold
 1. A value that a scanner can't support is flagged, and is never approved. No value is ever rounded.
@@ -34,18 +14,30 @@ SPEC.md is a short brief, so these were decided here. The owner may want another
 5. A recipe's settings change only when a change is completed, and then to just what was approved.
 6. An increase in a scanner's exposure score is highlighted, however small it is.
 7. The record of who did what to a change is true, and is never altered or lost.
+8. An admin who has been replaced can do nothing.
+9. A scanner that gains a recipe is highlighted whenever its score is above the master's, by however
+   little. That's the master before the change, or for a recipe's first version, the proposed one.
 
 ## Other rules
 - Everyone who's signed in may read everything. There's no patient data to keep apart.
 - A person has one job, for good. Someone who changes jobs, or forgets their password, gets a new account.
 - Accounts are disabled and never removed. What a disabled person has already signed still counts.
+- A start that adds a new admin disables every earlier one, before any request is answered, and
+  leaves the staff alone. A start with no `ADMIN_NAME`, or with a name that anyone has, adds nobody
+  and shuts nobody out. So if saved data has several admins, they all stay until the next handover.
 - A recipe starts out empty, and applies only to the scanners that a change has added to it. It
   keeps the name and the formula's id that it was created with.
+- A recipe has one change under way at a time, so that a review is never about settings that another
+  change is replacing. A scanner that's out of service therefore holds up its recipe, until it's
+  confirmed or the change is rejected.
+- Either a radiologist or a physicist makes a ruling. Both then have to approve the result.
+- A flagged value can't be approved anyway. It has to be ruled on first.
 - Only a ruling makes a local variation. To ask for one, propose a change that alters nothing.
 - A variation clashes whenever the master's value for that setting changes, even to the same value as
   the variation's. A dropped scanner's variations all clash, until they're ended by `follow_master`.
 - A scanner is affected if it gains or loses the recipe, its settings would differ, or it's in doubt.
   If none is, a change is complete as soon as it's approved.
+- Any service manager may report any scanner.
 - A report has to have just the approved settings, with none missing or extra. 120 matches 120.0 but
   not "120", and case matters. A dropped scanner is confirmed by empty settings, and so is one that
   leaves out every setting.
@@ -58,10 +50,23 @@ SPEC.md is a short brief, so these were decided here. The owner may want another
 - If an approved change is rejected or sent back to review, its affected scanners are *in doubt*,
   since it may have been installed. They stay so until a change of that recipe is completed, and that
   change has to confirm them. One that was being added is dropped, unless it's added again.
+- A physicist defines the exposure score, as a coefficient times a product of settings, each raised
+  to a whole power. An exposure highlight doesn't block approval.
 - The exposure trend is `unknown`, and highlighted, if the settings change and one that the formula
   uses isn't a number above 0. It's also `unknown` for a scanner in doubt, unless it's an increase or
-  the scanner is dropped. A scanner that's gaining the recipe is `new`, and not an increase. One
-  that leaves out every setting still has the recipe, so it's neither `new` nor `dropped`.
-- Limits are facts, so they may be narrowed whatever is in force (but see question 6). A setting that
+  the scanner is dropped. One that leaves out every setting still has the recipe, so it's neither
+  `new` nor `dropped`.
+- A scanner that's gaining the recipe is compared with the master of rule 9, whose score under the
+  change's formula is its `before`. It's an `increase` if its own is higher, `unknown` if its settings
+  differ from that master's and either score can't be worked out, and otherwise `new`. Changes that
+  have ended are shown that way too. Its `changes` still list every setting that it gets.
+- Limits are facts, so they may be narrowed whatever is in force (but see the limits below). A setting that
   no longer fits is flagged on its recipe, and needs a ruling or a new value in its next change.
 - Nothing is ever deleted. To retire a scanner or a recipe, drop the scanner from its recipes.
+
+Two known limits:
+- Any number of changes may be open at once. But if those on one scanner or formula come to over
+  64 MiB, saving it can be refused until some have ended (README.md has sizes). An approved change
+  then stays approved, though the scanner may no longer support it.
+- A change may have any number of rulings, and one that's taken back is still listed. Each makes the
+  change's later writes a little slower.
