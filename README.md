@@ -20,6 +20,14 @@ It listens on `HOST` (127.0.0.1) and `PORT` (8080), and saves its data in `DATA`
 is created on the first start, and only manages accounts. They choose each person's first password,
 so they have to be trusted, and each person should replace theirs.
 
+**To hand over to a new admin,** restart with an `ADMIN_NAME` that nobody has had, and their
+`ADMIN_PASSWORD`. Every earlier admin is then shut out for good, and the staff are left as they are.
+The new admin should:
+1. Sign in, to be sure that it worked. If the name is taken, or the account can't be made (say the
+   password is too short), the server still starts, and the old admin stays.
+2. Check the list of people, `GET /people`, and disable any account that they can't vouch for. The
+   old admin may have made one for themselves, or still know someone's first password.
+
 This takes a first recipe through the board:
 
 ```sh
@@ -141,5 +149,5 @@ These rely on Stet's store, and on its sign-in to say who the caller is.
 **Only tested:** that the routes pass on what was sent, that a valid request gets through them and
 through the checks above, reading numbers exactly, why a value is flagged, the rounded scores that
 are shown, `unconfirmed` and `mismatches`, the JSON replies, the rest of who may call each route,
-and surviving crashes and races. src/model.tests compares random histories of two recipes with a
-model of the real machines, and src/main.tests goes through HTTP.
+shutting out a replaced admin, and surviving crashes and races. src/model.tests compares random
+histories of two recipes with a model of the real machines, and src/main.tests goes through HTTP.

@@ -28,6 +28,16 @@ fn sign_in(request: http.SignInRequest) -> auth.SignIn<Text> {
   members.identify_caller(request, database.members())
 }
 
+// A new admin takes the post over. The others are their peers, whom `as_staff` wouldn't cover.
+fn shut_out_other_admins(edit tx: saved_state.Tx, admin: members.NewMember) {
+  accounts = tx.members.list()
+  for member in accounts.items {
+    if member.role >= admin_role and member.id != admin.id {
+      members.disable(edit tx, member.id, members.allowed_by_app(), database)
+    }
+  }
+}
+
 fn main() {
   system.private_file_modes()  // so that this machine's other users can't read what it saves
   host = settings.host("HOST") else "127.0.0.1"
@@ -37,7 +47,14 @@ fn main() {
   // Check the settings first, since opening the data may upgrade it, and that can't be undone.
   http_config.validate(host)
   with saved_state.Store = database.open() {
-    members.add_admin_from_env("ADMIN_NAME", "ADMIN_PASSWORD", database, admin_role)
+    // The handover is one write, so no crash can leave both the new admin and an old one.
+    members.add_admin_from_env_with(
+      "ADMIN_NAME",
+      "ADMIN_PASSWORD",
+      database,
+      admin_role,
+      (draft, admin) => shut_out_other_admins(edit draft.tx, admin),
+    )
     cores.each(config.core_count(port), _ => {
       http.serve(
         host,

@@ -596,6 +596,103 @@ test "whatever fails, the last report and the new master are saved together, and
   })
 }
 
+fn start_as(name: Str) {
+  start(["ADMIN_NAME={name}", "ADMIN_PASSWORD={name} password"])
+}
+
+fn expect_shut_out(name: Str, old_session: TestClient) {
+  expect old_session.get("/recipes").status() == 401
+  expect old_session.post("/people", new_person("accomplice", :radiologist)).status() == 401
+  expect refusal(try_log_in(name, "{name} password")) == "403 shut_out"
+}
+
+test "a new admin takes over from the old one, and the staff carry on" {
+  with_server(() => {
+    (team, boss) = (running_department(), log_in("boss"))
+    change = team.propose(`{"reason":"r","set":{"kvp":80}}`)
+    _ = approve(team.rita, change, 1)
+    (people, shown) = (boss.get("/people"), boss.get(change))
+
+    start_as("chief")
+    expect_shut_out("boss", boss)
+    expect team.tess.get("/people").body == people.body and team.tess.get(change).body == shown.body
+    expect approve(team.phil, change, 1).text_at("status") == "approved"
+
+    chief = log_in("chief")
+    expect chief.post("/people", new_person("ann", :radiologist)).status() == 201
+    expect chief.post("/people/{people.text_at("items.3.id")}/disable", "").status() == 204
+    expect_shut_out("sam", team.sam)
+  })
+}
+
+test "a start that adds nobody shuts nobody out, and lets nobody back in" {
+  with_server(() => {
+    (tess, boss) = (hire("tess", :technologist), log_in("boss"))
+    start_as("chief")
+    chief = log_in("chief")
+    for n, name in ["chief", "boss", "tess", "", "Boss", "Tess"] {
+      start_as(name)
+      expect chief.post("/people", new_person("ann{n}", :physicist)).status() == 201
+      expect tess.post("/people", new_person("bob", :physicist)).status() == 403
+      expect_shut_out("boss", boss)
+    }
+
+    // Nor does one whose admin can't be added.
+    start(["ADMIN_NAME=third", "ADMIN_PASSWORD=x"])
+    expect chief.post("/people", new_person("cat", :physicist)).status() == 201
+
+    start_as("third")
+    expect_shut_out("chief", chief)
+    expect_shut_out("boss", boss)
+    expect log_in("third").post("/people", new_person("bob", :physicist)).status() == 201
+  })
+}
+
+// Saves a second admin with no handover, as earlier builds could.
+fn add_deputy() {
+  with saved_state.Store = database.open() {
+    members.add_admin_from_env("DEPUTY_NAME", "DEPUTY_PASSWORD", database, admin_role)
+    database.close()
+  }
+}
+
+fn main_with_deputy() -> u8 {
+  add_deputy() catch _ { return 1 }
+  main()
+}
+
+test "several saved admins all stay until the next handover" {
+  scenarios.run(main_with_deputy, () => {
+    start_as("boss")
+    start(["DEPUTY_NAME=deputy", "DEPUTY_PASSWORD=deputy password"])
+    (boss, deputy) = (log_in("boss"), log_in("deputy"))
+    start_as("deputy")
+    expect boss.post("/people", new_person("ann", :physicist)).status() == 201
+    expect deputy.post("/people", new_person("bob", :physicist)).status() == 201
+
+    start_as("chief")
+    expect_shut_out("boss", boss)
+    expect_shut_out("deputy", deputy)
+  })
+}
+
+test "whatever fails in a handover, just one admin is left" {
+  with_server(() => {
+    boss = log_in("boss")
+    simulate(() => start_as("chief"))
+    if try_log_in("chief", "chief password").status() == 200 {
+      expect_shut_out("boss", boss)
+    } else {
+      expect boss.post("/people", new_person("ann", :physicist)).status() == 201
+    }
+
+    power_loss()
+    start([])
+    expect_shut_out("boss", boss)
+    expect log_in("chief").post("/people", new_person("bob", :physicist)).status() == 201
+  })
+}
+
 // The next two tests find each route by themselves. They copy these requests, which take changes
 // through every status and leave one in review and one approved.
 fn set_up_department(name: Str) -> Customer {
