@@ -85,7 +85,8 @@ call $tess GET /recipes/head
 - **A limit** is a list of values, or a `min` and `max` with an optional `step` that counts from
   `min`. A scanner doesn't support a setting that has no limit.
 - **The exposure score** is the `coefficient` times up to 8 settings, each raised to a whole power
-  from -4 to 4. Its `trend` is exact, and the scores that are shown are rounded.
+  from -4 to 4. Its `trend` is exact, and the scores that are shown are rounded. A scanner that's
+  gaining the recipe is compared with the master.
 - **A decision** is `"keep_local"`, `"follow_master"`, `{"use_value": 200}` or `"leave_out"`. The
   last two make a local variation.
 - **A status** is `in_review`, `approved`, `complete`, `rejected` or `withdrawn`.
@@ -120,9 +121,11 @@ formula revises its open changes in one write, which has about a second and 64 M
 - **Doubt.** Approval puts each affected scanner in doubt. Rejecting the change, sending it back or
   withdrawing it clears none, and applying it hands just those scanners on to the recipe.
 - **Exposure.** A scanner that keeps the recipe is in `exposure_increases` just when its exact score
-  rises under the change's formula, by however little. It's in `exposure_unknown` just as NOTES.md
-  says. `clashes` and `flags` list just the scanners that have them, and the settings that are shown
-  are the plan's. This relies on the claims of Stet's library for big integers.
+  rises under the change's formula, by however little. One that gains the recipe is there just when
+  its score is above the old master's, or in a first version, the proposed master's. Each is in
+  `exposure_unknown` just as NOTES.md says. `clashes` and `flags` list just the scanners that have
+  them, and the settings that are shown are the plan's. This relies on the claims of Stet's library
+  for big integers.
 - **Valid requests.** A proposal, ruling, approval, report, rejection or withdrawal is accepted just
   when it's valid, and one that's refused leaves the change as it was.
 

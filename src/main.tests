@@ -153,7 +153,7 @@ test "a proposal is worked out for each scanner, and what one can't support is f
       == `[{"setting":"mas","value":205,"problem":"between_steps"}]`
     expect shown.json_at("scanners.new.flags") == `[]`
     expect shown.json_at("scanners.new.exposure")
-      == `{"trend":"new","before":null,"after":2952,"ratio":null}`
+      == `{"trend":"new","before":2952,"after":2952,"ratio":1}`
 
     recipe = team.sam.get("/recipes/head")
     expect recipe.json_at("master") == `{}` and recipe.text_at("open_change") == shown.text_at("id")
@@ -593,6 +593,96 @@ test "whatever fails, the last report and the new master are saved together, and
     expect team.report_kvp_80(change).all(reply => reply.status() == 200)
     expect team.sam.get("/recipes/head").int_at("version") == 2
     expect team.sam.get("{change}/history").int_at("items.size") == 5
+  })
+}
+
+// Sets up the scanners "a" and "b", and a score that's just mas. "head" is in force on "a" alone.
+fn one_room_department() -> Team {
+  team = department()
+  room = `{"name":"CT","limits":{"kvp":[80,100,120],"mas":{"min":10,"max":500,"step":10},`
+    + `"kernel":["soft","bone"]}}`
+  for id in ["a", "b"] { expect team.phil.put("/scanners/{id}", room).status() == 201 }
+  expect team.phil.put("/formulas/ct", `{"coefficient":1,"powers":{"mas":1}}`).status() == 200
+
+  routine = `{"kvp":120,"mas":100,"kernel":"soft"}`
+  team.complete(team.propose(`{"reason":"r","add_scanners":["a"],"set":` + routine + "}"), routine)
+  team
+}
+
+// Approves a change that affects just "a", and reports these settings.
+fn Team.complete(self, change: Str, settings: Str) {
+  expect @approve(change).status() == 200
+  expect @report(change, "a", settings).text_at("status") == "complete"
+}
+
+fn Team.rule(self, change: Str, scanner: Str, setting: Str, decision: Str) -> Reply {
+  @phil.post(
+    "{change}/rulings",
+    "\{\"scanner\":\"{scanner}\",\"setting\":\"{setting}\",\"decision\":{decision},\"reason\":\"r\"}",
+  )
+}
+
+// Returns `exposure_increases` and then `exposure_unknown`.
+fn exposure_lists(shown: Reply) -> Text {
+  "{shown.json_at("highlights.exposure_increases")} {shown.json_at("highlights.exposure_unknown")}"
+}
+
+test "a scanner that's added is compared with the master" {
+  with_server(() => {
+    team = one_room_department()
+    change = team.propose(`{"reason":"r","add_scanners":["b"]}`)
+    shown = team.rita.get(change)
+    expect shown.json_at("scanners.b.exposure")
+      == `{"trend":"new","before":100,"after":100,"ratio":1}`
+    expect exposure_lists(shown) == "[] []"
+    expect shown.json_at("scanners.b.changes")
+      == `[{"setting":"kvp","from":null,"to":120},{"setting":"mas","from":null,"to":100},`
+        + `{"setting":"kernel","from":null,"to":"soft"}]`
+
+    for (decision, exposure, lists) in [
+      (`{"use_value":400}`, `{"trend":"increase","before":100,"after":400,"ratio":4}`, `["b"] []`),
+      (`{"use_value":90}`, `{"trend":"new","before":100,"after":90,"ratio":0.9}`, `[] []`),
+      (`"leave_out"`, `{"trend":"unknown","before":100,"after":null,"ratio":null}`, `[] ["b"]`),
+    ] {
+      ruled = team.rule(change, "b", "mas", decision)
+      expect ruled.json_at("scanners.b.exposure") == exposure and exposure_lists(ruled) == lists
+    }
+  })
+}
+
+test "a scanner that comes back under a higher master is highlighted, and can be approved" {
+  with_server(() => {
+    team = one_room_department()
+    team.complete(team.propose(`{"reason":"r","drop_scanners":["a"]}`), `{}`)
+    change = team.propose(`{"reason":"r","set":{"mas":400},"add_scanners":["a"]}`)
+    in_review = team.rita.get(change)
+    team.complete(change, `{"kvp":120,"mas":400,"kernel":"soft"}`)
+    for shown in [in_review, team.rita.get(change)] {
+      expect shown.json_at("scanners.a.exposure")
+        == `{"trend":"increase","before":100,"after":400,"ratio":4}`
+      expect exposure_lists(shown) == `["a"] []`
+    }
+  })
+}
+
+test "in a recipe's first version, a scanner is compared with the proposed master" {
+  with_server(() => {
+    team = one_room_department()
+    expect team.tess.post("/recipes", head_recipe.replace("head", "chest")).status() == 201
+    shown = team.tess.post(
+      "/recipes/chest/changes",
+      `{"reason":"r","set":{"kvp":120,"mas":205},"add_scanners":["a"]}`,
+    )
+    expect shown.text_at("scanners.a.exposure.trend") == "new"
+    expect shown.text_at("scanners.a.flags.0.setting") == "mas"
+
+    change = "/changes/{shown.text_at("id")}"
+    for (mas, trend, lists) in [(210, "increase", `["a"] []`), (200, "new", `[] []`)] {
+      ruled = team.rule(change, "a", "mas", json.object().put("use_value", mas).finish())
+      expect ruled.text_at("scanners.a.exposure.trend") == trend and exposure_lists(ruled) == lists
+      expect ruled.int_at("scanners.a.exposure.before") == 205
+        and ruled.int_at("scanners.a.exposure.after") == mas
+    }
   })
 }
 

@@ -143,7 +143,9 @@ fn Model.trend(self, scanner: Int) -> Trend {
   trend: Trend = if machine.has_recipe {
     trend_between(@reviewed_formula, machine.confirmed, @target(scanner))
   } else {
-    :new
+    master = if @version == 0 { @wanted } else { @master }
+    against_master = trend_between(@reviewed_formula, master, @target(scanner))
+    if against_master is :increase | :unknown { against_master } else { :new }
   }
 
   if machine.is_in_doubt and trend is not :increase { :unknown } else { trend }

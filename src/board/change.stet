@@ -2,7 +2,7 @@
 import json { Json }
 import server/store
 import ./derivation { Move, Outcome, Ruling }
-import ./exposure { Formula }
+import ./exposure { Comparison, Formula }
 import ./limits { Limits }
 import ./plan { Plan, Proposal }
 import ./recipe { Installed, Recipe }
@@ -281,6 +281,11 @@ pub fn Change.propose(
 }
 
 pub fn Change.is_open(self) -> Bool { @status is :in_review | :approved }
+
+pub fn Change.exposure(self, plan: Plan) -> Comparison {
+  is_first_version = @old_master.is_empty()
+  plan.exposure(@formula, if is_first_version { @new_master } else { @old_master })
+}
 
 fn Change.move_for(self, plan: Plan) -> Move {
   Move { from: @old_master, to: if plan.is_dropped { none } else { @new_master } }

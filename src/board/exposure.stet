@@ -53,7 +53,8 @@ fn Formula.score(self, settings: Settings) -> Fraction? {
   product
 }
 
-// `new` is for a scanner that didn't have the recipe, and `dropped` for one that won't have it.
+// `new` is for a scanner that gains the recipe with nothing to highlight, and `dropped` for one
+// that won't have it.
 pub type Trend = increase | same | decrease | unknown | new | dropped
 
 // The floats are only for people to read.
@@ -65,7 +66,7 @@ pub Comparison is Json { writes_null = true }
 pub fn Formula.compare(self, before: read Settings?, after: read Settings?) -> Comparison {
   claim result.trend == match (before, after) {
     (_, none) => Trend.dropped
-    (none, _) => Trend.new
+    (none, _) => Trend.unknown
     (some(was), some(now)) => exact.trend(self, was, now)
       else if was == now { :same } else { :unknown }
   }
@@ -80,7 +81,6 @@ pub fn Formula.compare(self, before: read Settings?, after: read Settings?) -> C
   trend: Trend = match ratio {
     some(known) => trend_of(known)
     none if after is none => :dropped
-    none if before is none => :new
     none if before == after => :same
     none => :unknown
   }

@@ -36,10 +36,10 @@ test "a score that can't be worked out is unknown, and never a decrease" {
     == Comparison { trend: :unknown, before: 2000.0, after: none, ratio: none }
 }
 
-test "a scanner that gains or loses the recipe has nothing to compare with" {
+test "with no settings afterward the trend is dropped, and with none before it's unknown" {
   expect ct_formula().compare(settings(`{"kvp":100,"mas":200,"pitch":1}`), none).trend == :dropped
   expect ct_formula().compare(none, settings(`{"kvp":100,"mas":200,"pitch":1}`))
-    == Comparison { trend: :new, before: none, after: 2000.0, ratio: none }
+    == Comparison { trend: :unknown, before: none, after: 2000.0, ratio: none }
 }
 
 type Small = Int where 1 <= it <= 6

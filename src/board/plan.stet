@@ -238,32 +238,42 @@ pub fn Plan.is_affected(self) -> Bool {
   @is_in_doubt or @settings_after() != @settings_before()
 }
 
-// Whether the scanner has the recipe both before and after the change.
-spec fn Plan.keeps_recipe(self) -> Bool { @had_recipe() and not @is_dropped }
-
-// Whether its score rises, by any amount at all.
-pub spec fn Plan.raises_score(self, formula: Formula) -> Bool {
-  @keeps_recipe() and exact.trend(formula, @before.settings, @outcome.settings) == :increase
+// Whether the scanner will have the recipe, and a score above its old one by any amount at all. If
+// it's gaining the recipe, `master` stands in for its old settings.
+pub spec fn Plan.raises_score(self, formula: Formula, master: Settings) -> Bool {
+  not @is_dropped and exact.trend(formula, @baseline(master), @outcome.settings) == :increase
 }
 
 // Whether its score might rise, though nobody can work out that it does.
-pub spec fn Plan.may_raise_score(self, formula: Formula) -> Bool {
-  if @is_in_doubt { return not @is_dropped and not @raises_score(formula) }
-  @keeps_recipe()
-    and @before.settings != @outcome.settings
-    and exact.trend(formula, @before.settings, @outcome.settings) is none
+pub spec fn Plan.may_raise_score(self, formula: Formula, master: Settings) -> Bool {
+  if @is_dropped { return false }
+  if @is_in_doubt { return not @raises_score(formula, master) }
+  @baseline(master) != @outcome.settings
+    and exact.trend(formula, @baseline(master), @outcome.settings) is none
 }
 
-pub fn Plan.exposure(self, formula: Formula) -> Comparison {
-  claim (result.trend is :increase) == @raises_score(formula)
-  claim (result.trend is :unknown) == @may_raise_score(formula)
+spec fn Plan.baseline(self, master: Settings) -> Settings {
+  if @had_recipe() { @before.settings } else { master }
+}
 
-  comparison = formula.compare(@settings_before(), @settings_after())
+// `master` is what a scanner that's gaining the recipe is compared with.
+pub fn Plan.exposure(self, formula: Formula, master: Settings) -> Comparison {
+  claim (result.trend is :increase) == @raises_score(formula, master)
+  claim (result.trend is :unknown) == @may_raise_score(formula, master)
+  claim if result.trend is :same | :decrease { @had_recipe() }
+  claim if result.trend is :new { not @had_recipe() }
+  claim (result.trend is :dropped) == @is_dropped
 
-  // The scanner may now be running a lower exposure than the one that it's compared with.
-  if @is_in_doubt and comparison.trend is :same | :decrease | :new {
-    return Comparison { ..comparison, trend: :unknown }
+  is_gaining = @settings_before() is none and not @is_dropped
+  comparison = if is_gaining {
+    formula.compare(master, @settings_after())
+  } else {
+    formula.compare(@settings_before(), @settings_after())
   }
 
-  comparison
+  if comparison.trend is not (:same | :decrease) { return comparison }
+
+  // The scanner may now be running a lower exposure than the one that it's compared with.
+  if @is_in_doubt { return Comparison { ..comparison, trend: :unknown } }
+  if is_gaining { Comparison { ..comparison, trend: :new } } else { comparison }
 }

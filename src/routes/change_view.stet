@@ -83,15 +83,18 @@ pub Clash is Json { writes_null = true }
 pub data Flag { setting: Name, value: Value, problem: Misfit }
 
 pub fn view(id: Str, change: Change) -> ChangeView {
+  // A scanner that gains the recipe is held to the master as it stood, or else to the first one.
+  spec master = if change.old_master.size > 0 { change.old_master } else { change.new_master }
+
   // Each list of highlights has all the scanners that it's about, and no others.
   claim every scanner: Name {
     result.highlights.exposure_increases.has(scanner)
-      == (change.plans.get(scanner) is some(plan) and plan.raises_score(change.formula))
+      == (change.plans.get(scanner) is some(plan) and plan.raises_score(change.formula, master))
   }
 
   claim every scanner: Name {
     result.highlights.exposure_unknown.has(scanner)
-      == (change.plans.get(scanner) is some(plan) and plan.may_raise_score(change.formula))
+      == (change.plans.get(scanner) is some(plan) and plan.may_raise_score(change.formula, master))
   }
 
   claim every scanner: Name {
@@ -151,7 +154,7 @@ fn plan_view(change: Change, plan: Plan, report: read Report?) -> PlanView {
     is_dropped: plan.is_dropped,
     settings: outcome.settings,
     changes: values.differences(plan.before.settings, outcome.settings),
-    exposure: plan.exposure(change.formula),
+    exposure: change.exposure(plan),
     clashes: outcome.clashes.map(setting => Clash {
       setting,
       old_master: change.old_master.get(setting),
