@@ -686,6 +686,54 @@ test "in a recipe's first version, a scanner is compared with the proposed maste
   })
 }
 
+test "leaving out a mistyped setting is refused, and leaves the change as it was" {
+  with_server(() => {
+    team = one_room_department()
+    change = team.propose(why)
+    (shown, history) = (approve(team.rita, change, 1), team.history(change))
+    mistyped = team.rule(change, "a", "kernal", `"leave_out"`)
+    expect mistyped.status() == 422 and mistyped.text_at("error") == "unknown_setting"
+    expect refusal(team.rule(change, "b", "kernal", `"leave_out"`)) == "422 not_in_change"
+    expect team.rita.get(change).body == shown.body and team.history(change) == history
+
+    expect team.rule(change, "a", "kernel", `"leave_out"`).json_at("scanners.a.settings")
+      == `{"kvp":120,"mas":100}`
+    _ = team.approve(change)
+    expect refusal(team.rule(change, "a", "kernal", `"leave_out"`)) == "409 not_in_review"
+  })
+}
+
+test "a value for a mistyped setting is flagged, and is ended by following the master" {
+  with_server(() => {
+    team = one_room_department()
+    change = team.propose(why)
+    flags = `[{"setting":"kernal","value":"soft","problem":"no_such_setting"}]`
+    expect team.rule(change, "a", "kernal", `{"use_value":"soft"}`).json_at("scanners.a.flags")
+      == flags
+    left_out = team.rule(change, "a", "kernal", `"leave_out"`)
+    expect left_out.status() == 422 and left_out.text_at("error") == "unknown_setting"
+    expect team.rita.get(change).json_at("scanners.a.flags") == flags
+
+    ended = team.rule(change, "a", "kernal", `"follow_master"`)
+    expect ended.json_at("scanners.a.flags") == `[]`
+      and ended.json_at("scanners.a.variations") == `{}`
+  })
+}
+
+test "a variation can be left out when its setting is removed from the master" {
+  with_server(() => {
+    team = one_room_department()
+    varying = team.propose(why)
+    _ = team.rule(varying, "a", "kernel", `{"use_value":"bone"}`)
+    team.complete(varying, `{"kvp":120,"mas":100,"kernel":"bone"}`)
+
+    change = team.propose(`{"reason":"r","remove":["kernel"]}`)
+    expect team.rita.get(change).json_at("highlights.clashes") == `["a"]`
+    expect team.rule(change, "a", "kernel", `"leave_out"`).json_at("highlights.clashes") == `[]`
+    team.complete(change, `{"kvp":120,"mas":100}`)
+  })
+}
+
 fn start_as(name: Str) {
   start(["ADMIN_NAME={name}", "ADMIN_PASSWORD={name} password"])
 }
