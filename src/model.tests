@@ -201,6 +201,7 @@ fn Model.apply(edit self, step: Step) -> Bool {
       if @status is not :in_review or not @machines[scanner].is_in_change { return false }
       is_new = @machines[scanner].local[setting] is none
       if is_new and verdict is :keep { return false }
+      if is_new and verdict is :local(0) and @wanted[setting] == 0 { return false }
       if is_new and verdict is :follow and @machines[scanner].verdicts[setting] is none {
         return false
       }

@@ -50,6 +50,19 @@ pub type Change {
     }
   }
 
+  // A new ruling leaves out only a setting that the proposed master has, or that the scanner had a
+  // variation on. Saved rulings may name others, so this can't be claimed of every change.
+  claim every method {
+    every scanner, plan in @plans {
+      every setting, ruling in plan.rulings {
+        ruling.decision is not :leave_out
+          or @new_master.has(setting)
+          or plan.before.variations.has(setting)
+          or ((old @plans).get(scanner) is some(was) and was.rulings.get(setting) == ruling)
+      }
+    }
+  }
+
   // A scanner gets each of its variations, and every other setting of the master's. One that's
   // dropped gets nothing.
   claim every _, plan in @plans {
