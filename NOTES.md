@@ -1,8 +1,7 @@
 # Notes
 
 ## Open questions about the spec
-- **May a ruling leave out a setting that the scanner wouldn't run anyway?** Yes, and that's kept as
-  a variation. So a mistyped name is accepted, and the setting that was meant stays in.
+None.
 
 ## What must always hold
 1. A value that a scanner can't support is flagged, and is never approved. No value is ever rounded.
@@ -17,6 +16,8 @@
 8. An admin who has been replaced can do nothing.
 9. A scanner that gains a recipe is highlighted whenever its score is above the master's, by however
    little. That's the master before the change, or for a recipe's first version, the proposed one.
+10. No new ruling leaves out a setting that neither the proposed master nor that scanner's earlier
+    variations have.
 
 ## Other rules
 - Everyone who's signed in may read everything. There's no patient data to keep apart.
@@ -33,6 +34,8 @@
 - Either a radiologist or a physicist makes a ruling. Both then have to approve the result.
 - A flagged value can't be approved anyway. It has to be ruled on first.
 - Only a ruling makes a local variation. To ask for one, propose a change that alters nothing.
+- A `leave_out` that would break rule 10 gets 422 `unknown_setting`, after `not_in_review` and
+  `not_in_change`. Such a ruling or variation that's already saved stays, until `follow_master` ends it.
 - A variation clashes whenever the master's value for that setting changes, even to the same value as
   the variation's. A dropped scanner's variations all clash, until they're ended by `follow_master`.
 - A scanner is affected if it gains or loses the recipe, its settings would differ, or it's in doubt.

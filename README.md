@@ -88,7 +88,8 @@ call $tess GET /recipes/head
   from -4 to 4. Its `trend` is exact, and the scores that are shown are rounded. A scanner that's
   gaining the recipe is compared with the master.
 - **A decision** is `"keep_local"`, `"follow_master"`, `{"use_value": 200}` or `"leave_out"`. The
-  last two make a local variation.
+  last two make a local variation. Only a setting that's in the proposed master, or on which the
+  scanner had a variation before the change, can be left out.
 - **A status** is `in_review`, `approved`, `complete`, `rejected` or `withdrawn`.
 - **A report that doesn't match** gets 200 too. It's saved, and shown with its `mismatches`.
 - Lists have `items` and `next`, which you pass as `?from=`. Errors have `error` and `message`. A
@@ -112,7 +113,8 @@ formula revises its open changes in one write, which has about a second and 64 M
 - **Flags.** A value is flagged just when the limits that it was last worked out under don't allow it.
 - **Variations.** None is made, altered or lost without a ruling, and each decision does just what
   it says. One clashes just when its scanner is dropped, or the master changes beneath it and nobody
-  has ruled. A ruling is recorded as it was given, and alters no other ruling or scanner.
+  has ruled. A ruling is recorded as it was given, and alters no other ruling or scanner. A new one
+  leaves out only a setting that the proposed master or that scanner's earlier variations have.
 - **Approval.** An approved change has both reviewers' approvals, and no clash or flag. Altering a
   plan or the formula voids the approvals, and a reviewer can approve only the latest revision.
 - **Completion.** An approved change is completed exactly when every affected scanner's latest report

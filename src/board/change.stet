@@ -309,7 +309,7 @@ pub fn Change.rule(edit self, scanner: Name, setting: Name, ruling: Ruling, limi
   claim succeeds
     == (old @status is :in_review
       and (old @plans).get(scanner) is some(plan)
-      and plan.admits(setting, ruling.decision))
+      and plan.admits(setting, ruling.decision, @new_master))
   claim if fails { identical(self, old self) }
 
   // It records just this ruling, on just this scanner, and the review starts again.
@@ -330,7 +330,7 @@ pub fn Change.rule(edit self, scanner: Name, setting: Name, ruling: Ruling, limi
 
   if @status is not :in_review { fail Refusal.not_in_review }
   plan = @plans.get(scanner) else fail Refusal.not_in_change
-  ruled = plan.with_ruling(setting, ruling, @move_for(plan), limits)
+  ruled = plan.with_ruling(setting, ruling, @new_master, @move_for(plan), limits)
   @restart_review()
   @plans[scanner] = ruled
 }

@@ -23,9 +23,45 @@ test "a ruling that made a variation can be taken back" {
   expect change.plans["a"].outcome.variations.is_empty()
 }
 
+test "what may be left out goes by the proposed master, and that scanner's own variations" {
+  var proposal = Proposal { reason: "r", set: settings(`{"pitch":1}`), remove: ["mas"] }
+  if each(false, true) { proposal.drop_scanners = ["a", "b"] }
+  var change = Change.propose(
+    "head",
+    head_recipe(),
+    proposal,
+    signed(:technologist),
+    samples.ct_formula(),
+    _ => ct_limits(),
+  )
+  expect change.rule("a", "mas", ruling(:leave_out), ct_limits()) fails :unknown_setting
+  change.rule("a", "pitch", ruling(:leave_out), ct_limits())
+  change.rule("b", "mas", ruling(:follow_master), ct_limits())
+  change.rule("b", "mas", ruling(:leave_out), ct_limits())
+}
+
+test "a saved ruling or variation that leaves out an unknown setting stays until it's ended" {
+  var change = proposed(`{}`)
+  (plan, move) =
+    (copy change.plans["a"], Move { from: head_recipe().master, to: head_recipe().master })
+  mistyped =
+    Plan(plan.before, false, move, Map.of_pairs([("kpv", ruling(:leave_out))]), ct_limits())
+  installed = Installed { ..plan.before, variations: mistyped.outcome.variations }
+  change.plans["a"] = each(copy mistyped, Plan(installed, false, move, Map(), ct_limits()))
+
+  change.rule("a", "mas", ruling(:leave_out), ct_limits())
+  expect change.plans["a"].outcome.variations.has("kpv")
+  change.rule("a", "kpv", ruling(:follow_master), ct_limits())
+  expect change.plans["a"].outcome.variations.keys() == ["mas"]
+}
+
 test "a scanner has at most 100 variations" {
   var change = proposed(`{}`)
-  for n in 0..100 { change.rule("a", "s{n}", ruling(:leave_out), ct_limits()) }
+  for n in 0..100 {
+    change.rule("a", "s{n}", ruling(:use_value(value("1"))), ct_limits())
+  }
+
+  expect change.rule("a", "kpv", ruling(:leave_out), ct_limits()) fails :unknown_setting
   expect change.rule("a", "kvp", ruling(:leave_out), ct_limits()) fails :too_many_variations
 }
 

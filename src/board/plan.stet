@@ -165,17 +165,26 @@ pub fn Plan.new(
 }
 
 // Whether a ruling has something to decide, and leaves the scanner with at most 100 variations.
-pub spec fn Plan.admits(self, setting: Name, decision: Decision) -> Bool {
+pub spec fn Plan.admits(self, setting: Name, decision: Decision, master: Settings) -> Bool {
   others = SpecSet.of(@outcome.variations.keys()).without(setting).size()
   match decision {
     :keep_local => @before.variations.has(setting) and others < 100
     :follow_master => (@before.variations.has(setting) or @rulings.has(setting)) and others <= 100
-    :use_value(_) | :leave_out => others < 100
+    :use_value(_) => others < 100
+    :leave_out => (master.has(setting) or @before.variations.has(setting)) and others < 100
   }
 }
 
-// Returns the plan with one more ruling, which replaces any earlier one on that setting.
-pub fn Plan.with_ruling(self, setting: Name, ruling: Ruling, move: Move, limits: Limits) -> Plan {
+// Returns the plan with one more ruling, which replaces any earlier one on that setting. `master`
+// is the proposed one, which `move` doesn't have if the scanner is dropped.
+pub fn Plan.with_ruling(
+  self,
+  setting: Name,
+  ruling: Ruling,
+  master: Settings,
+  move: Move,
+  limits: Limits,
+) -> Plan {
   proved require every name: Name {
     match @rulings.get(name) {
       some(earlier) =>
@@ -184,16 +193,16 @@ pub fn Plan.with_ruling(self, setting: Name, ruling: Ruling, move: Move, limits:
     }
   }
 
-  claim succeeds == @admits(setting, ruling.decision)
+  claim succeeds == @admits(setting, ruling.decision, master)
 
-  // Without this test, a mistyped setting would be accepted and settle nothing.
-  has_subject = match ruling.decision {
-    :keep_local => @before.variations.has(setting)
-    :follow_master => @before.variations.has(setting) or @rulings.has(setting)
-    :use_value(_) | :leave_out => true
+  // Without these tests, a mistyped setting would be accepted and settle nothing.
+  had_variation = @before.variations.has(setting)
+  match ruling.decision {
+    :keep_local => if not had_variation { fail Refusal.no_variation }
+    :follow_master => if not (had_variation or @rulings.has(setting)) { fail Refusal.no_variation }
+    :leave_out => if not (had_variation or master.has(setting)) { fail Refusal.unknown_setting }
+    :use_value(_) => {}  // A setting that the scanner doesn't have is flagged.
   }
-
-  if not has_subject { fail Refusal.no_variation }
 
   var rulings = copy @rulings
   rulings[setting] = ruling
