@@ -35,7 +35,8 @@ None.
 - A flagged value can't be approved anyway. It has to be ruled on first.
 - Only a ruling makes a local variation. To ask for one, propose a change that alters nothing.
 - A `leave_out` that would break rule 10 gets 422 `unknown_setting`, after `not_in_review` and
-  `not_in_change`. Such a ruling or variation that's already saved stays, until `follow_master` ends it.
+  `not_in_change`. Such a ruling or variation that's already saved stays, until `follow_master` ends
+  it.
 - A variation clashes whenever the master's value for that setting changes, even to the same value as
   the variation's. A dropped scanner's variations all clash, until they're ended by `follow_master`.
 - A scanner is affected if it gains or loses the recipe, its settings would differ, or it's in doubt.
@@ -60,11 +61,13 @@ None.
   the scanner is dropped. One that leaves out every setting still has the recipe, so it's neither
   `new` nor `dropped`.
 - A scanner that's gaining the recipe is compared with the master of rule 9, whose score under the
-  change's formula is its `before`. It's an `increase` if its own is higher, `unknown` if its settings
-  differ from that master's and either score can't be worked out, and otherwise `new`. Changes that
-  have ended are shown that way too. Its `changes` still list every setting that it gets.
-- Limits are facts, so they may be narrowed whatever is in force (but see the limits below). A setting that
-  no longer fits is flagged on its recipe, and needs a ruling or a new value in its next change.
+  change's formula is its `before`. It's an `increase` if its own is higher, `unknown` if its
+  settings differ from that master's and either score can't be worked out, and otherwise `new`.
+  Changes that have ended are shown that way too. Its `changes` still list every setting that it
+  gets.
+- Limits are facts, so they may be narrowed whatever is in force (but see the limits below). A
+  setting that no longer fits is flagged on its recipe, and needs a ruling or a new value in its
+  next change.
 - Nothing is ever deleted. To retire a scanner or a recipe, drop the scanner from its recipes.
 
 Two known limits:
