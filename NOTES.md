@@ -18,6 +18,10 @@ None.
    little. That's the master before the change, or for a recipe's first version, the proposed one.
 10. No new ruling leaves out a setting that neither the proposed master nor that scanner's earlier
     variations have.
+11. Once an audit finds a mismatch, that scanner stays in doubt, and no change of that recipe
+    completes, at least until a later audit or report of it matches exactly.
+12. An audit highlights every score that's above the expected one, by however little.
+13. An audit and all its effects are saved together or not at all, and it's never altered or lost.
 
 ## Other rules
 - Everyone who's signed in may read everything. There's no patient data to keep apart.
@@ -41,7 +45,7 @@ None.
   the variation's. A dropped scanner's variations all clash, until they're ended by `follow_master`.
 - A scanner is affected if it gains or loses the recipe, its settings would differ, or it's in doubt.
   If none is, a change is complete as soon as it's approved.
-- Any service manager may report any scanner.
+- Any service manager may report or audit any scanner.
 - A report has to have just the approved settings, with none missing or extra. 120 matches 120.0 but
   not "120", and case matters. A dropped scanner is confirmed by empty settings, and so is one that
   leaves out every setting.
@@ -52,8 +56,20 @@ None.
 - An edited formula restarts a change that's in review. An approved change keeps the old one,
   unless new limits send it back. Its `limits_changed` event then stands for the new formula too.
 - If an approved change is rejected or sent back to review, its affected scanners are *in doubt*,
-  since it may have been installed. They stay so until a change of that recipe is completed, and that
-  change has to confirm them. One that was being added is dropped, unless it's added again.
+  since it may have been installed. So is one whose audit doesn't match. They stay so until a change
+  of that recipe is completed, which has to confirm them, or an audit matches while no change is
+  open. One that was being added is dropped, unless it's added again.
+- An audit may name only recipes that the scanner runs or is in doubt for, or all of it gets 422
+  `not_in_recipe`. A scanner that's being added is in doubt from the change's approval.
+- An audit's reading is compared as a report is, with the *expected* settings: the approved ones if
+  the recipe has an approved change, and otherwise those in force, or none. Limits play no part. It's
+  scored by the recipe's present formula, even if an approved change keeps an older one.
+- In review, a mismatch that newly puts a scanner in doubt restarts the review. Any other reading
+  leaves the change alone, and a match clears nothing.
+- Once a change is approved, a reading counts as the latest report of a scanner that it affects. Any
+  other scanner becomes affected by a mismatch, which is its report, and the approvals stand.
+- An audit adds one `audited` event to each change that it alters. Short of completing a change, it
+  never alters a recipe's version, settings or variations.
 - A physicist defines the exposure score, as a coefficient times a product of settings, each raised
   to a whole power. An exposure highlight doesn't block approval.
 - The exposure trend is `unknown`, and highlighted, if the settings change and one that the formula
