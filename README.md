@@ -78,6 +78,7 @@ call $tess GET /recipes/head
 | `POST /changes/:id/reports` | service manager | `scanner`, and all of its `settings` for the recipe |
 | `GET /people`, `/scanners`, `/formulas`, `/recipes`, `/changes?recipe=&status=` | signed in | |
 | `GET /scanners/:id`, `/formulas/:id`, `/recipes/:id`, `/changes/:id`, `/changes/:id/history` | signed in | |
+| `GET /scanners/:id/recipes` | signed in | |
 | `GET /healthz` | anyone | |
 
 - **A value** is a number, a string or a boolean. A number has at most 9 digits before the point and

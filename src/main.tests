@@ -135,9 +135,9 @@ test "a technologist creates an empty recipe, which names its formula" {
 const first_version =
   `{"reason":"new recipe","set":{"kvp":120,"mas":200},"add_scanners":["new","old"]}`
 
-// Proposes a change to "head", and returns the change's path.
-fn Team.propose(self, proposal: Str) -> Text {
-  reply = @tess.post("/recipes/head/changes", proposal)
+// Proposes a change to a recipe, and returns the change's path.
+fn Team.propose(self, proposal: Str, recipe: Str = "head") -> Text {
+  reply = @tess.post("/recipes/{recipe}/changes", proposal)
   expect reply.status() == 201
   "/changes/{reply.text_at("id")}"
 }
@@ -596,14 +596,19 @@ test "whatever fails, the last report and the new master are saved together, and
   })
 }
 
-// Sets up the scanners "a" and "b", and a score that's just mas. "head" is in force on "a" alone.
-fn one_room_department() -> Team {
+// Sets up the scanners "a" and "b", and a score that's just mas.
+fn two_rooms() -> Team {
   team = department()
   room = `{"name":"CT","limits":{"kvp":[80,100,120],"mas":{"min":10,"max":500,"step":10},`
     + `"kernel":["soft","bone"]}}`
   for id in ["a", "b"] { expect team.phil.put("/scanners/{id}", room).status() == 201 }
   expect team.phil.put("/formulas/ct", `{"coefficient":1,"powers":{"mas":1}}`).status() == 200
+  team
+}
 
+// The same, with "head" in force on "a" alone.
+fn one_room_department() -> Team {
+  team = two_rooms()
   routine = `{"kvp":120,"mas":100,"kernel":"soft"}`
   team.complete(team.propose(`{"reason":"r","add_scanners":["a"],"set":` + routine + "}"), routine)
   team
@@ -731,6 +736,89 @@ test "a variation can be left out when its setting is removed from the master" {
     expect team.rita.get(change).json_at("highlights.clashes") == `["a"]`
     expect team.rule(change, "a", "kernel", `"leave_out"`).json_at("highlights.clashes") == `[]`
     team.complete(change, `{"kvp":120,"mas":100}`)
+  })
+}
+
+fn head_at(mas: Str) -> Text { `{"kvp":120,"mas":` + mas + `,"kernel":"soft"}` }
+fn chest_at(mas: Str) -> Text { `{"kvp":100,"mas":` + mas + "}" }
+
+// Puts "head" in force on "a" and "b" at mas 100, and "chest" on "a" alone at mas 50.
+fn two_recipe_department() -> Team {
+  team = two_rooms()
+  head = team.propose(`{"reason":"r","add_scanners":["a","b"],"set":` + head_at("100") + "}")
+  _ = team.approve(head)
+  for scanner in ["a", "b"] { _ = team.report(head, scanner, head_at("100")) }
+
+  expect team.tess.post("/recipes", head_recipe.replace("head", "chest")).status() == 201
+  chest = team.propose(`{"reason":"r","add_scanners":["a"],"set":` + chest_at("50") + "}", "chest")
+  team.complete(chest, chest_at("50"))
+  team
+}
+
+// Returns a line for each of the scanner's recipes, with its settings, whether it's in doubt, its
+// open change's path and what's to be installed.
+fn Team.recipes_of(self, scanner: Str) -> List<Text> {
+  reply = @rita.get("/scanners/{scanner}/recipes")
+  List.filled_by(reply.int_at("items.size"), n => {
+    fields = ["recipe", "settings", "is_in_doubt", "open_change", "to_install"].map(field => {
+      written = reply.json_at("items.{n}.{field}")
+      if field == "open_change" and written != "null" {
+        "/changes/{written.trim_chars(`"`)}"
+      } else {
+        written
+      }
+    })
+
+    fields.join(" ")
+  })
+}
+
+const add_b = `{"reason":"r","add_scanners":["b"]}`
+
+test "a scanner's recipes include one that it's gaining, or is in doubt for" {
+  with_server(() => {
+    team = two_recipe_department()
+    head = `"head" ` + head_at("100") + " false null null"
+    expect team.recipes_of("b") == [copy head]
+
+    change = team.propose(add_b, "chest")
+    expect team.recipes_of("b") == [`"chest" null false ` + change + " null", copy head]
+    _ = team.approve(change)
+    expect team.recipes_of("b") == [`"chest" null true ` + change + " " + chest_at("50"), copy head]
+    expect team.recipes_of("a")[0] == `"chest" ` + chest_at("50") + " false {change} null"
+    _ = team.rita.post("{change}/reject", why)
+    expect team.recipes_of("b") == [`"chest" null true null null`, head]
+  })
+}
+
+test "a scanner that's being dropped has empty settings to install, until it's confirmed" {
+  with_server(() => {
+    team = two_recipe_department()
+    change = team.propose(`{"reason":"r","set":{"mas":90},"drop_scanners":["b"]}`)
+    _ = team.approve(change)
+    head = `"head" ` + head_at("100") + " true {change} "
+    for (reported, to_install) in [(head_at("100"), `{}`), (`{}`, "null")] {
+      _ = team.report(change, "b", reported)
+      expect team.recipes_of("b") == [head + to_install]
+    }
+
+    _ = team.report(change, "a", head_at("90"))
+    expect team.recipes_of("b") == []
+  })
+}
+
+test "a scanner's recipes are paged in order of id, past those that it doesn't have" {
+  with_server(() => {
+    Team { tess, .. } = two_recipe_department()
+    for id in ["abdomen", "foot", "knee"] {
+      expect tess.post("/recipes", head_recipe.replace("head", id)).status() == 201
+    }
+
+    first = tess.get("/scanners/a/recipes?limit=1")
+    expect first.text_at("items.0.recipe") == "chest" and first.int_at("items.size") == 1
+    second = tess.get("/scanners/a/recipes?limit=1&from={first.text_at("next")}")
+    expect second.text_at("items.0.recipe") == "head" and second.json_at("next") == "null"
+    expect tess.get("/scanners/mri/recipes").status() == 404
   })
 }
 

@@ -11,6 +11,7 @@ import ./board/limits { Limits }
 import ./board/plan { Plan }
 import ./board/recipe { Installed, Recipe }
 import ./board/staff { Job, Person, Signature }
+import ./board/standing { Standing }
 import ./board/values { Name, Title }
 
 pub data Scanner { name: Title, limits: Limits, updated: Signature }
@@ -61,6 +62,20 @@ pub fn State.formula_of(self, recipe: Name) -> Formula {
 // Returns the id of the recipe's change that's under way.
 pub fn State.open_change(self, recipe: Name) -> Text? {
   @changes.all_with_key(it => it.open_by_recipe, recipe).keys().first()
+}
+
+// Reads where a scanner stands on a recipe, with no copy of the recipe or of its open change.
+pub fn State.read_standing<R: Owned>(
+  self,
+  scanner: Name,
+  recipe_id: Name,
+  look: fn(Standing) -> R,
+) -> R {
+  @recipes.read(recipe_id, recipe => match @open_change(recipe_id) {
+    some(id) => @changes.read(id, change => look(Standing { scanner, recipe, open_change: change }))
+      else panic("the index has only stored changes")
+    none => look(Standing { scanner, recipe, open_change: none })
+  }) else panic("recipes are never removed")
 }
 
 // Saves a change, along with the act that made it so.

@@ -539,14 +539,20 @@ pub spec fn Change.doubts(self, scanner: Name) -> Bool {
   }
 }
 
+pub fn Change.is_in_doubt(self, scanner: Name) -> Bool {
+  claim result == @doubts(scanner)
+
+  plan = @plans.get(scanner) else return false
+  was_approved = @radiologist is not none and @physicist is not none
+  @status is not :complete and (plan.is_in_doubt or (was_approved and plan.is_affected()))
+}
+
 pub fn Change.scanners_in_doubt(self) -> Set<Name> {
   claim every scanner: Name { result.has(scanner) == @doubts(scanner) }
 
-  if @status is :complete { return Set() }
-  was_approved = @radiologist is not none and @physicist is not none
   var in_doubt = Set<Name>()
-  for scanner, plan in @plans {
-    if plan.is_in_doubt or (was_approved and plan.is_affected()) { in_doubt.add(scanner) }
+  for scanner, _ in @plans {
+    if @is_in_doubt(scanner) { in_doubt.add(scanner) }
   }
 
   in_doubt

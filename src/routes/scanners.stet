@@ -1,4 +1,4 @@
-// The department's scanners, and their limits.
+// The department's scanners, their limits, and what each should run.
 import error
 import json { Json }
 import server/http { Request, Response, SignedIn }
@@ -6,13 +6,14 @@ import server/verbs { Verbs }
 import /src/access
 import /src/board/limits { Limits }
 import /src/board/staff { Signature }
-import /src/board/values { Name, Title }
-import /src/state { database, Scanner }
+import /src/board/values { Name, Settings, Title }
+import /src/state { database, Scanner, State }
 import ./paging { Page, Wanted }
 
 pub fn add_routes(edit router: http.Router<Text>) {
   router.read("GET /scanners", list)
   router.read("GET /scanners/:id", show)
+  router.read("GET /scanners/:id/recipes", list_recipes)
   router.write("PUT /scanners/:id", save)
 }
 
@@ -31,6 +32,44 @@ fn list(_: SignedIn<Text>, request: Request, wanted: Wanted) -> Page<ScannerView
 
 fn show(_: SignedIn<Text>, request: Request, id: Name) -> ScannerView {
   database.read(request, state => view(id, error.found(state.scanners.get(id))))
+}
+
+data StandingView {
+  recipe: Name,
+  settings: Settings?,
+  is_in_doubt: Bool,
+  open_change: Text?,
+  to_install: Settings?,
+}
+
+StandingView is Json { writes_null = true }
+
+// Returns none for a recipe that has nothing to do with the scanner.
+fn standing_view(state: State, scanner: Name, recipe: Name) -> StandingView? {
+  state.read_standing(scanner, recipe, standing => {
+    if not standing.is_involved() { return none }
+    some(StandingView {
+      recipe,
+      settings: standing.in_force(),
+      is_in_doubt: standing.is_in_doubt(),
+      open_change: state.open_change(recipe),
+      to_install: standing.to_install(),
+    })
+  })
+}
+
+fn list_recipes(
+  _: SignedIn<Text>,
+  request: Request,
+  id: Name,
+  wanted: Wanted,
+) -> Page<StandingView> {
+  database.read(request, state => {
+    if not state.scanners.has(id) { fail error.not_found() }
+    page = state.recipes.all()
+      .page(wanted.from, wanted.limit, (recipe, _) => standing_view(state, id, recipe))
+    Page { items: page.items, next: page.next }
+  })
 }
 
 data NewScanner is Json { name: Title, limits: Limits }
