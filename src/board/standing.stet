@@ -16,11 +16,20 @@ pub fn Standing.is_in_doubt(self) -> Bool {
   }
 }
 
+pub fn Standing.is_auditable(self) -> Bool { @in_force() is not none or @is_in_doubt() }
+
 // Whether the scanner runs the recipe, is in doubt for it, or is being added to it.
 pub fn Standing.is_involved(self) -> Bool {
-  @in_force() is not none
-    or @is_in_doubt()
-    or (@open_change is some(change) and change.proposal.add_scanners.has(@scanner))
+  @is_auditable() or (@open_change is some(change) and change.proposal.add_scanners.has(@scanner))
+}
+
+// Returns what the scanner should be found running.
+pub fn Standing.expected(self) -> Settings {
+  match @open_change {
+    some(change) if change.status is :approved =>
+      change.plans.get(@scanner)?.outcome.settings else Settings()
+    else => @in_force() else Settings()
+  }
 }
 
 // Returns the approved settings, while a change is waiting for the scanner's matching report.

@@ -1,0 +1,123 @@
+// What a service manager found a scanner to be running, beside what it should have been.
+import json { Json }
+import ./exact
+import ./exposure { Comparison, Formula }
+import ./history { Entered }
+import ./staff { Signature }
+import ./values { Name, Reason, Settings }
+
+// The settings that were read from the machine, by recipe.
+pub type Readings = Map<Name, Entered> where 1 <= it.size <= 200
+
+// What one reading is judged by.
+pub data Baseline { expected: Settings, formula: Formula }
+
+pub data Finding { expected: Settings, settings: Entered, exposure: Comparison }
+
+// The recipes that need someone's attention.
+pub data Highlights is Json {
+  mismatches: List<Name>,
+  exposure_increases: List<Name>,
+  exposure_unknown: List<Name>,
+  not_audited: List<Name>,
+}
+
+// It holds its own results, so that nothing that changes later can alter what it says.
+pub data Audit {
+  scanner: Name,
+  reason: Reason,
+  signed: Signature,
+  findings: Map<Name, Finding>,  // by recipe
+  highlights: Highlights,
+}
+
+// An audit named a recipe that its scanner neither runs nor is in doubt for.
+pub data NotInRecipe {}
+
+// `auditable` has every recipe that the audit may name.
+pub fn Audit.new(
+  scanner: Name,
+  reason: Reason,
+  signed: Signature,
+  readings: Readings,
+  auditable: [Name],
+  baseline_of: fn(Name) -> Baseline,
+) -> Audit {
+  claim succeeds == every recipe, _ in readings { auditable.has(recipe) }
+  claim if succeeds {
+    result.scanner == scanner and result.reason == reason and result.signed == signed
+  }
+
+  // Each reading is recorded just as it was given, and no other is.
+  claim if succeeds {
+    every recipe: Name {
+      identical(result.findings.get(recipe)?.settings, readings.get(recipe))
+    }
+  }
+
+  claim if succeeds {
+    every recipe, finding in result.findings {
+      identical(finding.expected, baseline_of(recipe).expected)
+    }
+  }
+
+  // Each list of highlights has all the recipes that it's about, and no others.
+  claim if succeeds {
+    every recipe: Name {
+      result.highlights.mismatches.has(recipe)
+        == (readings.get(recipe) is some(found) and found != baseline_of(recipe).expected)
+    }
+  }
+
+  claim if succeeds {
+    every recipe: Name {
+      result.highlights.exposure_increases.has(recipe)
+        == (readings.get(recipe) is some(found) and baseline_of(recipe).is_exceeded_by(found))
+    }
+  }
+
+  claim if succeeds {
+    every recipe: Name {
+      result.highlights.exposure_unknown.has(recipe)
+        == (readings.get(recipe) is some(found) and baseline_of(recipe).cannot_judge(found))
+    }
+  }
+
+  claim if succeeds {
+    every recipe: Name {
+      result.highlights.not_audited.has(recipe)
+        == (auditable.has(recipe) and not readings.has(recipe))
+    }
+  }
+
+  if not readings.all((recipe, _) => auditable.has(recipe)) { fail NotInRecipe {} }
+
+  var findings = Map<Name, Finding>()
+  for recipe, settings in readings {
+    Baseline { expected, formula } = baseline_of(recipe)
+    findings[recipe] = Finding { expected, settings, exposure: formula.compare(expected, settings) }
+  }
+
+  highlights = Highlights {
+    mismatches: recipes_where(findings, finding => finding.settings != finding.expected),
+    exposure_increases: recipes_where(findings, finding => finding.exposure.trend is :increase),
+    exposure_unknown: recipes_where(findings, finding => finding.exposure.trend is :unknown),
+    not_audited: auditable.filter(recipe => not readings.has(recipe)).sorted(),
+  }
+
+  Audit { scanner, reason, signed, findings, highlights }
+}
+
+fn recipes_where(findings: Map<Name, Finding>, is_wanted: fn(Finding) -> Bool) -> List<Name> {
+  findings.keys().filter(recipe => is_wanted(findings[recipe])).sorted()
+}
+
+// Whether the score is above the expected one by any amount at all.
+spec fn Baseline.is_exceeded_by(self, found: Settings) -> Bool {
+  exact.trend(@formula, @expected, found) == :increase
+}
+
+spec fn Baseline.cannot_judge(self, found: Settings) -> Bool {
+  found != @expected
+    and (exact.score(@formula, @expected) is none or exact.score(@formula, found) is none)
+}

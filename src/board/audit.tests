@@ -1,0 +1,38 @@
+import ./samples { ct_formula, settings, signed }
+
+const routine = `{"kvp":100,"mas":200,"pitch":1}`
+
+// Each of the recipes "a" to "g" may be named, and should have the `expected` settings.
+fn audit_of(written: Str, expected: Str = routine) -> Audit {
+  readings = json.try_decode<Readings>(written) else panic("the test's readings are invalid")
+  auditable: List<Name> = ["g", "f", "e", "d", "c", "b", "a"]
+  baseline = Baseline { expected: settings(expected), formula: ct_formula() }
+  Audit("ct", "monthly", signed(:service_manager), readings, auditable, _ => copy baseline)
+}
+
+test "each list of highlights is sorted, whatever order the readings come in" {
+  audit = audit_of(
+    `{"f":{"kvp":100,"mas":200.000001,"pitch":1},"e":{},"d":{"pitch":1.0,"mas":200,"kvp":100},`
+      + `"c":{"kvp":100,"mas":0,"pitch":1},"b":{"kvp":900,"mas":200,"pitch":1}}`
+  )
+  expect audit.highlights == Highlights {
+    mismatches: ["b", "c", "e", "f"],
+    exposure_increases: ["b", "f"],
+    exposure_unknown: ["c", "e"],
+    not_audited: ["a", "g"],
+  }
+}
+
+test "a lower or equal score is still a mismatch" {
+  found = each(`{"kvp":100,"mas":199,"pitch":1}`, `{"kvp":100,"mas":400,"pitch":2}`)
+  expect audit_of(`{"a":` + found + "}").highlights
+    is Highlights { mismatches: ["a"], exposure_increases: [], exposure_unknown: [], .. }
+}
+
+test "settings that match are the same, even if they have no score" {
+  unscored = each(`{}`, `{"kvp":100,"mas":"auto","pitch":1}`)
+  audit = audit_of(`{"a":` + unscored + "}", unscored)
+  expect audit.findings["a"].exposure.trend is :same and audit.highlights.mismatches.is_empty()
+}
+
+expect audit_of(`{"a":{},"z":{}}`) fails NotInRecipe {}
