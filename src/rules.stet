@@ -118,7 +118,7 @@ table is_job_of(job: Job, act: Act) -> Bool {
   :technologist              | :proposed or :withdrawn(_)             => true
   :radiologist or :physicist | :ruled(_) or :approved or :rejected(_) => true
   :physicist                 | :limits_changed(_) or :formula_changed => true
-  :service_manager           | :reported(_)                           => true
+  :service_manager           | :reported(_) or :audited(_)            => true
   _                          | _                                      => false
 }
 

@@ -1,10 +1,11 @@
 // These tests break each rule on purpose. The routes never do, so nothing else
 // would notice if a rule were weakened.
 import ./board/exposure { Formula }
-import ./board/history { Ended, Event, LimitsChanged, Reported, Ruled }
+import ./board/history { Audited, Ended, Event, LimitsChanged, Reported, Ruled }
 import ./board/plan { Proposal }
 import ./board/samples { ct_formula, head_recipe, proposed, report, ruling, settings, signed }
 import ./board/staff { Person }
+import ./board/values { Settings }
 import ./state { Scanner, SignedFormula }
 
 // Returns a State with a person in each job, whose id and name are the job's name.
@@ -137,6 +138,7 @@ test "each act is for just the jobs that README.md gives it" {
     (Act.limits_changed(LimitsChanged { scanner: "a" }), "physicist"),
     (Act.formula_changed, "physicist"),
     (reported("a", `{}`), "service_manager"),
+    (Act.audited(Audited { audit: "1", scanner: "a", settings: Settings() }), "service_manager"),
   )
   expect Job.all.filter(job => is_job_of(job, act)).map(job => job.name).join(" ") == jobs
 }

@@ -188,13 +188,24 @@ pub type Change {
     old @status is :in_review | :approved or identical(self, old self)
   }
 
-  // If what was reviewed changes, the review starts again.
+  // If what was reviewed changes, the review starts again. But an approved change may put a scanner
+  // in doubt, if it's found not to have its approved settings.
   claim every method {
     (identical(@plans, old @plans) and identical(@formula, old @formula))
       or (@status is :in_review
         and @radiologist is none
         and @physicist is none
         and @revision > old @revision)
+      or (old @status is :approved
+        and @status is :approved
+        and identical(@formula, old @formula)
+        and every scanner, plan in @plans {
+          (old @plans).get(scanner) is some(was)
+            and (identical(plan, was)
+              or (identical(plan, Plan { ..was, is_in_doubt: true })
+                and @reports.get(scanner) is some(report)
+                and report.settings != plan.outcome.settings))
+        })
   }
 
 pub Change is store.Row
@@ -486,6 +497,70 @@ pub fn Change.report(edit self, scanner: Name, take report: Report) {
 
   @reports[scanner] = report
   @status = status_once_approved(@plans, @reports)
+}
+
+// Takes an audit's reading of a scanner into account. Returns true if this alters the change.
+pub fn Change.audit(edit self, scanner: Name, take reading: Report) -> Bool {
+  claim result
+    == ((old @plans).get(scanner) is some(plan) and match old @status {
+      :in_review => not plan.is_in_doubt and (old reading).settings != plan.before.settings
+      :approved =>
+        plan.alters_scanner() or plan.is_in_doubt or (old reading).settings != plan.outcome.settings
+      else => false
+    })
+
+  claim result or identical(self, old self)
+
+  // A review starts again. After the approval, the reading is the scanner's report, and the
+  // revision and the approvals stand.
+  claim if result and old @status is :in_review { @is_restart_of(old self) }
+  claim if result and old @status is :approved {
+    @reports.get(scanner) == old reading
+      and @status is :approved | :complete
+      and identical(self, Change { ..old self, plans: @plans, status: @status, reports: @reports })
+  }
+
+  // It alters nothing of a plan but the doubt, and nothing of another scanner's.
+  claim identical(@formula, old @formula)
+  claim every id, plan in @plans {
+    (old @plans).get(id) is some(was)
+      and (identical(plan, was)
+        or (id == scanner and identical(plan, Plan { ..was, is_in_doubt: true })))
+  }
+
+  claim every other: Name {
+    other == scanner or identical(@reports.get(other), (old @reports).get(other))
+  }
+
+  // The harm: the change vouches for settings that the scanner was just found not to be running.
+  claim if old @status is :in_review | :approved and @plans.get(scanner) is some(plan) {
+    if @status is :complete {
+      (old reading).settings == plan.outcome.settings
+    } else {
+      @doubts(scanner) or (old reading).settings == plan.before.settings
+    }
+  }
+
+  plan = @plans.get(scanner) else return false
+  match @status {
+    :in_review => {
+      if plan.is_in_doubt or reading.settings == plan.before.settings { return false }
+      @restart_review()
+      @plans[scanner].is_in_doubt = true
+    }
+    :approved => {
+      if not plan.is_affected() {
+        if reading.settings == plan.outcome.settings { return false }
+        @plans[scanner].is_in_doubt = true
+      }
+
+      @reports[scanner] = reading
+      @status = status_once_approved(@plans, @reports)
+    }
+    :complete | :rejected | :withdrawn => return false
+  }
+
+  true
 }
 
 // Whether the change is still waiting for a matching report from this scanner.

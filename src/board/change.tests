@@ -153,4 +153,29 @@ test "a scanner that a change doesn't alter stays in doubt when the change is se
   expect recipe.in_doubt.keys() == ["a"]
 }
 
+test "in review, only an audit that newly puts a scanner in doubt restarts the review" {
+  var change = proposed(`{"kvp":100}`)
+  change.approve(1, signed(:radiologist))
+  expect not change.audit("a", report(`{"kvp":120,"mas":200}`))
+
+  // These are the proposed settings, which nobody should have installed yet.
+  expect change.audit("a", report(`{"kvp":100,"mas":200}`))
+  expect change.revision == 2 and change.radiologist is none
+  expect not change.audit("a", report(each(`{}`, `{"kvp":120,"mas":200}`)))
+  expect change.scanners_in_doubt().keys() == ["a"]
+}
+
+test "an approved change waits for a scanner that it doesn't alter, once an audit mismatches" {
+  var change = proposed(`{"mas":250}`)
+  change.rule("b", "mas", ruling(:keep_local), ct_limits())
+  change = approved(change)
+  expect not change.audit("b", report(`{"kvp":120,"mas":180}`))
+  expect change.audit("b", report(`{"kvp":120,"mas":250}`))
+  expect change.audit("a", report(`{"kvp":120,"mas":250}`))
+  expect change.status is :approved and change.revision == 2
+
+  expect change.audit("b", report(`{"kvp":120,"mas":180}`)) and change.status is :complete
+  expect not change.audit("b", report(`{}`))
+}
+
 expect approved(proposed(`{"kvp":120}`)).status is :complete

@@ -1,6 +1,6 @@
 // The record of who did what to a change.
 import json { Json }
-import ./change { Change, Status }
+import ./change { Change, Report, Status }
 import ./derivation { Decision, Ruling }
 import ./staff { Signature }
 import ./values { Name, Reason, Settings }
@@ -17,6 +17,7 @@ pub type Act =
   | withdrawn(Ended)
   | limits_changed(LimitsChanged)
   | formula_changed
+  | audited(Audited)
 
 pub Act is Json { tag = :member("kind") }
 
@@ -27,6 +28,7 @@ pub data Ended is Json { reason: Reason }
 // A scanner runs at most the master's 100 settings and 100 of its own.
 pub type Entered = Settings where it.size <= 200
 pub data Reported is Json { scanner: Name, settings: Entered }
+pub data Audited is Json { audit: Text, scanner: Name, settings: Entered }
 
 // Whether this event says what took a change from `was` to `now`, and leaves nothing out. It
 // compares just what people did, since the claims on Change tie each plan to its rulings.
@@ -41,6 +43,7 @@ pub fn Event.describes(self, was: read Change?, now: Change) -> Bool {
     and @has_its_effect(earlier, now)
     and @accounts_for_rulings(earlier, now)
     and @accounts_for_review(earlier, now)
+    and @accounts_for_doubts(earlier, now)
     and (now.formula == earlier.formula or @act is :formula_changed | :limits_changed(_))
 }
 
@@ -71,6 +74,12 @@ fn Event.has_its_effect(self, was: Change, now: Change) -> Bool {
       and was.plans.get(changed.scanner) is some(old_plan)
       and plan.outcome.flags != old_plan.outcome.flags
     :formula_changed => now.formula != was.formula
+    :audited(audited) if was.status is :in_review => now.plans.get(audited.scanner) is some(plan)
+      and plan.is_in_doubt
+      and was.plans.get(audited.scanner)?.is_in_doubt == false
+      and audited.settings != plan.before.settings
+    :audited(audited) => now.status is :approved | :complete
+      and now.reports.get(audited.scanner) == Report { settings: audited.settings, signed: @signed }
   }
 }
 
@@ -89,7 +98,8 @@ fn Event.accounts_for_rulings(self, was: Change, now: Change) -> Bool {
 // Whether the review starts again, if this act does that. If not, whether every approval and report
 // but this event's own is as it was.
 fn Event.accounts_for_review(self, was: Change, now: Change) -> Bool {
-  if @act is :ruled(_) | :limits_changed(_) | :formula_changed {
+  if @act is :ruled(_) | :limits_changed(_) | :formula_changed
+      or (@act is :audited(_) and was.status is :in_review) {
     return now.revision > was.revision
       and now.status is :in_review
       and now.radiologist is none
@@ -103,5 +113,15 @@ fn Event.accounts_for_review(self, was: Change, now: Change) -> Bool {
     and now.reports.all((scanner, report) => {
       was.reports.get(scanner) == report
         or (@act is :reported(reported) and reported.scanner == scanner)
+        or (@act is :audited(audited) and audited.scanner == scanner)
     })
+}
+
+// Whether a scanner is newly in doubt only by its own audit, or as an approval is taken back.
+fn Event.accounts_for_doubts(self, was: Change, now: Change) -> Bool {
+  now.plans.all((scanner, plan) => {
+    was.plans.get(scanner)?.is_in_doubt == plan.is_in_doubt
+      or (@act is :audited(audited) and audited.scanner == scanner)
+      or (was.status is :approved and now.status is :in_review)
+  })
 }

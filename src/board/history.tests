@@ -13,7 +13,12 @@ fn reported(scanner: Name, written: Str) -> Act {
   :reported(Reported { scanner, settings: settings(written) })
 }
 
-// Every kind of act on a change that exists, along with some that differ in one detail.
+fn audited(scanner: Name, written: Str) -> Act {
+  :audited(Audited { audit: "1", scanner, settings: settings(written) })
+}
+
+// Every kind of act on a change that exists, along with some that differ in one detail. Audits are
+// tested apart, since one can have just the same effect as a report.
 fn acts() -> List<(Act, Job)> {
   [
     (ruled("a", "kvp", :use_value(value("80"))), :physicist),
@@ -48,6 +53,10 @@ fn after(take change: Change, act: Act, job: Job) -> Change? {
       :approved => change.approve(change.revision, signed(job))
       :reported(sent) =>
         change.report(sent.scanner, Report { settings: sent.settings, signed: signed(job) })
+      :audited(sent) => {
+        reading = Report { settings: sent.settings, signed: signed(job) }
+        if not change.audit(sent.scanner, reading) { return none }
+      }
       :rejected(_) => change.reject()
       :withdrawn(_) => change.withdraw(signed(job))
       :limits_changed(sent) => if not change.apply_limits(sent.scanner, Map()) { return none }
@@ -90,9 +99,25 @@ test "an event describes its own act, and no other" {
   }
 }
 
-test "a second ruling, approval or report can't be slipped in under one event" {
+test "an audit's event describes its own reading, and no other act" {
+  was = starting_point()
+  act = audited("a", `{}`)
+  now = after(was, act, :service_manager) else panic("the reading doesn't match")
+  event = event_for(act, :service_manager, now)
+  expect event.describes(was, now)
+  expect not Event { ..event, act: audited("b", `{}`) }.describes(was, now)
+  expect not Event { ..event, act: audited("a", `{"kvp":120,"mas":200}`) }.describes(was, now)
+  for (other, job) in acts() {
+    expect not event_for(other, job, now).describes(was, now)
+    later = after(was, other, job) else continue
+    expect not event_for(act, :service_manager, later).describes(was, later)
+  }
+}
+
+test "a second ruling, approval, audit or report can't be slipped in under one event" {
   rule_a = (ruled("a", "kvp", :leave_out), Job.physicist)
   report_a = (reported("a", `{}`), Job.service_manager)
+  audit_a = (audited("a", `{}`), Job.service_manager)
   new_formula = (Act.formula_changed, Job.physicist)
   reject = (Act.rejected(why), Job.physicist)
   ((hidden, hidden_job), (act, job)) = each(
@@ -104,6 +129,10 @@ test "a second ruling, approval or report can't be slipped in under one event" {
     ((Act.approved, Job.physicist), reject),
     ((reported("b", `{}`), Job.service_manager), report_a),
     (report_a, reject),
+    (audit_a, rule_a),
+    (rule_a, audit_a),
+    ((audited("b", `{}`), Job.service_manager), audit_a),
+    ((reported("b", `{}`), Job.service_manager), audit_a),
   )
   in_review = proposed(`{"kvp":100}`)
   was = if hidden is :reported(_) { approved(in_review) } else { in_review }
