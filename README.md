@@ -76,9 +76,10 @@ call $tess GET /recipes/head
 | `POST /changes/:id/reject` | radiologist, physicist | `reason` |
 | `POST /changes/:id/withdraw` | its proposer | `reason` |
 | `POST /changes/:id/reports` | service manager | `scanner`, and all of its `settings` for the recipe |
+| `POST /scanners/:id/audits` | service manager | `reason`, and `recipes`, which maps each one's id to all of its settings |
 | `GET /people`, `/scanners`, `/formulas`, `/recipes`, `/changes?recipe=&status=` | signed in | |
 | `GET /scanners/:id`, `/formulas/:id`, `/recipes/:id`, `/changes/:id`, `/changes/:id/history` | signed in | |
-| `GET /scanners/:id/recipes` | signed in | |
+| `GET /scanners/:id/recipes`, `/audits/:id` | signed in | |
 | `GET /healthz` | anyone | |
 
 - **A value** is a number, a string or a boolean. A number has at most 9 digits before the point and

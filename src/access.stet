@@ -4,13 +4,13 @@ import server/saved_state { Tx }
 import ./board/staff { Job, Person }
 import ./state { State }
 
-pub type Action = set_limits | define_score | propose | review | report
+pub type Action = set_limits | define_score | propose | review | report | audit
 
 table may(job: Job, action: Action) -> Bool {
   :physicist                 | :set_limits or :define_score => true
   :technologist              | :propose                     => true
   :radiologist or :physicist | :review                      => true
-  :service_manager           | :report                      => true
+  :service_manager           | :report or :audit            => true
   _                          | _                            => false
 }
 

@@ -8,6 +8,7 @@ import server/config
 import server/http
 import server/members
 import server/saved_state
+import ./routes/audits
 import ./routes/changes
 import ./routes/formulas
 import ./routes/people
@@ -21,6 +22,7 @@ fn add_routes(edit router: http.Router<Text>) {
   formulas.add_routes(edit router)
   recipes.add_routes(edit router)
   changes.add_routes(edit router)
+  audits.add_routes(edit router)
   router.health("/healthz", () => true)
 }
 

@@ -822,6 +822,73 @@ test "a scanner's recipes are paged in order of id, past those that it doesn't h
   })
 }
 
+// `readings` has the members of `recipes`, as JSON.
+fn send_audit(client: TestClient, scanner: Str, readings: Str) -> Reply {
+  client.post("/scanners/{scanner}/audits", `{"reason":"monthly","recipes":{` + readings + "}}")
+}
+
+fn Team.audit(self, scanner: Str, readings: Str) -> Reply {
+  reply = send_audit(@sam, scanner, readings)
+  expect reply.status() == 201
+  reply
+}
+
+fn head_reading(mas: Str) -> Text { `"head":` + head_at(mas) }
+fn chest_reading(mas: Str) -> Text { `"chest":` + chest_at(mas) }
+
+fn Team.in_doubt(self, recipe: Str) -> Text { @rita.get("/recipes/{recipe}").json_at("in_doubt") }
+
+test "an audit's mismatch puts a scanner in doubt, and the next change has to confirm it" {
+  with_server(() => {
+    team = two_recipe_department()
+    audit = team.audit("a", head_reading("300") + "," + chest_reading("50"))
+    expect ["scanner", "reason", "signed.by"].map(field => audit.text_at(field))
+      == ["a", "monthly", "sam"]
+    expect audit.json_at("findings.head")
+      == `{"expected":`
+        + head_at("100")
+        + `,"settings":`
+        + head_at("300")
+        + `,"mismatches":[{"setting":"mas","approved":100,"reported":300}],`
+        + `"exposure":{"trend":"increase","before":100,"after":300,"ratio":3}}`
+    expect audit.json_at("findings.chest.mismatches") == `[]`
+      and audit.text_at("findings.chest.exposure.trend") == "same"
+    expect audit.json_at("highlights")
+      == `{"mismatches":["head"],"exposure_increases":["head"],"exposure_unknown":[],`
+        + `"not_audited":[]}`
+
+    head = team.rita.get("/recipes/head")
+    expect team.in_doubt("head") == `["a"]` and team.in_doubt("chest") == `[]`
+    expect head.int_at("version") == 1 and head.int_at("scanners.a.settings.mas") == 100
+
+    change = team.propose(why)
+    shown = team.rita.get(change)
+    expect shown.json_at("scanners.a.is_affected") == "true"
+      and shown.text_at("scanners.a.exposure.trend") == "unknown"
+    expect team.approve(change).text_at("status") == "approved"
+    expect team.report(change, "a", head_at("300")).text_at("status") == "approved"
+    expect team.report(change, "a", head_at("100")).text_at("status") == "complete"
+  })
+}
+
+test "an audit of a recipe that the scanner doesn't have is refused whole" {
+  with_server(() => {
+    team = two_recipe_department()
+    for other in [chest_reading("50"), `"knee":{}`] {
+      expect refusal(send_audit(team.sam, "b", head_reading("300") + "," + other))
+        == "422 not_in_recipe"
+      expect team.in_doubt("head") == `[]` and team.in_doubt("chest") == `[]`
+    }
+
+    expect send_audit(team.sam, "b", "").status() == 400
+    expect send_audit(team.sam, "b", head_reading("300") + "," + head_reading("100")).status()
+      == 400
+    expect send_audit(team.sam, "mri", head_reading("100")).status() == 404
+    expect refusal(send_audit(team.tess, "b", head_reading("100"))) == "403 not_your_job"
+    expect team.tess.get("/audits/unknown").status() == 404
+  })
+}
+
 fn start_as(name: Str) {
   start(["ADMIN_NAME={name}", "ADMIN_PASSWORD={name} password"])
 }
@@ -947,6 +1014,9 @@ fn set_up_department(name: Str) -> Customer {
     if fate == "complete" { _ = team.report(change, "old", `{"kvp":120,"mas":180}`) }
   }
 
+  readings = `"NAME-complete":{"kvp":120,"mas":600},"NAME-approved":{"kvp":120,"mas":200}`
+  _ = team.audit("new", readings.replace("NAME", name))
+
   boss = log_in("boss")
   _ = hire("{name}-leaver", :technologist)
   _ = boss.post(
@@ -969,8 +1039,14 @@ fn set_up_department(name: Str) -> Customer {
         rita,
         "POST PUT /* except /login /logout /password /changes/:id/rulings /changes/:id/approvals /changes/:id/reject",
       ),
-      (phil, "POST /people/* /recipes/* /changes/:id/reports /changes/:id/withdraw"),
-      (sam, "POST PUT /* except /login /logout /password /changes/:id/reports"),
+      (
+        phil,
+        "POST /people/* /recipes/* /changes/:id/reports /changes/:id/withdraw /scanners/:id/audits",
+      ),
+      (
+        sam,
+        "POST PUT /* except /login /logout /password /changes/:id/reports /scanners/:id/audits",
+      ),
     ],
   }
 }

@@ -8,7 +8,7 @@ pub State is saved_state.Stored {
   // The rules that are written out here are also proved, so no route can break them.
   fn rules(before: State, after: State, edit tx: Tx) {
     // A new table won't compile until it's listed here.
-    State { people, scanners, formulas, recipes: _, changes, history } = after
+    State { people, scanners, formulas, recipes: _, changes, history, audits: _ } = after
     caller = before.people.get(tx.user_id)?.sign(tx.now)
     is_physicist = caller?.job == :physicist
 
@@ -208,7 +208,10 @@ fn guard_recipes(before: State, after: State, edited: [Text], edit tx: Tx) {
       and recipe.scanners.is_empty()
       and recipe.in_doubt.is_empty()
       and recipe.version == 0
-    (some(old_recipe), some(recipe)) => follows(old_recipe, recipe, ended(before, after, id))
+    (some(old_recipe), some(recipe)) => match ended(before, after, id) {
+      some(change) => follows(old_recipe, recipe, change)
+      none => follows_audits(before, after, id, old_recipe, recipe)
+    }
   })
 
   tx.guard_rule("a recipe changes only as was approved, ruled and confirmed", by_completion)
@@ -248,10 +251,20 @@ fn ended(before: State, after: State, recipe: Name) -> Change? {
   if change.is_open() { none } else { change }
 }
 
-// Whether a recipe may go from `was` to `now`. It goes by the rulings and reports themselves, and
-// so doesn't depend on how the change was worked out.
-fn follows(was: Recipe, now: Recipe, ended_change: read Change?) -> Bool {
-  change = ended_change else return now == was
+// Whether a recipe is as it was, but for the doubt of a scanner that this write audits for it while
+// no change is open.
+fn follows_audits(before: State, after: State, id: Name, was: Recipe, now: Recipe) -> Bool {
+  now == Recipe { ..was, in_doubt: now.in_doubt }
+    and was.in_doubt.union(now.in_doubt).all(scanner => {
+      was.in_doubt.has(scanner) == now.in_doubt.has(scanner)
+        or (before.open_change(id) is none
+          and after.last_audit(scanner, id) != before.last_audit(scanner, id))
+    })
+}
+
+// Whether a recipe may go from `was` to `now` as this change ends. It goes by the rulings and
+// reports themselves, and so doesn't depend on how the change was worked out.
+fn follows(was: Recipe, now: Recipe, change: Change) -> Bool {
   if now.name != was.name or now.formula != was.formula { return false }
   if change.status is not :complete {
     return now.version == was.version

@@ -3,16 +3,17 @@ part rules
 
 import server/saved_state { Tx }
 import server/store
+import ./board/audit { Audit, Baseline, Readings }
 import ./board/change { Change, Report }
 import ./board/derivation
 import ./board/exposure { Formula }
-import ./board/history { Act, Event, LimitsChanged }
+import ./board/history { Act, Audited, Event, LimitsChanged }
 import ./board/limits { Limits }
 import ./board/plan { Plan }
 import ./board/recipe { Installed, Recipe }
 import ./board/staff { Job, Person, Signature }
 import ./board/standing { Standing }
-import ./board/values { Name, Title }
+import ./board/values { Name, Reason, Title }
 
 pub data Scanner { name: Title, limits: Limits, updated: Signature }
 pub data SignedFormula { formula: Formula, updated: Signature }
@@ -34,6 +35,14 @@ pub ChangeIndexes is store.Indexes<Text, Change> {
   }
 }
 
+pub data AuditIndexes { by_scanner_and_recipe: store.Index<(Name, Name)> }
+
+pub AuditIndexes is store.Indexes<Text, Audit> {
+  fn add_keys(edit self, _id: Text, audit: Audit) {
+    for recipe, _ in audit.findings { @by_scanner_and_recipe.add((audit.scanner, recipe)) }
+  }
+}
+
 pub type State {
   pub people: store.Table<Text, Person> = store.Table(),  // by member id
   pub scanners: store.Table<Name, Scanner> = store.Table(),
@@ -41,6 +50,7 @@ pub type State {
   pub recipes: store.Table<Name, Recipe> = store.Table(),
   pub changes: store.Table<Text, Change, store.InMemory, ChangeIndexes> = store.Table(),
   pub history: store.Table<(Text, Int), Event> = store.Table(),  // by change and position
+  pub audits: store.Table<Text, Audit, store.InMemory, AuditIndexes> = store.Table(),
 }
 
 pub State is store.Tables
@@ -76,6 +86,12 @@ pub fn State.read_standing<R: Owned>(
       else panic("the index has only stored changes")
     none => look(Standing { scanner, recipe, open_change: none })
   }) else panic("recipes are never removed")
+}
+
+// Returns the id of the scanner's latest audit that named the recipe.
+pub fn State.last_audit(self, scanner: Name, recipe: Name) -> Text? {
+  audits = @audits.all_with_key(it => it.by_scanner_and_recipe, (scanner, recipe))
+  audits.reversed().limit(1).keys().first()
 }
 
 // Saves a change, along with the act that made it so.
@@ -127,4 +143,52 @@ pub fn State.save_formula(edit self, id: Name, row: SignedFormula) {
       @save_change(change_id, change, :formula_changed, row.updated)
     }
   }
+}
+
+// Compares a scanner's readings with what it should be running now.
+pub fn State.examine(
+  self,
+  scanner: Name,
+  reason: Reason,
+  signed: Signature,
+  readings: Readings,
+) -> Audit {
+  auditable = @recipes.all()
+    .keys()
+    .filter(recipe => @read_standing(scanner, recipe, standing => standing.is_auditable()))
+  Audit(scanner, reason, signed, readings, auditable, recipe => Baseline {
+    expected: @read_standing(scanner, recipe, standing => standing.expected()),
+    formula: @formula_of(recipe),
+  })
+}
+
+// Saves an audit, along with what it does to each recipe that it names, or to its open change.
+pub fn State.save_audit(edit self, id: Str, audit: Audit) {
+  Audit { scanner, signed, .. } = audit
+  @audits.insert(id, audit)
+  for recipe, finding in audit.findings {
+    invariant @has_recorded_edits_since(old self)
+
+    change_id = @open_change(recipe) else {
+      @set_doubt(recipe, scanner, finding.settings != finding.expected)
+      continue
+    }
+
+    var change = @changes.get(change_id) else panic("the index has only stored changes")
+    if change.audit(scanner, Report { settings: finding.settings, signed }) {
+      audited = Audited { audit: id, scanner, settings: finding.settings }
+      @save_change(change_id, change, :audited(audited), signed)
+    }
+  }
+}
+
+// A recipe can be large, so it's written only if this alters it.
+fn State.set_doubt(edit self, id: Name, scanner: Name, is_in_doubt: Bool) {
+  if @recipes.read(id, recipe => recipe.in_doubt.has(scanner)) == is_in_doubt { return }
+
+  is_saved = @recipes.update(id, recipe => {
+    if is_in_doubt { recipe.in_doubt.add(scanner) } else { recipe.in_doubt.swap_remove(scanner) }
+  })
+
+  if not is_saved { panic("recipes are never removed") }
 }

@@ -13,7 +13,7 @@ pub data Recipe {
   master: Settings = Map(),
   scanners: Map<Name, Installed> = Map(),
 
-  // Scanners that may have been given a change that was approved and then rejected. The next change
-  // has to confirm them, even if it wouldn't alter their settings.
+  // Scanners that may have been given a change that was approved and then rejected, or whose audit
+  // didn't match. The next change has to confirm them, even if it wouldn't alter their settings.
   in_doubt: Set<Name> = Set(),
 }

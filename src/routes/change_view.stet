@@ -173,7 +173,11 @@ fn plan_view(change: Change, plan: Plan, report: read Report?) -> PlanView {
 }
 
 fn report_view(report: Report, approved: Settings) -> ReportView {
-  mismatches = values.differences(approved, report.settings)
+  Report { settings, signed } = report
+  ReportView { signed, settings, mismatches: mismatches(approved, settings) }
+}
+
+pub fn mismatches(approved: Settings, reported: Settings) -> List<Mismatch> {
+  values.differences(approved, reported)
     .map(found => Mismatch { setting: found.setting, approved: found.from, reported: found.to })
-  ReportView { signed: report.signed, settings: report.settings, mismatches }
 }

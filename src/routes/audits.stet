@@ -1,0 +1,73 @@
+// Audits of what a scanner really runs.
+import error
+import json { Json }
+import server/http { Created, Reply, Request, Response, SignedIn }
+import server/verbs { Verbs }
+import /src/access
+import /src/board/audit { Audit, Finding, Highlights, Readings }
+import /src/board/exposure { Comparison }
+import /src/board/staff { Signature }
+import /src/board/values { Name, Reason, Settings }
+import /src/state { database }
+import ./change_view { Mismatch, mismatches }
+
+pub fn add_routes(edit router: http.Router<Text>) {
+  router.read("GET /audits/:id", show)
+  router.write("POST /scanners/:id/audits", enter)
+}
+
+data AuditView is Json {
+  id: Text,
+  scanner: Name,
+  reason: Reason,
+  signed: Signature,
+  findings: Map<Name, FindingView>,
+  highlights: Highlights,
+}
+
+data FindingView {
+  expected: Settings,
+  settings: Settings,
+  mismatches: List<Mismatch>,
+  exposure: Comparison,
+}
+
+fn view(id: Str, audit: Audit) -> AuditView {
+  var findings = Map<Name, FindingView>()
+  for recipe, finding in audit.findings {
+    Finding { expected, settings, exposure } = finding
+    findings[recipe] = FindingView {
+      expected,
+      settings,
+      mismatches: mismatches(expected, settings),
+      exposure,
+    }
+  }
+
+  Audit { scanner, reason, signed, highlights, .. } = audit
+  AuditView { id, scanner, reason, signed, findings, highlights }
+}
+
+fn show(_: SignedIn<Text>, request: Request, id: Str) -> AuditView {
+  database.read(request, state => view(id, error.found(state.audits.get(id))))
+}
+
+data NewAudit is Json { reason: Reason, recipes: Readings }
+
+fn enter(caller: SignedIn<Text>, request: Request, id: Name, sent: NewAudit) -> Response {
+  database.write(request, caller, (state, tx) => {
+    signed = access.permit(state, tx, :audit).sign(tx.now)
+    if not state.scanners.has(id) { fail error.not_found() }
+    audit = state.examine(id, sent.reason, signed, sent.recipes) catch _ {
+      fail error.new(
+        422,
+        "the scanner doesn't run one of those recipes, and isn't in doubt for it",
+        code: "not_in_recipe",
+      )
+    }
+
+    audit_id = tx.new_id()
+    state.save_audit(audit_id, audit)
+    Created(view(audit_id, audit)).respond()
+  })
+}
