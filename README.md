@@ -79,7 +79,7 @@ call $tess GET /recipes/head
 | `POST /scanners/:id/audits` | service manager | `reason`, and `recipes`, which maps each one's id to all of its settings |
 | `GET /people`, `/scanners`, `/formulas`, `/recipes`, `/changes?recipe=&status=` | signed in | |
 | `GET /scanners/:id`, `/formulas/:id`, `/recipes/:id`, `/changes/:id`, `/changes/:id/history` | signed in | |
-| `GET /scanners/:id/recipes`, `/audits/:id` | signed in | |
+| `GET /scanners/:id/recipes`, `/scanners/:id/audits`, `/audits/:id` | signed in | |
 | `GET /healthz` | anyone | |
 
 - **A value** is a number, a string or a boolean. A number has at most 9 digits before the point and

@@ -877,6 +877,7 @@ test "an audit of a recipe that the scanner doesn't have is refused whole" {
     for other in [chest_reading("50"), `"knee":{}`] {
       expect refusal(send_audit(team.sam, "b", head_reading("300") + "," + other))
         == "422 not_in_recipe"
+      expect team.tess.get("/scanners/b/audits").int_at("items.size") == 0
       expect team.in_doubt("head") == `[]` and team.in_doubt("chest") == `[]`
     }
 
@@ -885,7 +886,79 @@ test "an audit of a recipe that the scanner doesn't have is refused whole" {
       == 400
     expect send_audit(team.sam, "mri", head_reading("100")).status() == 404
     expect refusal(send_audit(team.tess, "b", head_reading("100"))) == "403 not_your_job"
+    expect team.tess.get("/scanners/mri/audits").status() == 404
     expect team.tess.get("/audits/unknown").status() == 404
+  })
+}
+
+test "audits are listed newest first, and each reads as its first reply did" {
+  with_server(() => {
+    team = two_recipe_department()
+    (named, nobody) = (`["head"]`, `[]`)
+    var audits = List<Reply>()
+    for (reading, trend, mismatches, lists) in [
+      (head_reading("100.000001"), "increase", named, `["head"] []`),
+      (head_reading(`"auto"`), "unknown", named, `[] ["head"]`),
+      (head_reading("100").replace("soft", "bone"), "same", named, `[] []`),
+      (head_reading("100.0"), "same", nobody, `[] []`),
+    ] {
+      audit = team.audit("a", reading)
+      expect audit.text_at("findings.head.exposure.trend") == trend
+      expect audit.json_at("highlights.mismatches") == mismatches and exposure_lists(audit) == lists
+      expect audit.json_at("highlights.not_audited") == `["chest"]`
+      expect team.in_doubt("head") == mismatches.replace("head", "a")
+      audits.push(audit)
+    }
+
+    expect audits[1].json_at("findings.head.exposure")
+      == `{"trend":"unknown","before":100,"after":null,"ratio":null}`
+    _ = team.audit("b", head_reading("100"))
+    expect team.phil.put("/formulas/ct", `{"coefficient":2,"powers":{"mas":1}}`).status() == 200
+    power_loss()
+    start([])
+
+    first = team.tess.get("/scanners/a/audits?limit=2")
+    second = team.tess.get("/scanners/a/audits?limit=2&from={first.text_at("next")}")
+    expect second.json_at("next") == "null"
+    for n, audit in audits.reversed() {
+      expect team.tess.get("/audits/{audit.text_at("id")}").body == audit.body
+      page = if n < 2 { copy first } else { copy second }
+      for field in ["id", "reason", "signed", "highlights"] {
+        expect page.json_at("items.{n % 2}.{field}") == audit.json_at(field)
+      }
+    }
+
+    expect team.last_audits("a") == ["null", audits[3].json_at("id")]
+  })
+}
+
+// Returns `last_audit`, as JSON, for each of the scanner's recipes.
+fn Team.last_audits(self, scanner: Str) -> List<Text> {
+  reply = @rita.get("/scanners/{scanner}/recipes")
+  List.filled_by(reply.int_at("items.size"), n => reply.json_at("items.{n}.last_audit"))
+}
+
+test "an audit whose ratio is too large for a float is still highlighted, and saved" {
+  with_server(() => {
+    team = two_rooms()
+    var (powers, limits) = (json.object(), json.object())
+    for n in 0..8 {
+      powers = powers.put("s{n}", 4)
+      limits = limits.put("s{n}", [0.000001])
+    }
+
+    _ = team.phil.put("/formulas/ct", `{"coefficient":1,"powers":` + powers.finish() + "}")
+    offered = limits.finish()
+    _ = team.phil.put("/scanners/a", `{"name":"CT","limits":` + offered + "}")
+    tiny = offered.replace("[", "").replace("]", "")
+    team.complete(team.propose(`{"reason":"r","add_scanners":["a"],"set":` + tiny + "}"), tiny)
+
+    audit = team.audit("a", `"head":` + tiny.replace("0.000001", "999999999"))
+    expect exposure_lists(audit) == `["head"] []`
+    expect audit.json_at("findings.head.exposure.ratio") == "null"
+    kill()
+    start([])
+    expect team.tess.get("/audits/{audit.text_at("id")}").body == audit.body
   })
 }
 

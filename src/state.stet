@@ -35,10 +35,14 @@ pub ChangeIndexes is store.Indexes<Text, Change> {
   }
 }
 
-pub data AuditIndexes { by_scanner_and_recipe: store.Index<(Name, Name)> }
+pub data AuditIndexes {
+  by_scanner: store.Index<Name>,
+  by_scanner_and_recipe: store.Index<(Name, Name)>,
+}
 
 pub AuditIndexes is store.Indexes<Text, Audit> {
   fn add_keys(edit self, _id: Text, audit: Audit) {
+    @by_scanner.add(audit.scanner)
     for recipe, _ in audit.findings { @by_scanner_and_recipe.add((audit.scanner, recipe)) }
   }
 }

@@ -10,8 +10,10 @@ import /src/board/staff { Signature }
 import /src/board/values { Name, Reason, Settings }
 import /src/state { database }
 import ./change_view { Mismatch, mismatches }
+import ./paging { Page, Wanted }
 
 pub fn add_routes(edit router: http.Router<Text>) {
+  router.read("GET /scanners/:id/audits", list)
   router.read("GET /audits/:id", show)
   router.write("POST /scanners/:id/audits", enter)
 }
@@ -46,6 +48,26 @@ fn view(id: Str, audit: Audit) -> AuditView {
 
   Audit { scanner, reason, signed, highlights, .. } = audit
   AuditView { id, scanner, reason, signed, findings, highlights }
+}
+
+data Summary is Json { id: Text, reason: Reason, signed: Signature, highlights: Highlights }
+
+// The newest come first.
+fn list(_: SignedIn<Text>, request: Request, id: Name, wanted: Wanted) -> Page<Summary> {
+  database.read(request, state => {
+    if not state.scanners.has(id) { fail error.not_found() }
+    page = state.audits
+      .all_with_key(it => it.by_scanner, id)
+      .reversed()
+      .page(wanted.from, wanted.limit, (audit_id, audit) => Summary {
+        id: audit_id,
+        reason: audit.reason,
+        signed: audit.signed,
+        highlights: audit.highlights,
+      })
+
+    Page { items: page.items, next: page.next }
+  })
 }
 
 fn show(_: SignedIn<Text>, request: Request, id: Str) -> AuditView {

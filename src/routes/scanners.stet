@@ -40,6 +40,7 @@ data StandingView {
   is_in_doubt: Bool,
   open_change: Text?,
   to_install: Settings?,
+  last_audit: Text?,
 }
 
 StandingView is Json { writes_null = true }
@@ -54,6 +55,7 @@ fn standing_view(state: State, scanner: Name, recipe: Name) -> StandingView? {
       is_in_doubt: standing.is_in_doubt(),
       open_change: state.open_change(recipe),
       to_install: standing.to_install(),
+      last_audit: state.last_audit(scanner, recipe),
     })
   })
 }
