@@ -962,6 +962,197 @@ test "an audit whose ratio is too large for a float is still highlighted, and sa
   })
 }
 
+const mas_90 = `{"reason":"r","set":{"mas":90}}`
+
+// Returns all that can be read of a change.
+fn Team.record_of(self, change: Str) -> (Text, List<Text>) {
+  (copy @sam.get(change).body, @history(change))
+}
+
+// Returns `unconfirmed` and then `mismatches`.
+fn awaited_lists(shown: Reply) -> Text {
+  "{shown.json_at("highlights.unconfirmed")} {shown.json_at("highlights.mismatches")}"
+}
+
+// Returns the history's line for an audit of "a".
+fn audited_line(audit: Reply, revision: Int, status: Str, settings: Str) -> Text {
+  "sam {revision} {status} "
+    + `{"kind":"audited","audit":`
+    + audit.json_at("id")
+    + `,"scanner":"a","settings":`
+    + settings
+    + "}"
+}
+
+test "an audit restarts a review just when it newly puts a scanner in doubt" {
+  with_server(() => {
+    team = two_recipe_department()
+    change = team.propose(mas_90)
+    _ = approve(team.rita, change, 1)
+    half_approved = team.record_of(change)
+    _ = team.audit("a", head_reading("100"))
+    expect team.record_of(change) == half_approved
+
+    audit = team.audit("a", head_reading("50"))
+    expect audit.text_at("findings.head.exposure.trend") == "decrease"
+    shown = team.rita.get(change)
+    expect shown.int_at("revision") == 2
+      and shown.json_at("approvals") == `{"radiologist":null,"physicist":null}`
+    expect shown.json_at("scanners.a.is_in_doubt") == "true"
+      and shown.text_at("scanners.a.exposure.trend") == "unknown"
+    expect team.history(change)
+      == half_approved.1 + [audited_line(audit, 2, "in_review", head_at("50"))]
+
+    restarted = team.record_of(change)
+    for mas in ["50", "100"] {
+      _ = team.audit("a", head_reading(mas))
+      expect team.record_of(change) == restarted and team.in_doubt("head") == `["a"]`
+    }
+
+    _ = team.tess.post("{change}/withdraw", why)
+    expect team.in_doubt("head") == `["a"]`
+    _ = team.audit("a", head_reading("100"))
+    expect team.in_doubt("head") == `[]`
+  })
+}
+
+test "an audit can take a confirmation back, and can complete a change" {
+  with_server(() => {
+    team = two_recipe_department()
+    change = team.propose(mas_90)
+    _ = team.approve(change)
+    _ = team.report(change, "a", head_at("90"))
+    undone = team.audit("a", head_reading("100"))
+    expect undone.int_at("findings.head.expected.mas") == 90
+      and undone.text_at("findings.head.exposure.trend") == "increase"
+    expect awaited_lists(team.rita.get(change)) == `["a","b"] ["a"]`
+    expect team.report(change, "b", head_at("90")).text_at("status") == "approved"
+
+    audit = team.audit("a", head_reading("90"))
+    expect team.rita.get("/recipes/head").int_at("version") == 2
+    expect team.history(change).last() == audited_line(audit, 1, "complete", head_at("90"))
+  })
+}
+
+test "an audit goes by the present formula, though an approved change keeps its own" {
+  with_server(() => {
+    team = two_recipe_department()
+    _ = team.approve(team.propose(mas_90))
+    _ = team.phil.put("/formulas/ct", `{"coefficient":900,"powers":{"mas":-1}}`)
+    expect team.audit("a", head_reading("30")).json_at("findings.head.exposure")
+      == `{"trend":"increase","before":10,"after":30,"ratio":3}`
+  })
+}
+
+test "an audit's mismatch makes an approved change wait for a scanner that it didn't affect" {
+  with_server(() => {
+    team = two_recipe_department()
+    change = team.propose(add_b, "chest")
+    approvals = team.approve(change).json_at("approvals")
+    untouched = team.record_of(change)
+    _ = team.audit("a", chest_reading("50"))
+    expect team.record_of(change) == untouched
+
+    audit = team.audit("a", chest_reading("200"))
+    shown = team.rita.get(change)
+    expect shown.text_at("status") == "approved" and shown.int_at("revision") == 1
+    expect shown.json_at("approvals") == approvals and awaited_lists(shown) == `["a","b"] ["a"]`
+    expect shown.json_at("scanners.a.is_affected") == "true"
+      and shown.json_at("scanners.a.is_in_doubt") == "true"
+    expect team.history(change)
+      == untouched.1 + [audited_line(audit, 1, "approved", chest_at("200"))]
+    expect team.report(change, "b", chest_at("50")).text_at("status") == "approved"
+    expect team.report(change, "a", chest_at("50")).text_at("status") == "complete"
+  })
+}
+
+test "a scanner that's being added can be audited only once the change is approved" {
+  with_server(() => {
+    team = two_recipe_department()
+    change = team.propose(add_b, "chest")
+    expect refusal(send_audit(team.sam, "b", chest_reading("50"))) == "422 not_in_recipe"
+    expect team.audit("b", head_reading("100")).json_at("highlights.not_audited") == `[]`
+    _ = team.approve(change)
+    expect team.audit("b", head_reading("100")).json_at("highlights.not_audited") == `["chest"]`
+  })
+}
+
+test "a scanner that a rejected change was adding is cleared by an empty reading" {
+  with_server(() => {
+    team = two_recipe_department()
+    change = team.propose(add_b, "chest")
+    _ = team.approve(change)
+    _ = team.rita.post("{change}/reject", why)
+
+    found = team.audit("b", chest_reading("50"))
+    expect found.json_at("findings.chest.expected") == `{}`
+      and found.int_at("findings.chest.mismatches.size") == 2
+      and found.text_at("findings.chest.exposure.trend") == "unknown"
+    cleared = team.audit("b", `"chest":{}`)
+    expect cleared.json_at("findings.chest.mismatches") == `[]`
+      and cleared.text_at("findings.chest.exposure.trend") == "same"
+    expect team.recipes_of("b") == [`"head" ` + head_at("100") + " false null null"]
+    expect team.last_audits("b") == ["null"]
+  })
+}
+
+test "one audit completes one change, and leaves another waiting" {
+  with_server(() => {
+    team = two_recipe_department()
+    (head, chest) = (team.propose(mas_90), team.propose(mas_90.replace("90", "40"), "chest"))
+    _ = team.approve(head)
+    _ = team.approve(chest)
+    id = team.audit("a", head_reading("90") + "," + chest_reading("40")).json_at("id")
+    expect team.rita.get(chest).text_at("status") == "complete"
+    expect awaited_lists(team.rita.get(head)) == `["b"] []`
+
+    waiting = `"head" ` + head_at("100") + " true {head} "
+    expect team.recipes_of("a")
+      == [`"chest" ` + chest_at("40") + " false null null", waiting + "null"]
+    expect team.last_audits("a") == [copy id, id]
+    expect team.recipes_of("b") == [waiting + head_at("90")]
+  })
+}
+
+test "if an audit's mismatch races the last report, the scanner ends in doubt either way" {
+  with_server(() => {
+    team = two_recipe_department()
+    change = team.propose(add_b, "chest")
+    _ = team.approve(change)
+    statuses = simulate(only: [], () => tasks.map_index(2, i => {
+      if i == 0 { return team.report(change, "b", chest_at("50")).status() }
+      send_audit(team.sam, "a", chest_reading("200")).status()
+    }))
+
+    expect statuses == [200, 201]
+    was_first = team.history(change).any(line => line.contains("audited"))
+    expect (team.rita.get(change).text_at("status"), team.in_doubt("chest"))
+      == if was_first { ("approved", `["a","b"]`) } else { ("complete", `["a"]`) }
+  })
+}
+
+// This runs many times, each with a crash, a power loss, a full disk or a failed sync.
+test "whatever fails, an audit and all its effects are saved together, and once" {
+  with_server(() => {
+    team = two_recipe_department()
+    chest = team.propose(mas_90.replace("90", "40"), "chest")
+    _ = team.approve(chest)
+    retrying = team.sam.with_header("idempotency-key", "monthly")
+    readings = head_reading("300") + "," + chest_reading("40")
+    reply = simulate(() => send_audit(retrying, "a", readings))
+
+    saved = team.rita.get("/scanners/a/audits").int_at("items.size")
+    expect saved == 1 or (saved == 0 and reply.end is not :status(201))
+    expect team.in_doubt("head") == if saved == 1 { `["a"]` } else { `[]` }
+    expect team.rita.get("/recipes/chest").int_at("version") == 1 + saved
+    expect team.history(chest).size == 3 + saved
+
+    expect send_audit(retrying, "a", readings).status() == 201
+    expect team.rita.get("/scanners/a/audits").int_at("items.size") == 1
+    expect team.history(chest).size == 4
+  })
+}
+
 fn start_as(name: Str) {
   start(["ADMIN_NAME={name}", "ADMIN_PASSWORD={name} password"])
 }
