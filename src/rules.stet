@@ -8,7 +8,7 @@ pub State is saved_state.Stored {
   // The rules that are written out here are also proved, so no route can break them.
   fn rules(before: State, after: State, edit tx: Tx) {
     // A new table won't compile until it's listed here.
-    State { people, scanners, formulas, recipes: _, changes, history, audits: _ } = after
+    State { people, scanners, formulas, recipes: _, changes, history, audits } = after
     caller = before.people.get(tx.user_id)?.sign(tx.now)
     is_physicist = caller?.job == :physicist
 
@@ -63,12 +63,25 @@ pub State is saved_state.Stored {
     )
     proved require stays_ended
 
+    audit_is_own = tx.keeps_rule(
+      "only a service manager enters an audit, and it names them",
+      audits.all_changes(before.audits, (_, _, now) => {
+        now is none or (now?.signed == caller and caller?.job == :service_manager)
+      }),
+    )
+    proved require audit_is_own
+
+    audits_stay =
+      tx.keeps_rule("an audit is never altered", audits.all_old_rows(before.audits, _ => false))
+    proved require audits_stay
+
     // These are only checked.
     edited = edited_changes(before, after)
     guard_events(before, after, edit tx)
     guard_limits(before, after, edited, edit tx)
     guard_reviews(before, after, edited, edit tx)
     guard_recipes(before, after, edited, edit tx)
+    guard_audits(before, after, edit tx)
   }
 }
 
@@ -312,4 +325,49 @@ fn is_confirmed(was: Recipe, now: Recipe, scanner: Name, plan: Plan, report: rea
       plan.rulings.has(setting)
         or new_copy.variations.get(setting) == old_copy.variations.get(setting)
     })
+}
+
+// An audit and its effects go together, so there's a rule for each side.
+fn guard_audits(before: State, after: State, edit tx: Tx) {
+  takes_effect = after.audits.all_changes(before.audits, (_, _, now) => {
+    audit = now else return true
+    audit.findings.all((recipe, finding) => has_effect(before, after, audit, recipe, finding))
+  })
+
+  tx.guard_rule("an audit expects the right settings, and has its effects", takes_effect)
+
+  is_from_audit = after.history.all_changes(before.history, ((id, _), _, now) => {
+    some(Event { act: :audited(audited), .. }) = now else return true
+    recipe = after.changes.read(id, change => copy change.recipe) else return false
+    not before.audits.has(audited.audit)
+      and after.audits.read(audited.audit, audit => {
+        audit.scanner == audited.scanner
+          and audit.findings.get(recipe)?.settings == audited.settings
+      }) == true
+  })
+
+  tx.guard_rule("an audit's event repeats a reading that's saved with it", is_from_audit)
+}
+
+// This doesn't use Standing, which is where the routes get the expected settings.
+fn has_effect(before: State, after: State, audit: Audit, recipe: Name, finding: Finding) -> Bool {
+  (scanner, is_match) = (audit.scanner, finding.settings == finding.expected)
+  expects_in_force = before.recipes.read(recipe, row => {
+    finding.expected == (row.scanners.get(scanner)?.settings else Settings())
+  }) == true
+
+  id = before.open_change(recipe) else {
+    is_in_doubt = after.recipes.read(recipe, row => row.in_doubt.has(scanner)) else return false
+    return expects_in_force and is_in_doubt != is_match
+  }
+
+  test_edit(before, after, id, (was, change) => {
+    plan = change.plans.get(scanner) else return false
+    if was?.status == :in_review { return expects_in_force and (is_match or plan.is_in_doubt) }
+
+    is_reported = change.reports.get(scanner)
+      == Report { settings: finding.settings, signed: audit.signed }
+    finding.expected == plan.outcome.settings
+      and (is_reported or (is_match and not plan.is_affected()))
+  })
 }

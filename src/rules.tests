@@ -1,11 +1,10 @@
 // These tests break each rule on purpose. The routes never do, so nothing else
 // would notice if a rule were weakened.
 import ./board/exposure { Formula }
-import ./board/history { Audited, Ended, Event, LimitsChanged, Reported, Ruled }
+import ./board/history { Audited, Ended, Entered, Event, LimitsChanged, Reported, Ruled }
 import ./board/plan { Proposal }
 import ./board/samples { ct_formula, head_recipe, proposed, report, ruling, settings, signed }
 import ./board/staff { Person }
-import ./board/values { Settings }
 import ./state { Scanner, SignedFormula }
 
 // Returns a State with a person in each job, whose id and name are the job's name.
@@ -389,4 +388,107 @@ test "a change in review is scored by the present formula" {
   before = department()
   before.formulas.put("ct", flat)
   expect broken_by_proposing(before) == stale
+}
+
+// Returns an audit that finds "a" running these settings for "head".
+fn audit_of(state: State, written: Str, job: Job = :service_manager) -> Audit {
+  var found = Map<Name, Entered>()
+  found["head"] = settings(written)
+  state.examine("a", "monthly", signed(job), found)
+}
+
+const in_force = `{"kvp":120,"mas":200}`
+const drifted = `{"kvp":120,"mas":600}`
+
+test "only a service manager enters an audit, and it names them" {
+  (before, caller, named) = (department(), each(Job.all), each(Job.all))
+  audit = audit_of(before, drifted, named)
+  broken = broken_rule(before, caller.name, state => state.save_audit("1", audit))
+  is_allowed = caller is :service_manager and named is :service_manager
+  expect if is_allowed { broken == "" } else { broken.contains("only a service manager") }
+}
+
+test "an audit is never altered" {
+  var before = department()
+  audit = audit_of(before, in_force)
+  before.save_audit("1", audit)
+  is_removed = each(false, true)
+  broken = broken_rule(before, "service_manager", state => {
+    if is_removed {
+      state.audits.remove("1")
+    } else {
+      state.audits.put("1", Audit { ..audit, reason: "reworded" })
+    }
+  })
+
+  expect broken == "an audit is never altered"
+}
+
+test "an audit expects the right settings, and has its effects" {
+  var doubted = department()
+  _ = doubted.recipes.update("head", recipe => recipe.in_doubt.add("a"))
+  var only_b = proposed(`{}`)
+  only_b.rule("b", "mas", ruling(:follow_master), samples.ct_limits())
+  (before, found) = each(
+    (department(), drifted),
+    (doubted, in_force),
+    (with_change(proposed(`{"kvp":100}`)), drifted),
+    (with_change(samples.approved(proposed(`{"kvp":100}`))), `{"kvp":100,"mas":200}`),
+    (with_change(samples.approved(only_b)), drifted),
+  )
+  var audit = audit_of(before, found)
+  slip = each("none", "no effect", "expected")
+  if slip == "expected" { audit.findings["head"].expected.clear() }
+  broken = broken_rule(before, "service_manager", state => {
+    if slip == "no effect" { state.audits.put("1", audit) } else { state.save_audit("1", audit) }
+  })
+
+  expect if slip == "none" { broken == "" } else { broken.contains("has its effects") }
+}
+
+test "an audit alters nothing of a recipe but its own scanner's doubt" {
+  var before = department()
+  _ = before.recipes.update("head", recipe => recipe.in_doubt.add("b"))
+  slip = each("none", "settings", "version", "other doubt", "other cleared")
+  audit = audit_of(before, drifted)
+  broken = broken_rule(before, "service_manager", state => {
+    state.save_audit("1", audit)
+    _ = state.recipes.update("head", recipe => match slip {
+      "settings" => recipe.scanners["a"].settings = settings(drifted)
+      "version" => recipe.version += 1
+      "other doubt" => recipe.in_doubt.add("z")
+      "other cleared" => recipe.in_doubt.swap_remove("b")
+      else => {}
+    })
+  })
+
+  expect if slip == "none" { broken == "" } else { broken.contains("a recipe changes") }
+}
+
+test "an audit's match clears no doubt while a change is open" {
+  var before = with_change(proposed(`{"kvp":100}`))
+  _ = before.recipes.update("head", recipe => recipe.in_doubt.add("a"))
+  audit = audit_of(before, in_force)
+  broken = broken_rule(before, "service_manager", state => {
+    state.save_audit("1", audit)
+    state.recipes.put("head", head_recipe())
+  })
+
+  expect broken.contains("a recipe changes")
+}
+
+test "an audit's event repeats a reading that's saved with it" {
+  var change = proposed(`{"kvp":100}`), before = with_change(change)
+  audit = audit_of(before, drifted)
+  slip = each("none", "no audit", "old audit", "settings")
+  if slip == "old audit" { before.audits.put("1", audit) }
+  entered = if slip == "settings" { `{}` } else { drifted }
+  expect change.audit("a", report(entered))
+  broken = broken_rule(before, "service_manager", state => {
+    if slip is "none" | "settings" { state.audits.put("1", audit) }
+    audited = Audited { audit: "1", scanner: "a", settings: settings(entered) }
+    state.save_change("c", change, :audited(audited), signed(:service_manager))
+  })
+
+  expect if slip == "none" { broken == "" } else { broken.contains("repeats a reading") }
 }

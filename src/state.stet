@@ -3,7 +3,7 @@ part rules
 
 import server/saved_state { Tx }
 import server/store
-import ./board/audit { Audit, Baseline, Readings }
+import ./board/audit { Audit, Baseline, Finding, Readings }
 import ./board/change { Change, Report }
 import ./board/derivation
 import ./board/exposure { Formula }
@@ -13,7 +13,7 @@ import ./board/plan { Plan }
 import ./board/recipe { Installed, Recipe }
 import ./board/staff { Job, Person, Signature }
 import ./board/standing { Standing }
-import ./board/values { Name, Reason, Title }
+import ./board/values { Name, Reason, Settings, Title }
 
 pub data Scanner { name: Title, limits: Limits, updated: Signature }
 pub data SignedFormula { formula: Formula, updated: Signature }
