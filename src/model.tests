@@ -1,10 +1,11 @@
 // Runs random histories on the real State, under its rules, and on a model that's written from
 // SPEC.md and NOTES.md. The model also knows what each machine is really set to.
 import server/saved_state
+import ./board/audit { Audit }
 import ./board/change { Change, Report, Status }
 import ./board/derivation { Decision }
 import ./board/exposure { Formula, Trend }
-import ./board/history { Act, Ended, Reported, Ruled }
+import ./board/history { Act, Ended, Entered, Reported, Ruled }
 import ./board/plan { Proposal }
 import ./board/recipe { Installed, Recipe }
 import ./board/refusal { Refusal }
@@ -33,6 +34,9 @@ const first_formula: Exponents = [2, 1]
 
 type Verdict = keep | follow | local(Level)
 
+// What has been done at a machine's console, just before it's audited.
+type Drift = untouched | put_right | set_to(Levels)
+
 // Each step is taken on one recipe, though the other may share its scanner or formula.
 type Step =
   | propose(wanted: Levels, is_left_out: [Bool; 2])  // by scanner
@@ -41,6 +45,7 @@ type Step =
   | install(scanner: Index)
   | report(scanner: Index)
   | fumble(scanner: Index)  // enters a wrong value, and reports it
+  | audit(scanner: Index, drift: Drift, names_both: Bool)
   | set_top(scanner: Index, top: Top)
   | set_formula(Exponents)
   | reject
@@ -54,6 +59,7 @@ data Machine {
   confirmed: Levels = [0, 0],
   local: [Level?; 2] = [none, none],
   is_in_doubt: Bool = false,
+  last_audit: Text? = none,
 
   // These are about the latest change.
   is_in_change: Bool = false,
@@ -170,6 +176,7 @@ fn Model.finish_if_confirmed(edit self) {
     @machines[scanner] = Machine {
       top: @machines[scanner].top,
       real: @machines[scanner].real,
+      last_audit: @machines[scanner].last_audit,
       has_recipe: @machines[scanner].will_have_recipe,
       confirmed: @target(scanner),
       local: [@new_local(scanner, 0), @new_local(scanner, 1)],
@@ -179,6 +186,41 @@ fn Model.finish_if_confirmed(edit self) {
   @master = @wanted
   @version += 1
   @status = :complete
+}
+
+fn Model.doubts(self, scanner: Int) -> Bool {
+  @machines[scanner].is_in_doubt or (@status is :approved and @is_affected(scanner))
+}
+
+fn Model.may_audit(self, scanner: Int) -> Bool { @machines[scanner].has_recipe or @doubts(scanner) }
+
+fn Model.expected(self, scanner: Int) -> Levels {
+  if @status is :approved { @target(scanner) } else { @machines[scanner].confirmed }
+}
+
+// Returns whether the audit alters a change.
+fn Model.audit(edit self, scanner: Int) -> Bool {
+  is_match = @machines[scanner].real == @expected(scanner)
+  if not @is_open() {
+    @machines[scanner].is_in_doubt = not is_match
+    return false
+  }
+
+  if @status is :in_review {
+    if is_match or @doubts(scanner) { return false }
+    @machines[scanner].is_in_doubt = true
+    @interrupt(:in_review)
+    return true
+  }
+
+  if not @is_affected(scanner) {
+    if is_match { return false }
+    @machines[scanner].is_in_doubt = true
+  }
+
+  @machines[scanner].reported = @machines[scanner].real
+  @finish_if_confirmed()
+  true
 }
 
 // Returns whether the board should accept the step.
@@ -230,6 +272,7 @@ fn Model.apply(edit self, step: Step) -> Bool {
       @machines[scanner].reported = @machines[scanner].real
       @finish_if_confirmed()
     }
+    :audit(scanner, _, _) => if not @audit(scanner) { return true }
     :set_top(scanner, top) => {
       old_flags = @flags(scanner)
       @machines[scanner].top = top
@@ -394,10 +437,13 @@ table job_for(step: Step) -> Job {
   :propose(_, _) or :withdraw => :technologist
   :approve(false)             => :radiologist
   :report(_) or :fumble(_)    => :service_manager
+  :audit(_, _, _)             => :service_manager
   else                        => :physicist
 }
 
 fn take_step(edit state: State, edit models: [Model; 2], recipe: Index, step: Step) {
+  if step is :audit(_, _, _) { return take_audit(edit state, edit models, recipe, step) }
+
   (before, job) = (copy state, job_for(step))
   is_expected = models[recipe].apply(step)
   shares_formula = state.recipe("head").formula == state.recipe("chest").formula
@@ -410,6 +456,76 @@ fn take_step(edit state: State, edit models: [Model; 2], recipe: Index, step: St
   saved_state.run_rules(before, state, edit tx)
   expect is_accepted == is_expected and tx.broken_rule is none
   for index, id in recipe_ids { expect_agreement(state, id, models[index]) }
+}
+
+// An audit may name both recipes, and is then accepted or refused whole.
+fn take_audit(edit state: State, edit models: [Model; 2], recipe: Index, step: Step) {
+  :audit(scanner, drift, names_both) = step else panic("the step is an audit")
+  named: List<Int> = if names_both { [1, 0] } else { [recipe] }
+  is_expected = named.all(index => models[index].may_audit(scanner))
+  if is_expected {
+    models[recipe].machines[scanner].real = match drift {
+      :untouched => models[recipe].machines[scanner].real
+      :put_right => models[recipe].expected(scanner)
+      :set_to(levels) => levels
+    }
+  }
+
+  var readings = Map<Name, Entered>()
+  for index in named {
+    readings[recipe_ids[index]] = as_settings(models[index].machines[scanner].real)
+  }
+
+  found = state.examine(scanner_ids[scanner], "r", signed(:service_manager), readings) catch _ {
+    expect not is_expected
+    return
+  }
+
+  expect is_expected
+  (before, id) = (copy state, state.audits.size().zero_pad(4))
+  var tx = saved_state.fake_tx(Job.service_manager.name, Moment.epoch())
+  state.save_audit(id, found)
+  saved_state.run_rules(before, state, edit tx)
+  expect tx.broken_rule is none
+
+  for index, recipe_id in recipe_ids {
+    expect_finding(found, recipe_id, scanner, models[index], named.has(index))
+    if named.has(index) {
+      _ = models[index].apply(step)
+      models[index].machines[scanner].last_audit = id
+    }
+
+    expect_agreement(state, recipe_id, models[index])
+  }
+}
+
+// `model` hasn't taken the audit yet.
+fn expect_finding(found: Audit, recipe_id: Name, scanner: Int, model: Model, is_named: Bool) {
+  (expected, real) = (model.expected(scanner), model.machines[scanner].real)
+  trend = trend_between(model.formula, expected, real)
+  shown = found.highlights
+  expect shown.mismatches.has(recipe_id) == (is_named and real != expected)
+  expect shown.exposure_increases.has(recipe_id) == (is_named and trend is :increase)
+  expect shown.exposure_unknown.has(recipe_id) == (is_named and trend is :unknown)
+  expect shown.not_audited.has(recipe_id) == (not is_named and model.may_audit(scanner))
+  expect found.findings.has(recipe_id) == is_named
+  finding = found.findings.get(recipe_id) else return
+  expect finding.expected == as_settings(expected) and finding.exposure.trend == trend
+}
+
+fn expect_standing(state: State, recipe_id: Name, scanner: Int, model: Model) {
+  (id, machine) = (scanner_ids[scanner], model.machines[scanner])
+  is_awaited = model.status is :approved and model.is_awaited(scanner)
+  expect state.last_audit(id, recipe_id) == machine.last_audit
+  state.read_standing(id, recipe_id, standing => {
+    expect standing.is_involved()
+      == (model.may_audit(scanner) or (model.is_open() and machine.will_have_recipe))
+    expect standing.is_in_doubt() == model.doubts(scanner)
+    expect standing.in_force()
+      == if machine.has_recipe { some(as_settings(machine.confirmed)) } else { none }
+    expect standing.to_install()
+      == if is_awaited { some(as_settings(model.target(scanner))) } else { none }
+  })
 }
 
 fn expect_agreement(state: State, recipe_id: Name, model: Model) {
@@ -434,8 +550,8 @@ fn expect_agreement(state: State, recipe_id: Name, model: Model) {
 
     // The harm that matters most: the board vouches for settings that a machine isn't running.
     expect in_doubt.has(id) or installed.settings == as_settings(machine.real)
-    expect in_doubt.has(id)
-      == (machine.is_in_doubt or (model.status is :approved and model.is_affected(scanner)))
+    expect in_doubt.has(id) == model.doubts(scanner)
+    expect_standing(state, recipe_id, scanner, model)
   }
 
   change_id = latest_change(recipe_id, model)
@@ -498,6 +614,7 @@ data Round {
   leaves_clashes: Bool,
   progress: Progress,
   strays: [(Index, Step); 3],
+  audit: (Index, Drift, Bool)?,
   ending: Ending,
 }
 
@@ -514,7 +631,7 @@ const usual_course: List<Step> = [
 ]
 
 // Each round follows a change's usual course, since chance alone seldom gets far, and has stray
-// steps on either recipe partway through.
+// steps on either recipe partway through, and often an audit.
 fn play(edit state: State, edit models: [Model; 2], round: Round) {
   recipe = round.recipe
   take_step(edit state, edit models, recipe, :propose(round.wanted, round.is_left_out))
@@ -530,6 +647,10 @@ fn play(edit state: State, edit models: [Model; 2], round: Round) {
 
   for step in usual_course[..round.progress] { take_step(edit state, edit models, recipe, step) }
   for (other, step) in round.strays { take_step(edit state, edit models, other, step) }
+
+  if round.audit is some((scanner, drift, names_both)) {
+    take_step(edit state, edit models, recipe, :audit(scanner, drift, names_both))
+  }
 
   rest: List<Step> = match round.ending {
     :finish => usual_course
