@@ -15,7 +15,11 @@ import ./paging { Page, Wanted }
 pub fn add_routes(edit router: http.Router<Text>) {
   router.read("GET /scanners/:id/audits", list)
   router.read("GET /audits/:id", show)
-  router.write("POST /scanners/:id/audits", enter)
+
+  // 200 recipes of 200 settings, with the longest names and values, come to 4.4 MB.
+  router.with(http.Options { max_body: 8 << 20 }, group => {
+    group.write("POST /scanners/:id/audits", enter)
+  })
 }
 
 data AuditView is Json {
