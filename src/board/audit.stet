@@ -94,6 +94,11 @@ pub fn Audit.new(
 
   var findings = Map<Name, Finding>()
   for recipe, settings in readings {
+    invariant every done, finding in findings {
+      (finding.exposure.trend is :increase) == baseline_of(done).is_exceeded_by(finding.settings)
+        and (finding.exposure.trend is :unknown) == baseline_of(done).cannot_judge(finding.settings)
+    }
+
     Baseline { expected, formula } = baseline_of(recipe)
     findings[recipe] = Finding { expected, settings, exposure: formula.compare(expected, settings) }
   }
