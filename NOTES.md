@@ -62,8 +62,8 @@ None.
 - An audit may name only recipes that the scanner runs or is in doubt for, or all of it gets 422
   `not_in_recipe`. A scanner that's being added is in doubt from the change's approval.
 - An audit's reading is compared as a report is, with the *expected* settings: the approved ones if
-  the recipe has an approved change, and otherwise those in force, or none. Limits play no part. It's
-  scored by the recipe's present formula, even if an approved change keeps an older one.
+  the recipe has an approved change, and otherwise those in force, or none. Limits play no part.
+  It's scored by the recipe's present formula, even if an approved change keeps an older one.
 - In review, a mismatch that newly puts a scanner in doubt restarts the review. Any other reading
   leaves the change alone, and a match clears nothing.
 - Once a change is approved, a reading counts as the latest report of a scanner that it affects. Any
@@ -86,9 +86,11 @@ None.
   next change.
 - Nothing is ever deleted. To retire a scanner or a recipe, drop the scanner from its recipes.
 
-Two known limits:
+Three known limits:
 - Any number of changes may be open at once. But if those on one scanner or formula come to over
   64 MiB, saving it can be refused until some have ended (README.md has sizes). An approved change
   then stays approved, though the scanner may no longer support it.
+- An audit is one write, so it's refused whole if the recipes and changes that it alters come to
+  over 64 MiB (README.md has sizes). It then has to be sent as several.
 - A change may have any number of rulings, and one that's taken back is still listed. Each makes the
   change's later writes a little slower.

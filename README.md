@@ -11,6 +11,9 @@ out what each scanner would actually run.
 4. **Service managers** report each affected scanner's settings. When they all match exactly, the
    change is complete and the recipe is updated.
 
+At any time, a service manager can *audit* a scanner, by entering what it really runs. A mismatch
+puts it *in doubt*, and no change of that recipe completes until the scanner is found to match.
+
 ## Running it
 
     stet build
@@ -58,6 +61,26 @@ call $sam POST $change/reports '{"scanner":"ct-1","settings":{"kvp":120,"mas":20
 call $tess GET /recipes/head
 ```
 
+Later, an audit finds three times the approved mas, and a second one finds it put right:
+
+```sh
+call $sam POST /scanners/ct-1/audits '{"reason":"monthly","recipes":{"head":{"kvp":120,"mas":600}}}'
+call $tess GET /scanners/ct-1/recipes  # head is in doubt, and should still have mas 200
+call $sam POST /scanners/ct-1/audits '{"reason":"reset","recipes":{"head":{"kvp":120,"mas":200}}}'
+```
+
+The first reply has its `id`, `scanner`, `reason` and `signed`, and:
+
+```json
+"findings": {"head": {
+  "expected": {"kvp": 120, "mas": 200},
+  "settings": {"kvp": 120, "mas": 600},
+  "mismatches": [{"setting": "mas", "approved": 200, "reported": 600}],
+  "exposure": {"trend": "increase", "before": 2880, "after": 8640, "ratio": 3}}},
+"highlights": {"mismatches": ["head"], "exposure_increases": ["head"], "exposure_unknown": [],
+  "not_audited": []}
+```
+
 ## The API
 
 | Request | Who | Body |
@@ -94,8 +117,15 @@ call $tess GET /recipes/head
   scanner had a variation before the change, can be left out.
 - **A status** is `in_review`, `approved`, `complete`, `rejected` or `withdrawn`.
 - **A report that doesn't match** gets 200 too. It's saved, and shown with its `mismatches`.
-- Lists have `items` and `next`, which you pass as `?from=`. Errors have `error` and `message`. A
-  write can be retried safely for a day under an `Idempotency-Key` header.
+- **An audit** may name the recipes that the scanner runs or is in doubt for, and `not_audited` has
+  those that it left out. NOTES.md says what it does to an open change. Audits are listed newest
+  first.
+- **A scanner's recipes** are those, and any that an open change is adding it to. Each has `recipe`,
+  the `settings` in force, `is_in_doubt`, `open_change`, `last_audit`, and `to_install`, which is
+  the approved settings while a change awaits this scanner's matching report.
+- Lists have `items` and `next`, which you pass as `?from=`. A page of large items may end early.
+  Errors have `error` and `message`. A write can be retried safely for a day under an
+  `Idempotency-Key` header, though if its reply was very large, the retry gets 409 `already_done`.
 
 A recipe may have 100 settings, 100 scanners, and 100 variations on each. Saving a scanner or a
 formula revises its open changes in one write, which has about a second and 64 MiB:
@@ -105,6 +135,19 @@ formula revises its open changes in one write, which has about a second and 64 M
 | 20 scanners and 30 settings | 2,000, in 0.9 s | |
 | 100 of each, with the longest names and values | 50, in 0.7 s | 60 |
 | The same, and 100 new variations on each scanner | 4, in 0.6 s | 5 |
+
+**An audit may have 200 recipes, with 200 settings each,** in a body of up to 8 MiB. With the
+longest names and values, that takes 4.4 MB. It's one write too, which includes each recipe and
+change that it alters. If those are too large, it's refused whole with 413, and can be sent as
+several audits:
+
+| Each recipe has an approved change with | An audit worked for | It was refused with 413 for |
+|-|-|-|
+| 20 scanners and 30 settings | 200, in 0.4 s | |
+| 1 scanner and 100 settings, with the longest names and values | 200, in 0.5 s | |
+| 100 of each, with the longest names and values | 50, in 0.9 s | 60 |
+
+Like everything else, audits are kept for good, in memory as well as on disk.
 
 ## What's proved, checked and tested
 
@@ -118,7 +161,8 @@ formula revises its open changes in one write, which has about a second and 64 M
   has ruled. A ruling is recorded as it was given, and alters no other ruling or scanner. A new one
   leaves out only a setting that the proposed master or that scanner's earlier variations have.
 - **Approval.** An approved change has both reviewers' approvals, and no clash or flag. Altering a
-  plan or the formula voids the approvals, and a reviewer can approve only the latest revision.
+  plan or the formula voids the approvals, except that an approved change may put a scanner in doubt
+  along with a report that doesn't match. A reviewer can approve only the latest revision.
 - **Completion.** An approved change is completed exactly when every affected scanner's latest report
   equals its approved settings. That includes each one that's added or dropped. Applying it gives
   the recipe just those settings.
@@ -130,6 +174,14 @@ formula revises its open changes in one write, which has about a second and 64 M
   `exposure_unknown` just as NOTES.md says. `clashes` and `flags` list just the scanners that have
   them, and the settings that are shown are the plan's. This relies on the claims of Stet's library
   for big integers.
+- **An audit's findings.** Given the recipes that it may name, and each one's expected settings and
+  formula, it's accepted just when it names no other, and records each reading as it was given. A
+  recipe is in `exposure_increases` just when its exact score is above the expected one, by however
+  little. The other three lists of highlights also have just the recipes that they should.
+- **An audit's effect on an open change.** A mismatch leaves the scanner in doubt, and doesn't
+  complete the change. In review, it restarts the review just when the doubt is new. Once the change
+  is approved, a reading becomes the scanner's report just when it's affected or doesn't match, and
+  the revision and approvals stand. No other scanner's plan or report is altered.
 - **Valid requests.** A proposal, ruling, approval, report, rejection or withdrawal is accepted just
   when it's valid, and one that's refused leaves the change as it was.
 
@@ -141,6 +193,7 @@ routes, which pass in the request, the recipe, the limits and the formula, and s
   formulas, and a reviewer gives their own approval.
 - Each edit of a change adds an event to its history, and every event names the caller.
 - No event is ever altered or removed. No change is removed, and one that has ended is never edited.
+- Only a service manager enters an audit, and it names them. None is ever altered or removed.
 
 These rely on Stet's store, and on its sign-in to say who the caller is.
 
@@ -149,12 +202,17 @@ These rely on Stet's store, and on its sign-in to say who the caller is.
 - A new change starts from its recipe as it is, and a recipe has only one open change.
 - An open change is flagged by the scanners' present limits, and those allow every value of one
   that's being installed. A change in review has the present formula.
-- A recipe changes only as one of its changes ends, and always takes that change's result. Its
-  settings change only to what was approved and reported, and a variation only with a ruling. A
-  scanner is in doubt after a change that may have reached it is stopped, and until it's confirmed.
+- Apart from an audited scanner's doubt, a recipe changes only as one of its changes ends, and it
+  always takes that change's result. Its settings change only to what was approved and reported, and
+  a variation only with a ruling. A scanner is in doubt after a change that may have reached it is
+  stopped, and until it's confirmed or an audit matches.
+- An audit expects the approved settings, or else those in force. It's saved with the doubt or the
+  report that each reading calls for, and an `audited` event is saved only with its audit.
 
 **Only tested:** that the routes pass on what was sent, that a valid request gets through them and
 through the checks above, reading numbers exactly, why a value is flagged, the rounded scores that
-are shown, `unconfirmed` and `mismatches`, the JSON replies, the rest of who may call each route,
-shutting out a replaced admin, and surviving crashes and races. src/model.tests compares random
-histories of two recipes with a model of the real machines, and src/main.tests goes through HTTP.
+are shown, a change's `unconfirmed` and `mismatches`, which recipes an audit may name, that it uses
+the present formula, each finding's `mismatches`, the order of its highlights, a scanner's list of
+recipes, the JSON replies, the rest of who may call each route, shutting out a replaced admin, and
+surviving crashes and races. src/model.tests compares random histories of two recipes with a model
+of the real machines, and src/main.tests goes through HTTP.
