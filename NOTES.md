@@ -1,7 +1,13 @@
 # Notes
 
 ## Open questions about the spec
-None.
+1. **Should a spot check that matches, but leaves settings unread, confirm a scanner?** The ticket
+   gives it the effects of any audit. But reading mas alone would then clear a doubt about the
+   kernel, or complete a change whose new kvp nobody has read, against rules 3 and 11. So for now
+   it's saved and counts for `last_audit`, and alters no doubt, report or history of a change.
+2. **Should one that reads every expected setting?** For now it does, as the ticket says, since its
+   settings are exactly the expected ones. But unlike a full audit, it doesn't say that the scanner
+   has no others, so it can clear a doubt about an extra setting that it didn't read.
 
 ## What must always hold
 1. A value that a scanner can't support is flagged, and is never approved. No value is ever rounded.
@@ -22,6 +28,10 @@ None.
     completes, at least until a later audit or report of it matches exactly.
 12. An audit highlights every score that's above the expected one, by however little.
 13. An audit and all its effects are saved together or not at all, and it's never altered or lost.
+14. A spot check's mismatches, wherever they're shown, are just the settings that were read and
+    aren't as expected.
+15. A spot check is highlighted whenever what was read puts the score above the expected one, by
+    however little.
 
 ## Other rules
 - Everyone who's signed in may read everything. There's no patient data to keep apart.
@@ -57,17 +67,24 @@ None.
   unless new limits send it back. Its `limits_changed` event then stands for the new formula too.
 - If an approved change is rejected or sent back to review, its affected scanners are *in doubt*,
   since it may have been installed. So is one whose audit doesn't match. They stay so until a change
-  of that recipe is completed, which has to confirm them, or an audit matches while no change is
-  open. One that was being added is dropped, unless it's added again.
+  of that recipe is completed, which has to confirm them, or an audit matches exactly while no
+  change is open. One that was being added is dropped, unless it's added again.
 - An audit may name only recipes that the scanner runs or is in doubt for, or all of it gets 422
   `not_in_recipe`. A scanner that's being added is in doubt from the change's approval.
-- An audit's reading is compared as a report is, with the *expected* settings: the approved ones if
-  the recipe has an approved change, and otherwise those in force, or none. Limits play no part.
+- A full audit's reading is compared as a report is, with the *expected* settings: the approved ones
+  if the recipe has an approved change, and otherwise those in force, or none. Limits play no part.
   It's scored by the recipe's present formula, even if an approved change keeps an older one.
+- A *spot check* is an audit that compares only the settings that were read, which are at least one
+  for each recipe, or all of it gets 400. One that isn't expected is a mismatch. In the score, each
+  that wasn't read counts at its expected value. A change's report and history show just what was
+  read.
+- A spot check matches *exactly* only if it matches and its `not_read` is empty. Any other match
+  neither confirms a scanner nor takes a confirmation back, and an earlier mismatch stays on show.
 - In review, a mismatch that newly puts a scanner in doubt restarts the review. Any other reading
   leaves the change alone, and a match clears nothing.
-- Once a change is approved, a reading counts as the latest report of a scanner that it affects. Any
-  other scanner becomes affected by a mismatch, which is its report, and the approvals stand.
+- Once a change is approved, a mismatch or an exact match counts as the latest report of a scanner
+  that it affects. Any other scanner becomes affected by a mismatch, which is its report, and the
+  approvals stand.
 - An audit adds one `audited` event to each change that it alters. Short of completing a change, it
   never alters a recipe's version, settings or variations.
 - A physicist defines the exposure score, as a coefficient times a product of settings, each raised
