@@ -160,7 +160,7 @@ pub fn State.examine(
   auditable = @recipes.all()
     .keys()
     .filter(recipe => @read_standing(scanner, recipe, standing => standing.is_auditable()))
-  Audit(scanner, reason, signed, readings, auditable, recipe => Baseline {
+  Audit(scanner, reason, signed, readings, false, auditable, recipe => Baseline {
     expected: @read_standing(scanner, recipe, standing => standing.expected()),
     formula: @formula_of(recipe),
   })

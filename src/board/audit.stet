@@ -4,7 +4,7 @@ import ./exact
 import ./exposure { Comparison, Formula }
 import ./history { Entered }
 import ./staff { Signature }
-import ./values { Name, Reason, Settings }
+import ./values { filled_in, is_mismatch, Name, Reason, Settings }
 
 // The settings that were read from the machine, by recipe.
 pub type Readings = Map<Name, Entered> where 1 <= it.size <= 200
@@ -29,6 +29,7 @@ pub data Audit {
   signed: Signature,
   findings: Map<Name, Finding>,  // by recipe
   highlights: Highlights,
+  is_spot_check: Bool = false,  // whether only some of each recipe's settings had to be read
 }
 
 // An audit named a recipe that its scanner neither runs nor is in doubt for.
@@ -40,12 +41,16 @@ pub fn Audit.new(
   reason: Reason,
   signed: Signature,
   readings: Readings,
+  is_spot_check: Bool,
   auditable: [Name],
   baseline_of: fn(Name) -> Baseline,
 ) -> Audit {
   claim succeeds == every recipe, _ in readings { auditable.has(recipe) }
   claim if succeeds {
-    result.scanner == scanner and result.reason == reason and result.signed == signed
+    result.scanner == scanner
+      and result.reason == reason
+      and result.signed == signed
+      and result.is_spot_check == is_spot_check
   }
 
   // Each reading is recorded just as it was given, and no other is.
@@ -65,21 +70,24 @@ pub fn Audit.new(
   claim if succeeds {
     every recipe: Name {
       result.highlights.mismatches.has(recipe)
-        == (readings.get(recipe) is some(found) and found != baseline_of(recipe).expected)
+        == (readings.get(recipe) is some(found)
+          and is_mismatch(baseline_of(recipe).expected, found, is_spot_check))
     }
   }
 
   claim if succeeds {
     every recipe: Name {
       result.highlights.exposure_increases.has(recipe)
-        == (readings.get(recipe) is some(found) and baseline_of(recipe).is_exceeded_by(found))
+        == (readings.get(recipe) is some(found)
+          and baseline_of(recipe).is_exceeded_by(found, is_spot_check))
     }
   }
 
   claim if succeeds {
     every recipe: Name {
       result.highlights.exposure_unknown.has(recipe)
-        == (readings.get(recipe) is some(found) and baseline_of(recipe).cannot_judge(found))
+        == (readings.get(recipe) is some(found)
+          and baseline_of(recipe).cannot_judge(found, is_spot_check))
     }
   }
 
@@ -95,22 +103,42 @@ pub fn Audit.new(
   var findings = Map<Name, Finding>()
   for recipe, settings in readings {
     invariant every done, finding in findings {
-      (finding.exposure.trend is :increase) == baseline_of(done).is_exceeded_by(finding.settings)
-        and (finding.exposure.trend is :unknown) == baseline_of(done).cannot_judge(finding.settings)
+      (finding.exposure.trend is :increase)
+          == baseline_of(done).is_exceeded_by(finding.settings, is_spot_check)
+        and (finding.exposure.trend is :unknown)
+          == baseline_of(done).cannot_judge(finding.settings, is_spot_check)
     }
 
-    Baseline { expected, formula } = baseline_of(recipe)
-    findings[recipe] = Finding { expected, settings, exposure: formula.compare(expected, settings) }
+    baseline = baseline_of(recipe)
+    exposure = baseline.compare(settings, is_spot_check)
+    findings[recipe] = Finding { expected: baseline.expected, settings, exposure }
   }
 
   highlights = Highlights {
-    mismatches: recipes_where(findings, finding => finding.settings != finding.expected),
+    mismatches: recipes_where(
+      findings,
+      finding => is_mismatch(finding.expected, finding.settings, is_spot_check),
+    ),
     exposure_increases: recipes_where(findings, finding => finding.exposure.trend is :increase),
     exposure_unknown: recipes_where(findings, finding => finding.exposure.trend is :unknown),
     not_audited: auditable.filter(recipe => not readings.has(recipe)).sorted(),
   }
 
-  Audit { scanner, reason, signed, findings, highlights }
+  Audit { scanner, reason, signed, findings, highlights, is_spot_check }
+}
+
+// Returns the expected settings that a spot check left out. In a full audit, those are mismatches.
+pub fn Audit.not_read(self, finding: Finding) -> List<Name> {
+  if not @is_spot_check { return [] }
+  finding.expected.keys().filter(setting => not finding.settings.has(setting)).sorted()
+}
+
+fn Baseline.compare(self, found: Settings, is_spot_check: Bool) -> Comparison {
+  if is_spot_check {
+    @formula.compare(@expected, filled_in(@expected, found))
+  } else {
+    @formula.compare(@expected, found)
+  }
 }
 
 fn recipes_where(findings: Map<Name, Finding>, is_wanted: fn(Finding) -> Bool) -> List<Name> {
@@ -118,11 +146,16 @@ fn recipes_where(findings: Map<Name, Finding>, is_wanted: fn(Finding) -> Bool) -
 }
 
 // Whether the score is above the expected one by any amount at all.
-spec fn Baseline.is_exceeded_by(self, found: Settings) -> Bool {
-  exact.trend(@formula, @expected, found) == :increase
+spec fn Baseline.is_exceeded_by(self, found: Settings, is_spot_check: Bool) -> Bool {
+  exact.trend(@formula, @expected, @scored(found, is_spot_check)) == :increase
 }
 
-spec fn Baseline.cannot_judge(self, found: Settings) -> Bool {
-  found != @expected
-    and (exact.score(@formula, @expected) is none or exact.score(@formula, found) is none)
+spec fn Baseline.cannot_judge(self, found: Settings, is_spot_check: Bool) -> Bool {
+  scored = @scored(found, is_spot_check)
+  is_mismatch(@expected, found, is_spot_check)
+    and (exact.score(@formula, @expected) is none or exact.score(@formula, scored) is none)
+}
+
+spec fn Baseline.scored(self, found: Settings, is_spot_check: Bool) -> Settings {
+  if is_spot_check { filled_in(@expected, found) } else { found }
 }

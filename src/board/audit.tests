@@ -3,11 +3,19 @@ import ./samples { ct_formula, settings, signed }
 const routine = `{"kvp":100,"mas":200,"pitch":1}`
 
 // Each of the recipes "a" to "g" may be named, and should have the `expected` settings.
-fn audit_of(written: Str, expected: Str = routine) -> Audit {
+fn audit_of(written: Str, expected: Str = routine, is_spot_check: Bool = false) -> Audit {
   readings = json.try_decode<Readings>(written) else panic("the test's readings are invalid")
   auditable: List<Name> = ["g", "f", "e", "d", "c", "b", "a"]
   baseline = Baseline { expected: settings(expected), formula: ct_formula() }
-  Audit("ct", "monthly", signed(:service_manager), readings, auditable, _ => copy baseline)
+  Audit(
+    "ct",
+    "monthly",
+    signed(:service_manager),
+    readings,
+    is_spot_check,
+    auditable,
+    _ => copy baseline,
+  )
 }
 
 test "each list of highlights is sorted, whatever order the readings come in" {
@@ -36,3 +44,32 @@ test "settings that match are the same, even if they have no score" {
 }
 
 expect audit_of(`{"a":{},"z":{}}`) fails NotInRecipe {}
+
+test "a spot check compares what was read, and scores the rest as expected" {
+  audit = audit_of(
+    `{"a":{"mas":200.0},"b":{"mas":200.000001},"c":{"pitch":0.999999},"d":{"mas":"auto"},`
+      + `"e":{"mas":400,"pitch":2},"f":{"kernel":"bone"}}`,
+    is_spot_check: true,
+  )
+  expect audit.highlights == Highlights {
+    mismatches: ["b", "c", "d", "e", "f"],
+    exposure_increases: ["b", "c"],
+    exposure_unknown: ["d"],
+    not_audited: ["g"],
+  }
+
+  expect ["a", "e", "f"].all(recipe => audit.findings[recipe].exposure.trend is :same)
+  expect audit.findings["a"].settings == settings(`{"mas":200}`)
+}
+
+test "if a setting that wasn't read has no score, a match is the same and a mismatch is unknown" {
+  automatic = `{"kvp":100,"mas":"auto","pitch":1}`
+  audit = audit_of(`{"a":{"kvp":100},"b":{"kvp":120}}`, automatic, is_spot_check: true)
+  expect audit.findings["a"].exposure.trend is :same and audit.highlights.exposure_unknown == ["b"]
+}
+
+test "only a spot check has settings that weren't read, and they're sorted" {
+  is_spot_check = each(true, false)
+  audit = audit_of(`{"a":{"mas":200,"tilt":0}}`, `{"pitch":1,"mas":200,"kvp":100}`, is_spot_check)
+  expect audit.not_read(audit.findings["a"]) == if is_spot_check { ["kvp", "pitch"] } else { [] }
+}

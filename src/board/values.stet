@@ -51,3 +51,20 @@ pub fn differences(from: Settings, to: Settings) -> List<Difference> {
     .filter(setting => from.get(setting) != to.get(setting))
     .map(setting => Difference { setting, from: from.get(setting), to: to.get(setting) })
 }
+
+// Whether a reading shows that a scanner doesn't have the expected settings. One that's left out is
+// missing, unless the reading is a spot check.
+pub fn is_mismatch(expected: Settings, found: Settings, is_spot_check: Bool) -> Bool {
+  if is_spot_check {
+    found.any((setting, value) => expected.get(setting) != value)
+  } else {
+    found != expected
+  }
+}
+
+// Returns what was found, and the expected value of each setting that wasn't read.
+pub fn filled_in(expected: Settings, found: Settings) -> Settings {
+  var filled = copy expected
+  for setting, value in found { filled[setting] = value }
+  filled
+}
