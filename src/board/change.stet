@@ -8,13 +8,17 @@ import ./plan { Plan, Proposal }
 import ./recipe { Installed, Recipe }
 import ./refusal { Refusal }
 import ./staff { Signature }
-import ./values { Name, Settings }
+import ./values { is_mismatch, Name, Settings }
 
 pub type Status = in_review | approved | complete | rejected | withdrawn
 pub Status is Json
 
-// The settings that a service manager read off a scanner.
-pub data Report { settings: Settings, signed: Signature }
+// The settings that a service manager read off a scanner. A spot check may have only some.
+pub data Report { settings: Settings, signed: Signature, is_spot_check: Bool = false }
+
+pub fn Report.contradicts(self, expected: Settings) -> Bool {
+  is_mismatch(expected, @settings, @is_spot_check)
+}
 
 pub type Change {
   pub readonly recipe: Name,
@@ -503,9 +507,10 @@ pub fn Change.report(edit self, scanner: Name, take report: Report) {
 pub fn Change.audit(edit self, scanner: Name, take reading: Report) -> Bool {
   claim result
     == ((old @plans).get(scanner) is some(plan) and match old @status {
-      :in_review => not plan.is_in_doubt and (old reading).settings != plan.before.settings
-      :approved =>
-        plan.alters_scanner() or plan.is_in_doubt or (old reading).settings != plan.outcome.settings
+      :in_review => not plan.is_in_doubt and (old reading).contradicts(plan.before.settings)
+      :approved => (old reading).contradicts(plan.outcome.settings)
+        or ((plan.alters_scanner() or plan.is_in_doubt)
+          and (old reading).settings == plan.outcome.settings)
       else => false
     })
 
@@ -537,21 +542,23 @@ pub fn Change.audit(edit self, scanner: Name, take reading: Report) -> Bool {
     if @status is :complete {
       (old reading).settings == plan.outcome.settings
     } else {
-      @doubts(scanner) or (old reading).settings == plan.before.settings
+      @doubts(scanner) or not (old reading).contradicts(plan.before.settings)
     }
   }
 
   plan = @plans.get(scanner) else return false
   match @status {
     :in_review => {
-      if plan.is_in_doubt or reading.settings == plan.before.settings { return false }
+      if plan.is_in_doubt or not reading.contradicts(plan.before.settings) { return false }
       @restart_review()
       @plans[scanner].is_in_doubt = true
     }
     :approved => {
-      if not plan.is_affected() {
-        if reading.settings == plan.outcome.settings { return false }
-        @plans[scanner].is_in_doubt = true
+      if reading.contradicts(plan.outcome.settings) {
+        if not plan.is_affected() { @plans[scanner].is_in_doubt = true }
+      } else if not plan.is_affected() or reading.settings != plan.outcome.settings {
+        // A match that leaves settings unread can't confirm a scanner, or unsay its last report.
+        return false
       }
 
       @reports[scanner] = reading

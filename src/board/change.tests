@@ -1,5 +1,5 @@
 import ./samples {
-  approved, ct_limits, head_recipe, proposed, report, ruling, settings, signed, value,
+  approved, ct_limits, head_recipe, proposed, report, ruling, settings, signed, spot_check, value,
 }
 
 test "a ruling settles a clash, and a later one replaces it" {
@@ -176,6 +176,30 @@ test "an approved change waits for a scanner that it doesn't alter, once an audi
 
   expect change.audit("b", report(`{"kvp":120,"mas":180}`)) and change.status is :complete
   expect not change.audit("b", report(`{}`))
+}
+
+test "in review, a spot check restarts the review only if what it read is wrong" {
+  var change = proposed(`{"kvp":100}`)
+  expect not change.audit("a", spot_check(`{"mas":200}`))
+  expect change.audit("a", spot_check(each(`{"mas":210}`, `{"mas":200,"pitch":1}`)))
+  expect change.revision == 2 and change.scanners_in_doubt().keys() == ["a"]
+}
+
+test "a spot check that matches in part leaves an approved change alone, whatever was reported" {
+  var change = approved(proposed(`{"kvp":100}`))
+  earlier: Str? = each(none, `{"kvp":100,"mas":200}`, `{"kvp":100,"mas":300}`)
+  if earlier is some(written) { change.report("a", report(written)) }
+  before = copy change
+  expect not change.audit("a", spot_check(`{"kvp":100}`)) and change == before
+}
+
+test "a spot check confirms a scanner only if it reads every approved setting" {
+  var change = approved(proposed(`{"kvp":100}`))
+  change.report("b", report(`{"kvp":100,"mas":180}`))
+  expect change.audit("a", spot_check(`{"kvp":120}`))
+  expect not change.audit("a", spot_check(`{"kvp":100}`))
+  expect change.status is :approved and change.reports["a"] == spot_check(`{"kvp":120}`)
+  expect change.audit("a", spot_check(`{"mas":200,"kvp":100}`)) and change.status is :complete
 }
 
 expect approved(proposed(`{"kvp":120}`)).status is :complete

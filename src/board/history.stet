@@ -1,6 +1,6 @@
 // The record of who did what to a change.
 import json { Json }
-import ./change { Change, Report, Status }
+import ./change { Change, Status }
 import ./derivation { Decision, Ruling }
 import ./staff { Signature }
 import ./values { Name, Reason, Settings }
@@ -68,6 +68,7 @@ fn Event.has_its_effect(self, was: Change, now: Change) -> Bool {
       and now.reports.get(reported.scanner) is some(report)
       and report.settings == reported.settings
       and report.signed == @signed
+      and not report.is_spot_check
     :rejected(_) => now.status is :rejected
     :withdrawn(_) => now.status is :withdrawn and now.proposed.by == @signed.by
     :limits_changed(changed) => now.plans.get(changed.scanner) is some(plan)
@@ -79,7 +80,9 @@ fn Event.has_its_effect(self, was: Change, now: Change) -> Bool {
       and was.plans.get(audited.scanner)?.is_in_doubt == false
       and audited.settings != plan.before.settings
     :audited(audited) => now.status is :approved | :complete
-      and now.reports.get(audited.scanner) == Report { settings: audited.settings, signed: @signed }
+      and now.reports.get(audited.scanner) is some(report)
+      and report.settings == audited.settings
+      and report.signed == @signed
   }
 }
 

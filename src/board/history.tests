@@ -114,6 +114,14 @@ test "an audit's event describes its own reading, and no other act" {
   }
 }
 
+test "a spot check that's a scanner's report can't be recorded as an ordinary one" {
+  (was, found) = (approved(proposed(`{"kvp":100}`)), `{"mas":300}`)
+  var now = copy was
+  expect now.audit("a", samples.spot_check(found))
+  expect event_for(audited("a", found), :service_manager, now).describes(was, now)
+  expect not event_for(reported("a", found), :service_manager, now).describes(was, now)
+}
+
 test "a second ruling, approval, audit or report can't be slipped in under one event" {
   rule_a = (ruled("a", "kvp", :leave_out), Job.physicist)
   report_a = (reported("a", `{}`), Job.service_manager)

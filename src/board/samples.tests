@@ -77,3 +77,5 @@ pub fn approved(take change: Change) -> Change {
 pub fn report(written: Str) -> Report {
   Report { settings: settings(written), signed: signed(:service_manager) }
 }
+
+pub fn spot_check(written: Str) -> Report { Report { ..report(written), is_spot_check: true } }

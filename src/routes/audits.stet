@@ -45,7 +45,7 @@ fn view(id: Str, audit: Audit) -> AuditView {
     findings[recipe] = FindingView {
       expected,
       settings,
-      mismatches: mismatches(expected, settings),
+      mismatches: mismatches(expected, settings, audit.is_spot_check),
       exposure,
     }
   }

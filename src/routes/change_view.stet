@@ -173,11 +173,12 @@ fn plan_view(change: Change, plan: Plan, report: read Report?) -> PlanView {
 }
 
 fn report_view(report: Report, approved: Settings) -> ReportView {
-  Report { settings, signed } = report
-  ReportView { signed, settings, mismatches: mismatches(approved, settings) }
+  Report { settings, signed, is_spot_check } = report
+  ReportView { signed, settings, mismatches: mismatches(approved, settings, is_spot_check) }
 }
 
-pub fn mismatches(approved: Settings, reported: Settings) -> List<Mismatch> {
+pub fn mismatches(approved: Settings, reported: Settings, is_spot_check: Bool) -> List<Mismatch> {
   values.differences(approved, reported)
+    .filter(found => not is_spot_check or found.to is not none)
     .map(found => Mismatch { setting: found.setting, approved: found.from, reported: found.to })
 }
