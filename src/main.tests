@@ -849,7 +849,7 @@ test "an audit's mismatch puts a scanner in doubt, and the next change has to co
         + head_at("100")
         + `,"settings":`
         + head_at("300")
-        + `,"mismatches":[{"setting":"mas","approved":100,"reported":300}],`
+        + `,"not_read":[],"mismatches":[{"setting":"mas","approved":100,"reported":300}],`
         + `"exposure":{"trend":"increase","before":100,"after":300,"ratio":3}}`
     expect audit.json_at("findings.chest.mismatches") == `[]`
       and audit.text_at("findings.chest.exposure.trend") == "same"
@@ -1150,6 +1150,148 @@ test "whatever fails, an audit and all its effects are saved together, and once"
     expect send_audit(retrying, "a", readings).status() == 201
     expect team.rita.get("/scanners/a/audits").int_at("items.size") == 1
     expect team.history(chest).size == 4
+  })
+}
+
+// The same as `two_recipe_department`, with a score of kvp times mas.
+fn weekly_round() -> Team {
+  team = two_recipe_department()
+  expect team.phil.put("/formulas/ct", `{"coefficient":1,"powers":{"kvp":1,"mas":1}}`).status()
+    == 200
+  team
+}
+
+// `readings` has the members of `recipes`, and `flag` is `is_spot_check`, as JSON.
+fn send_spot_check(client: TestClient, scanner: Str, readings: Str, flag: Str = "true") -> Reply {
+  body = `{"reason":"weekly","is_spot_check":` + flag + `,"recipes":{` + readings + "}}"
+  client.post("/scanners/{scanner}/audits", body)
+}
+
+fn Team.spot_check(self, scanner: Str, readings: Str) -> Reply {
+  reply = send_spot_check(@sam, scanner, readings)
+  expect reply.status() == 201 and reply.json_at("is_spot_check") == "true"
+  reply
+}
+
+fn only_mas(mas: Str, recipe: Str = "head") -> Text { "\"{recipe}\":\{\"mas\":{mas}}" }
+
+test "a setting that's left out is a mismatch in a full audit, and not in a spot check" {
+  with_server(() => {
+    team = weekly_round()
+    spot = team.spot_check("a", only_mas("100.0"))
+    expect spot.json_at("findings.head")
+      == `{"expected":`
+        + head_at("100")
+        + `,"settings":{"mas":100},"not_read":["kernel","kvp"],"mismatches":[],`
+        + `"exposure":{"trend":"same","before":12000,"after":12000,"ratio":1}}`
+    expect spot.json_at("highlights")
+      == `{"mismatches":[],"exposure_increases":[],"exposure_unknown":[],"not_audited":["chest"]}`
+    expect team.in_doubt("head") == `[]` and team.last_audits("a") == ["null", spot.json_at("id")]
+
+    for full in [
+      team.audit("a", only_mas("100.0")),
+      send_spot_check(team.sam, "a", only_mas("100.0"), "false"),
+    ] {
+      expect full.json_at("findings.head.mismatches")
+        == `[{"setting":"kvp","approved":120,"reported":null},`
+          + `{"setting":"kernel","approved":"soft","reported":null}]`
+      expect full.json_at("findings.head.not_read") == `[]`
+        and full.text_at("findings.head.exposure.trend") == "unknown"
+    }
+
+    expect team.in_doubt("head") == `["a"]`
+  })
+}
+
+test "a spot check's mismatch puts a scanner in doubt for just that recipe" {
+  with_server(() => {
+    team = weekly_round()
+    spot = team.spot_check("a", only_mas("300") + "," + chest_reading("50"))
+    expect spot.json_at("findings.head.mismatches")
+      == `[{"setting":"mas","approved":100,"reported":300}]`
+    expect spot.json_at("findings.head.exposure")
+      == `{"trend":"increase","before":12000,"after":36000,"ratio":3}`
+    expect spot.json_at("findings.chest.mismatches") == `[]`
+      and spot.json_at("findings.chest.not_read") == `[]`
+    expect spot.json_at("highlights.mismatches") == `["head"]`
+      and exposure_lists(spot) == `["head"] []`
+    expect team.in_doubt("head") == `["a"]` and team.in_doubt("chest") == `[]`
+  })
+}
+
+test "a spot check is scored with each unread setting at its expected value" {
+  with_server(() => {
+    team = weekly_round()
+    var findings = List<Reply>()
+    for (found, mismatch_count, trend, lists) in [
+      (`{"mas":100.000001}`, 1, "increase", `["head"] []`),
+      (`{"mas":"auto"}`, 1, "unknown", `[] ["head"]`),
+      (`{"kernel":"bone"}`, 1, "same", `[] []`),
+      (`{"kvp":80,"mas":150}`, 2, "same", `[] []`),
+      (`{"pitch":1}`, 1, "same", `[] []`),
+    ] {
+      spot = team.spot_check("b", `"head":` + found)
+      expect spot.int_at("findings.head.mismatches.size") == mismatch_count
+      expect spot.text_at("findings.head.exposure.trend") == trend and exposure_lists(spot) == lists
+      findings.push(spot)
+    }
+
+    expect findings[1].json_at("findings.head.exposure")
+      == `{"trend":"unknown","before":12000,"after":null,"ratio":null}`
+    expect findings[4].json_at("findings.head.mismatches")
+      == `[{"setting":"pitch","approved":null,"reported":1}]`
+    expect findings[4].json_at("findings.head.not_read") == `["kernel","kvp","mas"]`
+  })
+}
+
+test "a spot check that reads nothing of a recipe, or that no audit could be, is refused whole" {
+  with_server(() => {
+    team = weekly_round()
+    expect send_spot_check(team.sam, "a", only_mas("300") + `,"chest":{}`).status() == 400
+    for flag in [`"yes"`, "1", "null"] {
+      expect send_spot_check(team.sam, "a", only_mas("300"), flag).status() == 400
+    }
+
+    expect refusal(send_spot_check(team.sam, "b", only_mas("50", "chest"))) == "422 not_in_recipe"
+    expect refusal(send_spot_check(team.tess, "a", only_mas("300"))) == "403 not_your_job"
+    for scanner in ["a", "b"] {
+      expect team.tess.get("/scanners/{scanner}/audits").int_at("items.size") == 0
+    }
+
+    expect team.in_doubt("head") == `[]` and team.in_doubt("chest") == `[]`
+  })
+}
+
+test "spot checks and full audits are told apart, after a restart too" {
+  with_server(() => {
+    team = weekly_round()
+    full = team.audit("b", head_reading("100"))
+    spot = team.spot_check("b", `"head":{"kvp":100}`)
+    kill()
+    start([])
+
+    listed = team.tess.get("/scanners/b/audits")
+    expect listed.int_at("items.size") == 2
+    for n, (audit, flag) in [(spot, "true"), (full, "false")] {
+      expect listed.json_at("items.{n}.id") == audit.json_at("id")
+      expect listed.json_at("items.{n}.is_spot_check") == flag
+        and audit.json_at("is_spot_check") == flag
+      expect team.tess.get("/audits/{audit.text_at("id")}").body == audit.body
+    }
+  })
+}
+
+test "a spot check clears a doubt only if it reads every expected setting" {
+  with_server(() => {
+    team = weekly_round()
+    _ = team.audit("a", head_reading("100").replace("soft", "bone"))
+    for found in [`{"kvp":120,"mas":100}`, `{"kernel":"soft"}`] {
+      spot = team.spot_check("a", `"head":` + found)
+      expect spot.json_at("highlights.mismatches") == `[]` and team.in_doubt("head") == `["a"]`
+    }
+
+    _ = team.spot_check("a", head_reading("100"))
+    expect team.in_doubt("head") == `[]`
   })
 }
 

@@ -476,7 +476,13 @@ fn take_audit(edit state: State, edit models: [Model; 2], recipe: Index, step: S
     readings[recipe_ids[index]] = as_settings(models[index].machines[scanner].real)
   }
 
-  found = state.examine(scanner_ids[scanner], "r", signed(:service_manager), readings) catch _ {
+  found = state.examine(
+    scanner_ids[scanner],
+    "r",
+    signed(:service_manager),
+    readings,
+    false,
+  ) catch _ {
     expect not is_expected
     return
   }

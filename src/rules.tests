@@ -391,10 +391,15 @@ test "a change in review is scored by the present formula" {
 }
 
 // Returns an audit that finds "a" running these settings for "head".
-fn audit_of(state: State, written: Str, job: Job = :service_manager) -> Audit {
+fn audit_of(
+  state: State,
+  written: Str,
+  job: Job = :service_manager,
+  is_spot_check: Bool = false,
+) -> Audit {
   var found = Map<Name, Entered>()
   found["head"] = settings(written)
-  state.examine("a", "monthly", signed(job), found)
+  state.examine("a", "monthly", signed(job), found, is_spot_check)
 }
 
 const in_force = `{"kvp":120,"mas":200}`
@@ -444,6 +449,34 @@ test "an audit expects the right settings, and has its effects" {
   })
 
   expect if slip == "none" { broken == "" } else { broken.contains("has its effects") }
+}
+
+test "a spot check is saved with its own effects, and not those of another reading" {
+  var doubted = department()
+  _ = doubted.recipes.update("head", recipe => recipe.in_doubt.add("a"))
+  in_review = with_change(proposed(`{"kvp":100}`))
+  approved = with_change(samples.approved(proposed(`{"kvp":100}`)))
+  (right, wrong) = (`{"mas":200}`, `{"mas":600}`)
+
+  // `other` is a full audit's reading, whose effects differ from the spot check's.
+  (before, found, other) = each(
+    (department(), right, right),
+    (doubted, right, in_force),
+    (in_review, right, right),
+    (approved, right, right),
+    (approved, wrong, wrong),
+    (department(), wrong, in_force),
+    (in_review, wrong, in_force),
+  )
+  audit = audit_of(before, found, is_spot_check: true)
+  expect broken_rule(before, "service_manager", state => state.save_audit("1", audit)) == ""
+
+  broken = broken_rule(before, "service_manager", state => {
+    state.save_audit("1", audit_of(before, other))
+    state.audits.put("1", audit)
+  })
+
+  expect broken.contains("has its effects")
 }
 
 test "an audit alters nothing of a recipe but its own scanner's doubt" {

@@ -156,11 +156,12 @@ pub fn State.examine(
   reason: Reason,
   signed: Signature,
   readings: Readings,
+  is_spot_check: Bool,
 ) -> Audit {
   auditable = @recipes.all()
     .keys()
     .filter(recipe => @read_standing(scanner, recipe, standing => standing.is_auditable()))
-  Audit(scanner, reason, signed, readings, false, auditable, recipe => Baseline {
+  Audit(scanner, reason, signed, readings, is_spot_check, auditable, recipe => Baseline {
     expected: @read_standing(scanner, recipe, standing => standing.expected()),
     formula: @formula_of(recipe),
   })
@@ -168,18 +169,25 @@ pub fn State.examine(
 
 // Saves an audit, along with what it does to each recipe that it names, or to its open change.
 pub fn State.save_audit(edit self, id: Str, audit: Audit) {
-  Audit { scanner, signed, .. } = audit
+  Audit { scanner, signed, is_spot_check, .. } = audit
   @audits.insert(id, audit)
   for recipe, finding in audit.findings {
     invariant @has_recorded_edits_since(old self)
 
+    reading = Report { settings: finding.settings, signed, is_spot_check }
     change_id = @open_change(recipe) else {
-      @set_doubt(recipe, scanner, finding.settings != finding.expected)
+      // A match that leaves settings unread does neither, since one of those may be what's wrong.
+      if reading.contradicts(finding.expected) {
+        @set_doubt(recipe, scanner, true)
+      } else if reading.settings == finding.expected {
+        @set_doubt(recipe, scanner, false)
+      }
+
       continue
     }
 
     var change = @changes.get(change_id) else panic("the index has only stored changes")
-    if change.audit(scanner, Report { settings: finding.settings, signed }) {
+    if change.audit(scanner, reading) {
       audited = Audited { audit: id, scanner, settings: finding.settings }
       @save_change(change_id, change, :audited(audited), signed)
     }

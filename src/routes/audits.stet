@@ -27,6 +27,7 @@ data AuditView is Json {
   scanner: Name,
   reason: Reason,
   signed: Signature,
+  is_spot_check: Bool,
   findings: Map<Name, FindingView>,
   highlights: Highlights,
 }
@@ -34,6 +35,7 @@ data AuditView is Json {
 data FindingView {
   expected: Settings,
   settings: Settings,
+  not_read: List<Name>,
   mismatches: List<Mismatch>,
   exposure: Comparison,
 }
@@ -45,16 +47,23 @@ fn view(id: Str, audit: Audit) -> AuditView {
     findings[recipe] = FindingView {
       expected,
       settings,
+      not_read: audit.not_read(finding),
       mismatches: mismatches(expected, settings, audit.is_spot_check),
       exposure,
     }
   }
 
-  Audit { scanner, reason, signed, highlights, .. } = audit
-  AuditView { id, scanner, reason, signed, findings, highlights }
+  Audit { scanner, reason, signed, is_spot_check, highlights, .. } = audit
+  AuditView { id, scanner, reason, signed, is_spot_check, findings, highlights }
 }
 
-data Summary is Json { id: Text, reason: Reason, signed: Signature, highlights: Highlights }
+data Summary is Json {
+  id: Text,
+  reason: Reason,
+  signed: Signature,
+  is_spot_check: Bool,
+  highlights: Highlights,
+}
 
 // The newest come first.
 fn list(_: SignedIn<Text>, request: Request, id: Name, wanted: Wanted) -> Page<Summary> {
@@ -67,6 +76,7 @@ fn list(_: SignedIn<Text>, request: Request, id: Name, wanted: Wanted) -> Page<S
         id: audit_id,
         reason: audit.reason,
         signed: audit.signed,
+        is_spot_check: audit.is_spot_check,
         highlights: audit.highlights,
       })
 
@@ -78,13 +88,15 @@ fn show(_: SignedIn<Text>, request: Request, id: Str) -> AuditView {
   database.read(request, state => view(id, error.found(state.audits.get(id))))
 }
 
-data NewAudit is Json { reason: Reason, recipes: Readings }
+data NewAudit is Json { reason: Reason, recipes: Readings, is_spot_check: Bool = false }
+  where not is_spot_check or recipes.all((_, found) => not found.is_empty()),
+    "a spot check has to read at least one setting of each recipe"
 
 fn enter(caller: SignedIn<Text>, request: Request, id: Name, sent: NewAudit) -> Response {
   database.write(request, caller, (state, tx) => {
     signed = access.permit(state, tx, :audit).sign(tx.now)
     if not state.scanners.has(id) { fail error.not_found() }
-    audit = state.examine(id, sent.reason, signed, sent.recipes) catch _ {
+    audit = state.examine(id, sent.reason, signed, sent.recipes, sent.is_spot_check) catch _ {
       fail error.new(
         422,
         "the scanner doesn't run one of those recipes, and isn't in doubt for it",
