@@ -1295,6 +1295,104 @@ test "a spot check clears a doubt only if it reads every expected setting" {
   })
 }
 
+test "a spot check's mismatch restarts a review, and the history has just what was read" {
+  with_server(() => {
+    team = weekly_round()
+    change = team.propose(mas_90)
+    _ = approve(team.rita, change, 1)
+    half_approved = team.record_of(change)
+    _ = team.spot_check("a", only_mas("100"))
+    expect team.record_of(change) == half_approved
+
+    spot = team.spot_check("a", only_mas("50"))
+    expect spot.text_at("findings.head.exposure.trend") == "decrease"
+    shown = team.rita.get(change)
+    expect shown.int_at("revision") == 2
+      and shown.json_at("approvals") == `{"radiologist":null,"physicist":null}`
+    expect team.in_doubt("head") == `["a"]`
+    expect team.history(change)
+      == half_approved.1 + [audited_line(spot, 2, "in_review", `{"mas":50}`)]
+  })
+}
+
+test "a spot check's mismatch takes a confirmation back, and is shown with just what was read" {
+  with_server(() => {
+    team = weekly_round()
+    change = team.propose(mas_90)
+    _ = team.approve(change)
+    _ = team.report(change, "a", head_at("90"))
+    spot = team.spot_check("a", only_mas("100"))
+    expect spot.text_at("findings.head.exposure.trend") == "increase"
+      and spot.int_at("findings.head.exposure.before") == 10_800
+      and spot.int_at("findings.head.exposure.after") == 12_000
+
+    kill()
+    start([])
+    shown = team.rita.get(change)
+    expect awaited_lists(shown) == `["a","b"] ["a"]`
+    expect shown.json_at("scanners.a.report.settings") == `{"mas":100}`
+    expect shown.json_at("scanners.a.report.mismatches")
+      == `[{"setting":"mas","approved":90,"reported":100}]`
+    expect team.report(change, "b", head_at("90")).text_at("status") == "approved"
+    expect team.report(change, "a", head_at("90")).text_at("status") == "complete"
+  })
+}
+
+test "a spot check's mismatch makes an approved change wait for a scanner that it didn't affect" {
+  with_server(() => {
+    team = weekly_round()
+    change = team.propose(add_b, "chest")
+    approvals = team.approve(change).json_at("approvals")
+    untouched = team.record_of(change)
+    _ = team.spot_check("a", only_mas("50", "chest"))
+    expect team.record_of(change) == untouched
+
+    _ = team.spot_check("a", only_mas("200", "chest"))
+    shown = team.rita.get(change)
+    expect shown.text_at("status") == "approved" and shown.int_at("revision") == 1
+    expect shown.json_at("approvals") == approvals and awaited_lists(shown) == `["a","b"] ["a"]`
+    expect shown.json_at("scanners.a.is_affected") == "true"
+      and shown.json_at("scanners.a.is_in_doubt") == "true"
+  })
+}
+
+test "a spot check completes a change only if it reads every approved setting" {
+  with_server(() => {
+    team = weekly_round()
+    change = team.propose(mas_90)
+    _ = team.approve(change)
+    _ = team.report(change, "b", head_at("90"))
+    waiting = team.record_of(change)
+    for scanner in ["a", "b"] {
+      spot = team.spot_check(scanner, only_mas("90"))
+      expect team.record_of(change) == waiting
+        and team.last_audits(scanner).last() == spot.json_at("id")
+    }
+
+    // An ordinary report still has to have them all, even straight after a spot check.
+    _ = team.spot_check("a", only_mas("100"))
+    expect team.report(change, "a", `{"mas":90}`).int_at("scanners.a.report.mismatches.size") == 2
+    _ = team.spot_check("a", head_reading("90"))
+    expect team.rita.get(change).text_at("status") == "complete"
+  })
+}
+
+test "if a spot check's partial match races the last report, the change completes either way" {
+  with_server(() => {
+    team = weekly_round()
+    change = team.propose(mas_90)
+    _ = team.approve(change)
+    _ = team.report(change, "a", head_at("90"))
+    statuses = simulate(only: [], () => tasks.map_index(2, i => {
+      if i == 0 { return team.report(change, "b", head_at("90")).status() }
+      send_spot_check(team.sam, "a", only_mas("90")).status()
+    }))
+
+    expect statuses == [200, 201] and team.in_doubt("head") == `[]`
+    expect team.rita.get(change).text_at("status") == "complete"
+  })
+}
+
 fn start_as(name: Str) {
   start(["ADMIN_NAME={name}", "ADMIN_PASSWORD={name} password"])
 }
@@ -1422,6 +1520,7 @@ fn set_up_department(name: Str) -> Customer {
 
   readings = `"NAME-complete":{"kvp":120,"mas":600},"NAME-approved":{"kvp":120,"mas":200}`
   _ = team.audit("new", readings.replace("NAME", name))
+  _ = team.spot_check("old", only_mas("200", "{name}-approved"))
 
   boss = log_in("boss")
   _ = hire("{name}-leaver", :technologist)
