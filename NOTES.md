@@ -5,9 +5,10 @@
    gives it the effects of any audit. But reading mas alone would then clear a doubt about the
    kernel, or complete a change whose new kvp nobody has read, against rules 3 and 11. So for now
    it's saved and counts for `last_audit`, and alters no doubt, report or history of a change.
-2. **Should one that reads every expected setting?** For now it does, as the ticket says, since its
-   settings are exactly the expected ones. But unlike a full audit, it doesn't say that the scanner
-   has no others, so it can clear a doubt about an extra setting that it didn't read.
+2. **Should one that reads every expected setting?** For now it does, as the ticket says, unless
+   there's a record of some other setting that should be gone (see *exactly*, below). Otherwise a
+   weekly round would complete a change that removes the kernel, with the machine untouched. But it
+   still can't notice an extra setting that nobody knows of, as a full audit would.
 
 ## What must always hold
 1. A value that a scanner can't support is flagged, and is never approved. No value is ever rounded.
@@ -78,8 +79,12 @@
   for each recipe, or all of it gets 400. One that isn't expected is a mismatch. In the score, each
   that wasn't read counts at its expected value. A change's report and history show just what was
   read.
-- A spot check matches *exactly* only if it matches and its `not_read` is empty. Any other match
-  neither confirms a scanner nor takes a confirmation back, and an earlier mismatch stays on show.
+- A spot check matches *exactly* only if it matches, its `not_read` is empty, and the scanner isn't
+  suspected of having any other setting. Any other match neither confirms a scanner nor takes a
+  confirmation back, and an earlier mismatch stays on show.
+- A scanner is suspected of each unexpected setting that its audits have found, back to its last
+  full one. It's also suspected of any that the recipe's latest changes removed, gave, ruled on or
+  had reported for it, for as far back as each of them has or left it in doubt.
 - In review, a mismatch that newly puts a scanner in doubt restarts the review. Any other reading
   leaves the change alone, and a match clears nothing.
 - Once a change is approved, a mismatch or an exact match counts as the latest report of a scanner

@@ -1377,6 +1377,68 @@ test "a spot check completes a change only if it reads every approved setting" {
   })
 }
 
+const no_kernel = `{"kvp":120,"mas":100}`
+
+test "a spot check can't show that a setting which a change removes is gone" {
+  with_server(() => {
+    team = weekly_round()
+    change = team.propose(`{"reason":"r","remove":["kernel"]}`)
+    _ = team.approve(change)
+    _ = team.report(change, "b", no_kernel)
+    waiting = team.record_of(change)
+    expect team.spot_check("a", `"head":` + no_kernel).json_at("findings.head.not_read") == `[]`
+    expect team.record_of(change) == waiting
+    _ = team.audit("a", `"head":` + no_kernel)
+    expect team.rita.get(change).text_at("status") == "complete"
+
+    // Once that's confirmed, the kernel no longer stands in a spot check's way.
+    _ = team.spot_check("a", only_mas("300"))
+    _ = team.spot_check("a", `"head":` + no_kernel)
+    expect team.in_doubt("head") == `[]`
+  })
+}
+
+test "a spot check can't show that an extra setting which was found is gone" {
+  with_server(() => {
+    team = weekly_round()
+    for found in [`"head":{"pitch":1}`, only_mas("300"), head_reading("100")] {
+      _ = team.spot_check("a", found)
+      expect team.in_doubt("head") == `["a"]`
+    }
+
+    _ = team.audit("a", head_reading("300"))
+    _ = team.spot_check("a", head_reading("100"))
+    expect team.in_doubt("head") == `[]`
+  })
+}
+
+test "a spot check can't show that a setting which a stopped change gave, or had reported, is gone" {
+  with_server(() => {
+    team = weekly_round()
+    source = each("proposal", "ruling", "report")
+    proposal = if source == "proposal" { `{"reason":"r","set":{"kernel":"bone"}}` } else { mas_90 }
+    change = team.propose(proposal, "chest")
+    if source == "ruling" { _ = team.rule(change, "a", "kernel", `{"use_value":"bone"}`) }
+    _ = team.approve(change)
+    if source == "report" {
+      for found in [head_at("90"), chest_at("50")] { _ = team.report(change, "a", found) }
+    }
+
+    // New limits send the change back, and the ruling is then taken back.
+    if source == "ruling" {
+      _ = team.phil.put("/scanners/a", new_ct)
+      expect team.rule(change, "a", "kernel", `"follow_master"`).status() == 200
+    }
+
+    _ = team.rita.post("{change}/reject", why)
+    _ = team.tess.post("{team.propose(why, "chest")}/withdraw", why)
+    _ = team.spot_check("a", chest_reading("50"))
+    expect team.in_doubt("chest") == `["a"]`
+    _ = team.audit("a", chest_reading("50"))
+    expect team.in_doubt("chest") == `[]`
+  })
+}
+
 test "if a spot check's partial match races the last report, the change completes either way" {
   with_server(() => {
     team = weekly_round()

@@ -353,8 +353,9 @@ fn guard_audits(before: State, after: State, edit tx: Tx) {
 fn has_effect(before: State, after: State, audit: Audit, recipe: Name, finding: Finding) -> Bool {
   Audit { scanner, signed, is_spot_check, .. } = audit
   is_match = finding.settings == finding.expected
-  is_partial_match = is_spot_check
-    and not is_match
+
+  // A spot check that matches may do nothing, and it has to if it left an expected setting unread.
+  is_spot_match = is_spot_check
     and finding.settings.all((setting, value) => finding.expected.get(setting) == value)
   expects_in_force = before.recipes.read(recipe, row => {
     finding.expected == (row.scanners.get(scanner)?.settings else Settings())
@@ -363,24 +364,23 @@ fn has_effect(before: State, after: State, audit: Audit, recipe: Name, finding: 
   id = before.open_change(recipe) else {
     is_in_doubt = after.recipes.read(recipe, row => row.in_doubt.has(scanner)) else return false
     was_in_doubt = before.recipes.read(recipe, row => row.in_doubt.has(scanner)) == true
-    return expects_in_force
-      and is_in_doubt == if is_partial_match { was_in_doubt } else { not is_match }
+    if is_spot_match and is_in_doubt == was_in_doubt { return expects_in_force }
+    return expects_in_force and is_in_doubt != is_match and (is_match or not is_spot_match)
   }
 
-  // Every edit of a change has an event, and a partial match calls for none.
-  if is_partial_match and after.history.count_under(id) != before.history.count_under(id) {
-    return false
-  }
+  // Every edit of a change has an event.
+  is_idle = is_spot_match and after.history.count_under(id) == before.history.count_under(id)
+  if is_spot_match and not is_match and not is_idle { return false }
 
   test_edit(before, after, id, (was, change) => {
     plan = change.plans.get(scanner) else return false
     if was?.status == :in_review {
-      return expects_in_force and (is_match or is_partial_match or plan.is_in_doubt)
+      return expects_in_force and (is_match or is_idle or plan.is_in_doubt)
     }
 
     is_reported = change.reports.get(scanner)
       == Report { settings: finding.settings, signed, is_spot_check }
     finding.expected == plan.outcome.settings
-      and (is_reported or is_partial_match or (is_match and not plan.is_affected()))
+      and (is_reported or is_idle or (is_match and not plan.is_affected()))
   })
 }

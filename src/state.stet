@@ -175,14 +175,14 @@ pub fn State.save_audit(edit self, id: Str, audit: Audit) {
     invariant @has_recorded_edits_since(old self)
 
     reading = Report { settings: finding.settings, signed, is_spot_check }
-    change_id = @open_change(recipe) else {
-      // A match that leaves settings unread does neither, since one of those may be what's wrong.
-      if reading.contradicts(finding.expected) {
-        @set_doubt(recipe, scanner, true)
-      } else if reading.settings == finding.expected {
-        @set_doubt(recipe, scanner, false)
-      }
+    if is_spot_check
+        and not reading.contradicts(finding.expected)
+        and not @is_settled_by(scanner, recipe, finding) {
+      continue
+    }
 
+    change_id = @open_change(recipe) else {
+      @set_doubt(recipe, scanner, finding.settings != finding.expected)
       continue
     }
 
@@ -192,6 +192,52 @@ pub fn State.save_audit(edit self, id: Str, audit: Audit) {
       @save_change(change_id, change, :audited(audited), signed)
     }
   }
+}
+
+// Whether a spot check's match settles a doubt about the scanner. It can't if what's wrong may be a
+// setting that it didn't read, whether that's an expected one or one that should be gone.
+fn State.is_settled_by(self, scanner: Name, recipe: Name, finding: Finding) -> Bool {
+  if finding.settings != finding.expected { return false }
+  if not @read_standing(scanner, recipe, standing => standing.is_in_doubt()) { return false }
+  suspects = @extras_found(scanner, recipe) + @settings_at_stake(scanner, recipe)
+  suspects.all(setting => finding.settings.has(setting))
+}
+
+// Returns the unexpected settings that the scanner's audits have found, back to its last full one.
+fn State.extras_found(self, scanner: Name, recipe: Name) -> List<Name> {
+  var extras = List<Name>()
+  audits = @audits.all_with_key(it => it.by_scanner_and_recipe, (scanner, recipe))
+  for id in audits.reversed().keys() {
+    was_spot_check = @audits.read(id, audit => {
+      Finding { expected, settings, .. } = audit.findings[recipe]
+      extras += settings.keys().filter(setting => not expected.has(setting))
+      audit.is_spot_check
+    }) else panic("the index has only stored audits")
+
+    if not was_spot_check { break }
+  }
+
+  extras
+}
+
+// Returns the settings that the recipe's latest changes may have left on the scanner, for as far
+// back as each has it in doubt.
+fn State.settings_at_stake(self, scanner: Name, recipe: Name) -> List<Name> {
+  var at_stake = List<Name>()
+  for id in @changes.all_with_key(it => it.by_recipe, recipe).reversed().keys() {
+    named = @changes.read(id, change => {
+      if change.is_in_doubt(scanner) { some(change.plans[scanner].settings_named()) } else { none }
+    }) else panic("the index has only stored changes")
+
+    at_stake += named else break
+    for row in @history.all().under(id) {
+      if row.value().act is :reported(reported) and reported.scanner == scanner {
+        at_stake += reported.settings.keys()
+      }
+    }
+  }
+
+  at_stake
 }
 
 // A recipe can be large, so it's written only if this alters it.

@@ -247,6 +247,11 @@ pub fn Plan.is_affected(self) -> Bool {
   @is_in_doubt or @settings_after() != @settings_before()
 }
 
+// Returns each setting that the scanner had, or that any revision of this plan may have given it.
+pub fn Plan.settings_named(self) -> List<Name> {
+  @before.settings.keys() + @outcome.settings.keys() + @rulings.keys()
+}
+
 // Whether the scanner will have the recipe, and a score above its old one by any amount at all. If
 // it's gaining the recipe, `master` stands in for its old settings.
 pub spec fn Plan.raises_score(self, formula: Formula, master: Settings) -> Bool {
