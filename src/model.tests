@@ -37,6 +37,26 @@ type Verdict = keep | follow | local(Level)
 // What has been done at a machine's console, just before it's audited.
 type Drift = untouched | put_right | set_to(Levels)
 
+// Which settings an audit looks at. All but the first are spot checks.
+type Scope = full | only(Index) | both
+
+fn Scope.covers(self, setting: Int) -> Bool { self is not :only(_) or self == :only(setting) }
+
+// Returns what's read off a machine. A spot check can't record that a setting is absent.
+fn Scope.read(self, real: Levels) -> Levels {
+  [if @covers(0) { real[0] } else { 0 }, if @covers(1) { real[1] } else { 0 }]
+}
+
+// Returns the levels that a reading is judged and scored by.
+fn Scope.presumed(self, found: Levels, expected: Levels) -> Levels {
+  var levels = found
+  for setting in 0..2 {
+    if self is not :full and found[setting] == 0 { levels[setting] = expected[setting] }
+  }
+
+  levels
+}
+
 // Each step is taken on one recipe, though the other may share its scanner or formula.
 type Step =
   | propose(wanted: Levels, is_left_out: [Bool; 2])  // by scanner
@@ -45,7 +65,7 @@ type Step =
   | install(scanner: Index)
   | report(scanner: Index)
   | fumble(scanner: Index)  // enters a wrong value, and reports it
-  | audit(scanner: Index, drift: Drift, names_both: Bool)
+  | audit(scanner: Index, drift: Drift, names_both: Bool, scope: Scope)
   | set_top(scanner: Index, top: Top)
   | set_formula(Exponents)
   | reject
@@ -60,12 +80,17 @@ data Machine {
   local: [Level?; 2] = [none, none],
   is_in_doubt: Bool = false,
   last_audit: Text? = none,
+  found_extra: [Bool; 2] = [false, false],   // by an audit, back to the last full one
+  was_at_stake: [Bool; 2] = [false, false],  // when the latest change was proposed
 
   // These are about the latest change.
   is_in_change: Bool = false,
   will_have_recipe: Bool = false,
   verdicts: [Verdict?; 2] = [none, none],
   reported: Levels? = none,
+  report_scope: Scope = :full,
+  was_ever_reported: [Bool; 2] = [false, false],
+  was_left_in_doubt: Bool = false,
 }
 
 // One recipe, and its latest change.
@@ -162,6 +187,7 @@ fn Model.interrupt(edit self, status: Status) {
   for scanner in 0..2 {
     if @status is :approved and @is_affected(scanner) { @machines[scanner].is_in_doubt = true }
     @machines[scanner].reported = none
+    @machines[scanner].was_left_in_doubt = @machines[scanner].is_in_doubt
   }
 
   @approvers.clear()
@@ -177,6 +203,7 @@ fn Model.finish_if_confirmed(edit self) {
       top: @machines[scanner].top,
       real: @machines[scanner].real,
       last_audit: @machines[scanner].last_audit,
+      found_extra: @machines[scanner].found_extra,
       has_recipe: @machines[scanner].will_have_recipe,
       confirmed: @target(scanner),
       local: [@new_local(scanner, 0), @new_local(scanner, 1)],
@@ -198,9 +225,33 @@ fn Model.expected(self, scanner: Int) -> Levels {
   if @status is :approved { @target(scanner) } else { @machines[scanner].confirmed }
 }
 
+// Whether the latest changes may have left the scanner with this setting.
+fn Model.is_at_stake(self, scanner: Int, setting: Int) -> Bool {
+  machine = @machines[scanner]
+  is_doubted = if @is_open() { @doubts(scanner) } else { machine.was_left_in_doubt }
+  is_doubted
+    and (machine.was_at_stake[setting]
+      or machine.confirmed[setting] != 0
+      or @target(scanner)[setting] != 0
+      or machine.verdicts[setting] is not none
+      or machine.was_ever_reported[setting])
+}
+
 // Returns whether the audit alters a change.
-fn Model.audit(edit self, scanner: Int) -> Bool {
-  is_match = @machines[scanner].real == @expected(scanner)
+fn Model.audit(edit self, scanner: Int, scope: Scope) -> Bool {
+  (found, expected) = (scope.read(@machines[scanner].real), @expected(scanner))
+  is_match = scope.presumed(found, expected) == expected
+  var misses_something = false
+  for setting in 0..2 {
+    is_suspected = @machines[scanner].found_extra[setting] or @is_at_stake(scanner, setting)
+    if found[setting] == 0 and (expected[setting] != 0 or is_suspected) { misses_something = true }
+    if scope is :full { @machines[scanner].found_extra[setting] = false }
+    if found[setting] != 0 and expected[setting] == 0 {
+      @machines[scanner].found_extra[setting] = true
+    }
+  }
+
+  if scope is not :full and is_match and misses_something { return false }
   if not @is_open() {
     @machines[scanner].is_in_doubt = not is_match
     return false
@@ -218,7 +269,8 @@ fn Model.audit(edit self, scanner: Int) -> Bool {
     @machines[scanner].is_in_doubt = true
   }
 
-  @machines[scanner].reported = @machines[scanner].real
+  @machines[scanner].reported = found
+  @machines[scanner].report_scope = scope
   @finish_if_confirmed()
   true
 }
@@ -228,6 +280,10 @@ fn Model.apply(edit self, step: Step) -> Bool {
   match step {
     :propose(wanted, is_left_out) => {
       if @is_open() or wanted == [0, 0] { return false }
+      for scanner in 0..2 {
+        @machines[scanner].was_at_stake = [@is_at_stake(scanner, 0), @is_at_stake(scanner, 1)]
+      }
+
       @changes += 1
       @signers.clear()
       @wanted = wanted
@@ -235,6 +291,7 @@ fn Model.apply(edit self, step: Step) -> Bool {
         machine.will_have_recipe = not is_left_out[scanner]
         machine.is_in_change = machine.will_have_recipe or machine.has_recipe or machine.is_in_doubt
         machine.verdicts = [none, none]
+        machine.was_ever_reported = [false, false]
       }
 
       @interrupt(:in_review)
@@ -269,10 +326,16 @@ fn Model.apply(edit self, step: Step) -> Bool {
     :report(scanner) | :fumble(scanner) => {
       if @status is not :approved or not @is_affected(scanner) { return false }
       if step is :fumble(_) { @machines[scanner].real[1] = (@target(scanner)[1] + 1) % 5 }
-      @machines[scanner].reported = @machines[scanner].real
+      edit machine = @machines[scanner]
+      machine.reported = machine.real
+      machine.report_scope = :full
+      for setting in 0..2 {
+        if machine.real[setting] != 0 { machine.was_ever_reported[setting] = true }
+      }
+
       @finish_if_confirmed()
     }
-    :audit(scanner, _, _) => if not @audit(scanner) { return true }
+    :audit(scanner, _, _, scope) => if not @audit(scanner, scope) { return true }
     :set_top(scanner, top) => {
       old_flags = @flags(scanner)
       @machines[scanner].top = top
@@ -343,7 +406,9 @@ fn new_state(shares_formula: Bool) -> State {
 
 fn State.recipe(self, id: Name) -> Recipe { @recipes.get(id) else panic("it's in new_state") }
 
-fn latest_change(recipe_id: Name, model: Model) -> Text { "{recipe_id}-{model.changes}" }
+fn latest_change(recipe_id: Name, model: Model) -> Text {
+  "{recipe_id}-{model.changes.zero_pad(4)}"
+}
 
 fn proposal_for(recipe: Recipe, wanted: Levels, is_left_out: [Bool; 2]) -> Proposal {
   var proposal = Proposal { reason: "r" }
@@ -437,12 +502,12 @@ table job_for(step: Step) -> Job {
   :propose(_, _) or :withdraw => :technologist
   :approve(false)             => :radiologist
   :report(_) or :fumble(_)    => :service_manager
-  :audit(_, _, _)             => :service_manager
+  :audit(_, _, _, _)          => :service_manager
   else                        => :physicist
 }
 
 fn take_step(edit state: State, edit models: [Model; 2], recipe: Index, step: Step) {
-  if step is :audit(_, _, _) { return take_audit(edit state, edit models, recipe, step) }
+  if step is :audit(_, _, _, _) { return take_audit(edit state, edit models, recipe, step) }
 
   (before, job) = (copy state, job_for(step))
   is_expected = models[recipe].apply(step)
@@ -460,20 +525,32 @@ fn take_step(edit state: State, edit models: [Model; 2], recipe: Index, step: St
 
 // An audit may name both recipes, and is then accepted or refused whole.
 fn take_audit(edit state: State, edit models: [Model; 2], recipe: Index, step: Step) {
-  :audit(scanner, drift, names_both) = step else panic("the step is an audit")
+  :audit(scanner, drift, names_both, scope) = step else panic("the step is an audit")
   named: List<Int> = if names_both { [1, 0] } else { [recipe] }
   is_expected = named.all(index => models[index].may_audit(scanner))
   if is_expected {
+    // No board could know of a drift that isn't read, so a machine drifts only where it will be.
+    real = models[recipe].machines[scanner].real
     models[recipe].machines[scanner].real = match drift {
-      :untouched => models[recipe].machines[scanner].real
+      :untouched => real
       :put_right => models[recipe].expected(scanner)
-      :set_to(levels) => levels
+      :set_to(levels) => scope.presumed(scope.read(levels), real)
     }
   }
 
   var readings = Map<Name, Entered>()
   for index in named {
-    readings[recipe_ids[index]] = as_settings(models[index].machines[scanner].real)
+    readings[recipe_ids[index]] = as_settings(scope.read(models[index].machines[scanner].real))
+  }
+
+  // The route refuses a spot check that reads nothing of a recipe, so that takes a full audit.
+  if scope is not :full and readings.any((_, entered) => entered.is_empty()) {
+    return take_audit(
+      edit state,
+      edit models,
+      recipe,
+      :audit(scanner, :untouched, names_both, :full),
+    )
   }
 
   found = state.examine(
@@ -481,7 +558,7 @@ fn take_audit(edit state: State, edit models: [Model; 2], recipe: Index, step: S
     "r",
     signed(:service_manager),
     readings,
-    false,
+    scope is not :full,
   ) catch _ {
     expect not is_expected
     return
@@ -495,7 +572,7 @@ fn take_audit(edit state: State, edit models: [Model; 2], recipe: Index, step: S
   expect tx.broken_rule is none
 
   for index, recipe_id in recipe_ids {
-    expect_finding(found, recipe_id, scanner, models[index], named.has(index))
+    expect_finding(found, recipe_id, scanner, models[index], named.has(index), scope)
     if named.has(index) {
       _ = models[index].apply(step)
       models[index].machines[scanner].last_audit = id
@@ -506,17 +583,31 @@ fn take_audit(edit state: State, edit models: [Model; 2], recipe: Index, step: S
 }
 
 // `model` hasn't taken the audit yet.
-fn expect_finding(found: Audit, recipe_id: Name, scanner: Int, model: Model, is_named: Bool) {
-  (expected, real) = (model.expected(scanner), model.machines[scanner].real)
-  trend = trend_between(model.formula, expected, real)
+fn expect_finding(
+  found: Audit,
+  recipe_id: Name,
+  scanner: Int,
+  model: Model,
+  is_named: Bool,
+  scope: Scope,
+) {
+  (expected, levels) = (model.expected(scanner), scope.read(model.machines[scanner].real))
+  presumed = scope.presumed(levels, expected)
+  trend = trend_between(model.formula, expected, presumed)
   shown = found.highlights
-  expect shown.mismatches.has(recipe_id) == (is_named and real != expected)
+  expect shown.mismatches.has(recipe_id) == (is_named and presumed != expected)
   expect shown.exposure_increases.has(recipe_id) == (is_named and trend is :increase)
   expect shown.exposure_unknown.has(recipe_id) == (is_named and trend is :unknown)
   expect shown.not_audited.has(recipe_id) == (not is_named and model.may_audit(scanner))
   expect found.findings.has(recipe_id) == is_named
   finding = found.findings.get(recipe_id) else return
   expect finding.expected == as_settings(expected) and finding.exposure.trend == trend
+  expect finding.settings == as_settings(levels)
+  expect found.not_read(finding) == names_that_differ(levels, presumed)
+}
+
+fn names_that_differ(first: Levels, second: Levels) -> List<Name> {
+  [0, 1].filter(at => first[at] != second[at]).map(at => copy setting_names[at])
 }
 
 fn expect_standing(state: State, recipe_id: Name, scanner: Int, model: Model) {
@@ -582,6 +673,12 @@ fn expect_plan(shown: ChangeView, scanner: Int, model: Model) {
   expect shown.scanners.has(id) == machine.is_in_change
   plan = shown.scanners.get(id) else return
   expect plan.report?.settings == machine.reported.map(levels => as_settings(levels))
+  if plan.report is some(report) and machine.reported is some(levels) {
+    target = model.target(scanner)
+    expect report.mismatches.map(mismatch => copy mismatch.setting).sorted()
+      == names_that_differ(machine.report_scope.presumed(levels, target), target)
+  }
+
   expect plan.settings == as_settings(model.target(scanner))
   expect plan.exposure.trend == model.trend(scanner)
   expect setting_names.map(name => plan.flags.any(flag => flag.setting == name))
@@ -621,6 +718,7 @@ data Round {
   progress: Progress,
   strays: [(Index, Step); 3],
   audit: (Index, Drift, Bool)?,
+  spot_checks: [(Index, Drift, Index?); 2],  // with the one setting that's read, or none for both
   ending: Ending,
 }
 
@@ -637,7 +735,7 @@ const usual_course: List<Step> = [
 ]
 
 // Each round follows a change's usual course, since chance alone seldom gets far, and has stray
-// steps on either recipe partway through, and often an audit.
+// steps on either recipe partway through, often an audit, and two spot checks.
 fn play(edit state: State, edit models: [Model; 2], round: Round) {
   recipe = round.recipe
   take_step(edit state, edit models, recipe, :propose(round.wanted, round.is_left_out))
@@ -655,7 +753,12 @@ fn play(edit state: State, edit models: [Model; 2], round: Round) {
   for (other, step) in round.strays { take_step(edit state, edit models, other, step) }
 
   if round.audit is some((scanner, drift, names_both)) {
-    take_step(edit state, edit models, recipe, :audit(scanner, drift, names_both))
+    take_step(edit state, edit models, recipe, :audit(scanner, drift, names_both, :full))
+  }
+
+  for (scanner, drift, setting) in round.spot_checks {
+    scope: Scope = if setting is some(only) { :only(only) } else { :both }
+    take_step(edit state, edit models, recipe, :audit(scanner, drift, false, scope))
   }
 
   rest: List<Step> = match round.ending {
