@@ -1,5 +1,5 @@
-// Sends the largest audit, 200 recipes of 200 settings, to the built server, and reads it back
-// after a kill.
+// Sends the largest audit and the largest spot check, 200 recipes of 200 settings, to the built
+// server, and reads them back after a kill.
 import exec
 import json
 import web
@@ -7,13 +7,21 @@ import ./client { every_setting, hire, longest_name, send, start }
 
 const recipe_count = 200
 
-fn audit(manager: web.Client, setting_count: Int, value: Str) -> json.Doc {
+fn audit(
+  manager: web.Client,
+  setting_count: Int,
+  value: Str,
+  is_spot_check: Bool = false,
+) -> json.Doc {
   var readings = json.object()
   for n in 0..recipe_count {
     readings = readings.object(longest_name(n), every_setting(setting_count, value))
   }
 
-  body = json.object().put("reason", "r".repeat(500)).object("recipes", readings)
+  body = json.object()
+    .put("reason", "r".repeat(500))
+    .put("is_spot_check", is_spot_check)
+    .object("recipes", readings)
   send(manager, "POST", "/scanners/ct/audits", body)
 }
 
@@ -55,12 +63,20 @@ fn main() {
   _ = audit(manager, 100, approved)
   if doubt_count(manager) != 0 { panic("an audit that matched didn't complete every change") }
 
-  largest = audit(manager, 200, wrong)
+  _ = audit(manager, 1, wrong, is_spot_check: true)
+  _ = audit(manager, 99, approved, is_spot_check: true)
+  if doubt_count(manager) != recipe_count { panic("a partial spot check cleared a doubt") }
+  _ = audit(manager, 100, approved, is_spot_check: true)
+  if doubt_count(manager) != 0 { panic("a spot check of every setting left a doubt") }
+
+  largest = [audit(manager, 200, wrong), audit(manager, 200, wrong, is_spot_check: true)]
   _ = exec.stop(server, :kill, 0s)
   server = start()
   if doubt_count(manager) != recipe_count { panic("a mismatch left a recipe out of doubt") }
-  saved = json.parse(manager.get("/audits/{largest.at("id").text()}").body)
-  if saved.root().json() != largest.root().json() { panic("the audit doesn't read as it did") }
+  for sent in largest {
+    saved = json.parse(manager.get("/audits/{sent.at("id").text()}").body)
+    if saved.root().json() != sent.root().json() { panic("an audit doesn't read as it did") }
+  }
 
   if exec.stop(server, :term, 10s) is not :exited(0) { panic("the server didn't stop cleanly") }
 }
