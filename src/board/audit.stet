@@ -129,6 +129,11 @@ pub fn Audit.new(
 
 // Returns the expected settings that a spot check left out. In a full audit, those are mismatches.
 pub fn Audit.not_read(self, finding: Finding) -> List<Name> {
+  claim every setting: Name {
+    result.has(setting)
+      == (@is_spot_check and finding.expected.has(setting) and not finding.settings.has(setting))
+  }
+
   if not @is_spot_check { return [] }
   finding.expected.keys().filter(setting => not finding.settings.has(setting)).sorted()
 }

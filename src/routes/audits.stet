@@ -9,7 +9,7 @@ import /src/board/exposure { Comparison }
 import /src/board/staff { Signature }
 import /src/board/values { Name, Reason, Settings }
 import /src/state { database }
-import ./change_view { Mismatch, mismatches }
+import ./change_view { are_mismatches, Mismatch, mismatches }
 import ./paging { Page, Wanted }
 
 pub fn add_routes(edit router: http.Router<Text>) {
@@ -41,6 +41,13 @@ data FindingView {
 }
 
 fn view(id: Str, audit: Audit) -> AuditView {
+  // Each reading is shown as it was entered, with just its own mismatches.
+  claim every recipe, finding in audit.findings {
+    result.findings.get(recipe) is some(shown)
+      and shown.settings == finding.settings
+      and are_mismatches(shown.mismatches, finding.expected, finding.settings, audit.is_spot_check)
+  }
+
   var findings = Map<Name, FindingView>()
   for recipe, finding in audit.findings {
     Finding { expected, settings, exposure } = finding

@@ -6,7 +6,7 @@ import /src/board/exposure { Comparison, Formula }
 import /src/board/limits { Misfit }
 import /src/board/plan { Plan, Proposal }
 import /src/board/staff { Signature }
-import /src/board/values { Difference, Name, Reason, Settings, Value }
+import /src/board/values { Difference, is_wrong, Name, Reason, Settings, Value }
 
 pub data Summary is Json {
   id: Text,
@@ -112,6 +112,17 @@ pub fn view(id: Str, change: Change) -> ChangeView {
     result.scanners.get(scanner)?.settings == change.plans.get(scanner)?.outcome.settings
   }
 
+  // A report is shown as it was entered, with just its own mismatches.
+  claim every scanner, plan in change.plans {
+    if change.reports.get(scanner) is some(report) {
+      result.scanners.get(scanner)?.report is some(shown)
+        and shown.settings == report.settings
+        and are_mismatches(
+          shown.mismatches, plan.outcome.settings, report.settings, report.is_spot_check,
+        )
+    }
+  }
+
   claim result.revision == change.revision
 
   var scanners = Map<Name, PlanView>(), highlights = Highlights {}
@@ -178,7 +189,28 @@ fn report_view(report: Report, approved: Settings) -> ReportView {
 }
 
 pub fn mismatches(approved: Settings, reported: Settings, is_spot_check: Bool) -> List<Mismatch> {
+  claim are_mismatches(result, approved, reported, is_spot_check)
+
   values.differences(approved, reported)
     .filter(found => not is_spot_check or found.to is not none)
     .map(found => Mismatch { setting: found.setting, approved: found.from, reported: found.to })
+}
+
+// Whether the list has each setting that's wrong, with both its values, and no other.
+pub spec fn are_mismatches(
+  listed: [Mismatch],
+  approved: Settings,
+  reported: Settings,
+  is_spot_check: Bool,
+) -> Bool {
+  (every item in listed {
+    is_wrong(item.setting, approved, reported, is_spot_check)
+      and item.approved == approved.get(item.setting)
+      and item.reported == reported.get(item.setting)
+  })
+    and every setting: Name {
+      if is_wrong(setting, approved, reported, is_spot_check) {
+        listed.any(item => item.setting == setting)
+      }
+    }
 }
