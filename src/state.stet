@@ -209,8 +209,12 @@ fn State.extras_found(self, scanner: Name, recipe: Name) -> List<Name> {
   audits = @audits.all_with_key(it => it.by_scanner_and_recipe, (scanner, recipe))
   for id in audits.reversed().keys() {
     was_spot_check = @audits.read(id, audit => {
-      Finding { expected, settings, .. } = audit.findings[recipe]
-      extras += settings.keys().filter(setting => not expected.has(setting))
+      // There may be years of spot checks, most of which matched.
+      if audit.highlights.mismatches.has(recipe) {
+        Finding { expected, settings, .. } = audit.findings[recipe]
+        extras += settings.keys().filter(setting => not expected.has(setting))
+      }
+
       audit.is_spot_check
     }) else panic("the index has only stored audits")
 
