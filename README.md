@@ -12,7 +12,8 @@ out what each scanner would actually run.
    change is complete and the recipe is updated.
 
 At any time, a service manager can *audit* a scanner, by entering what it really runs. A mismatch
-puts it *in doubt*, and no change of that recipe completes until the scanner is found to match.
+puts it *in doubt*, and no change of that recipe completes until the scanner is found to match. A
+*spot check* is an audit of just a few settings.
 
 ## Running it
 
@@ -69,17 +70,38 @@ call $tess GET /scanners/ct-1/recipes  # head is in doubt, and should still have
 call $sam POST /scanners/ct-1/audits '{"reason":"reset","recipes":{"head":{"kvp":120,"mas":200}}}'
 ```
 
-The first reply has its `id`, `scanner`, `reason` and `signed`, and:
+The first reply has its `id`, `scanner`, `reason`, `signed` and `is_spot_check`, and:
 
 ```json
 "findings": {"head": {
   "expected": {"kvp": 120, "mas": 200},
   "settings": {"kvp": 120, "mas": 600},
+  "not_read": [],
   "mismatches": [{"setting": "mas", "approved": 200, "reported": 600}],
   "exposure": {"trend": "increase", "before": 2880, "after": 8640, "ratio": 3}}},
 "highlights": {"mismatches": ["head"], "exposure_increases": ["head"], "exposure_unknown": [],
   "not_audited": []}
 ```
+
+A spot check compares only the settings that were read, and scores the rest at their expected values:
+
+```sh
+call $sam POST /scanners/ct-1/audits \
+  '{"reason":"weekly","is_spot_check":true,"recipes":{"head":{"mas":200}}}'
+```
+
+```json
+"findings": {"head": {
+  "expected": {"kvp": 120, "mas": 200},
+  "settings": {"mas": 200},
+  "not_read": ["kvp"],
+  "mismatches": [],
+  "exposure": {"trend": "same", "before": 2880, "after": 2880, "ratio": 1}}}
+```
+
+Its mismatches have the same effects as any audit's. **But a match clears a doubt, or confirms a
+scanner for a change, only if `not_read` is empty,** and there's no record of another setting that
+should be gone, such as one that the change removes. Otherwise that takes a full audit or a report.
 
 ## The API
 
@@ -99,7 +121,7 @@ The first reply has its `id`, `scanner`, `reason` and `signed`, and:
 | `POST /changes/:id/reject` | radiologist, physicist | `reason` |
 | `POST /changes/:id/withdraw` | its proposer | `reason` |
 | `POST /changes/:id/reports` | service manager | `scanner`, and all of its `settings` for the recipe |
-| `POST /scanners/:id/audits` | service manager | `reason`, and `recipes`, which maps each one's id to all of its settings |
+| `POST /scanners/:id/audits` | service manager | `reason`, and `recipes`, which maps each one's id to all of its settings, or to at least one if `is_spot_check` is true |
 | `GET /people`, `/scanners`, `/formulas`, `/recipes`, `/changes?recipe=&status=` | signed in | |
 | `GET /scanners/:id`, `/formulas/:id`, `/recipes/:id`, `/changes/:id`, `/changes/:id/history` | signed in | |
 | `GET /scanners/:id/recipes`, `/scanners/:id/audits`, `/audits/:id` | signed in | |
@@ -147,7 +169,8 @@ several audits:
 | 1 scanner and 100 settings, with the longest names and values | 200, in 0.5 s | |
 | 100 of each, with the longest names and values | 50, in 0.9 s | 60 |
 
-Like everything else, audits are kept for good, in memory as well as on disk.
+A spot check has the same limits, and takes about as long. Like everything else, audits are kept for
+good, in memory as well as on disk.
 
 ## What's proved, checked and tested
 
@@ -177,11 +200,17 @@ Like everything else, audits are kept for good, in memory as well as on disk.
 - **An audit's findings.** Given the recipes that it may name, and each one's expected settings and
   formula, it's accepted just when it names no other, and records each reading as it was given. A
   recipe is in `exposure_increases` just when its exact score is above the expected one, by however
-  little. The other three lists of highlights also have just the recipes that they should.
+  little. In a spot check, that's the score of what was read, with the rest as expected. The other
+  three lists of highlights, and `not_read`, also have just the names that they should.
+- **Mismatches.** A finding, and a scanner's report in a change, show the settings that were saved
+  with them. Their `mismatches` are just the settings that aren't as expected, with both values. In
+  a spot check, they're only ones that were read.
 - **An audit's effect on an open change.** A mismatch leaves the scanner in doubt, and doesn't
   complete the change. In review, it restarts the review just when the doubt is new. Once the change
-  is approved, a reading becomes the scanner's report just when it's affected or doesn't match, and
-  the revision and approvals stand. No other scanner's plan or report is altered.
+  is approved, a reading becomes the scanner's report just when it doesn't match, or it's exactly
+  the approved settings and the scanner is affected. The revision and approvals stand. No other
+  scanner's plan or report is altered. So a spot check that matches, but leaves an expected setting
+  unread, alters nothing. Holding back one that may have missed an extra setting is only tested.
 - **Valid requests.** A proposal, ruling, approval, report, rejection or withdrawal is accepted just
   when it's valid, and one that's refused leaves the change as it was.
 
@@ -205,14 +234,16 @@ These rely on Stet's store, and on its sign-in to say who the caller is.
 - Apart from an audited scanner's doubt, a recipe changes only as one of its changes ends, and it
   always takes that change's result. Its settings change only to what was approved and reported, and
   a variation only with a ruling. A scanner is in doubt after a change that may have reached it is
-  stopped, and until it's confirmed or an audit matches.
+  stopped, and until it's confirmed or an audit has just the expected settings.
 - An audit expects the approved settings, or else those in force. It's saved with the doubt or the
-  report that each reading calls for, and an `audited` event is saved only with its audit.
+  report that each reading calls for, and an `audited` event is saved only with its audit. A spot
+  check that matches is allowed to have no effect, and must have none if `not_read` isn't empty.
 
 **Only tested:** that the routes pass on what was sent, that a valid request gets through them and
 through the checks above, reading numbers exactly, why a value is flagged, the rounded scores that
-are shown, a change's `unconfirmed` and `mismatches`, which recipes an audit may name, that it uses
-the present formula, each finding's `mismatches`, the order of its highlights, a scanner's list of
+are shown, a change's highlights `unconfirmed` and `mismatches`, which recipes an audit may name,
+that it uses the present formula, the order of its highlights and of `not_read`, refusing an empty
+spot check, whether one that reads every expected setting confirms a scanner, a scanner's list of
 recipes, the JSON replies, the rest of who may call each route, shutting out a replaced admin, and
 surviving crashes and races. src/model.tests compares random histories of two recipes with a model
 of the real machines, and src/main.tests goes through HTTP.
