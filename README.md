@@ -83,7 +83,7 @@ The first reply has its `id`, `scanner`, `reason`, `signed` and `is_spot_check`,
   "not_audited": []}
 ```
 
-A spot check compares only the settings that were read, and scores the rest at their expected values:
+A spot check compares only the settings that were read, and scores the rest as expected:
 
 ```sh
 call $sam POST /scanners/ct-1/audits \
