@@ -174,48 +174,58 @@ good, in memory as well as on disk.
 
 ## What's proved, checked and tested
 
-**Proved,** of the code that works out a change and what's shown of it:
-- **Plans.** There's one for each scanner that runs the recipe, is in doubt or is being added, and it
-  starts from what the recipe says that scanner runs. It has each of the master's settings, exactly,
-  except where a variation stands in. A dropped scanner's has none.
-- **Flags.** A value is flagged just when the limits that it was last worked out under don't allow it.
-- **Variations.** None is made, altered or lost without a ruling, and each decision does just what
-  it says. One clashes just when its scanner is dropped, or the master changes beneath it and nobody
-  has ruled. A ruling is recorded as it was given, and alters no other ruling or scanner. A new one
-  leaves out only a setting that the proposed master or that scanner's earlier variations have.
-- **Approval.** An approved change has both reviewers' approvals, and no clash or flag. Altering a
-  plan or the formula voids the approvals, except that an approved change may put a scanner in doubt
-  along with a report that doesn't match. A reviewer can approve only the latest revision.
-- **Completion.** An approved change is completed exactly when every affected scanner's latest report
-  equals its approved settings. That includes each one that's added or dropped. Applying it gives
-  the recipe just those settings.
-- **Doubt.** Approval puts each affected scanner in doubt. Rejecting the change, sending it back or
-  withdrawing it clears none, and applying it hands just those scanners on to the recipe.
-- **Exposure.** A scanner that keeps the recipe is in `exposure_increases` just when its exact score
-  rises under the change's formula, by however little. One that gains the recipe is there just when
-  its score is above the old master's, or in a first version, the proposed master's. Each is in
-  `exposure_unknown` just as NOTES.md says. `clashes` and `flags` list just the scanners that have
-  them, and the settings that are shown are the plan's. This relies on the claims of Stet's library
-  for big integers.
-- **An audit's findings.** Given the recipes that it may name, and each one's expected settings and
-  formula, it's accepted just when it names no other, and records each reading as it was given. A
-  recipe is in `exposure_increases` just when its exact score is above the expected one, by however
-  little. In a spot check, that's the score of what was read, with the rest as expected. The other
-  three lists of highlights, and `not_read`, also have just the names that they should.
-- **Mismatches.** A finding, and a scanner's report in a change, show the settings that were saved
-  with them. Their `mismatches` are just the settings that aren't as expected, with both values. In
-  a spot check, they're only ones that were read.
-- **An audit's effect on an open change.** A mismatch leaves the scanner in doubt, and doesn't
-  complete the change. In review, it restarts the review just when the doubt is new. Once the change
-  is approved, a reading becomes the scanner's report just when it doesn't match, or it's exactly
-  the approved settings and the scanner is affected. The revision and approvals stand. No other
-  scanner's plan or report is altered. So a spot check that matches, but leaves an expected setting
-  unread, alters nothing. Holding back one that may have missed an extra setting is only tested.
+**Proved,** of the code that works out a change:
+- **Plans.** A change has a plan for each scanner that runs the recipe, is in doubt or is being
+  added. It starts from what the recipe says that scanner runs. It gives the scanner exactly the
+  master's settings, except where a variation stands in. A dropped scanner gets none. The reviewers
+  are shown those very settings.
+- **Flags.** A value is flagged just when the limits that it was last checked against don't allow
+  it. The highlight `flags` lists just the scanners that have one.
+- **Clashes.** A variation clashes just when its scanner is dropped, or the master's value changes
+  and nobody has ruled. The highlight `clashes` lists just the scanners that have one.
+- **Rulings.** No variation is made, altered or lost without a ruling. A ruling is recorded as it
+  was given, does just what it says, and alters no other ruling or scanner. A new one can leave out
+  only a setting that's in the proposed master, or on which the scanner already had a variation.
+- **Approval.** An approved change has both reviewers' approvals, and no clash or flag. A reviewer
+  can approve only the latest revision. Altering a plan or the formula voids the approvals, unless
+  it's only that an audit puts a scanner in doubt after both have approved.
+- **Completion.** An approved change is completed just when every affected scanner's latest report
+  equals its approved settings. That includes each one that's added or dropped. The recipe then gets
+  just those settings.
+- **Doubt.** Approval puts each affected scanner in doubt. If the change is then rejected, sent back
+  to review or withdrawn, they stay in doubt.
+- **Exposure.** A scanner is in `exposure_increases` just when its exact score rises under the
+  change's formula, by however little. One that's gaining the recipe is compared with the old
+  master, or in a first version, the proposed one. A scanner that's neither there nor dropped is in
+  `exposure_unknown` just when its settings differ and a score can't be worked out, or it's in
+  doubt. The doubt that comes with this change's approval doesn't count.
 - **Valid requests.** A proposal, ruling, approval, report, rejection or withdrawal is accepted just
-  when it's valid, and one that's refused leaves the change as it was.
+  when the board's rules allow it. One that's refused leaves the change as it was.
 
-Those proofs are about calls that return, so they don't rule out a panic. They stop short of the
-routes, which pass in the request, the recipe, the limits and the formula, and save the result.
+**Proved,** of the code that works out an audit:
+- **Findings.** An audit is accepted just when it names only recipes that it may. Each reading is
+  recorded as it was given. `not_audited` has just the recipes that were left out, and `not_read`
+  just the expected settings that a spot check left out.
+- **Mismatches.** A finding, or a scanner's report in a change, shows the settings that were saved.
+  Its `mismatches` are just those that aren't as expected, with both values. A spot check's are only
+  ones that were read. An audit's highlight `mismatches` lists just the recipes that have one.
+- **Exposure.** A recipe is in `exposure_increases` just when its exact score is above the expected
+  one, by however little. It's in `exposure_unknown` just when it has a mismatch and a score can't
+  be worked out. A spot check is scored with each unread setting at its expected value.
+- **A mismatch during a change** leaves the scanner in doubt, and never completes the change. In
+  review, it restarts the review just when the doubt is new. After approval, it becomes the
+  scanner's report, and the approvals stand. No other scanner's plan or report is altered.
+- **A match during a change** can alter it only after approval, as the report of an affected
+  scanner, and only if every approved setting was read.
+
+For those last two, telling a match from a mismatch isn't proved, but is checked on every write.
+
+**It's only tested that a spot check can't confirm a scanner, or clear a doubt, while a setting that
+should be gone may still be there,** as when a change removes the kernel.
+
+None of those proofs rules out a panic, and those on scores rely on Stet's library for big integers.
+They also don't cover the code that hands them the request, the recipe, the limits, the formula and
+the expected settings, or that saves and sends the result. The lists below are about that code.
 
 **Proved for every route,** by src/rules.stet, and checked on every write too:
 - Only the admin adds a person, and their job never changes. Only a physicist edits limits and
@@ -239,11 +249,16 @@ These rely on Stet's store, and on its sign-in to say who the caller is.
   report that each reading calls for, and an `audited` event is saved only with its audit. A spot
   check that matches is allowed to have no effect, and must have none if `not_read` isn't empty.
 
-**Only tested:** that the routes pass on what was sent, that a valid request gets through them and
-through the checks above, reading numbers exactly, why a value is flagged, the rounded scores that
-are shown, a change's highlights `unconfirmed` and `mismatches`, which recipes an audit may name,
-that it uses the present formula, the order of its highlights and of `not_read`, refusing an empty
-spot check, whether one that reads every expected setting confirms a scanner, a scanner's list of
-recipes, the JSON replies, the rest of who may call each route, shutting out a replaced admin, and
-surviving crashes and races. src/model.tests compares random histories of two recipes with a model
-of the real machines, and src/main.tests goes through HTTP.
+**Only tested:**
+- That the routes pass on what was sent, and that a valid request gets through them and through the
+  checks above. Reading numbers exactly, and refusing an empty spot check.
+- Which recipes an audit may name, and that it's scored by the present formula.
+- Whether a spot check that reads every expected setting confirms a scanner, or clears a doubt.
+- The rest of each reply. That includes copying an audit's highlights and `not_read` into it, and
+  their order. It also includes each trend and rounded score, each clash's and flag's details, a
+  change's highlights `unconfirmed` and `mismatches`, and a scanner's list of recipes.
+- The rest of who may call each route, and shutting out a replaced admin.
+- Surviving crashes and races.
+
+src/model.tests compares random histories of two recipes with a model of the real machines, and
+src/main.tests goes through HTTP.
