@@ -1455,6 +1455,81 @@ test "if a spot check's partial match races the last report, the change complete
   })
 }
 
+// Puts just "head" in force on "a" and "b", at mas 100, with a score of kvp times mas.
+fn head_department() -> Team {
+  team = two_rooms()
+  team.save_formula(`{"kvp":1,"mas":1}`)
+  change = team.propose(`{"reason":"r","add_scanners":["a","b"],"set":` + head_at("100") + "}")
+  _ = team.approve(change)
+  for scanner in ["a", "b"] { _ = team.report(change, scanner, head_at("100")) }
+  team
+}
+
+fn Team.save_formula(self, powers: Str) {
+  expect @phil.put("/formulas/ct", `{"coefficient":1,"powers":` + powers + "}").status() == 200
+}
+
+// Returns `master_exposure`, and then its highlight.
+fn master_exposure(shown: Reply) -> Text {
+  "{shown.json_at("master_exposure")} {shown.json_at("highlights.master_exposure")}"
+}
+
+test "a rise in the master's score is highlighted, though no scanner is left to run it" {
+  with_server(() => {
+    team = head_department()
+    first = team.rita.get("/changes").text_at("items.0.id")
+    raising = team.propose(`{"reason":"r","set":{"mas":500},"drop_scanners":["a","b"]}`)
+    in_review = team.rita.get(raising)
+    _ = team.approve(raising)
+    _ = team.report(raising, "a", `{}`)
+    expect team.report(raising, "b", `{}`).text_at("status") == "complete"
+    for shown in [in_review, team.rita.get(raising)] {
+      expect master_exposure(shown)
+        == `{"trend":"increase","before":12000,"after":60000,"ratio":5} true`
+      expect exposure_lists(shown) == "[] []"
+    }
+
+    adding = team.rita.get(team.propose(`{"reason":"r","add_scanners":["a"]}`))
+    expect master_exposure(adding)
+      == `{"trend":"same","before":60000,"after":60000,"ratio":1} false`
+    expect adding.text_at("scanners.a.exposure.trend") == "new"
+    expect master_exposure(team.rita.get("/changes/{first}"))
+      == `{"trend":"new","before":null,"after":12000,"ratio":null} false`
+  })
+}
+
+test "the master is highlighted just when its score rises, or can't be worked out" {
+  with_server(() => {
+    team = head_department()
+    for (edits, trend, field, figure, highlight) in [
+      (`"set":{"mas":100.000001}`, "increase", "after", "12000.00012", "true"),
+      (`"set":{"mas":90}`, "decrease", "ratio", "0.9", "false"),
+      (`"set":{"kernel":"bone"}`, "same", "ratio", "1", "false"),
+      (`"remove":["mas"]`, "unknown", "after", "null", "true"),
+    ] {
+      change = team.propose(`{"reason":"r",` + edits + "}")
+      for shown in [team.rita.get(change), team.tess.post("{change}/withdraw", why)] {
+        expect shown.text_at("master_exposure.trend") == trend
+        expect shown.int_at("master_exposure.before") == 12_000
+        expect shown.json_at("master_exposure.{field}") == figure
+        expect shown.json_at("highlights.master_exposure") == highlight
+      }
+    }
+  })
+}
+
+test "a first version's master is new, even if it has no score, or the score uses no setting" {
+  with_server(() => {
+    team = department()
+    change = team.propose(first_version)
+    for (powers, score) in [(`{"pitch":-1}`, "null"), (`{}`, "1")] {
+      team.save_formula(powers)
+      expect master_exposure(team.rita.get(change))
+        == `{"trend":"new","before":null,"after":` + score + `,"ratio":null} false`
+    }
+  })
+}
+
 fn start_as(name: Str) {
   start(["ADMIN_NAME={name}", "ADMIN_PASSWORD={name} password"])
 }
