@@ -182,6 +182,10 @@ fn Model.trend(self, scanner: Int) -> Trend {
   if machine.is_in_doubt and trend is not :increase { :unknown } else { trend }
 }
 
+fn Model.master_trend(self) -> Trend {
+  if @version == 0 { :new } else { trend_between(@reviewed_formula, @master, @wanted) }
+}
+
 // Takes back the approvals, and moves to `status`.
 fn Model.interrupt(edit self, status: Status) {
   for scanner in 0..2 {
@@ -657,6 +661,7 @@ fn expect_agreement(state: State, recipe_id: Name, model: Model) {
   if model.is_open() and latest is some(change) {
     shown = change_view.view(change_id, change)
     expect shown.formula == formula_with(model.reviewed_formula).formula
+    expect shown.highlights.master_exposure == (model.master_trend() is :increase | :unknown)
     expect shown.approvals.radiologist
       == if model.approvers.has(false) { some(signed(:radiologist)) } else { none }
     expect shown.approvals.physicist
@@ -689,7 +694,7 @@ fn expect_plan(shown: ChangeView, scanner: Int, model: Model) {
 
 fn expect_highlights(shown: ChangeView, scanner: Int, model: Model) {
   (id, machine) = (scanner_ids[scanner], model.machines[scanner])
-  Highlights { clashes, flags, exposure_increases, exposure_unknown, unconfirmed, mismatches } =
+  Highlights { clashes, flags, exposure_increases, exposure_unknown, unconfirmed, mismatches, .. } =
     shown.highlights
   expect clashes.has(id) == (model.clashes(scanner, 0) or model.clashes(scanner, 1))
   expect flags.has(id) == model.flags(scanner).has(true)

@@ -2,6 +2,7 @@
 import json { Json }
 import server/store
 import ./derivation { Move, Outcome, Ruling }
+import ./exact
 import ./exposure { Comparison, Formula }
 import ./limits { Limits }
 import ./plan { Plan, Proposal }
@@ -313,6 +314,18 @@ pub fn Change.is_open(self) -> Bool { @status is :in_review | :approved }
 pub fn Change.exposure(self, plan: Plan) -> Comparison {
   is_first_version = @old_master.is_empty()
   plan.exposure(@formula, if is_first_version { @new_master } else { @old_master })
+}
+
+// Whether the proposed master's score is above the old one's by any amount at all.
+pub spec fn Change.raises_master(self, formula: Formula) -> Bool {
+  @old_master.size > 0 and exact.trend(formula, @old_master, @new_master) == :increase
+}
+
+// Whether it might be, though nobody can work out that it is.
+pub spec fn Change.may_raise_master(self, formula: Formula) -> Bool {
+  @old_master.size > 0
+    and @old_master != @new_master
+    and exact.trend(formula, @old_master, @new_master) is none
 }
 
 fn Change.move_for(self, plan: Plan) -> Move {

@@ -46,12 +46,13 @@ pub ChangeView is Json { writes_null = true }
 pub data Approvals { radiologist: Signature?, physicist: Signature? }
 pub Approvals is Json { writes_null = true }
 
-// The scanners that need someone's attention.
+// The scanners that need someone's attention, and whether the master's score does.
 pub data Highlights {
   clashes: List<Name> = [],
   flags: List<Name> = [],
   exposure_increases: List<Name> = [],
   exposure_unknown: List<Name> = [],
+  master_exposure: Bool = false,
   unconfirmed: List<Name> = [],
   mismatches: List<Name> = [],
 }
@@ -106,6 +107,10 @@ pub fn view(id: Str, change: Change) -> ChangeView {
     result.highlights.flags.has(scanner)
       == (change.plans.get(scanner) is some(plan) and not plan.outcome.flags.is_empty())
   }
+
+  // The master is highlighted whichever scanners run it, since any may be given it later.
+  claim result.highlights.master_exposure
+    == (change.raises_master(change.formula) or change.may_raise_master(change.formula))
 
   // The reviewers are shown the very settings that will be installed.
   claim every scanner: Name {
