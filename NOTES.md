@@ -33,6 +33,7 @@
     aren't as expected.
 15. A spot check is highlighted whenever what was read puts the score above the expected one, by
     however little.
+16. A rise in a master's score is highlighted, however small it is.
 
 ## Other rules
 - Everyone who's signed in may read everything. There's no patient data to keep apart.

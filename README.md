@@ -134,6 +134,10 @@ should be gone, such as one that the change removes. Otherwise that takes a full
 - **The exposure score** is the `coefficient` times up to 8 settings, each raised to a whole power
   from -4 to 4. Its `trend` is exact, and the scores that are shown are rounded. A scanner that's
   gaining the recipe is compared with the master.
+- **A change's `master_exposure`** compares the old master with the proposed one, under the change's
+  formula. It has `trend`, `before`, `after` and `ratio`, as for a scanner that isn't in doubt. A
+  first version is `new`, with `before` and `ratio` null. The highlight `master_exposure` is true
+  just when that trend is `increase` or `unknown`, and doesn't block approval.
 - **A decision** is `"keep_local"`, `"follow_master"`, `{"use_value": 200}` or `"leave_out"`. The
   last two make a local variation. Only a setting that's in the proposed master, or on which the
   scanner had a variation before the change, can be left out.

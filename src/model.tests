@@ -661,6 +661,7 @@ fn expect_agreement(state: State, recipe_id: Name, model: Model) {
   if model.is_open() and latest is some(change) {
     shown = change_view.view(change_id, change)
     expect shown.formula == formula_with(model.reviewed_formula).formula
+    expect shown.master_exposure.trend == model.master_trend()
     expect shown.highlights.master_exposure == (model.master_trend() is :increase | :unknown)
     expect shown.approvals.radiologist
       == if model.approvers.has(false) { some(signed(:radiologist)) } else { none }

@@ -316,6 +316,14 @@ pub fn Change.exposure(self, plan: Plan) -> Comparison {
   plan.exposure(@formula, if is_first_version { @new_master } else { @old_master })
 }
 
+pub fn Change.master_exposure(self) -> Comparison {
+  if @old_master.is_empty() {
+    Comparison { ..@formula.compare(none, @new_master), trend: :new }
+  } else {
+    @formula.compare(@old_master, @new_master)
+  }
+}
+
 // Whether the proposed master's score is above the old one's by any amount at all.
 pub spec fn Change.raises_master(self, formula: Formula) -> Bool {
   @old_master.size > 0 and exact.trend(formula, @old_master, @new_master) == :increase

@@ -53,8 +53,8 @@ fn Formula.score(self, settings: Settings) -> Fraction? {
   product
 }
 
-// `new` is for a scanner that gains the recipe with nothing to highlight, and `dropped` for one
-// that won't have it.
+// `new` is for a recipe's first master, or a scanner that gains the recipe with nothing to
+// highlight. `dropped` is for one that won't have it.
 pub type Trend = increase | same | decrease | unknown | new | dropped
 
 // The floats are only for people to read.

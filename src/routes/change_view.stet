@@ -37,6 +37,7 @@ pub data ChangeView {
   highlights: Highlights,
   master: Settings,
   master_changes: List<Difference>,
+  master_exposure: Comparison,
   formula: Formula,
   scanners: Map<Name, PlanView>,
 }
@@ -52,7 +53,7 @@ pub data Highlights {
   flags: List<Name> = [],
   exposure_increases: List<Name> = [],
   exposure_unknown: List<Name> = [],
-  master_exposure: Bool = false,
+  master_exposure: Bool,
   unconfirmed: List<Name> = [],
   mismatches: List<Name> = [],
 }
@@ -130,7 +131,9 @@ pub fn view(id: Str, change: Change) -> ChangeView {
 
   claim result.revision == change.revision
 
-  var scanners = Map<Name, PlanView>(), highlights = Highlights {}
+  master_exposure = change.master_exposure()
+  var highlights = Highlights { master_exposure: master_exposure.trend is :increase | :unknown }
+  var scanners = Map<Name, PlanView>()
   for scanner, plan in change.plans {
     report = change.reports.get(scanner)
     shown = plan_view(change, plan, report)
@@ -157,6 +160,7 @@ pub fn view(id: Str, change: Change) -> ChangeView {
     highlights,
     master: change.new_master,
     master_changes: values.differences(change.old_master, change.new_master),
+    master_exposure,
     formula: change.formula,
     scanners,
   }
