@@ -713,6 +713,13 @@ fn expect_highlights(shown: ChangeView, scanner: Int, model: Model) {
         | :unknown {
     expect exposure_increases.has(id) or exposure_unknown.has(id)
   }
+
+  // Even once it's approved, a change shows each increase that the present formula finds.
+  if machine.has_recipe
+      and machine.will_have_recipe
+      and trend_between(model.formula, machine.confirmed, model.target(scanner)) is :increase {
+    expect exposure_increases.has(id)
+  }
 }
 
 data Round {
@@ -779,4 +786,31 @@ fn play(edit state: State, edit models: [Model; 2], round: Round) {
 test "the board agrees with the model" (shares_formula: Bool, rounds: [Round; 12]) {
   var state = new_state(shares_formula), models = [Model {}, Model {}]
   for round in rounds { play(edit state, edit models, round) }
+}
+
+const formulas: List<Exponents> = [[2, 1], [1, 1], [-1, none], [none, 1], [none, none]]
+
+// The rounds above seldom save a formula while a change with a score is approved.
+test "the board agrees with the model, whichever formula follows the one that was approved" {
+  var state = new_state(false), models = [Model {}, Model {}]
+  wanted: Levels = each([2, 1], [1, 1], [3, 1], [1, 2], [1, 3])
+  (is_b_new, drops_both) = each((false, false), (true, false), (false, true))
+  var steps: List<Step> = [:propose([2, 1], [false, is_b_new])]
+  steps += usual_course
+  steps.push(:propose(wanted, [drops_both, drops_both]))
+  own: (Index, Level)? = each(none, (0, 3), (1, 3))
+  if own is some((setting, level)) { steps.push(:rule(1, setting, :local(level))) }
+  for step in steps { take_step(edit state, edit models, 0, step) }
+
+  for reviewed in formulas {
+    var approved = copy state, approved_models = copy models
+    for step in [Step.set_formula(reviewed), :approve(false), :approve(true)] {
+      take_step(edit approved, edit approved_models, 0, step)
+    }
+
+    for next in formulas {
+      var later = copy approved, later_models = copy approved_models
+      take_step(edit later, edit later_models, 0, :set_formula(next))
+    }
+  }
 }

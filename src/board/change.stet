@@ -336,6 +336,11 @@ pub spec fn Change.may_raise_master(self, formula: Formula) -> Bool {
     and exact.trend(formula, @old_master, @new_master) is none
 }
 
+// What a scanner that gains the recipe is held to.
+spec fn Change.baseline(self) -> Settings {
+  if @old_master.size > 0 { @old_master } else { @new_master }
+}
+
 fn Change.move_for(self, plan: Plan) -> Move {
   Move { from: @old_master, to: if plan.is_dropped { none } else { @new_master } }
 }
@@ -412,6 +417,13 @@ pub fn Change.apply_formula(edit self, formula: Formula) -> Bool {
   }
 
   claim identical(@plans, old @plans)
+
+  // The harm: a change stays approved, though the formula finds an increase that it doesn't show.
+  claim if @status is :approved {
+    (@raises_master(@formula) or not @raises_master(formula)) and every _, plan in @plans {
+      plan.raises_score(@formula, @baseline()) or not plan.raises_score(formula, @baseline())
+    }
+  }
 
   if @status is not :in_review or formula == @formula { return false }
   @restart_review()
