@@ -34,6 +34,8 @@
 15. A spot check is highlighted whenever what was read puts the score above the expected one, by
     however little.
 16. A rise in a master's score is highlighted, however small it is.
+17. Once a formula is saved, no change stays approved if that formula finds an increase where its
+    reviewers were shown none.
 
 ## Other rules
 - Everyone who's signed in may read everything. There's no patient data to keep apart.
@@ -66,7 +68,8 @@
 - A ruling voids any approval so far. So do new limits that alter a change's flags, which also send
   an approved change back to review and discard its reports.
 - An edited formula restarts a change that's in review. An approved change keeps the old one,
-  unless new limits send it back. Its `limits_changed` event then stands for the new formula too.
+  unless the formula (see README.md) or new limits send it back. A `limits_changed` event then
+  stands for the new formula too.
 - If an approved change is rejected or sent back to review, its affected scanners are *in doubt*,
   since it may have been installed. So is one whose audit doesn't match. They stay so until a change
   of that recipe is completed, which has to confirm them, or an audit matches exactly while no

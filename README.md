@@ -138,6 +138,12 @@ should be gone, such as one that the change removes. Otherwise that takes a full
   formula. It has `trend`, `before`, `after` and `ratio`, as for a scanner that isn't in doubt. A
   first version is `new`, with `before` and `ratio` null. The highlight `master_exposure` is true
   just when that trend is `increase` or `unknown`, and doesn't block approval.
+- **Saving a formula** restarts the reviews that used a different version of it. It sends one of its
+  approved changes back to review just when a scanner's trend, or the master's, would be `increase`
+  where the change shows anything else, or `unknown` where it shows neither that nor `increase`. The
+  doubt that comes with its own approval doesn't count. The change then takes the new formula, loses
+  its approvals and reports, and gets one `formula_changed` event, and its affected scanners stay in
+  doubt. Any other approved change keeps its old formula, and is judged again at each save.
 - **A decision** is `"keep_local"`, `"follow_master"`, `{"use_value": 200}` or `"leave_out"`. The
   last two make a local variation. Only a setting that's in the proposed master, or on which the
   scanner had a variation before the change, can be left out.

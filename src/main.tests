@@ -1037,10 +1037,10 @@ test "an audit can take a confirmation back, and can complete a change" {
 test "an audit goes by the present formula, though an approved change keeps its own" {
   with_server(() => {
     team = two_recipe_department()
-    _ = team.approve(team.propose(mas_90))
+    _ = team.approve(team.propose(mas_90.replace("90", "150")))
     _ = team.phil.put("/formulas/ct", `{"coefficient":900,"powers":{"mas":-1}}`)
     expect team.audit("a", head_reading("30")).json_at("findings.head.exposure")
-      == `{"trend":"increase","before":10,"after":30,"ratio":3}`
+      == `{"trend":"increase","before":6,"after":30,"ratio":5}`
   })
 }
 

@@ -186,6 +186,22 @@ fn Model.master_trend(self) -> Trend {
   if @version == 0 { :new } else { trend_between(@reviewed_formula, @master, @wanted) }
 }
 
+// Returns how strongly the change warns of the master, and of each scanner.
+fn Model.warnings(self) -> List<Int> {
+  [@master_trend(), @trend(0), @trend(1)].map(trend => if trend is :increase {
+    2
+  } else if trend is :unknown {
+    1
+  } else {
+    0
+  })
+}
+
+fn Model.would_warn_of_more(self, formula: Exponents) -> Bool {
+  (shown, found) = (@warnings(), Model { ..self, reviewed_formula: formula }.warnings())
+  [0, 1, 2].any(at => found[at] > shown[at])
+}
+
 // Takes back the approvals, and moves to `status`.
 fn Model.interrupt(edit self, status: Status) {
   for scanner in 0..2 {
@@ -348,7 +364,8 @@ fn Model.apply(edit self, step: Step) -> Bool {
     }
     :set_formula(formula) => {
       @formula = formula
-      if @status is not :in_review or formula == @reviewed_formula { return true }
+      if not @is_open() or formula == @reviewed_formula { return true }
+      if @status is :approved and not @would_warn_of_more(formula) { return true }
       @interrupt(:in_review)
     }
     :reject => {

@@ -390,6 +390,22 @@ test "a change in review is scored by the present formula" {
   expect broken_by_proposing(before) == stale
 }
 
+test "an approved change whose formula is out of date is judged at that formula's next save" {
+  by_kvp = SignedFormula {
+    formula: Formula { ..ct_formula(), powers: Map.of_pairs([("kvp", -1)]) },
+    updated: signed(:physicist),
+  }
+
+  // An earlier build could save this.
+  var state = with_change(samples.approved(proposed(`{"kvp":100}`)))
+  state.formulas.put("ct", by_kvp)
+
+  state.save_formula("xray", by_kvp)
+  expect state.changes.get("c")?.status == :approved
+  state.save_formula("ct", by_kvp)
+  expect state.changes.get("c")?.status == :in_review
+}
+
 // Returns an audit that finds "a" running these settings for "head".
 fn audit_of(
   state: State,

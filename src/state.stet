@@ -68,9 +68,12 @@ pub fn State.limits_of(self, scanner: Name) -> Limits {
   @scanners.read(scanner, row => copy row.limits) else panic("scanners are never removed")
 }
 
+fn State.formula_id_of(self, recipe: Name) -> Name {
+  @recipes.read(recipe, row => copy row.formula) else panic("recipes are never removed")
+}
+
 pub fn State.formula_of(self, recipe: Name) -> Formula {
-  id = @recipes.read(recipe, row => copy row.formula) else panic("recipes are never removed")
-  @formulas.get(id)?.formula else panic("formulas are never removed")
+  @formulas.get(@formula_id_of(recipe))?.formula else panic("formulas are never removed")
 }
 
 // Returns the id of the recipe's change that's under way.
@@ -136,14 +139,14 @@ pub fn State.save_scanner(edit self, id: Name, scanner: Scanner) {
   }
 }
 
-// Saves a formula, and passes it on to the changes that are in review under it.
+// Saves a formula, and passes it on to the open changes of the recipes that use it.
 pub fn State.save_formula(edit self, id: Name, row: SignedFormula) {
   @formulas.put(id, row)
   for change_id in @changes.all_by(it => it.open_by_recipe).keys() {
     invariant @has_recorded_edits_since(old self)
 
     var change = @changes.get(change_id) else panic("the index has only stored changes")
-    if change.apply_formula(@formula_of(change.recipe)) {
+    if @formula_id_of(change.recipe) == id and change.apply_formula(row.formula) {
       @save_change(change_id, change, :formula_changed, row.updated)
     }
   }

@@ -3,7 +3,7 @@ import json { Json }
 import server/store
 import ./derivation { Move, Outcome, Ruling }
 import ./exact
-import ./exposure { Comparison, Formula }
+import ./exposure { Comparison, Formula, Trend }
 import ./limits { Limits }
 import ./plan { Plan, Proposal }
 import ./recipe { Installed, Recipe }
@@ -311,16 +311,16 @@ pub fn Change.propose(
 
 pub fn Change.is_open(self) -> Bool { @status is :in_review | :approved }
 
-pub fn Change.exposure(self, plan: Plan) -> Comparison {
+pub fn Change.exposure(self, plan: Plan, formula: Formula) -> Comparison {
   is_first_version = @old_master.is_empty()
-  plan.exposure(@formula, if is_first_version { @new_master } else { @old_master })
+  plan.exposure(formula, if is_first_version { @new_master } else { @old_master })
 }
 
-pub fn Change.master_exposure(self) -> Comparison {
+pub fn Change.master_exposure(self, formula: Formula) -> Comparison {
   if @old_master.is_empty() {
-    Comparison { ..@formula.compare(none, @new_master), trend: :new }
+    Comparison { ..formula.compare(none, @new_master), trend: :new }
   } else {
-    @formula.compare(@old_master, @new_master)
+    formula.compare(@old_master, @new_master)
   }
 }
 
@@ -406,29 +406,76 @@ pub fn Change.apply_limits(edit self, scanner: Name, limits: Limits) -> Bool {
   true
 }
 
-// A change that's in review is judged by the latest formula, and one that's been approved keeps the
-// formula that its reviewers saw. Returns true if this alters the change.
+// A change that's in review is judged by the latest formula. One that's been approved keeps the
+// formula that its reviewers saw, unless this one would have warned them of more, and then it goes
+// back to review. Returns true if this alters the change.
 pub fn Change.apply_formula(edit self, formula: Formula) -> Bool {
-  claim result == (old @status is :in_review and old @formula != formula)
+  claim result == match old @status {
+    :in_review => old @formula != formula
+    :approved => (old self).hides_increase(formula) or (old self).hides_unknown(formula)
+    else => false
+  }
+
   claim if result {
     identical(@formula, formula) and @is_restart_of(old self)
   } else {
     identical(self, old self)
   }
 
-  claim identical(@plans, old @plans)
-
-  // The harm: a change stays approved, though the formula finds an increase that it doesn't show.
-  claim if @status is :approved {
-    (@raises_master(@formula) or not @raises_master(formula)) and every _, plan in @plans {
-      plan.raises_score(@formula, @baseline()) or not plan.raises_score(formula, @baseline())
-    }
+  // It alters nothing of a plan, but to record the doubt that came with the approval.
+  claim if old @status is not :approved { identical(@plans, old @plans) }
+  claim every id: Name { @doubts(id) == (old self).doubts(id) }
+  claim every id, plan in @plans {
+    (old @plans).get(id) is some(was)
+      and identical(plan, Plan { ..was, is_in_doubt: plan.is_in_doubt })
   }
 
-  if @status is not :in_review or formula == @formula { return false }
+  // The harm: a change stays approved, though the formula finds an increase that it doesn't show.
+  claim if @status is :approved { not @hides_increase(formula) }
+
+  needs_review = match @status {
+    :in_review => formula != @formula
+    :approved => @has_new_warning(formula)
+    :complete | :rejected | :withdrawn => false
+  }
+
+  if not needs_review { return false }
   @restart_review()
   @formula = formula
   true
+}
+
+fn Change.has_new_warning(self, formula: Formula) -> Bool {
+  claim result == (@hides_increase(formula) or @hides_unknown(formula))
+
+  is_new_warning(@master_exposure(@formula).trend, @master_exposure(formula).trend)
+    or @plans.any((_, plan) => {
+      is_new_warning(@exposure(plan, @formula).trend, @exposure(plan, formula).trend)
+    })
+}
+
+table is_new_warning(shown: Trend, found: Trend) -> Bool {
+  :increase | _                     => false
+  :unknown  | :unknown              => false
+  _         | :increase or :unknown => true
+  _         | _                     => false
+}
+
+// Whether this formula finds an increase, in the master or a scanner, that the change doesn't show.
+spec fn Change.hides_increase(self, formula: Formula) -> Bool {
+  (@raises_master(formula) and not @raises_master(@formula)) or any _, plan in @plans {
+    plan.raises_score(formula, @baseline()) and not plan.raises_score(@formula, @baseline())
+  }
+}
+
+// Whether it can't rule out an increase, where the change shows no warning at all.
+spec fn Change.hides_unknown(self, formula: Formula) -> Bool {
+  (@may_raise_master(formula) and not (@raises_master(@formula) or @may_raise_master(@formula)))
+    or any _, plan in @plans {
+      plan.may_raise_score(formula, @baseline())
+        and not plan.raises_score(@formula, @baseline())
+        and not plan.may_raise_score(@formula, @baseline())
+    }
 }
 
 spec fn Change.is_restart_of(self, earlier: Change) -> Bool {

@@ -131,7 +131,7 @@ pub fn view(id: Str, change: Change) -> ChangeView {
 
   claim result.revision == change.revision
 
-  master_exposure = change.master_exposure()
+  master_exposure = change.master_exposure(change.formula)
   var highlights = Highlights { master_exposure: master_exposure.trend is :increase | :unknown }
   var scanners = Map<Name, PlanView>()
   for scanner, plan in change.plans {
@@ -174,7 +174,7 @@ fn plan_view(change: Change, plan: Plan, report: read Report?) -> PlanView {
     is_dropped: plan.is_dropped,
     settings: outcome.settings,
     changes: values.differences(plan.before.settings, outcome.settings),
-    exposure: change.exposure(plan),
+    exposure: change.exposure(plan, change.formula),
     clashes: outcome.clashes.map(setting => Clash {
       setting,
       old_master: change.old_master.get(setting),
