@@ -1624,6 +1624,67 @@ test "if a formula that finds an increase races the last report, only one of the
   })
 }
 
+// Returns `known_mismatches` for the scanner's one recipe, as JSON.
+fn Team.known_mismatches(self, scanner: Str) -> Text {
+  @rita.get("/scanners/{scanner}/recipes").json_at("items.0.known_mismatches")
+}
+
+const wrong_kernel = `{"setting":"kernel","approved":"soft","reported":"bone"}`
+const wrong_mas = `{"setting":"mas","approved":100,"reported":300}`
+
+test "a setting that's found wrong stays on show until it's read again" {
+  with_server(() => {
+    team = head_department()
+    for (found, known) in [
+      (`{"mas":300}`, "[{wrong_mas}]"),
+      (`{"kvp":120}`, "[{wrong_mas}]"),
+      (`{"kernel":"bone"}`, "[{wrong_kernel},{wrong_mas}]"),
+      (`{"mas":100}`, "[{wrong_kernel}]"),
+    ] {
+      spot = team.spot_check("a", `"head":` + found)
+      expect team.known_mismatches("a") == known and team.known_mismatches("b") == "[]"
+      expect team.last_audits("a") == [spot.json_at("id")]
+    }
+
+    kill()
+    start([])
+    expect team.known_mismatches("a") == "[{wrong_kernel}]"
+    _ = team.spot_check("a", `"head":{"kernel":"soft"}`)
+    expect team.known_mismatches("a") == "[]" and team.known_mismatches("b") == "[]"
+    expect team.in_doubt("head") == `["a"]`
+  })
+}
+
+test "a report or a full audit replaces the known mismatches, which outlast their change" {
+  with_server(() => {
+    team = head_department()
+    change = team.propose(mas_90)
+    _ = team.approve(change)
+    _ = team.spot_check("a", only_mas("300"))
+    _ = team.spot_check("a", `"head":{"kernel":"bone"}`)
+    expect team.known_mismatches("a") == "[{wrong_kernel},{wrong_mas.replace("100", "90")}]"
+    expect team.rita.get(change).json_at("scanners.a.report.mismatches") == "[{wrong_kernel}]"
+
+    only_kvp = `[{"setting":"kvp","approved":120,"reported":100}]`
+    _ = team.report(change, "a", head_at("90").replace("120", "100"))
+    expect team.known_mismatches("a") == only_kvp
+    _ = team.rita.post("{change}/reject", why)
+    expect refusal(team.report(change, "a", head_at("90"))) == "409 not_approved"
+    expect team.known_mismatches("a") == only_kvp
+    _ = team.audit("a", head_reading("100"))
+    expect team.known_mismatches("a") == "[]"
+  })
+}
+
+test "two spot checks at once each leave their mismatch on show" {
+  with_server(() => {
+    team = head_department()
+    readings: List<Text> = [only_mas("300"), `"head":{"kernel":"bone"}`]
+    _ = simulate(only: [], () => tasks.map_index(2, i => team.spot_check("a", readings[i])))
+    expect team.known_mismatches("a") == "[{wrong_kernel},{wrong_mas}]"
+  })
+}
+
 fn start_as(name: Str) {
   start(["ADMIN_NAME={name}", "ADMIN_PASSWORD={name} password"])
 }
