@@ -6,6 +6,7 @@ import ./board/change { Change, Report, Status }
 import ./board/derivation { Decision }
 import ./board/exposure { Formula, Trend }
 import ./board/history { Act, Ended, Entered, Reported, Ruled }
+import ./board/mismatch { Mismatch }
 import ./board/plan { Proposal }
 import ./board/recipe { Installed, Recipe }
 import ./board/refusal { Refusal }
@@ -80,8 +81,9 @@ data Machine {
   local: [Level?; 2] = [none, none],
   is_in_doubt: Bool = false,
   last_audit: Text? = none,
-  found_extra: [Bool; 2] = [false, false],   // by an audit, back to the last full one
-  was_at_stake: [Bool; 2] = [false, false],  // when the latest change was proposed
+  last_read: [(Level, Level); 2] = [(0, 0), (0, 0)],  // what was expected, and what was found
+  found_extra: [Bool; 2] = [false, false],            // by an audit, back to the last full one
+  was_at_stake: [Bool; 2] = [false, false],           // when the latest change was proposed
 
   // These are about the latest change.
   is_in_change: Bool = false,
@@ -223,6 +225,7 @@ fn Model.finish_if_confirmed(edit self) {
       top: @machines[scanner].top,
       real: @machines[scanner].real,
       last_audit: @machines[scanner].last_audit,
+      last_read: @machines[scanner].last_read,
       found_extra: @machines[scanner].found_extra,
       has_recipe: @machines[scanner].will_have_recipe,
       confirmed: @target(scanner),
@@ -265,6 +268,10 @@ fn Model.audit(edit self, scanner: Int, scope: Scope) -> Bool {
   for setting in 0..2 {
     is_suspected = @machines[scanner].found_extra[setting] or @is_at_stake(scanner, setting)
     if found[setting] == 0 and (expected[setting] != 0 or is_suspected) { misses_something = true }
+    if scope is :full or found[setting] != 0 {
+      @machines[scanner].last_read[setting] = (expected[setting], found[setting])
+    }
+
     if scope is :full { @machines[scanner].found_extra[setting] = false }
     if found[setting] != 0 and expected[setting] == 0 {
       @machines[scanner].found_extra[setting] = true
@@ -346,10 +353,12 @@ fn Model.apply(edit self, step: Step) -> Bool {
     :report(scanner) | :fumble(scanner) => {
       if @status is not :approved or not @is_affected(scanner) { return false }
       if step is :fumble(_) { @machines[scanner].real[1] = (@target(scanner)[1] + 1) % 5 }
+      target = @target(scanner)
       edit machine = @machines[scanner]
       machine.reported = machine.real
       machine.report_scope = :full
       for setting in 0..2 {
+        machine.last_read[setting] = (target[setting], machine.real[setting])
         if machine.real[setting] != 0 { machine.was_ever_reported[setting] = true }
       }
 
@@ -635,7 +644,18 @@ fn expect_standing(state: State, recipe_id: Name, scanner: Int, model: Model) {
   (id, machine) = (scanner_ids[scanner], model.machines[scanner])
   is_awaited = model.status is :approved and model.is_awaited(scanner)
   expect state.last_audit(id, recipe_id) == machine.last_audit
+
+  var known = List<Mismatch>()
+  for setting, (expected, found) in machine.last_read {
+    if found == expected { continue }
+    (approved, reported) = (as_value(setting, expected), as_value(setting, found))
+    known.push(Mismatch { setting: setting_names[setting], approved, reported })
+  }
+
+  expect state.known_mismatches(id, recipe_id) == known
   state.read_standing(id, recipe_id, standing => {
+    // The harm: a recipe leaves the scanner's list, or looks fine, with a setting still wrong.
+    expect known.is_empty() or (standing.is_involved() and standing.is_in_doubt())
     expect standing.is_involved()
       == (model.may_audit(scanner) or (model.is_open() and machine.will_have_recipe))
     expect standing.is_in_doubt() == model.doubts(scanner)

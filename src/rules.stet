@@ -8,7 +8,8 @@ pub State is saved_state.Stored {
   // The rules that are written out here are also proved, so no route can break them.
   fn rules(before: State, after: State, edit tx: Tx) {
     // A new table won't compile until it's listed here.
-    State { people, scanners, formulas, recipes: _, changes, history, audits } = after
+    State { people, scanners, formulas, recipes: _, changes, history, audits, mismatches: _ } =
+      after
     caller = before.people.get(tx.user_id)?.sign(tx.now)
     is_physicist = caller?.job == :physicist
 

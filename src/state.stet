@@ -9,6 +9,7 @@ import ./board/derivation
 import ./board/exposure { Formula }
 import ./board/history { Act, Audited, Event, LimitsChanged }
 import ./board/limits { Limits }
+import ./board/mismatch { Mismatch }
 import ./board/plan { Plan }
 import ./board/recipe { Installed, Recipe }
 import ./board/staff { Job, Person, Signature }
@@ -55,6 +56,9 @@ pub type State {
   pub changes: store.Table<Text, Change, store.InMemory, ChangeIndexes> = store.Table(),
   pub history: store.Table<(Text, Int), Event> = store.Table(),  // by change and position
   pub audits: store.Table<Text, Audit, store.InMemory, AuditIndexes> = store.Table(),
+
+  // The settings whose latest reading was a mismatch, by scanner and recipe. No list is empty.
+  pub mismatches: store.Table<(Name, Name), List<Mismatch>> = store.Table(),
 }
 
 pub State is store.Tables
@@ -99,6 +103,10 @@ pub fn State.read_standing<R: Owned>(
 pub fn State.last_audit(self, scanner: Name, recipe: Name) -> Text? {
   audits = @audits.all_with_key(it => it.by_scanner_and_recipe, (scanner, recipe))
   audits.reversed().limit(1).keys().first()
+}
+
+pub fn State.known_mismatches(self, scanner: Name, recipe: Name) -> List<Mismatch> {
+  @mismatches.get((scanner, recipe)) else []
 }
 
 // Saves a change, along with the act that made it so.

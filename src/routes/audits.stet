@@ -6,10 +6,10 @@ import server/verbs { Verbs }
 import /src/access
 import /src/board/audit { Audit, Finding, Highlights, Readings }
 import /src/board/exposure { Comparison }
+import /src/board/mismatch { are_mismatches, Mismatch, mismatches }
 import /src/board/staff { Signature }
 import /src/board/values { Name, Reason, Settings }
 import /src/state { database }
-import ./change_view { are_mismatches, Mismatch, mismatches }
 import ./paging { Page, Wanted }
 
 pub fn add_routes(edit router: http.Router<Text>) {

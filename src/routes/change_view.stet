@@ -4,9 +4,10 @@ import /src/board/change { Change, is_awaited, Report, Status }
 import /src/board/derivation { Rulings, Variation, Variations }
 import /src/board/exposure { Comparison, Formula }
 import /src/board/limits { Misfit }
+import /src/board/mismatch { are_mismatches, Mismatch, mismatches }
 import /src/board/plan { Plan, Proposal }
 import /src/board/staff { Signature }
-import /src/board/values { Difference, is_wrong, Name, Reason, Settings, Value }
+import /src/board/values { Difference, Name, Reason, Settings, Value }
 
 pub data Summary is Json {
   id: Text,
@@ -75,9 +76,6 @@ pub data PlanView {
 pub PlanView is Json { writes_null = true }
 
 pub data ReportView { signed: Signature, settings: Settings, mismatches: List<Mismatch> }
-
-pub data Mismatch { setting: Name, approved: Value?, reported: Value? }
-pub Mismatch is Json { writes_null = true }
 
 pub data Clash { setting: Name, old_master: Value?, new_master: Value?, variation: Variation }
 pub Clash is Json { writes_null = true }
@@ -195,31 +193,4 @@ fn plan_view(change: Change, plan: Plan, report: read Report?) -> PlanView {
 fn report_view(report: Report, approved: Settings) -> ReportView {
   Report { settings, signed, is_spot_check } = report
   ReportView { signed, settings, mismatches: mismatches(approved, settings, is_spot_check) }
-}
-
-pub fn mismatches(approved: Settings, reported: Settings, is_spot_check: Bool) -> List<Mismatch> {
-  claim are_mismatches(result, approved, reported, is_spot_check)
-
-  values.differences(approved, reported)
-    .filter(found => not is_spot_check or found.to is not none)
-    .map(found => Mismatch { setting: found.setting, approved: found.from, reported: found.to })
-}
-
-// Whether the list has each setting that's wrong, with both its values, and no other.
-pub spec fn are_mismatches(
-  listed: [Mismatch],
-  approved: Settings,
-  reported: Settings,
-  is_spot_check: Bool,
-) -> Bool {
-  (every item in listed {
-    is_wrong(item.setting, approved, reported, is_spot_check)
-      and item.approved == approved.get(item.setting)
-      and item.reported == reported.get(item.setting)
-  })
-    and every setting: Name {
-      if is_wrong(setting, approved, reported, is_spot_check) {
-        listed.any(item => item.setting == setting)
-      }
-    }
 }
