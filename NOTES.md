@@ -36,6 +36,7 @@
 16. A rise in a master's score is highlighted, however small it is.
 17. Once a formula is saved, no change stays approved if that formula finds an increase where its
     reviewers were shown none.
+18. A setting that's found wrong stays on show until it's read again.
 
 ## Other rules
 - Everyone who's signed in may read everything. There's no patient data to keep apart.

@@ -155,6 +155,10 @@ should be gone, such as one that the change removes. Otherwise that takes a full
 - **A scanner's recipes** are those, and any that an open change is adding it to. Each has `recipe`,
   the `settings` in force, `is_in_doubt`, `open_change`, `last_audit`, and `to_install`, which is
   the approved settings while a change awaits this scanner's matching report.
+- **Each also has `known_mismatches`,** sorted by setting. For each setting whose latest reading was
+  a mismatch, that has its `setting`, `approved` and `reported`, as they were then. A spot check
+  reads only the settings that it names, and a full audit or a report replaces the whole list. A
+  reading counts whatever becomes of its change, but not if it was saved before this list existed.
 - Lists have `items` and `next`, which you pass as `?from=`. A page of large items may end early.
   Errors have `error` and `message`. A write can be retried safely for a day under an
   `Idempotency-Key` header, though if its reply was very large, the retry gets 409 `already_done`.

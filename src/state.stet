@@ -7,7 +7,7 @@ import ./board/audit { Audit, Baseline, Finding, Readings }
 import ./board/change { Change, Report }
 import ./board/derivation
 import ./board/exposure { Formula }
-import ./board/history { Act, Audited, Event, LimitsChanged }
+import ./board/history { Act, Audited, Event, LimitsChanged, Reported }
 import ./board/limits { Limits }
 import ./board/mismatch { Mismatch }
 import ./board/plan { Plan }
@@ -109,11 +109,28 @@ pub fn State.known_mismatches(self, scanner: Name, recipe: Name) -> List<Mismatc
   @mismatches.get((scanner, recipe)) else []
 }
 
+// Every report and audit counts here, even one that alters no change or doubt.
+fn State.note_reading(edit self, scanner: Name, recipe: Name, expected: Settings, reading: Report) {
+  was = @known_mismatches(scanner, recipe)
+  now = mismatch.after_reading(was, expected, reading.settings, reading.is_spot_check)
+  if now == was { return }
+  if now.is_empty() {
+    @mismatches.remove((scanner, recipe))
+  } else {
+    @mismatches.put((scanner, recipe), now)
+  }
+}
+
 // Saves a change, along with the act that made it so.
 pub fn State.save_change(edit self, id: Str, take change: Change, act: Act, signed: Signature) {
   event = Event { act, signed, revision: change.revision, status: change.status }
   if act is :proposed and @changes.has(id) { panic("a new change's id is in use") }
   @history.insert((id, @history.count_under(id)), event)
+  if act is :reported(Reported { scanner, .. }) {
+    approved = change.plans[scanner].outcome.settings
+    @note_reading(scanner, change.recipe, approved, change.reports[scanner])
+  }
+
   if not change.is_open()
       and not @recipes.update(change.recipe, recipe => change.apply_to(edit recipe)) {
     panic("recipes are never removed")
@@ -186,6 +203,7 @@ pub fn State.save_audit(edit self, id: Str, audit: Audit) {
     invariant @has_recorded_edits_since(old self)
 
     reading = Report { settings: finding.settings, signed, is_spot_check }
+    @note_reading(scanner, recipe, finding.expected, reading)
     if is_spot_check
         and not reading.contradicts(finding.expected)
         and not @is_settled_by(scanner, recipe, finding) {

@@ -25,17 +25,19 @@ fn audit(
   send(manager, "POST", "/scanners/ct/audits", body)
 }
 
-// Returns how many of the scanner's recipes it's in doubt for. A page of large items ends early.
-fn doubt_count(reader: web.Client) -> Int {
+// Adds up a figure over the scanner's recipes. A page of large items ends early.
+fn total(reader: web.Client, figure: fn(json.Node) -> Int fails json.Error) -> Int {
   var count = 0, from = ""
   loop {
     page = json.parse(reader.get("/scanners/ct/recipes?limit=200&from={from}").body)
-    for item in page.at("items").items() {
-      if item.at("is_in_doubt").bool() { count += 1 }
-    }
+    for item in page.at("items").items() { count += figure(item) }
 
     from = page.at("next").opt_text() else return count
   }
+}
+
+fn doubt_count(reader: web.Client) -> Int {
+  total(reader, item => if item.at("is_in_doubt").bool() { 1 } else { 0 })
 }
 
 fn main() {
@@ -73,6 +75,10 @@ fn main() {
   _ = exec.stop(server, :kill, 0s)
   server = start()
   if doubt_count(manager) != recipe_count { panic("a mismatch left a recipe out of doubt") }
+  if total(manager, item => item.at("known_mismatches").items().count()) != recipe_count * 200 {
+    panic("a setting that was found wrong isn't on show")
+  }
+
   for sent in largest {
     saved = json.parse(manager.get("/audits/{sent.at("id").text()}").body)
     if saved.root().json() != sent.root().json() { panic("an audit doesn't read as it did") }

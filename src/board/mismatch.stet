@@ -31,3 +31,26 @@ pub spec fn are_mismatches(
       }
     }
 }
+
+// Returns the settings whose latest reading was a mismatch, given those `known` before this one.
+pub fn after_reading(
+  known: [Mismatch],
+  expected: Settings,
+  found: Settings,
+  is_spot_check: Bool,
+) -> List<Mismatch> {
+  // A setting that wasn't read stays as it was found. Any other goes by this reading alone.
+  claim every item: Mismatch {
+    result.has(item)
+      == if is_spot_check and not found.has(item.setting) {
+        known.has(item)
+      } else {
+        item.approved == expected.get(item.setting)
+          and item.reported == found.get(item.setting)
+          and item.reported != item.approved
+      }
+  }
+
+  unread = known.filter(item => is_spot_check and not found.has(item.setting))
+  (unread + mismatches(expected, found, is_spot_check)).sorted_by(item => item.setting[..])
+}

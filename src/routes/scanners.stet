@@ -5,6 +5,7 @@ import server/http { Request, Response, SignedIn }
 import server/verbs { Verbs }
 import /src/access
 import /src/board/limits { Limits }
+import /src/board/mismatch { Mismatch }
 import /src/board/staff { Signature }
 import /src/board/values { Name, Settings, Title }
 import /src/state { database, Scanner, State }
@@ -41,6 +42,7 @@ data StandingView {
   open_change: Text?,
   to_install: Settings?,
   last_audit: Text?,
+  known_mismatches: List<Mismatch>,
 }
 
 StandingView is Json { writes_null = true }
@@ -56,6 +58,7 @@ fn standing_view(state: State, scanner: Name, recipe: Name) -> StandingView? {
       open_change: state.open_change(recipe),
       to_install: standing.to_install(),
       last_audit: state.last_audit(scanner, recipe),
+      known_mismatches: state.known_mismatches(scanner, recipe),
     })
   })
 }
