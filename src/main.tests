@@ -1685,6 +1685,50 @@ test "two spot checks at once each leave their mismatch on show" {
   })
 }
 
+fn unsettled(audit: Reply) -> Text { audit.json_at("highlights.unsettled") }
+
+test "a match that leaves a scanner in doubt is unsettled, and its audit always says so" {
+  with_server(() => {
+    team = head_department()
+    for mas in ["100", "300"] {
+      expect unsettled(team.spot_check("a", only_mas(mas))) == "[]"
+    }
+
+    third = team.spot_check("a", only_mas("100"))
+    expect unsettled(third) == `["head"]`
+    expect unsettled(team.audit("a", head_reading("100"))) == "[]"
+
+    kill()
+    start([])
+    expect team.rita.get("/audits/{third.text_at("id")}").body == third.body
+    expect team.rita.get("/scanners/a/audits").json_at("items.1.highlights.unsettled") == `["head"]`
+  })
+}
+
+test "once a change is approved, a match is unsettled just when its scanner stays unconfirmed" {
+  with_server(() => {
+    team = head_department()
+    change = team.propose(`{"reason":"r","remove":["kernel"]}`)
+    _ = team.approve(change)
+    expect unsettled(team.spot_check("a", `"head":` + no_kernel)) == `["head"]`
+    expect unsettled(team.audit("a", `"head":` + no_kernel)) == "[]"
+    expect unsettled(team.spot_check("a", only_mas("100"))) == "[]"
+    expect awaited_lists(team.rita.get(change)) == `["b"] []`
+  })
+}
+
+test "in review, even a full audit's match is unsettled, and the recipes are sorted" {
+  with_server(() => {
+    team = weekly_round()
+    for recipe in ["head", "chest"] { _ = team.propose(mas_90, recipe) }
+    matching = head_reading("100") + "," + chest_reading("50")
+    expect unsettled(team.audit("a", matching)) == "[]"
+    expect unsettled(team.audit("a", head_reading("300") + "," + chest_reading("300"))) == "[]"
+    expect unsettled(team.audit("a", head_reading("100"))) == `["head"]`
+    expect unsettled(team.audit("a", matching)) == `["chest","head"]`
+  })
+}
+
 fn start_as(name: Str) {
   start(["ADMIN_NAME={name}", "ADMIN_PASSWORD={name} password"])
 }
