@@ -242,6 +242,10 @@ fn Model.doubts(self, scanner: Int) -> Bool {
   @machines[scanner].is_in_doubt or (@status is :approved and @is_affected(scanner))
 }
 
+fn Model.needs_visit(self, scanner: Int) -> Bool {
+  if @status is :approved { @is_awaited(scanner) } else { @doubts(scanner) }
+}
+
 fn Model.may_audit(self, scanner: Int) -> Bool { @machines[scanner].has_recipe or @doubts(scanner) }
 
 fn Model.expected(self, scanner: Int) -> Levels {
@@ -601,6 +605,7 @@ fn take_audit(edit state: State, edit models: [Model; 2], recipe: Index, step: S
   saved_state.run_rules(before, state, edit tx)
   expect tx.broken_rule is none
 
+  saved = state.audits.get(id)?.highlights else panic("the audit was just saved")
   for index, recipe_id in recipe_ids {
     expect_finding(found, recipe_id, scanner, models[index], named.has(index), scope)
     if named.has(index) {
@@ -608,6 +613,9 @@ fn take_audit(edit state: State, edit models: [Model; 2], recipe: Index, step: S
       models[index].machines[scanner].last_audit = id
     }
 
+    // The harm: a reading has no highlight, though the scanner still needs another visit.
+    is_match = named.has(index) and not found.highlights.mismatches.has(recipe_id)
+    expect saved.unsettled.has(recipe_id) == (is_match and models[index].needs_visit(scanner))
     expect_agreement(state, recipe_id, models[index])
   }
 }

@@ -20,6 +20,7 @@ pub data Highlights is Json {
   exposure_increases: List<Name>,
   exposure_unknown: List<Name>,
   not_audited: List<Name>,
+  unsettled: List<Name> = [],  // those that match, but leave the scanner unconfirmed or in doubt
 }
 
 // It holds its own results, so that nothing that changes later can alter what it says.
