@@ -1,14 +1,7 @@
 # Notes
 
 ## Open questions about the spec
-1. **Should a spot check that matches, but leaves settings unread, confirm a scanner?** The ticket
-   gives it the effects of any audit. But reading mas alone would then clear a doubt about the
-   kernel, or complete a change whose new kvp nobody has read, against rules 3 and 11. So for now
-   it's saved and counts for `last_audit`, and alters no doubt, report or history of a change.
-2. **Should one that reads every expected setting?** For now it does, as the ticket says, unless
-   there's a record of some other setting that should be gone (see *exactly*, below). Otherwise a
-   weekly round would complete a change that removes the kernel, with the machine untouched. But it
-   still can't notice an extra setting that nobody knows of, as a full audit would.
+None.
 
 ## What must always hold
 1. A value that a scanner can't support is flagged, and is never approved. No value is ever rounded.
@@ -86,7 +79,8 @@
   read.
 - A spot check matches *exactly* only if it matches, its `not_read` is empty, and the scanner isn't
   suspected of having any other setting. Any other match neither confirms a scanner nor takes a
-  confirmation back, and an earlier mismatch stays on show.
+  confirmation back, and a change's earlier report stays on show. An exact match has the effects of
+  a full audit, though it can't notice an extra setting that nobody knows of.
 - A scanner is suspected of each unexpected setting that its audits have found, back to its last
   full one. It's also suspected of any that the recipe's latest changes removed, gave, ruled on or
   had reported for it, for as far back as each of them has or left it in doubt.

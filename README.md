@@ -80,7 +80,7 @@ The first reply has its `id`, `scanner`, `reason`, `signed` and `is_spot_check`,
   "mismatches": [{"setting": "mas", "approved": 200, "reported": 600}],
   "exposure": {"trend": "increase", "before": 2880, "after": 8640, "ratio": 3}}},
 "highlights": {"mismatches": ["head"], "exposure_increases": ["head"], "exposure_unknown": [],
-  "not_audited": []}
+  "not_audited": [], "unsettled": []}
 ```
 
 A spot check compares only the settings that were read, and scores the rest as expected:
@@ -102,6 +102,11 @@ call $sam POST /scanners/ct-1/audits \
 Its mismatches have the same effects as any audit's. **But a match clears a doubt, or confirms a
 scanner for a change, only if `not_read` is empty,** and there's no record of another setting that
 should be gone, such as one that the change removes. Otherwise that takes a full audit or a report.
+
+So that such a match isn't taken for a finished job, every audit's highlights have `unsettled`.
+That's the sorted recipes whose reading matches, but which leave the scanner in an approved change's
+`unconfirmed`, or, where the recipe has no approved change, in doubt. It says how things stood just
+after that audit, and never alters. It's empty for audits that were saved before it existed.
 
 ## The API
 

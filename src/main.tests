@@ -855,7 +855,7 @@ test "an audit's mismatch puts a scanner in doubt, and the next change has to co
       and audit.text_at("findings.chest.exposure.trend") == "same"
     expect audit.json_at("highlights")
       == `{"mismatches":["head"],"exposure_increases":["head"],"exposure_unknown":[],`
-        + `"not_audited":[]}`
+        + `"not_audited":[],"unsettled":[]}`
 
     head = team.rita.get("/recipes/head")
     expect team.in_doubt("head") == `["a"]` and team.in_doubt("chest") == `[]`
@@ -1185,7 +1185,8 @@ test "a setting that's left out is a mismatch in a full audit, and not in a spot
         + `,"settings":{"mas":100},"not_read":["kernel","kvp"],"mismatches":[],`
         + `"exposure":{"trend":"same","before":12000,"after":12000,"ratio":1}}`
     expect spot.json_at("highlights")
-      == `{"mismatches":[],"exposure_increases":[],"exposure_unknown":[],"not_audited":["chest"]}`
+      == `{"mismatches":[],"exposure_increases":[],"exposure_unknown":[],"not_audited":["chest"],`
+        + `"unsettled":[]}`
     expect team.in_doubt("head") == `[]` and team.last_audits("a") == ["null", spot.json_at("id")]
 
     for full in [

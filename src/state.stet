@@ -196,9 +196,19 @@ pub fn State.examine(
 }
 
 // Saves an audit, along with what it does to each recipe that it names, or to its open change.
-pub fn State.save_audit(edit self, id: Str, audit: Audit) {
-  Audit { scanner, signed, is_spot_check, .. } = audit
+pub fn State.save_audit(edit self, id: Str, take audit: Audit) {
+  @apply_audit(id, audit)
+
+  // This says how things stand just after the audit, so it has to follow the effects.
+  audit.highlights.unsettled = audit.matches().filter(recipe => {
+    @read_standing(audit.scanner, recipe, standing => standing.is_unsettled())
+  })
+
   @audits.insert(id, audit)
+}
+
+fn State.apply_audit(edit self, id: Str, audit: Audit) {
+  Audit { scanner, signed, is_spot_check, .. } = audit
   for recipe, finding in audit.findings {
     invariant @has_recorded_edits_since(old self)
 

@@ -36,7 +36,7 @@ pub data Audit {
 // An audit named a recipe that its scanner neither runs nor is in doubt for.
 pub data NotInRecipe {}
 
-// `auditable` has every recipe that the audit may name.
+// `auditable` has every recipe that the audit may name. `unsettled` is filled in as it's saved.
 pub fn Audit.new(
   scanner: Name,
   reason: Reason,
@@ -126,6 +126,11 @@ pub fn Audit.new(
   }
 
   Audit { scanner, reason, signed, findings, highlights, is_spot_check }
+}
+
+// Returns the recipes whose reading has no mismatch, in order.
+pub fn Audit.matches(self) -> List<Name> {
+  @findings.keys().filter(recipe => not @highlights.mismatches.has(recipe)).sorted()
 }
 
 // Returns the expected settings that a spot check left out. In a full audit, those are mismatches.

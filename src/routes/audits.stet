@@ -113,6 +113,7 @@ fn enter(caller: SignedIn<Text>, request: Request, id: Name, sent: NewAudit) -> 
 
     audit_id = tx.new_id()
     state.save_audit(audit_id, audit)
-    Created(view(audit_id, audit)).respond()
+    saved = state.audits.get(audit_id) else panic("the audit was just saved")
+    Created(view(audit_id, saved)).respond()
   })
 }
