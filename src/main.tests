@@ -1730,6 +1730,26 @@ test "in review, even a full audit's match is unsettled, and the recipes are sor
   })
 }
 
+test "saving a scanner or a formula under a badly formed id says how to spell one" {
+  with_server(() => {
+    Team { tess, phil, .. } = department()
+    for (path, body) in [("/scanners", new_ct), ("/formulas", ct_score)] {
+      listed = phil.get(path)
+      ids: List<Text> = ["CT-1", "CTDI", "a".repeat(41), "ct.1", "ct%201", "caf%C3%A9"]
+      for id in ids {
+        reply = phil.put("{path}/{id}", body)
+        expect refusal(reply) == "400 bad_request" and reply.text_at("field") == "id"
+        expect reply.body == tess.post("/recipes", head_recipe.replace("head", id)).body
+        expect phil.get("{path}/{id}").status() == 404
+      }
+
+      expect phil.get(path).body == listed.body
+      expect phil.put("{path}/ct-1", body).status() == 201
+      expect phil.put("{path}/{"a".repeat(40)}", body).status() == 201
+    }
+  })
+}
+
 fn start_as(name: Str) {
   start(["ADMIN_NAME={name}", "ADMIN_PASSWORD={name} password"])
 }
