@@ -134,6 +134,7 @@ after that audit, and never alters. It's empty for audits that were saved before
 
 - **A value** is a number, a string or a boolean. A number has at most 9 digits before the point and
   6 after it, and any other is refused. Ids and settings' names use `a-z`, `0-9`, `_` and `-`.
+  A `PUT` with a badly formed id gets 400 `bad_request`, with `field` `id`.
 - **A limit** is a list of values, or a `min` and `max` with an optional `step` that counts from
   `min`. A scanner doesn't support a setting that has no limit.
 - **The exposure score** is the `coefficient` times up to 8 settings, each raised to a whole power

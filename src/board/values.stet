@@ -1,4 +1,5 @@
 // Scan settings and their values, which are exact. Nothing here is ever a float.
+import error
 import json { Json }
 
 // The name of a setting, or the id of a scanner, a recipe or a formula. Only one spelling is
@@ -7,6 +8,11 @@ pub type Name = Text where is_name(it), "must be 1 to 40 of a-z, 0-9, _ and -"
 
 fn is_name(text: Str) -> Bool {
   1 <= text.size <= 40 and text.bytes.all(byte => byte is 'a'..='z' | '0'..='9' | '_' | '-')
+}
+
+// For a route that creates what its path names. With a Name parameter, a bad id would get 404.
+pub fn check_id(id: Str) -> Name {
+  error.check_field("id", Name.of(id), "must be 1 to 40 of a-z, 0-9, _ and -")
 }
 
 // Text that people write.

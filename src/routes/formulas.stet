@@ -34,11 +34,12 @@ fn show(_: SignedIn<Text>, request: Request, id: Name) -> FormulaView {
   database.read(request, state => view(id, error.found(state.formulas.get(id))))
 }
 
-fn save(caller: SignedIn<Text>, request: Request, id: Name, formula: Formula) -> Response {
+fn save(caller: SignedIn<Text>, request: Request, id: Str, formula: Formula) -> Response {
+  formula_id = values.check_id(id)
   database.write(request, caller, (state, tx) => {
     row = SignedFormula { formula, updated: access.permit(state, tx, :define_score).sign(tx.now) }
-    status: u16 = if state.formulas.has(id) { 200 } else { 201 }
-    state.save_formula(id, row)
-    http.json_of(status, view(id, row))
+    status: u16 = if state.formulas.has(formula_id) { 200 } else { 201 }
+    state.save_formula(formula_id, row)
+    http.json_of(status, view(formula_id, row))
   })
 }

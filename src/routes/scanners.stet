@@ -79,12 +79,13 @@ fn list_recipes(
 
 data NewScanner is Json { name: Title, limits: Limits }
 
-fn save(caller: SignedIn<Text>, request: Request, id: Name, new: NewScanner) -> Response {
+fn save(caller: SignedIn<Text>, request: Request, id: Str, new: NewScanner) -> Response {
+  scanner_id = values.check_id(id)
   database.write(request, caller, (state, tx) => {
     updated = access.permit(state, tx, :set_limits).sign(tx.now)
     scanner = Scanner { name: new.name, limits: new.limits, updated }
-    status: u16 = if state.scanners.has(id) { 200 } else { 201 }
-    state.save_scanner(id, scanner)
-    http.json_of(status, view(id, scanner))
+    status: u16 = if state.scanners.has(scanner_id) { 200 } else { 201 }
+    state.save_scanner(scanner_id, scanner)
+    http.json_of(status, view(scanner_id, scanner))
   })
 }
