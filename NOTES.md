@@ -1,7 +1,9 @@
 # Notes
 
 ## Open questions about the spec
-None.
+1. **Should a change that was approved before `master_exposure` existed be reviewed again, if it
+   raises the master?** Its reviewers weren't shown that rise (rule 17). For now it stays approved,
+   since saving a formula goes by what the change shows today, and it now shows the rise.
 
 ## What must always hold
 1. A value that a scanner can't support is flagged, and is never approved. No value is ever rounded.
@@ -105,13 +107,14 @@ None.
 - Limits are facts, so they may be narrowed whatever is in force (but see the limits below). A
   setting that no longer fits is flagged on its recipe, and needs a ruling or a new value in its
   next change.
+- A `PUT` checks its body, then how its id is spelled, and then the caller's job.
 - Nothing is ever deleted. To retire a scanner or a recipe, drop the scanner from its recipes.
 
 Three known limits:
 - Any number of changes may be open at once. But if those on one scanner or formula come to over
   64 MiB, saving it can be refused until some have ended (README.md has sizes). An approved change
   then stays approved, though the scanner may no longer support it.
-- An audit is one write, so it's refused whole if the recipes and changes that it alters come to
-  over 64 MiB (README.md has sizes). It then has to be sent as several.
+- An audit is one write, so it's refused whole if the recipes, changes and known mismatches that it
+  alters come to over 64 MiB (README.md has sizes). It then has to be sent as several.
 - A change may have any number of rulings, and one that's taken back is still listed. Each makes the
   change's later writes a little slower.

@@ -5,7 +5,7 @@ out what each scanner would actually run.
 
 1. A **technologist** proposes a change to a recipe. The reply has each scanner's settings, and
    highlights *clashes* with local variations, *flags* on values that a scanner can't support, and
-   increases in the exposure score.
+   increases in a scanner's or the master's exposure score.
 2. A radiologist or a physicist makes a *ruling* on each clash and flag.
 3. A **radiologist** and a **physicist** each approve the result.
 4. **Service managers** report each affected scanner's settings. When they all match exactly, the
@@ -189,7 +189,9 @@ several audits:
 | 1 scanner and 100 settings, with the longest names and values | 200, in 0.5 s | |
 | 100 of each, with the longest names and values | 50, in 0.9 s | 60 |
 
-A spot check has the same limits, and takes about as long. Like everything else, audits are kept for
+A spot check has the same limits, and takes about as long. Its write also includes each list of known
+mismatches that it alters. With the longest names and values, 200 lists of 1,800 worked, and 200 of
+2,000 got 413, though a full audit still went through. Like everything else, audits are kept for
 good, in memory as well as on disk.
 
 ## What's proved, checked and tested
@@ -219,6 +221,12 @@ good, in memory as well as on disk.
   master, or in a first version, the proposed one. A scanner that's neither there nor dropped is in
   `exposure_unknown` just when its settings differ and a score can't be worked out, or it's in
   doubt. The doubt that comes with this change's approval doesn't count.
+- **The master.** The highlight `master_exposure` is true just when the master's exact score rises,
+  by however little, or its settings differ and a score can't be worked out. It's false for a first
+  version.
+- **Formulas.** When an approved change is given a formula, it goes back to review just when that
+  finds an increase where the change shows none, or an unknown exposure where it shows neither. It
+  then takes that formula, and its scanners stay in doubt.
 - **Valid requests.** A proposal, ruling, approval, report, rejection or withdrawal is accepted just
   when the board's rules allow it. One that's refused leaves the change as it was.
 
@@ -232,6 +240,8 @@ good, in memory as well as on disk.
 - **Exposure.** A recipe is in `exposure_increases` just when its exact score is above the expected
   one, by however little. It's in `exposure_unknown` just when it has a mismatch and a score can't
   be worked out. A spot check is scored with each unread setting at its expected value.
+- **Known mismatches.** A spot check leaves those of the settings that it didn't read just as they
+  were. Any other setting has one just when the reading isn't as expected, with both values.
 - **A mismatch during a change** leaves the scanner in doubt, and never completes the change. In
   review, it restarts the review just when the doubt is new. After approval, it becomes the
   scanner's report, and the approvals stand. No other scanner's plan or report is altered.
@@ -274,6 +284,10 @@ These rely on Stet's store, and on its sign-in to say who the caller is.
   checks above. Reading numbers exactly, and refusing an empty spot check.
 - Which recipes an audit may name, and that it's scored by the present formula.
 - Whether a spot check that reads every expected setting confirms a scanner, or clears a doubt.
+- That a saved formula is given to each of its approved changes, and to no others.
+- That every audit and report updates `known_mismatches`, that nothing else does, and that a recipe
+  stays on a scanner's list while it has any.
+- Which recipes are `unsettled`.
 - The rest of each reply. That includes copying an audit's highlights and `not_read` into it, and
   their order. It also includes each trend and rounded score, each clash's and flag's details, a
   change's highlights `unconfirmed` and `mismatches`, and a scanner's list of recipes.
