@@ -189,10 +189,10 @@ several audits:
 | 1 scanner and 100 settings, with the longest names and values | 200, in 0.5 s | |
 | 100 of each, with the longest names and values | 50, in 0.9 s | 60 |
 
-A spot check has the same limits, and takes about as long. Its write also includes each list of known
-mismatches that it alters. With the longest names and values, 200 lists of 1,800 worked, and 200 of
-2,000 got 413, though a full audit still went through. Like everything else, audits are kept for
-good, in memory as well as on disk.
+A spot check has the same limits, and takes about as long. Its write also includes each list of
+known mismatches that it alters. With the longest names and values, 200 lists of 1,800 worked, and
+200 of 2,000 got 413, though a full audit still went through. Like everything else, audits are kept
+for good, in memory as well as on disk.
 
 ## What's proved, checked and tested
 

@@ -1607,7 +1607,7 @@ test "an increase that was approved as one keeps its old formula" {
   })
 }
 
-test "if a formula that finds an increase races the last report, only one of them alters the change" {
+test "if a formula that finds an increase races the last report, only one alters the change" {
   with_server(() => {
     team = head_department()
     change = team.trade_mas_for_kvp()
