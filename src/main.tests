@@ -83,7 +83,15 @@ test "a physicist registers a scanner, and changes its limits" {
   })
 }
 
-const ct_score = `{"coefficient":0.001,"powers":{"kvp":2,"mas":1}}`
+const mas_alone = `{"mas":1}`
+const kvp_times_mas = `{"kvp":1,"mas":1}`
+const kvp_squared = `{"kvp":2,"mas":1}`
+
+fn formula(powers: Str, coefficient: Str = "1") -> Text {
+  `{"coefficient":` + coefficient + `,"powers":` + powers + "}"
+}
+
+const ct_score = formula(kvp_squared, coefficient: "0.001")
 
 test "a physicist defines the exposure score" {
   with_server(() => {
@@ -100,19 +108,36 @@ data Team { tess: TestClient, rita: TestClient, phil: TestClient, sam: TestClien
 
 const head_recipe = `{"id":"head","name":"Routine head","formula":"ct"}`
 
+// Hires a person in each job, whose names begin with `prefix`.
+fn hire_team(prefix: Str = "") -> Team {
+  Team {
+    tess: hire("{prefix}tess", :technologist),
+    rita: hire("{prefix}rita", :radiologist),
+    phil: hire("{prefix}phil", :physicist),
+    sam: hire("{prefix}sam", :service_manager),
+  }
+}
+
+// Replaces the formula "ct", which every recipe here uses.
+fn Team.save_formula(self, powers: Str, coefficient: Str = "1") {
+  expect @phil.put("/formulas/ct", formula(powers, coefficient)).status() == 200
+}
+
+fn Team.add_unused_formula(self, powers: Str) {
+  expect @phil.put("/formulas/xray", formula(powers)).status() == 201
+}
+
+fn Team.add_recipe(self, id: Str) {
+  expect @tess.post("/recipes", head_recipe.replace(`"head"`, json.quote(id))).status() == 201
+}
+
 // Sets up a person in each job, the scanners "new" and "old", and the empty recipe "head".
 fn department() -> Team {
-  team = Team {
-    tess: hire("tess", :technologist),
-    rita: hire("rita", :radiologist),
-    phil: hire("phil", :physicist),
-    sam: hire("sam", :service_manager),
-  }
-
+  team = hire_team()
   expect team.phil.put("/scanners/new", new_ct).status() == 201
   expect team.phil.put("/scanners/old", old_ct).status() == 201
   expect team.phil.put("/formulas/ct", ct_score).status() == 201
-  expect team.tess.post("/recipes", head_recipe).status() == 201
+  team.add_recipe("head")
   team
 }
 
@@ -273,9 +298,7 @@ fn running_department() -> Team {
   team = department()
   change = team.propose(first_version)
   _ = team.phil.post("{change}/rulings", on_old_mas(`{"use_value":180}`))
-  _ = team.approve(change)
-  _ = team.report(change, "new", `{"kvp":120,"mas":200}`)
-  expect team.report(change, "old", `{"kvp":120,"mas":180}`).text_at("status") == "complete"
+  team.complete(change, [("new", `{"kvp":120,"mas":200}`), ("old", `{"kvp":120,"mas":180}`)])
   team
 }
 
@@ -423,7 +446,7 @@ test "new limits send an approved change back to review, only if they alter its 
     _ = team.approve(change)
     _ = team.report(change, "new", `{"kvp":80,"mas":200}`)
     _ = team.phil.put("/scanners/old", old_ct.replace("300", "250"))
-    _ = team.phil.put("/formulas/ct", ct_score.replace("0.001", "2"))
+    team.save_formula(kvp_squared, coefficient: "2")
     shown = team.sam.get(change)
     expect shown.text_at("status") == "approved" and shown.json_at("formula.coefficient") == "0.001"
 
@@ -460,17 +483,17 @@ test "a setting that's in force is flagged if its scanner stops supporting it" {
 test "a new formula restarts a review, and may show an increase that the old one didn't" {
   with_server(() => {
     team = running_department()
-    _ = team.phil.put("/formulas/ct", `{"coefficient":1,"powers":{"mas":1}}`)
+    team.save_formula(mas_alone)
     change = team.propose(`{"reason":"r","set":{"kvp":140}}`)
     _ = team.phil.post(
       "{change}/rulings",
       `{"scanner":"old","setting":"kvp","decision":{"use_value":120},"reason":"r"}`,
     )
     expect approve(team.rita, change, 2).json_at("highlights.exposure_increases") == `[]`
-    _ = team.phil.put("/formulas/xray", ct_score)
+    team.add_unused_formula(kvp_squared)
     expect team.sam.get(change).int_at("revision") == 2
 
-    _ = team.phil.put("/formulas/ct", ct_score)
+    team.save_formula(kvp_squared, coefficient: "0.001")
     expect refusal(approve(team.phil, change, 2)) == "409 stale_revision"
     shown = team.sam.get(change)
     expect shown.json_at("highlights.exposure_increases") == `["new"]`
@@ -493,7 +516,7 @@ test "the history has each act and no refused one, and outlasts a power failure"
     change = team.propose(`{"reason":"r","set":{"mas":250}}`)
     expect approve(team.rita, change, 1).status() == 409
     _ = team.rita.post("{change}/rulings", on_old_mas(`"keep_local"`))
-    _ = team.phil.put("/formulas/ct", ct_score.replace("0.001", "2"))
+    team.save_formula(kvp_squared, coefficient: "2")
     _ = team.approve(change)
     _ = team.report(change, "new", `{"mas":240}`)
     expect team.report(change, "old", `{}`).status() == 422
@@ -548,10 +571,12 @@ test "if narrower limits race the last report, the value is flagged either way" 
 
 test "changes are listed newest first, by recipe and by status" {
   with_server(() => {
-    Team { tess, .. } = running_department()
-    _ = tess.post("/recipes", head_recipe.replace(`"head"`, `"chest"`))
-    _ = tess.post("/recipes/chest/changes", first_version)
-    _ = tess.post("/recipes/head/changes", why)
+    team = running_department()
+    team.add_recipe("chest")
+    _ = team.propose(first_version, "chest")
+    _ = team.propose(why)
+
+    tess = team.tess
     expect tess.get("/changes").int_at("items.size") == 3
     expect tess.get("/changes?status=in_review").int_at("items.size") == 2
     expect tess.get("/changes?recipe=chest&status=complete").int_at("items.size") == 0
@@ -596,28 +621,43 @@ test "whatever fails, the last report and the new master are saved together, and
   })
 }
 
-// Sets up the scanners "a" and "b", and a score that's just mas.
-fn two_rooms() -> Team {
+const room = `{"name":"CT","limits":{"kvp":[80,100,120],"mas":{"min":10,"max":500,"step":10},`
+  + `"kernel":["soft","bone"]}}`
+
+// Sets up the scanners "a" and "b". It puts "head" in force at mas 100 on those in `head_on`, and
+// "chest" at mas 50 on those in `chest_on`.
+fn two_rooms(
+  head_on: [Str] = ["a", "b"],
+  chest_on: [Str] = [],
+  powers: Str = kvp_times_mas,
+) -> Team {
   team = department()
-  room = `{"name":"CT","limits":{"kvp":[80,100,120],"mas":{"min":10,"max":500,"step":10},`
-    + `"kernel":["soft","bone"]}}`
   for id in ["a", "b"] { expect team.phil.put("/scanners/{id}", room).status() == 201 }
-  expect team.phil.put("/formulas/ct", `{"coefficient":1,"powers":{"mas":1}}`).status() == 200
+  team.save_formula(powers)
+  if not head_on.is_empty() { team.put_in_force("head", head_at("100"), head_on) }
+  if not chest_on.is_empty() {
+    team.add_recipe("chest")
+    team.put_in_force("chest", chest_at("50"), chest_on)
+  }
+
   team
 }
 
-// The same, with "head" in force on "a" alone.
-fn one_room_department() -> Team {
-  team = two_rooms()
-  routine = `{"kvp":120,"mas":100,"kernel":"soft"}`
-  team.complete(team.propose(`{"reason":"r","add_scanners":["a"],"set":` + routine + "}"), routine)
-  team
+fn Team.put_in_force(self, recipe: Str, settings: Str, scanners: [Str]) {
+  names = scanners.map(scanner => json.quote(scanner)).join(",")
+  change = @propose(`{"reason":"r","add_scanners":[` + names + `],"set":` + settings + "}", recipe)
+  @complete(change, scanners.map(scanner => (scanner, settings)))
 }
 
-// Approves a change that affects just "a", and reports these settings.
-fn Team.complete(self, change: Str, settings: Str) {
-  expect @approve(change).status() == 200
-  expect @report(change, "a", settings).text_at("status") == "complete"
+// Approves a change, and reports these settings for each scanner, which has to complete it.
+fn Team.complete(self, change: Str, reports: [(Str, Str)]) {
+  var reply = @approve(change)
+  for (scanner, settings) in reports {
+    expect reply.text_at("status") == "approved"
+    reply = @report(change, scanner, settings)
+  }
+
+  expect reply.text_at("status") == "complete"
 }
 
 fn Team.rule(self, change: Str, scanner: Str, setting: Str, decision: Str) -> Reply {
@@ -634,7 +674,7 @@ fn exposure_lists(shown: Reply) -> Text {
 
 test "a scanner that's added is compared with the master" {
   with_server(() => {
-    team = one_room_department()
+    team = two_rooms(head_on: ["a"], powers: mas_alone)
     change = team.propose(`{"reason":"r","add_scanners":["b"]}`)
     shown = team.rita.get(change)
     expect shown.json_at("scanners.b.exposure")
@@ -657,11 +697,11 @@ test "a scanner that's added is compared with the master" {
 
 test "a scanner that comes back under a higher master is highlighted, and can be approved" {
   with_server(() => {
-    team = one_room_department()
-    team.complete(team.propose(`{"reason":"r","drop_scanners":["a"]}`), `{}`)
+    team = two_rooms(head_on: ["a"], powers: mas_alone)
+    team.complete(team.propose(`{"reason":"r","drop_scanners":["a"]}`), [("a", `{}`)])
     change = team.propose(`{"reason":"r","set":{"mas":400},"add_scanners":["a"]}`)
     in_review = team.rita.get(change)
-    team.complete(change, `{"kvp":120,"mas":400,"kernel":"soft"}`)
+    team.complete(change, [("a", `{"kvp":120,"mas":400,"kernel":"soft"}`)])
     for shown in [in_review, team.rita.get(change)] {
       expect shown.json_at("scanners.a.exposure")
         == `{"trend":"increase","before":100,"after":400,"ratio":4}`
@@ -672,8 +712,8 @@ test "a scanner that comes back under a higher master is highlighted, and can be
 
 test "in a recipe's first version, a scanner is compared with the proposed master" {
   with_server(() => {
-    team = one_room_department()
-    expect team.tess.post("/recipes", head_recipe.replace("head", "chest")).status() == 201
+    team = two_rooms(head_on: ["a"], powers: mas_alone)
+    team.add_recipe("chest")
     shown = team.tess.post(
       "/recipes/chest/changes",
       `{"reason":"r","set":{"kvp":120,"mas":205},"add_scanners":["a"]}`,
@@ -693,7 +733,7 @@ test "in a recipe's first version, a scanner is compared with the proposed maste
 
 test "leaving out a mistyped setting is refused, and leaves the change as it was" {
   with_server(() => {
-    team = one_room_department()
+    team = two_rooms(head_on: ["a"])
     change = team.propose(why)
     (shown, history) = (approve(team.rita, change, 1), team.history(change))
     mistyped = team.rule(change, "a", "kernal", `"leave_out"`)
@@ -710,7 +750,7 @@ test "leaving out a mistyped setting is refused, and leaves the change as it was
 
 test "a value for a mistyped setting is flagged, and is ended by following the master" {
   with_server(() => {
-    team = one_room_department()
+    team = two_rooms(head_on: ["a"])
     change = team.propose(why)
     flags = `[{"setting":"kernal","value":"soft","problem":"no_such_setting"}]`
     expect team.rule(change, "a", "kernal", `{"use_value":"soft"}`).json_at("scanners.a.flags")
@@ -727,33 +767,20 @@ test "a value for a mistyped setting is flagged, and is ended by following the m
 
 test "a variation can be left out when its setting is removed from the master" {
   with_server(() => {
-    team = one_room_department()
+    team = two_rooms(head_on: ["a"])
     varying = team.propose(why)
     _ = team.rule(varying, "a", "kernel", `{"use_value":"bone"}`)
-    team.complete(varying, `{"kvp":120,"mas":100,"kernel":"bone"}`)
+    team.complete(varying, [("a", `{"kvp":120,"mas":100,"kernel":"bone"}`)])
 
     change = team.propose(`{"reason":"r","remove":["kernel"]}`)
     expect team.rita.get(change).json_at("highlights.clashes") == `["a"]`
     expect team.rule(change, "a", "kernel", `"leave_out"`).json_at("highlights.clashes") == `[]`
-    team.complete(change, `{"kvp":120,"mas":100}`)
+    team.complete(change, [("a", `{"kvp":120,"mas":100}`)])
   })
 }
 
 fn head_at(mas: Str) -> Text { `{"kvp":120,"mas":` + mas + `,"kernel":"soft"}` }
 fn chest_at(mas: Str) -> Text { `{"kvp":100,"mas":` + mas + "}" }
-
-// Puts "head" in force on "a" and "b" at mas 100, and "chest" on "a" alone at mas 50.
-fn two_recipe_department() -> Team {
-  team = two_rooms()
-  head = team.propose(`{"reason":"r","add_scanners":["a","b"],"set":` + head_at("100") + "}")
-  _ = team.approve(head)
-  for scanner in ["a", "b"] { _ = team.report(head, scanner, head_at("100")) }
-
-  expect team.tess.post("/recipes", head_recipe.replace("head", "chest")).status() == 201
-  chest = team.propose(`{"reason":"r","add_scanners":["a"],"set":` + chest_at("50") + "}", "chest")
-  team.complete(chest, chest_at("50"))
-  team
-}
 
 // Returns a line for each of the scanner's recipes, with its settings, whether it's in doubt, its
 // open change's path and what's to be installed.
@@ -777,7 +804,7 @@ const add_b = `{"reason":"r","add_scanners":["b"]}`
 
 test "a scanner's recipes include one that it's gaining, or is in doubt for" {
   with_server(() => {
-    team = two_recipe_department()
+    team = two_rooms(chest_on: ["a"])
     head = `"head" ` + head_at("100") + " false null null"
     expect team.recipes_of("b") == [copy head]
 
@@ -793,7 +820,7 @@ test "a scanner's recipes include one that it's gaining, or is in doubt for" {
 
 test "a scanner that's being dropped has empty settings to install, until it's confirmed" {
   with_server(() => {
-    team = two_recipe_department()
+    team = two_rooms(chest_on: ["a"])
     change = team.propose(`{"reason":"r","set":{"mas":90},"drop_scanners":["b"]}`)
     _ = team.approve(change)
     head = `"head" ` + head_at("100") + " true {change} "
@@ -809,11 +836,10 @@ test "a scanner that's being dropped has empty settings to install, until it's c
 
 test "a scanner's recipes are paged in order of id, past those that it doesn't have" {
   with_server(() => {
-    Team { tess, .. } = two_recipe_department()
-    for id in ["abdomen", "foot", "knee"] {
-      expect tess.post("/recipes", head_recipe.replace("head", id)).status() == 201
-    }
+    team = two_rooms(chest_on: ["a"])
+    for id in ["abdomen", "foot", "knee"] { team.add_recipe(id) }
 
+    tess = team.tess
     first = tess.get("/scanners/a/recipes?limit=1")
     expect first.text_at("items.0.recipe") == "chest" and first.int_at("items.size") == 1
     second = tess.get("/scanners/a/recipes?limit=1&from={first.text_at("next")}")
@@ -840,7 +866,7 @@ fn Team.in_doubt(self, recipe: Str) -> Text { @rita.get("/recipes/{recipe}").jso
 
 test "an audit's mismatch puts a scanner in doubt, and the next change has to confirm it" {
   with_server(() => {
-    team = two_recipe_department()
+    team = two_rooms(chest_on: ["a"], powers: mas_alone)
     audit = team.audit("a", head_reading("300") + "," + chest_reading("50"))
     expect ["scanner", "reason", "signed.by"].map(field => audit.text_at(field))
       == ["a", "monthly", "sam"]
@@ -873,7 +899,7 @@ test "an audit's mismatch puts a scanner in doubt, and the next change has to co
 
 test "an audit of a recipe that the scanner doesn't have is refused whole" {
   with_server(() => {
-    team = two_recipe_department()
+    team = two_rooms(chest_on: ["a"])
     for other in [chest_reading("50"), `"knee":{}`] {
       expect refusal(send_audit(team.sam, "b", head_reading("300") + "," + other))
         == "422 not_in_recipe"
@@ -893,7 +919,7 @@ test "an audit of a recipe that the scanner doesn't have is refused whole" {
 
 test "audits are listed newest first, and each reads as its first reply did" {
   with_server(() => {
-    team = two_recipe_department()
+    team = two_rooms(chest_on: ["a"], powers: mas_alone)
     (named, nobody) = (`["head"]`, `[]`)
     var audits = List<Reply>()
     for (reading, trend, mismatches, lists) in [
@@ -913,7 +939,7 @@ test "audits are listed newest first, and each reads as its first reply did" {
     expect audits[1].json_at("findings.head.exposure")
       == `{"trend":"unknown","before":100,"after":null,"ratio":null}`
     _ = team.audit("b", head_reading("100"))
-    expect team.phil.put("/formulas/ct", `{"coefficient":2,"powers":{"mas":1}}`).status() == 200
+    team.save_formula(mas_alone, coefficient: "2")
     power_loss()
     start([])
 
@@ -940,18 +966,18 @@ fn Team.last_audits(self, scanner: Str) -> List<Text> {
 
 test "an audit whose ratio is too large for a float is still highlighted, and saved" {
   with_server(() => {
-    team = two_rooms()
+    team = two_rooms(head_on: [])
     var (powers, limits) = (json.object(), json.object())
     for n in 0..8 {
       powers = powers.put("s{n}", 4)
       limits = limits.put("s{n}", [0.000001])
     }
 
-    _ = team.phil.put("/formulas/ct", `{"coefficient":1,"powers":` + powers.finish() + "}")
+    team.save_formula(powers.finish())
     offered = limits.finish()
     _ = team.phil.put("/scanners/a", `{"name":"CT","limits":` + offered + "}")
     tiny = offered.replace("[", "").replace("]", "")
-    team.complete(team.propose(`{"reason":"r","add_scanners":["a"],"set":` + tiny + "}"), tiny)
+    team.put_in_force("head", tiny, ["a"])
 
     audit = team.audit("a", `"head":` + tiny.replace("0.000001", "999999999"))
     expect exposure_lists(audit) == `["head"] []`
@@ -986,7 +1012,7 @@ fn audited_line(audit: Reply, revision: Int, status: Str, settings: Str) -> Text
 
 test "an audit restarts a review just when it newly puts a scanner in doubt" {
   with_server(() => {
-    team = two_recipe_department()
+    team = two_rooms(chest_on: ["a"])
     change = team.propose(mas_90)
     _ = approve(team.rita, change, 1)
     half_approved = team.record_of(change)
@@ -1018,7 +1044,7 @@ test "an audit restarts a review just when it newly puts a scanner in doubt" {
 
 test "an audit can take a confirmation back, and can complete a change" {
   with_server(() => {
-    team = two_recipe_department()
+    team = two_rooms(chest_on: ["a"])
     change = team.propose(mas_90)
     _ = team.approve(change)
     _ = team.report(change, "a", head_at("90"))
@@ -1036,9 +1062,9 @@ test "an audit can take a confirmation back, and can complete a change" {
 
 test "an audit goes by the present formula, though an approved change keeps its own" {
   with_server(() => {
-    team = two_recipe_department()
+    team = two_rooms(chest_on: ["a"])
     _ = team.approve(team.propose(mas_90.replace("90", "150")))
-    _ = team.phil.put("/formulas/ct", `{"coefficient":900,"powers":{"mas":-1}}`)
+    team.save_formula(`{"mas":-1}`, coefficient: "900")
     expect team.audit("a", head_reading("30")).json_at("findings.head.exposure")
       == `{"trend":"increase","before":6,"after":30,"ratio":5}`
   })
@@ -1046,7 +1072,7 @@ test "an audit goes by the present formula, though an approved change keeps its 
 
 test "an audit's mismatch makes an approved change wait for a scanner that it didn't affect" {
   with_server(() => {
-    team = two_recipe_department()
+    team = two_rooms(chest_on: ["a"])
     change = team.propose(add_b, "chest")
     approvals = team.approve(change).json_at("approvals")
     untouched = team.record_of(change)
@@ -1068,7 +1094,7 @@ test "an audit's mismatch makes an approved change wait for a scanner that it di
 
 test "a scanner that's being added can be audited only once the change is approved" {
   with_server(() => {
-    team = two_recipe_department()
+    team = two_rooms(chest_on: ["a"])
     change = team.propose(add_b, "chest")
     expect refusal(send_audit(team.sam, "b", chest_reading("50"))) == "422 not_in_recipe"
     expect team.audit("b", head_reading("100")).json_at("highlights.not_audited") == `[]`
@@ -1079,7 +1105,7 @@ test "a scanner that's being added can be audited only once the change is approv
 
 test "a scanner that a rejected change was adding is cleared by an empty reading" {
   with_server(() => {
-    team = two_recipe_department()
+    team = two_rooms(chest_on: ["a"])
     change = team.propose(add_b, "chest")
     _ = team.approve(change)
     _ = team.rita.post("{change}/reject", why)
@@ -1098,7 +1124,7 @@ test "a scanner that a rejected change was adding is cleared by an empty reading
 
 test "one audit completes one change, and leaves another waiting" {
   with_server(() => {
-    team = two_recipe_department()
+    team = two_rooms(chest_on: ["a"])
     (head, chest) = (team.propose(mas_90), team.propose(mas_90.replace("90", "40"), "chest"))
     _ = team.approve(head)
     _ = team.approve(chest)
@@ -1116,7 +1142,7 @@ test "one audit completes one change, and leaves another waiting" {
 
 test "if an audit's mismatch races the last report, the scanner ends in doubt either way" {
   with_server(() => {
-    team = two_recipe_department()
+    team = two_rooms(chest_on: ["a"])
     change = team.propose(add_b, "chest")
     _ = team.approve(change)
     statuses = simulate(only: [], () => tasks.map_index(2, i => {
@@ -1134,7 +1160,7 @@ test "if an audit's mismatch races the last report, the scanner ends in doubt ei
 // This runs many times, each with a crash, a power loss, a full disk or a failed sync.
 test "whatever fails, an audit and all its effects are saved together, and once" {
   with_server(() => {
-    team = two_recipe_department()
+    team = two_rooms(chest_on: ["a"])
     chest = team.propose(mas_90.replace("90", "40"), "chest")
     _ = team.approve(chest)
     retrying = team.sam.with_header("idempotency-key", "monthly")
@@ -1153,14 +1179,6 @@ test "whatever fails, an audit and all its effects are saved together, and once"
   })
 }
 
-// The same as `two_recipe_department`, with a score of kvp times mas.
-fn weekly_round() -> Team {
-  team = two_recipe_department()
-  expect team.phil.put("/formulas/ct", `{"coefficient":1,"powers":{"kvp":1,"mas":1}}`).status()
-    == 200
-  team
-}
-
 // `readings` has the members of `recipes`, and `flag` is `is_spot_check`, as JSON.
 fn send_spot_check(client: TestClient, scanner: Str, readings: Str, flag: Str = "true") -> Reply {
   body = `{"reason":"weekly","is_spot_check":` + flag + `,"recipes":{` + readings + "}}"
@@ -1177,7 +1195,7 @@ fn only_mas(mas: Str, recipe: Str = "head") -> Text { "\"{recipe}\":\{\"mas\":{m
 
 test "a setting that's left out is a mismatch in a full audit, and not in a spot check" {
   with_server(() => {
-    team = weekly_round()
+    team = two_rooms(chest_on: ["a"])
     spot = team.spot_check("a", only_mas("100.0"))
     expect spot.json_at("findings.head")
       == `{"expected":`
@@ -1206,7 +1224,7 @@ test "a setting that's left out is a mismatch in a full audit, and not in a spot
 
 test "a spot check's mismatch puts a scanner in doubt for just that recipe" {
   with_server(() => {
-    team = weekly_round()
+    team = two_rooms(chest_on: ["a"])
     spot = team.spot_check("a", only_mas("300") + "," + chest_reading("50"))
     expect spot.json_at("findings.head.mismatches")
       == `[{"setting":"mas","approved":100,"reported":300}]`
@@ -1222,7 +1240,7 @@ test "a spot check's mismatch puts a scanner in doubt for just that recipe" {
 
 test "a spot check is scored with each unread setting at its expected value" {
   with_server(() => {
-    team = weekly_round()
+    team = two_rooms(chest_on: ["a"])
     var findings = List<Reply>()
     for (found, mismatch_count, trend, lists) in [
       (`{"mas":100.000001}`, 1, "increase", `["head"] []`),
@@ -1247,7 +1265,7 @@ test "a spot check is scored with each unread setting at its expected value" {
 
 test "a spot check that reads nothing of a recipe, or that no audit could be, is refused whole" {
   with_server(() => {
-    team = weekly_round()
+    team = two_rooms(chest_on: ["a"])
     expect send_spot_check(team.sam, "a", only_mas("300") + `,"chest":{}`).status() == 400
     for flag in [`"yes"`, "1", "null"] {
       expect send_spot_check(team.sam, "a", only_mas("300"), flag).status() == 400
@@ -1265,7 +1283,7 @@ test "a spot check that reads nothing of a recipe, or that no audit could be, is
 
 test "spot checks and full audits are told apart, after a restart too" {
   with_server(() => {
-    team = weekly_round()
+    team = two_rooms(chest_on: ["a"])
     full = team.audit("b", head_reading("100"))
     spot = team.spot_check("b", `"head":{"kvp":100}`)
     kill()
@@ -1284,7 +1302,7 @@ test "spot checks and full audits are told apart, after a restart too" {
 
 test "a spot check clears a doubt only if it reads every expected setting" {
   with_server(() => {
-    team = weekly_round()
+    team = two_rooms(chest_on: ["a"])
     _ = team.audit("a", head_reading("100").replace("soft", "bone"))
     for found in [`{"kvp":120,"mas":100}`, `{"kernel":"soft"}`] {
       spot = team.spot_check("a", `"head":` + found)
@@ -1298,7 +1316,7 @@ test "a spot check clears a doubt only if it reads every expected setting" {
 
 test "a spot check's mismatch restarts a review, and the history has just what was read" {
   with_server(() => {
-    team = weekly_round()
+    team = two_rooms(chest_on: ["a"])
     change = team.propose(mas_90)
     _ = approve(team.rita, change, 1)
     half_approved = team.record_of(change)
@@ -1318,7 +1336,7 @@ test "a spot check's mismatch restarts a review, and the history has just what w
 
 test "a spot check's mismatch takes a confirmation back, and is shown with just what was read" {
   with_server(() => {
-    team = weekly_round()
+    team = two_rooms(chest_on: ["a"])
     change = team.propose(mas_90)
     _ = team.approve(change)
     _ = team.report(change, "a", head_at("90"))
@@ -1341,7 +1359,7 @@ test "a spot check's mismatch takes a confirmation back, and is shown with just 
 
 test "a spot check's mismatch makes an approved change wait for a scanner that it didn't affect" {
   with_server(() => {
-    team = weekly_round()
+    team = two_rooms(chest_on: ["a"])
     change = team.propose(add_b, "chest")
     approvals = team.approve(change).json_at("approvals")
     untouched = team.record_of(change)
@@ -1359,7 +1377,7 @@ test "a spot check's mismatch makes an approved change wait for a scanner that i
 
 test "a spot check completes a change only if it reads every approved setting" {
   with_server(() => {
-    team = weekly_round()
+    team = two_rooms(chest_on: ["a"])
     change = team.propose(mas_90)
     _ = team.approve(change)
     _ = team.report(change, "b", head_at("90"))
@@ -1382,7 +1400,7 @@ const no_kernel = `{"kvp":120,"mas":100}`
 
 test "a spot check can't show that a setting which a change removes is gone" {
   with_server(() => {
-    team = weekly_round()
+    team = two_rooms(chest_on: ["a"])
     change = team.propose(`{"reason":"r","remove":["kernel"]}`)
     _ = team.approve(change)
     _ = team.report(change, "b", no_kernel)
@@ -1401,7 +1419,7 @@ test "a spot check can't show that a setting which a change removes is gone" {
 
 test "a spot check can't show that an extra setting which was found is gone" {
   with_server(() => {
-    team = weekly_round()
+    team = two_rooms(chest_on: ["a"])
     for found in [`"head":{"pitch":1}`, only_mas("300"), head_reading("100")] {
       _ = team.spot_check("a", found)
       expect team.in_doubt("head") == `["a"]`
@@ -1415,7 +1433,7 @@ test "a spot check can't show that an extra setting which was found is gone" {
 
 test "a spot check can't show that a setting which a stopped change gave, or had reported, is gone" {
   with_server(() => {
-    team = weekly_round()
+    team = two_rooms(chest_on: ["a"])
     source = each("proposal", "ruling", "report")
     proposal = if source == "proposal" { `{"reason":"r","set":{"kernel":"bone"}}` } else { mas_90 }
     change = team.propose(proposal, "chest")
@@ -1442,7 +1460,7 @@ test "a spot check can't show that a setting which a stopped change gave, or had
 
 test "if a spot check's partial match races the last report, the change completes either way" {
   with_server(() => {
-    team = weekly_round()
+    team = two_rooms(chest_on: ["a"])
     change = team.propose(mas_90)
     _ = team.approve(change)
     _ = team.report(change, "a", head_at("90"))
@@ -1456,20 +1474,6 @@ test "if a spot check's partial match races the last report, the change complete
   })
 }
 
-// Puts just "head" in force on "a" and "b", at mas 100, with a score of kvp times mas.
-fn head_department() -> Team {
-  team = two_rooms()
-  team.save_formula(`{"kvp":1,"mas":1}`)
-  change = team.propose(`{"reason":"r","add_scanners":["a","b"],"set":` + head_at("100") + "}")
-  _ = team.approve(change)
-  for scanner in ["a", "b"] { _ = team.report(change, scanner, head_at("100")) }
-  team
-}
-
-fn Team.save_formula(self, powers: Str) {
-  expect @phil.put("/formulas/ct", `{"coefficient":1,"powers":` + powers + "}").status() == 200
-}
-
 // Returns `master_exposure`, and then its highlight.
 fn master_exposure(shown: Reply) -> Text {
   "{shown.json_at("master_exposure")} {shown.json_at("highlights.master_exposure")}"
@@ -1477,13 +1481,11 @@ fn master_exposure(shown: Reply) -> Text {
 
 test "a rise in the master's score is highlighted, though no scanner is left to run it" {
   with_server(() => {
-    team = head_department()
+    team = two_rooms()
     first = team.rita.get("/changes").text_at("items.0.id")
     raising = team.propose(`{"reason":"r","set":{"mas":500},"drop_scanners":["a","b"]}`)
     in_review = team.rita.get(raising)
-    _ = team.approve(raising)
-    _ = team.report(raising, "a", `{}`)
-    expect team.report(raising, "b", `{}`).text_at("status") == "complete"
+    team.complete(raising, [("a", `{}`), ("b", `{}`)])
     for shown in [in_review, team.rita.get(raising)] {
       expect master_exposure(shown)
         == `{"trend":"increase","before":12000,"after":60000,"ratio":5} true`
@@ -1501,7 +1503,7 @@ test "a rise in the master's score is highlighted, though no scanner is left to 
 
 test "the master is highlighted just when its score rises, or can't be worked out" {
   with_server(() => {
-    team = head_department()
+    team = two_rooms()
     for (edits, trend, field, figure, highlight) in [
       (`"set":{"mas":100.000001}`, "increase", "after", "12000.00012", "true"),
       (`"set":{"mas":90}`, "decrease", "ratio", "0.9", "false"),
@@ -1531,17 +1533,14 @@ test "a first version's master is new, even if it has no score, or the score use
   })
 }
 
-const kvp_squared = `{"kvp":2,"mas":1}`
 const with_pitch = `{"kvp":2,"mas":1,"pitch":-1}`
 
 // Approves going from kvp 80 and mas 200 to kvp 120 and mas 100, and confirms "a". That lowers kvp
 // times mas, but is an increase if kvp is squared.
 fn Team.trade_mas_for_kvp(self) -> Text {
   lowering = @propose(`{"reason":"r","set":{"kvp":80,"mas":200}}`)
-  _ = @approve(lowering)
-  for scanner in ["a", "b"] {
-    _ = @report(lowering, scanner, head_at("200").replace("120", "80"))
-  }
+  lowered = head_at("200").replace("120", "80")
+  @complete(lowering, [("a", lowered), ("b", lowered)])
 
   change = @propose(`{"reason":"r","set":{"kvp":120,"mas":100}}`)
   _ = @approve(change)
@@ -1551,7 +1550,7 @@ fn Team.trade_mas_for_kvp(self) -> Text {
 
 test "a formula that finds an increase sends an approved change back to review" {
   with_server(() => {
-    team = head_department()
+    team = two_rooms()
     change = team.trade_mas_for_kvp()
     history = team.history(change)
     team.save_formula(kvp_squared)
@@ -1575,7 +1574,7 @@ test "a formula that finds an increase sends an approved change back to review" 
 
 test "an approved decrease is left alone by a formula, until one can't score it" {
   with_server(() => {
-    team = head_department()
+    team = two_rooms()
     change = team.propose(mas_90)
     _ = team.approve(change)
     _ = team.report(change, "a", head_at("90"))
@@ -1583,8 +1582,7 @@ test "an approved decrease is left alone by a formula, until one can't score it"
     team.save_formula(kvp_squared)
     expect team.record_of(change) == approved
 
-    other = `{"coefficient":1,"powers":` + with_pitch + "}"
-    expect team.phil.put("/formulas/xray", other).status() == 201
+    team.add_unused_formula(with_pitch)
     expect team.record_of(change) == approved
 
     team.save_formula(with_pitch)
@@ -1596,7 +1594,7 @@ test "an approved decrease is left alone by a formula, until one can't score it"
 
 test "an increase that was approved as one keeps its old formula" {
   with_server(() => {
-    team = head_department()
+    team = two_rooms()
     change = team.propose(mas_90.replace("90", "200"))
     expect team.approve(change).text_at("status") == "approved"
     approved = team.record_of(change)
@@ -1609,7 +1607,7 @@ test "an increase that was approved as one keeps its old formula" {
 
 test "if a formula that finds an increase races the last report, only one alters the change" {
   with_server(() => {
-    team = head_department()
+    team = two_rooms()
     change = team.trade_mas_for_kvp()
     statuses = simulate(only: [], () => tasks.map_index(2, i => {
       if i == 0 { return team.report(change, "b", head_at("100")).status() }
@@ -1635,7 +1633,7 @@ const wrong_mas = `{"setting":"mas","approved":100,"reported":300}`
 
 test "a setting that's found wrong stays on show until it's read again" {
   with_server(() => {
-    team = head_department()
+    team = two_rooms()
     for (found, known) in [
       (`{"mas":300}`, "[{wrong_mas}]"),
       (`{"kvp":120}`, "[{wrong_mas}]"),
@@ -1658,7 +1656,7 @@ test "a setting that's found wrong stays on show until it's read again" {
 
 test "a report or a full audit replaces the known mismatches, which outlast their change" {
   with_server(() => {
-    team = head_department()
+    team = two_rooms()
     change = team.propose(mas_90)
     _ = team.approve(change)
     _ = team.spot_check("a", only_mas("300"))
@@ -1679,7 +1677,7 @@ test "a report or a full audit replaces the known mismatches, which outlast thei
 
 test "two spot checks at once each leave their mismatch on show" {
   with_server(() => {
-    team = head_department()
+    team = two_rooms()
     readings: List<Text> = [only_mas("300"), `"head":{"kernel":"bone"}`]
     _ = simulate(only: [], () => tasks.map_index(2, i => team.spot_check("a", readings[i])))
     expect team.known_mismatches("a") == "[{wrong_kernel},{wrong_mas}]"
@@ -1690,7 +1688,7 @@ fn unsettled(audit: Reply) -> Text { audit.json_at("highlights.unsettled") }
 
 test "a match that leaves a scanner in doubt is unsettled, and its audit always says so" {
   with_server(() => {
-    team = head_department()
+    team = two_rooms()
     for mas in ["100", "300"] {
       expect unsettled(team.spot_check("a", only_mas(mas))) == "[]"
     }
@@ -1708,7 +1706,7 @@ test "a match that leaves a scanner in doubt is unsettled, and its audit always 
 
 test "once a change is approved, a match is unsettled just when its scanner stays unconfirmed" {
   with_server(() => {
-    team = head_department()
+    team = two_rooms()
     change = team.propose(`{"reason":"r","remove":["kernel"]}`)
     _ = team.approve(change)
     expect unsettled(team.spot_check("a", `"head":` + no_kernel)) == `["head"]`
@@ -1720,7 +1718,7 @@ test "once a change is approved, a match is unsettled just when its scanner stay
 
 test "in review, even a full audit's match is unsettled, and the recipes are sorted" {
   with_server(() => {
-    team = weekly_round()
+    team = two_rooms(chest_on: ["a"])
     for recipe in ["head", "chest"] { _ = team.propose(mas_90, recipe) }
     matching = head_reading("100") + "," + chest_reading("50")
     expect unsettled(team.audit("a", matching)) == "[]"
@@ -1850,13 +1848,7 @@ test "whatever fails in a handover, just one admin is left" {
 // The next two tests find each route by themselves. They copy these requests, which take changes
 // through every status and leave one in review and one approved.
 fn set_up_department(name: Str) -> Customer {
-  team = Team {
-    tess: hire("{name}-tess", :technologist),
-    rita: hire("{name}-rita", :radiologist),
-    phil: hire("{name}-phil", :physicist),
-    sam: hire("{name}-sam", :service_manager),
-  }
-
+  team = hire_team("{name}-")
   Team { tess, rita, phil, sam } = team
   _ = phil.put("/scanners/new", new_ct)
   _ = phil.put("/scanners/old", old_ct)
