@@ -118,6 +118,15 @@ fn hire_team(prefix: Str = "") -> Team {
   }
 }
 
+fn Team.member(self, job: Job) -> TestClient {
+  match job {
+    :technologist => @tess
+    :radiologist => @rita
+    :physicist => @phil
+    :service_manager => @sam
+  }
+}
+
 // Replaces the formula "ct", which every recipe here uses.
 fn Team.save_formula(self, powers: Str, coefficient: Str = "1") {
   expect @phil.put("/formulas/ct", formula(powers, coefficient)).status() == 200
@@ -216,21 +225,30 @@ test "of two proposals for one recipe at once, only one is taken" {
   })
 }
 
-// Returns the body of a ruling on the old scanner's mas.
-fn on_old_mas(decision: Str) -> Text {
-  `{"scanner":"old","setting":"mas","reason":"its tube is older","decision":` + decision + "}"
+// The physicist makes it, unless it's `by` someone else.
+fn Team.rule(
+  self,
+  change: Str,
+  scanner: Str,
+  setting: Str,
+  decision: Str,
+  by: Job = :physicist,
+) -> Reply {
+  about = `{"scanner":` + json.quote(scanner) + `,"setting":` + json.quote(setting)
+  body = about + `,"decision":` + decision + `,"reason":"its tube is older"}`
+  @member(by).post("{change}/rulings", body)
 }
 
 test "a reviewer's ruling answers a flag, and goes in the history" {
   with_server(() => {
     team = department()
     change = team.propose(first_version.replace("200", "205"))
-    ruling = on_old_mas(`{"use_value":210}`)
-    expect refusal(team.tess.post("{change}/rulings", ruling)) == "403 not_your_job"
-    expect refusal(team.phil.post("{change}/rulings", ruling.replace(`"old"`, `"mri"`)))
-      == "422 not_in_change"
+    decision = `{"use_value":210}`
+    expect refusal(team.rule(change, "old", "mas", decision, by: :technologist))
+      == "403 not_your_job"
+    expect refusal(team.rule(change, "mri", "mas", decision)) == "422 not_in_change"
 
-    ruled = team.phil.post("{change}/rulings", ruling)
+    ruled = team.rule(change, "old", "mas", decision)
     expect ruled.json_at("highlights.flags") == `[]` and ruled.int_at("revision") == 2
     expect ruled.json_at("scanners.old.settings") == `{"kvp":120,"mas":210}`
     expect ruled.json_at("scanners.new.settings") == `{"kvp":120,"mas":205}`
@@ -258,7 +276,7 @@ test "both reviewers approve a change, once its flags have rulings" {
     team = department()
     change = team.propose(first_version.replace("200", "205"))
     expect refusal(approve(team.rita, change, 1)) == "409 needs_rulings"
-    _ = team.rita.post("{change}/rulings", on_old_mas(`{"use_value":200}`))
+    _ = team.rule(change, "old", "mas", `{"use_value":200}`, by: :radiologist)
     expect refusal(approve(team.rita, change, 1)) == "409 stale_revision"
     for outsider in [team.tess, team.sam, log_in("boss")] {
       expect refusal(approve(outsider, change, 2)) == "403 not_your_job"
@@ -277,7 +295,7 @@ test "if a ruling races the last approval, only one of them takes effect" {
     _ = approve(team.rita, change, 1)
     statuses = simulate(only: [], () => tasks.map_index(2, i => {
       if i == 0 { return approve(team.phil, change, 1).status() }
-      team.rita.post("{change}/rulings", on_old_mas(`{"use_value":300}`)).status()
+      team.rule(change, "old", "mas", `{"use_value":300}`, by: :radiologist).status()
     }))
 
     shown = team.sam.get(change)
@@ -297,7 +315,7 @@ fn Team.report(self, change: Str, scanner: Str, settings: Str) -> Reply {
 fn running_department() -> Team {
   team = department()
   change = team.propose(first_version)
-  _ = team.phil.post("{change}/rulings", on_old_mas(`{"use_value":180}`))
+  _ = team.rule(change, "old", "mas", `{"use_value":180}`)
   team.complete(change, [("new", `{"kvp":120,"mas":200}`), ("old", `{"kvp":120,"mas":180}`)])
   team
 }
@@ -312,7 +330,7 @@ test "a change goes from a clash and a higher exposure to the new master" {
     expect shown.int_at("scanners.old.clashes.0.variation.value") == 180
     expect refusal(team.report(change, "new", `{"kvp":120,"mas":250}`)) == "409 not_approved"
 
-    ruled = team.rita.post("{change}/rulings", on_old_mas(`"follow_master"`))
+    ruled = team.rule(change, "old", "mas", `"follow_master"`, by: :radiologist)
     expect ruled.json_at("highlights.exposure_increases") == `["new","old"]`
     _ = team.approve(change)
     expect team.phil.post("{change}/reports", `{"scanner":"new","settings":{}}`).status() == 403
@@ -338,7 +356,7 @@ test "dropping a scanner takes a ruling on its variation, and an empty report" {
       == "422 already_runs_recipe"
     change = team.propose(`{"reason":"retired","drop_scanners":["old"]}`)
     expect refusal(approve(team.rita, change, 1)) == "409 needs_rulings"
-    _ = team.rita.post("{change}/rulings", on_old_mas(`"follow_master"`))
+    _ = team.rule(change, "old", "mas", `"follow_master"`, by: :radiologist)
     expect team.approve(change).json_at("highlights.unconfirmed") == `["old"]`
     expect team.report(change, "old", `{}`).text_at("status") == "complete"
     expect not team.sam.get("/recipes/head").contains(`"old"`)
@@ -348,8 +366,7 @@ test "dropping a scanner takes a ruling on its variation, and an empty report" {
 // Makes the same ruling on each of the old scanner's settings.
 fn Team.rule_on_all_of_old(self, change: Str, decision: Str) {
   for setting in ["kvp", "mas"] {
-    ruling = on_old_mas(decision).replace(`"mas"`, json.quote(setting))
-    expect @phil.post("{change}/rulings", ruling).status() == 200
+    expect @rule(change, "old", setting, decision).status() == 200
   }
 }
 
@@ -485,10 +502,7 @@ test "a new formula restarts a review, and may show an increase that the old one
     team = running_department()
     team.save_formula(mas_alone)
     change = team.propose(`{"reason":"r","set":{"kvp":140}}`)
-    _ = team.phil.post(
-      "{change}/rulings",
-      `{"scanner":"old","setting":"kvp","decision":{"use_value":120},"reason":"r"}`,
-    )
+    _ = team.rule(change, "old", "kvp", `{"use_value":120}`)
     expect approve(team.rita, change, 2).json_at("highlights.exposure_increases") == `[]`
     team.add_unused_formula(kvp_squared)
     expect team.sam.get(change).int_at("revision") == 2
@@ -515,7 +529,7 @@ test "the history has each act and no refused one, and outlasts a power failure"
     team = running_department()
     change = team.propose(`{"reason":"r","set":{"mas":250}}`)
     expect approve(team.rita, change, 1).status() == 409
-    _ = team.rita.post("{change}/rulings", on_old_mas(`"keep_local"`))
+    _ = team.rule(change, "old", "mas", `"keep_local"`, by: :radiologist)
     team.save_formula(kvp_squared, coefficient: "2")
     _ = team.approve(change)
     _ = team.report(change, "new", `{"mas":240}`)
@@ -658,13 +672,6 @@ fn Team.complete(self, change: Str, reports: [(Str, Str)]) {
   }
 
   expect reply.text_at("status") == "complete"
-}
-
-fn Team.rule(self, change: Str, scanner: Str, setting: Str, decision: Str) -> Reply {
-  @phil.post(
-    "{change}/rulings",
-    "\{\"scanner\":\"{scanner}\",\"setting\":\"{setting}\",\"decision\":{decision},\"reason\":\"r\"}",
-  )
 }
 
 // Returns `exposure_increases` and then `exposure_unknown`.
@@ -848,9 +855,17 @@ test "a scanner's recipes are paged in order of id, past those that it doesn't h
   })
 }
 
-// `readings` has the members of `recipes`, as JSON.
-fn send_audit(client: TestClient, scanner: Str, readings: Str) -> Reply {
-  client.post("/scanners/{scanner}/audits", `{"reason":"monthly","recipes":{` + readings + "}}")
+// `readings` has the members of `recipes`, as JSON. `is_spot_check` is JSON too, and is left out of
+// the request if it's none.
+fn send_audit(
+  client: TestClient,
+  scanner: Str,
+  readings: Str,
+  is_spot_check: Str? = none,
+) -> Reply {
+  flag = if is_spot_check is some(written) { `"is_spot_check":` + written + "," } else { "" }
+  body = `{"reason":"monthly",` + flag + `"recipes":{` + readings + "}}"
+  client.post("/scanners/{scanner}/audits", body)
 }
 
 fn Team.audit(self, scanner: Str, readings: Str) -> Reply {
@@ -1179,14 +1194,8 @@ test "whatever fails, an audit and all its effects are saved together, and once"
   })
 }
 
-// `readings` has the members of `recipes`, and `flag` is `is_spot_check`, as JSON.
-fn send_spot_check(client: TestClient, scanner: Str, readings: Str, flag: Str = "true") -> Reply {
-  body = `{"reason":"weekly","is_spot_check":` + flag + `,"recipes":{` + readings + "}}"
-  client.post("/scanners/{scanner}/audits", body)
-}
-
 fn Team.spot_check(self, scanner: Str, readings: Str) -> Reply {
-  reply = send_spot_check(@sam, scanner, readings)
+  reply = send_audit(@sam, scanner, readings, is_spot_check: "true")
   expect reply.status() == 201 and reply.json_at("is_spot_check") == "true"
   reply
 }
@@ -1209,7 +1218,7 @@ test "a setting that's left out is a mismatch in a full audit, and not in a spot
 
     for full in [
       team.audit("a", only_mas("100.0")),
-      send_spot_check(team.sam, "a", only_mas("100.0"), "false"),
+      send_audit(team.sam, "a", only_mas("100.0"), is_spot_check: "false"),
     ] {
       expect full.json_at("findings.head.mismatches")
         == `[{"setting":"kvp","approved":120,"reported":null},`
@@ -1266,13 +1275,17 @@ test "a spot check is scored with each unread setting at its expected value" {
 test "a spot check that reads nothing of a recipe, or that no audit could be, is refused whole" {
   with_server(() => {
     team = two_rooms(chest_on: ["a"])
-    expect send_spot_check(team.sam, "a", only_mas("300") + `,"chest":{}`).status() == 400
+    expect send_audit(team.sam, "a", only_mas("300") + `,"chest":{}`, is_spot_check: "true")
+        .status()
+      == 400
     for flag in [`"yes"`, "1", "null"] {
-      expect send_spot_check(team.sam, "a", only_mas("300"), flag).status() == 400
+      expect send_audit(team.sam, "a", only_mas("300"), is_spot_check: flag).status() == 400
     }
 
-    expect refusal(send_spot_check(team.sam, "b", only_mas("50", "chest"))) == "422 not_in_recipe"
-    expect refusal(send_spot_check(team.tess, "a", only_mas("300"))) == "403 not_your_job"
+    expect refusal(send_audit(team.sam, "b", only_mas("50", "chest"), is_spot_check: "true"))
+      == "422 not_in_recipe"
+    expect refusal(send_audit(team.tess, "a", only_mas("300"), is_spot_check: "true"))
+      == "403 not_your_job"
     for scanner in ["a", "b"] {
       expect team.tess.get("/scanners/{scanner}/audits").int_at("items.size") == 0
     }
@@ -1466,7 +1479,7 @@ test "if a spot check's partial match races the last report, the change complete
     _ = team.report(change, "a", head_at("90"))
     statuses = simulate(only: [], () => tasks.map_index(2, i => {
       if i == 0 { return team.report(change, "b", head_at("90")).status() }
-      send_spot_check(team.sam, "a", only_mas("90")).status()
+      send_audit(team.sam, "a", only_mas("90"), is_spot_check: "true").status()
     }))
 
     expect statuses == [200, 201] and team.in_doubt("head") == `[]`
@@ -1857,7 +1870,7 @@ fn set_up_department(name: Str) -> Customer {
     recipe = "{name}-{fate}"
     _ = tess.post("/recipes", head_recipe.replace("head", recipe))
     change = "/changes/{tess.post("/recipes/{recipe}/changes", first_version).text_at("id")}"
-    _ = phil.post("{change}/rulings", on_old_mas(`{"use_value":180}`))
+    _ = team.rule(change, "old", "mas", `{"use_value":180}`)
     if fate == "withdrawn" { _ = tess.post("{change}/withdraw", why) }
     if fate is "withdrawn" | "in_review" { continue }
 

@@ -3,7 +3,9 @@
 import ./board/exposure { Formula }
 import ./board/history { Audited, Ended, Entered, Event, LimitsChanged, Reported, Ruled }
 import ./board/plan { Proposal }
-import ./board/samples { ct_formula, head_recipe, proposed, report, ruling, settings, signed }
+import ./board/samples {
+  audited, ct_formula, head_recipe, proposed, report, reported, ruling, settings, signed,
+}
 import ./board/staff { Person }
 import ./state { Scanner, SignedFormula }
 
@@ -102,10 +104,6 @@ fn broken_by_saving(before: State, job: Job, edited: Change) -> Text {
   broken_rule(before, job.name, state => state.save_change("c", edited, :approved, signed(job)))
 }
 
-fn reported(scanner: Name, written: Str) -> Act {
-  :reported(Reported { scanner, settings: settings(written) })
-}
-
 test "an event names the caller, whose job it was" {
   (caller, named) = (each(Job.all), each(Job.all))
   var change = proposed(`{"kvp":100}`)
@@ -137,7 +135,7 @@ test "each act is for just the jobs that README.md gives it" {
     (Act.limits_changed(LimitsChanged { scanner: "a" }), "physicist"),
     (Act.formula_changed, "physicist"),
     (reported("a", `{}`), "service_manager"),
-    (Act.audited(Audited { audit: "1", scanner: "a", settings: Settings() }), "service_manager"),
+    (audited("a", `{}`), "service_manager"),
   )
   expect Job.all.filter(job => is_job_of(job, act)).map(job => job.name).join(" ") == jobs
 }
@@ -535,8 +533,7 @@ test "an audit's event repeats a reading that's saved with it" {
   expect change.audit("a", report(entered))
   broken = broken_rule(before, "service_manager", state => {
     if slip is "none" | "settings" { state.audits.put("1", audit) }
-    audited = Audited { audit: "1", scanner: "a", settings: settings(entered) }
-    state.save_change("c", change, :audited(audited), signed(:service_manager))
+    state.save_change("c", change, audited("a", entered), signed(:service_manager))
   })
 
   expect if slip == "none" { broken == "" } else { broken.contains("repeats a reading") }

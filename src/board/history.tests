@@ -1,20 +1,14 @@
 import ./change { Report }
 import ./exposure { Formula }
-import ./samples { approved, ct_formula, ct_limits, proposed, ruling, settings, signed, value }
+import ./samples {
+  approved, audited, ct_formula, ct_limits, proposed, reported, ruling, settings, signed, value,
+}
 import ./staff { Job }
 
 const why = Ended { reason: "as discussed" }
 
 fn ruled(scanner: Name, setting: Name, decision: Decision) -> Act {
   :ruled(Ruled { scanner, setting, decision, reason: why.reason })
-}
-
-fn reported(scanner: Name, written: Str) -> Act {
-  :reported(Reported { scanner, settings: settings(written) })
-}
-
-fn audited(scanner: Name, written: Str) -> Act {
-  :audited(Audited { audit: "1", scanner, settings: settings(written) })
 }
 
 // Every kind of act on a change that exists, along with some that differ in one detail. Audits are

@@ -1,6 +1,7 @@
 // Helpers that let tests write values as a client would.
 import json
 import ./exposure { Formula }
+import ./history { Act, Audited, Reported }
 import ./limits { Limits }
 import ./change { Change, Report }
 import ./plan { Proposal }
@@ -79,3 +80,12 @@ pub fn report(written: Str) -> Report {
 }
 
 pub fn spot_check(written: Str) -> Report { Report { ..report(written), is_spot_check: true } }
+
+pub fn reported(scanner: Name, written: Str) -> Act {
+  :reported(Reported { scanner, settings: settings(written) })
+}
+
+// The audit's id is "1".
+pub fn audited(scanner: Name, written: Str) -> Act {
+  :audited(Audited { audit: "1", scanner, settings: settings(written) })
+}
