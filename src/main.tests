@@ -3,30 +3,21 @@ import json
 import tasks
 import server/access_test { Customer }
 import server/request_search
-import server/scenarios { Reply, TestClient, anonymous, as_user, kill, power_loss, start }
-import ./board/staff { Job }
+import server/scenarios { Reply, TestClient, anonymous, kill, power_loss, start }
+import ./scenes/departments {
+  add_b, chest_at, chest_reading, ct_score, department, first_version, head_at, head_reading,
+  kvp_squared, mas_90, mas_alone, new_ct, no_kernel, old_ct, only_mas, running_department,
+  two_rooms, why,
+}
+import ./scenes/team {
+  approve, audited_line, awaited_lists, exposure_lists, hire, hire_team, log_in, master_exposure,
+  new_person, new_recipe, refusal, send_audit, Team, try_log_in,
+}
 
 with scenarios
 
-fn with_server(scene: fn()) {
+pub fn with_server(scene: fn()) {
   scenarios.run(main, settings: ["ADMIN_NAME=boss", "ADMIN_PASSWORD=boss password"], scene)
-}
-
-fn try_log_in(name: Str, password: Str) -> Reply {
-  anonymous().post("/login", json.object().put("name", name).put("password", password).finish())
-}
-
-fn log_in(name: Str) -> TestClient {
-  as_user(name).with_login(try_log_in(name, "{name} password"))
-}
-
-fn new_person(name: Str, job: Job) -> Text {
-  json.object().put("name", name).put("password", "{name} password").put("job", job).finish()
-}
-
-fn hire(name: Str, job: Job) -> TestClient {
-  expect log_in("boss").post("/people", new_person(name, job)).status() == 201
-  log_in(name)
 }
 
 test "only the admin adds people, and their accounts survive a crash" {
@@ -66,9 +57,6 @@ test "a disabled person is shut out, but stays on the list" {
   })
 }
 
-const new_ct = `{"name":"Room 1","limits":{"kvp":[80,100,120,140],"mas":{"min":10,"max":500}}}`
-const old_ct = `{"name":"Room 2","limits":{"kvp":[80,120],"mas":{"min":10,"max":300,"step":10}}}`
-
 test "a physicist registers a scanner, and changes its limits" {
   with_server(() => {
     (phil, tess) = (hire("phil", :physicist), hire("tess", :technologist))
@@ -83,16 +71,6 @@ test "a physicist registers a scanner, and changes its limits" {
   })
 }
 
-const mas_alone = `{"mas":1}`
-const kvp_times_mas = `{"kvp":1,"mas":1}`
-const kvp_squared = `{"kvp":2,"mas":1}`
-
-fn formula(powers: Str, coefficient: Str = "1") -> Text {
-  `{"coefficient":` + coefficient + `,"powers":` + powers + "}"
-}
-
-const ct_score = formula(kvp_squared, coefficient: "0.001")
-
 test "a physicist defines the exposure score" {
   with_server(() => {
     (phil, rita) = (hire("phil", :physicist), hire("rita", :radiologist))
@@ -104,76 +82,16 @@ test "a physicist defines the exposure score" {
   })
 }
 
-data Team { tess: TestClient, rita: TestClient, phil: TestClient, sam: TestClient }
-
-const head_recipe = `{"id":"head","name":"Routine head","formula":"ct"}`
-
-// Hires a person in each job, whose names begin with `prefix`.
-fn hire_team(prefix: Str = "") -> Team {
-  Team {
-    tess: hire("{prefix}tess", :technologist),
-    rita: hire("{prefix}rita", :radiologist),
-    phil: hire("{prefix}phil", :physicist),
-    sam: hire("{prefix}sam", :service_manager),
-  }
-}
-
-fn Team.member(self, job: Job) -> TestClient {
-  match job {
-    :technologist => @tess
-    :radiologist => @rita
-    :physicist => @phil
-    :service_manager => @sam
-  }
-}
-
-// Replaces the formula "ct", which every recipe here uses.
-fn Team.save_formula(self, powers: Str, coefficient: Str = "1") {
-  expect @phil.put("/formulas/ct", formula(powers, coefficient)).status() == 200
-}
-
-fn Team.add_unused_formula(self, powers: Str) {
-  expect @phil.put("/formulas/xray", formula(powers)).status() == 201
-}
-
-fn Team.add_recipe(self, id: Str) {
-  expect @tess.post("/recipes", head_recipe.replace(`"head"`, json.quote(id))).status() == 201
-}
-
-// Sets up a person in each job, the scanners "new" and "old", and the empty recipe "head".
-fn department() -> Team {
-  team = hire_team()
-  expect team.phil.put("/scanners/new", new_ct).status() == 201
-  expect team.phil.put("/scanners/old", old_ct).status() == 201
-  expect team.phil.put("/formulas/ct", ct_score).status() == 201
-  team.add_recipe("head")
-  team
-}
-
-// Returns a refusal's status and code, as in "409 recipe_exists".
-fn refusal(reply: Reply) -> Text { "{reply.status()} {reply.text_at("error")}" }
-
 test "a technologist creates an empty recipe, which names its formula" {
   with_server(() => {
     Team { tess, sam, .. } = department()
     expect sam.get("/recipes/head").json_at("master") == `{}`
-    expect refusal(sam.post("/recipes", head_recipe)) == "403 not_your_job"
-    expect refusal(tess.post("/recipes", head_recipe)) == "409 recipe_exists"
+    expect refusal(sam.post("/recipes", new_recipe("head"))) == "403 not_your_job"
+    expect refusal(tess.post("/recipes", new_recipe("head"))) == "409 recipe_exists"
     expect refusal(tess.post("/recipes", `{"id":"knee","name":"Knee","formula":"mri"}`))
       == "422 unknown_formula"
     expect sam.get("/recipes").int_at("items.size") == 1
   })
-}
-
-// Both scanners support this.
-const first_version =
-  `{"reason":"new recipe","set":{"kvp":120,"mas":200},"add_scanners":["new","old"]}`
-
-// Proposes a change to a recipe, and returns the change's path.
-fn Team.propose(self, proposal: Str, recipe: Str = "head") -> Text {
-  reply = @tess.post("/recipes/{recipe}/changes", proposal)
-  expect reply.status() == 201
-  "/changes/{reply.text_at("id")}"
 }
 
 test "a proposal is worked out for each scanner, and what one can't support is flagged" {
@@ -225,20 +143,6 @@ test "of two proposals for one recipe at once, only one is taken" {
   })
 }
 
-// The physicist makes it, unless it's `by` someone else.
-fn Team.rule(
-  self,
-  change: Str,
-  scanner: Str,
-  setting: Str,
-  decision: Str,
-  by: Job = :physicist,
-) -> Reply {
-  about = `{"scanner":` + json.quote(scanner) + `,"setting":` + json.quote(setting)
-  body = about + `,"decision":` + decision + `,"reason":"its tube is older"}`
-  @member(by).post("{change}/rulings", body)
-}
-
 test "a reviewer's ruling answers a flag, and goes in the history" {
   with_server(() => {
     team = department()
@@ -258,17 +162,6 @@ test "a reviewer's ruling answers a flag, and goes in the history" {
     expect history.text_at("items.1.act.kind") == "ruled"
       and history.text_at("items.1.signed.by") == "phil"
   })
-}
-
-fn approve(reviewer: TestClient, change: Str, revision: Int) -> Reply {
-  reviewer.post("{change}/approvals", json.object().put("revision", revision).finish())
-}
-
-// Has both reviewers approve the latest revision, and returns the second reply.
-fn Team.approve(self, change: Str) -> Reply {
-  revision = @rita.get(change).int_at("revision")
-  expect approve(@rita, change, revision).status() == 200
-  approve(@phil, change, revision)
 }
 
 test "both reviewers approve a change, once its flags have rulings" {
@@ -305,19 +198,6 @@ test "if a ruling races the last approval, only one of them takes effect" {
       200,
     ) | ([409, 200], "in_review", 300)
   })
-}
-
-fn Team.report(self, change: Str, scanner: Str, settings: Str) -> Reply {
-  @sam.post("{change}/reports", "\{\"scanner\":\"{scanner}\",\"settings\":{settings}}")
-}
-
-// Puts "head" in force with kvp 120 and mas 200, except that the old scanner runs mas 180.
-fn running_department() -> Team {
-  team = department()
-  change = team.propose(first_version)
-  _ = team.rule(change, "old", "mas", `{"use_value":180}`)
-  team.complete(change, [("new", `{"kvp":120,"mas":200}`), ("old", `{"kvp":120,"mas":180}`)])
-  team
 }
 
 test "a change goes from a clash and a higher exposure to the new master" {
@@ -388,8 +268,6 @@ test "a scanner that leaves out every setting is still confirmed when it's added
     expect team.report(dropping, "old", `{}`).text_at("status") == "complete"
   })
 }
-
-const why = `{"reason":"not needed"}`
 
 test "a change in review can be rejected, or withdrawn by its proposer" {
   with_server(() => {
@@ -515,15 +393,6 @@ test "a new formula restarts a review, and may show an increase that the old one
   })
 }
 
-// Returns a line for each event, with who did it, the revision and status after it, and the act.
-fn Team.history(self, change: Str) -> List<Text> {
-  reply = @sam.get("{change}/history")
-  List.filled_by(reply.int_at("items.size"), n => {
-    (by, status) = (reply.text_at("items.{n}.signed.by"), reply.text_at("items.{n}.status"))
-    "{by} {reply.int_at("items.{n}.revision")} {status} {reply.json_at("items.{n}.act")}"
-  })
-}
-
 test "the history has each act and no refused one, and outlasts a power failure" {
   with_server(() => {
     team = running_department()
@@ -635,50 +504,6 @@ test "whatever fails, the last report and the new master are saved together, and
   })
 }
 
-const room = `{"name":"CT","limits":{"kvp":[80,100,120],"mas":{"min":10,"max":500,"step":10},`
-  + `"kernel":["soft","bone"]}}`
-
-// Sets up the scanners "a" and "b". It puts "head" in force at mas 100 on those in `head_on`, and
-// "chest" at mas 50 on those in `chest_on`.
-fn two_rooms(
-  head_on: [Str] = ["a", "b"],
-  chest_on: [Str] = [],
-  powers: Str = kvp_times_mas,
-) -> Team {
-  team = department()
-  for id in ["a", "b"] { expect team.phil.put("/scanners/{id}", room).status() == 201 }
-  team.save_formula(powers)
-  if not head_on.is_empty() { team.put_in_force("head", head_at("100"), head_on) }
-  if not chest_on.is_empty() {
-    team.add_recipe("chest")
-    team.put_in_force("chest", chest_at("50"), chest_on)
-  }
-
-  team
-}
-
-fn Team.put_in_force(self, recipe: Str, settings: Str, scanners: [Str]) {
-  names = scanners.map(scanner => json.quote(scanner)).join(",")
-  change = @propose(`{"reason":"r","add_scanners":[` + names + `],"set":` + settings + "}", recipe)
-  @complete(change, scanners.map(scanner => (scanner, settings)))
-}
-
-// Approves a change, and reports these settings for each scanner, which has to complete it.
-fn Team.complete(self, change: Str, reports: [(Str, Str)]) {
-  var reply = @approve(change)
-  for (scanner, settings) in reports {
-    expect reply.text_at("status") == "approved"
-    reply = @report(change, scanner, settings)
-  }
-
-  expect reply.text_at("status") == "complete"
-}
-
-// Returns `exposure_increases` and then `exposure_unknown`.
-fn exposure_lists(shown: Reply) -> Text {
-  "{shown.json_at("highlights.exposure_increases")} {shown.json_at("highlights.exposure_unknown")}"
-}
-
 test "a scanner that's added is compared with the master" {
   with_server(() => {
     team = two_rooms(head_on: ["a"], powers: mas_alone)
@@ -786,29 +611,6 @@ test "a variation can be left out when its setting is removed from the master" {
   })
 }
 
-fn head_at(mas: Str) -> Text { `{"kvp":120,"mas":` + mas + `,"kernel":"soft"}` }
-fn chest_at(mas: Str) -> Text { `{"kvp":100,"mas":` + mas + "}" }
-
-// Returns a line for each of the scanner's recipes, with its settings, whether it's in doubt, its
-// open change's path and what's to be installed.
-fn Team.recipes_of(self, scanner: Str) -> List<Text> {
-  reply = @rita.get("/scanners/{scanner}/recipes")
-  List.filled_by(reply.int_at("items.size"), n => {
-    fields = ["recipe", "settings", "is_in_doubt", "open_change", "to_install"].map(field => {
-      written = reply.json_at("items.{n}.{field}")
-      if field == "open_change" and written != "null" {
-        "/changes/{written.trim_chars(`"`)}"
-      } else {
-        written
-      }
-    })
-
-    fields.join(" ")
-  })
-}
-
-const add_b = `{"reason":"r","add_scanners":["b"]}`
-
 test "a scanner's recipes include one that it's gaining, or is in doubt for" {
   with_server(() => {
     team = two_rooms(chest_on: ["a"])
@@ -854,30 +656,6 @@ test "a scanner's recipes are paged in order of id, past those that it doesn't h
     expect tess.get("/scanners/mri/recipes").status() == 404
   })
 }
-
-// `readings` has the members of `recipes`, as JSON. `is_spot_check` is JSON too, and is left out of
-// the request if it's none.
-fn send_audit(
-  client: TestClient,
-  scanner: Str,
-  readings: Str,
-  is_spot_check: Str? = none,
-) -> Reply {
-  flag = if is_spot_check is some(written) { `"is_spot_check":` + written + "," } else { "" }
-  body = `{"reason":"monthly",` + flag + `"recipes":{` + readings + "}}"
-  client.post("/scanners/{scanner}/audits", body)
-}
-
-fn Team.audit(self, scanner: Str, readings: Str) -> Reply {
-  reply = send_audit(@sam, scanner, readings)
-  expect reply.status() == 201
-  reply
-}
-
-fn head_reading(mas: Str) -> Text { `"head":` + head_at(mas) }
-fn chest_reading(mas: Str) -> Text { `"chest":` + chest_at(mas) }
-
-fn Team.in_doubt(self, recipe: Str) -> Text { @rita.get("/recipes/{recipe}").json_at("in_doubt") }
 
 test "an audit's mismatch puts a scanner in doubt, and the next change has to confirm it" {
   with_server(() => {
@@ -973,12 +751,6 @@ test "audits are listed newest first, and each reads as its first reply did" {
   })
 }
 
-// Returns `last_audit`, as JSON, for each of the scanner's recipes.
-fn Team.last_audits(self, scanner: Str) -> List<Text> {
-  reply = @rita.get("/scanners/{scanner}/recipes")
-  List.filled_by(reply.int_at("items.size"), n => reply.json_at("items.{n}.last_audit"))
-}
-
 test "an audit whose ratio is too large for a float is still highlighted, and saved" {
   with_server(() => {
     team = two_rooms(head_on: [])
@@ -1001,28 +773,6 @@ test "an audit whose ratio is too large for a float is still highlighted, and sa
     start([])
     expect team.tess.get("/audits/{audit.text_at("id")}").body == audit.body
   })
-}
-
-const mas_90 = `{"reason":"r","set":{"mas":90}}`
-
-// Returns all that can be read of a change.
-fn Team.record_of(self, change: Str) -> (Text, List<Text>) {
-  (copy @sam.get(change).body, @history(change))
-}
-
-// Returns `unconfirmed` and then `mismatches`.
-fn awaited_lists(shown: Reply) -> Text {
-  "{shown.json_at("highlights.unconfirmed")} {shown.json_at("highlights.mismatches")}"
-}
-
-// Returns the history's line for an audit of "a".
-fn audited_line(audit: Reply, revision: Int, status: Str, settings: Str) -> Text {
-  "sam {revision} {status} "
-    + `{"kind":"audited","audit":`
-    + audit.json_at("id")
-    + `,"scanner":"a","settings":`
-    + settings
-    + "}"
 }
 
 test "an audit restarts a review just when it newly puts a scanner in doubt" {
@@ -1193,14 +943,6 @@ test "whatever fails, an audit and all its effects are saved together, and once"
     expect team.history(chest).size == 4
   })
 }
-
-fn Team.spot_check(self, scanner: Str, readings: Str) -> Reply {
-  reply = send_audit(@sam, scanner, readings, is_spot_check: "true")
-  expect reply.status() == 201 and reply.json_at("is_spot_check") == "true"
-  reply
-}
-
-fn only_mas(mas: Str, recipe: Str = "head") -> Text { "\"{recipe}\":\{\"mas\":{mas}}" }
 
 test "a setting that's left out is a mismatch in a full audit, and not in a spot check" {
   with_server(() => {
@@ -1409,8 +1151,6 @@ test "a spot check completes a change only if it reads every approved setting" {
   })
 }
 
-const no_kernel = `{"kvp":120,"mas":100}`
-
 test "a spot check can't show that a setting which a change removes is gone" {
   with_server(() => {
     team = two_rooms(chest_on: ["a"])
@@ -1485,11 +1225,6 @@ test "if a spot check's partial match races the last report, the change complete
     expect statuses == [200, 201] and team.in_doubt("head") == `[]`
     expect team.rita.get(change).text_at("status") == "complete"
   })
-}
-
-// Returns `master_exposure`, and then its highlight.
-fn master_exposure(shown: Reply) -> Text {
-  "{shown.json_at("master_exposure")} {shown.json_at("highlights.master_exposure")}"
 }
 
 test "a rise in the master's score is highlighted, though no scanner is left to run it" {
@@ -1750,7 +1485,7 @@ test "saving a scanner or a formula under a badly formed id says how to spell on
       for id in ids {
         reply = phil.put("{path}/{id}", body)
         expect refusal(reply) == "400 bad_request" and reply.text_at("field") == "id"
-        expect reply.body == tess.post("/recipes", head_recipe.replace("head", id)).body
+        expect reply.body == tess.post("/recipes", new_recipe(id)).body
         expect phil.get("{path}/{id}").status() == 404
       }
 
@@ -1868,7 +1603,7 @@ fn set_up_department(name: Str) -> Customer {
   _ = phil.put("/formulas/ct", ct_score)
   for fate in ["complete", "rejected", "withdrawn", "approved", "in_review"] {
     recipe = "{name}-{fate}"
-    _ = tess.post("/recipes", head_recipe.replace("head", recipe))
+    _ = tess.post("/recipes", new_recipe(recipe))
     change = "/changes/{tess.post("/recipes/{recipe}/changes", first_version).text_at("id")}"
     _ = team.rule(change, "old", "mas", `{"use_value":180}`)
     if fate == "withdrawn" { _ = tess.post("{change}/withdraw", why) }
