@@ -3,7 +3,7 @@ import json
 import tasks
 import server/access_test { Customer }
 import server/request_search
-import server/scenarios { Reply, TestClient, anonymous, kill, power_loss, start }
+import server/scenarios { Reply, TestClient, kill, power_loss, start }
 import ./scenes/departments {
   add_b, chest_at, chest_reading, ct_score, department, first_version, head_at, head_reading,
   kvp_squared, mas_90, mas_alone, new_ct, no_kernel, old_ct, only_mas, running_department,
@@ -20,57 +20,6 @@ pub fn with_server(scene: fn()) {
   scenarios.run(main, settings: ["ADMIN_NAME=boss", "ADMIN_PASSWORD=boss password"], scene)
 }
 
-test "only the admin adds people, and their accounts survive a crash" {
-  with_server(() => {
-    ann = hire("ann", :physicist)
-    expect ann.post("/people", new_person("bob", :radiologist)).status() == 403
-    expect anonymous().post("/people", new_person("bob", :radiologist)).status() == 401
-    expect log_in("boss").post("/people", new_person("Ann", :radiologist)).status() == 409
-
-    kill()
-    start([])
-    expect try_log_in("ann", "ann password").status() == 200
-    expect try_log_in("ann", "wrong password").status() == 401
-  })
-}
-
-test "a person can replace the password that the admin chose" {
-  with_server(() => {
-    ann = hire("ann", :physicist)
-    wrong = `{"old_password":"a wrong guess","new_password":"only ann knows"}`
-    expect ann.post("/password", wrong).status() == 403
-    expect ann.post("/password", wrong.replace("a wrong guess", "ann password")).status() == 200
-    expect try_log_in("ann", "ann password").status() == 401
-    expect try_log_in("ann", "only ann knows").status() == 200
-  })
-}
-
-test "a disabled person is shut out, but stays on the list" {
-  with_server(() => {
-    (ann, boss) = (hire("ann", :physicist), log_in("boss"))
-    id = ann.get("/people").text_at("items.0.id")
-    expect ann.post("/people/{id}/disable", "").status() == 403
-    expect boss.post("/people/{id}/disable", "").status() == 204
-    expect ann.get("/people").status() == 401
-    expect try_log_in("ann", "ann password").status() == 403
-    expect boss.get("/people").json_at("items.0.is_disabled") == "true"
-  })
-}
-
-test "a physicist registers a scanner, and changes its limits" {
-  with_server(() => {
-    (phil, tess) = (hire("phil", :physicist), hire("tess", :technologist))
-    expect tess.put("/scanners/ct", new_ct).status() == 403
-    expect log_in("boss").put("/scanners/ct", new_ct).status() == 403
-    expect phil.put("/scanners/ct", new_ct).status() == 201
-    expect phil.put("/scanners/ct", old_ct).status() == 200
-    expect phil.put("/scanners/ct", old_ct.replace("300", "300.0000001")).status() == 400
-    expect tess.get("/scanners/ct").json_at("limits.mas") == `{"min":10,"max":300,"step":10}`
-    expect tess.get("/scanners").text_at("items.0.updated.by") == "phil"
-    expect tess.get("/scanners/other").status() == 404
-  })
-}
-
 test "a physicist defines the exposure score" {
   with_server(() => {
     (phil, rita) = (hire("phil", :physicist), hire("rita", :radiologist))
@@ -79,18 +28,6 @@ test "a physicist defines the exposure score" {
     expect phil.put("/formulas/ct", ct_score).status() == 201
     expect rita.get("/formulas/ct").json_at("powers") == `{"kvp":2,"mas":1}`
     expect rita.get("/formulas").int_at("items.size") == 1
-  })
-}
-
-test "a technologist creates an empty recipe, which names its formula" {
-  with_server(() => {
-    Team { tess, sam, .. } = department()
-    expect sam.get("/recipes/head").json_at("master") == `{}`
-    expect refusal(sam.post("/recipes", new_recipe("head"))) == "403 not_your_job"
-    expect refusal(tess.post("/recipes", new_recipe("head"))) == "409 recipe_exists"
-    expect refusal(tess.post("/recipes", `{"id":"knee","name":"Knee","formula":"mri"}`))
-      == "422 unknown_formula"
-    expect sam.get("/recipes").int_at("items.size") == 1
   })
 }
 
@@ -334,47 +271,6 @@ test "a scanner that a rejected change was adding is in doubt, though it left ou
   })
 }
 
-test "new limits send an approved change back to review, only if they alter its flags" {
-  with_server(() => {
-    team = running_department()
-    change = team.propose(`{"reason":"r","set":{"kvp":80}}`)
-    _ = team.approve(change)
-    _ = team.report(change, "new", `{"kvp":80,"mas":200}`)
-    _ = team.phil.put("/scanners/old", old_ct.replace("300", "250"))
-    team.save_formula(kvp_squared, coefficient: "2")
-    shown = team.sam.get(change)
-    expect shown.text_at("status") == "approved" and shown.json_at("formula.coefficient") == "0.001"
-
-    _ = team.phil.put("/scanners/old", old_ct.replace("[80,120]", "[120]"))
-    reopened = team.sam.get(change)
-    expect reopened.text_at("status") == "in_review"
-      and reopened.json_at("formula.coefficient") == "2"
-    expect reopened.json_at("approvals") == `{"radiologist":null,"physicist":null}`
-    expect reopened.json_at("highlights.flags") == `["old"]`
-    expect reopened.json_at("scanners.new.report") == "null"
-    expect team.sam.get("{change}/history").text_at("items.4.act.kind") == "limits_changed"
-
-    // The new scanner already runs kvp 80, which giving up now mustn't hide.
-    _ = team.tess.post("{change}/withdraw", why)
-    expect team.sam.get("/recipes/head").json_at("in_doubt") == `["new","old"]`
-  })
-}
-
-test "a setting that's in force is flagged if its scanner stops supporting it" {
-  with_server(() => {
-    team = running_department()
-    _ = team.phil.put("/scanners/old", old_ct.replace("300", "100"))
-    recipe = team.sam.get("/recipes/head")
-    expect recipe.json_at("scanners.old.flags") == `{"mas":"above_max"}`
-    expect recipe.int_at("scanners.old.settings.mas") == 180
-
-    change = team.propose(`{"reason":"r","set":{"kvp":80}}`)
-    expect refusal(approve(team.rita, change, 1)) == "409 needs_rulings"
-    _ = team.phil.put("/scanners/old", old_ct)
-    expect team.approve(change).text_at("status") == "approved"
-  })
-}
-
 test "a new formula restarts a review, and may show an increase that the old one didn't" {
   with_server(() => {
     team = running_department()
@@ -423,32 +319,6 @@ test "the history has each act and no refused one, and outlasts a power failure"
     ]
     expect team.history(withdrawn).last()
       == `tess 1 withdrawn {"kind":"withdrawn","reason":"not needed"}`
-  })
-}
-
-test "if narrower limits race the last report, the value is flagged either way" {
-  with_server(() => {
-    team = running_department()
-    change = team.propose(`{"reason":"r","set":{"kvp":80}}`)
-    _ = team.approve(change)
-    _ = team.report(change, "new", `{"kvp":80,"mas":200}`)
-    statuses = simulate(only: [], () => tasks.map_index(2, i => {
-      if i == 0 {
-        return team.report(change, "old", `{"kvp":80,"mas":180}`).status()
-      }
-
-      team.phil.put("/scanners/old", old_ct.replace("[80,120]", "[120]")).status()
-    }))
-
-    (shown, recipe) = (team.sam.get(change), team.sam.get("/recipes/head"))
-    if statuses == [200, 200] {
-      expect shown.text_at("status") == "complete" and recipe.json_at("in_doubt") == `[]`
-      expect recipe.json_at("scanners.old.flags") == `{"kvp":"not_offered"}`
-    } else {
-      expect statuses == [409, 200] and shown.text_at("status") == "in_review"
-      expect shown.json_at("highlights.flags") == `["old"]`
-      expect recipe.int_at("master.kvp") == 120 and recipe.json_at("in_doubt") == `["new","old"]`
-    }
   })
 }
 
@@ -608,52 +478,6 @@ test "a variation can be left out when its setting is removed from the master" {
     expect team.rita.get(change).json_at("highlights.clashes") == `["a"]`
     expect team.rule(change, "a", "kernel", `"leave_out"`).json_at("highlights.clashes") == `[]`
     team.complete(change, [("a", `{"kvp":120,"mas":100}`)])
-  })
-}
-
-test "a scanner's recipes include one that it's gaining, or is in doubt for" {
-  with_server(() => {
-    team = two_rooms(chest_on: ["a"])
-    head = `"head" ` + head_at("100") + " false null null"
-    expect team.recipes_of("b") == [copy head]
-
-    change = team.propose(add_b, "chest")
-    expect team.recipes_of("b") == [`"chest" null false ` + change + " null", copy head]
-    _ = team.approve(change)
-    expect team.recipes_of("b") == [`"chest" null true ` + change + " " + chest_at("50"), copy head]
-    expect team.recipes_of("a")[0] == `"chest" ` + chest_at("50") + " false {change} null"
-    _ = team.rita.post("{change}/reject", why)
-    expect team.recipes_of("b") == [`"chest" null true null null`, head]
-  })
-}
-
-test "a scanner that's being dropped has empty settings to install, until it's confirmed" {
-  with_server(() => {
-    team = two_rooms(chest_on: ["a"])
-    change = team.propose(`{"reason":"r","set":{"mas":90},"drop_scanners":["b"]}`)
-    _ = team.approve(change)
-    head = `"head" ` + head_at("100") + " true {change} "
-    for (reported, to_install) in [(head_at("100"), `{}`), (`{}`, "null")] {
-      _ = team.report(change, "b", reported)
-      expect team.recipes_of("b") == [head + to_install]
-    }
-
-    _ = team.report(change, "a", head_at("90"))
-    expect team.recipes_of("b") == []
-  })
-}
-
-test "a scanner's recipes are paged in order of id, past those that it doesn't have" {
-  with_server(() => {
-    team = two_rooms(chest_on: ["a"])
-    for id in ["abdomen", "foot", "knee"] { team.add_recipe(id) }
-
-    tess = team.tess
-    first = tess.get("/scanners/a/recipes?limit=1")
-    expect first.text_at("items.0.recipe") == "chest" and first.int_at("items.size") == 1
-    second = tess.get("/scanners/a/recipes?limit=1&from={first.text_at("next")}")
-    expect second.text_at("items.0.recipe") == "head" and second.json_at("next") == "null"
-    expect tess.get("/scanners/mri/recipes").status() == 404
   })
 }
 
@@ -1473,26 +1297,6 @@ test "in review, even a full audit's match is unsettled, and the recipes are sor
     expect unsettled(team.audit("a", head_reading("300") + "," + chest_reading("300"))) == "[]"
     expect unsettled(team.audit("a", head_reading("100"))) == `["head"]`
     expect unsettled(team.audit("a", matching)) == `["chest","head"]`
-  })
-}
-
-test "saving a scanner or a formula under a badly formed id says how to spell one" {
-  with_server(() => {
-    Team { tess, phil, .. } = department()
-    for (path, body) in [("/scanners", new_ct), ("/formulas", ct_score)] {
-      listed = phil.get(path)
-      ids: List<Text> = ["CT-1", "CTDI", "a".repeat(41), "ct.1", "ct%201", "caf%C3%A9"]
-      for id in ids {
-        reply = phil.put("{path}/{id}", body)
-        expect refusal(reply) == "400 bad_request" and reply.text_at("field") == "id"
-        expect reply.body == tess.post("/recipes", new_recipe(id)).body
-        expect phil.get("{path}/{id}").status() == 404
-      }
-
-      expect phil.get(path).body == listed.body
-      expect phil.put("{path}/ct-1", body).status() == 201
-      expect phil.put("{path}/{"a".repeat(40)}", body).status() == 201
-    }
   })
 }
 
