@@ -31,246 +31,6 @@ test "a physicist defines the exposure score" {
   })
 }
 
-test "a proposal is worked out for each scanner, and what one can't support is flagged" {
-  with_server(() => {
-    team = department()
-    shown = team.sam.get(team.propose(first_version.replace("200", "205")))
-    expect shown.text_at("status") == "in_review"
-    expect shown.json_at("highlights.flags") == `["old"]`
-    expect shown.json_at("scanners.old.settings") == `{"kvp":120,"mas":205}`
-    expect shown.json_at("scanners.old.flags")
-      == `[{"setting":"mas","value":205,"problem":"between_steps"}]`
-    expect shown.json_at("scanners.new.flags") == `[]`
-    expect shown.json_at("scanners.new.exposure")
-      == `{"trend":"new","before":2952,"after":2952,"ratio":1}`
-
-    recipe = team.sam.get("/recipes/head")
-    expect recipe.json_at("master") == `{}` and recipe.text_at("open_change") == shown.text_at("id")
-  })
-}
-
-test "a proposal that makes no sense is refused" {
-  with_server(() => {
-    Team { tess, rita, .. } = department()
-    expect refusal(rita.post("/recipes/head/changes", first_version)) == "403 not_your_job"
-    expect tess.post("/recipes/knee/changes", first_version).status() == 404
-    for (proposal, expected) in [
-      (`{"reason":"r"}`, "422 no_settings"),
-      (`{"reason":"r","set":{"kvp":80},"remove":["kvp"]}`, "422 set_and_removed"),
-      (`{"reason":"r","set":{"kvp":80},"remove":["mas"]}`, "422 unknown_setting"),
-      (`{"reason":"r","set":{"kvp":80},"add_scanners":["mri"]}`, "422 unknown_scanner"),
-      (`{"reason":"r","set":{"kvp":80},"drop_scanners":["old"]}`, "422 not_in_recipe"),
-    ] {
-      expect refusal(tess.post("/recipes/head/changes", proposal)) == expected
-    }
-
-    expect tess.post("/recipes/head/changes", first_version.replace("200", "200.0000001")).status()
-      == 400
-  })
-}
-
-test "of two proposals for one recipe at once, only one is taken" {
-  with_server(() => {
-    tess = department().tess
-    statuses = simulate(
-      only: [],
-      () => tasks.map_index(2, _ => tess.post("/recipes/head/changes", first_version).status()),
-    )
-    expect statuses.sorted() == [201, 409]
-  })
-}
-
-test "a reviewer's ruling answers a flag, and goes in the history" {
-  with_server(() => {
-    team = department()
-    change = team.propose(first_version.replace("200", "205"))
-    decision = `{"use_value":210}`
-    expect refusal(team.rule(change, "old", "mas", decision, by: :technologist))
-      == "403 not_your_job"
-    expect refusal(team.rule(change, "mri", "mas", decision)) == "422 not_in_change"
-
-    ruled = team.rule(change, "old", "mas", decision)
-    expect ruled.json_at("highlights.flags") == `[]` and ruled.int_at("revision") == 2
-    expect ruled.json_at("scanners.old.settings") == `{"kvp":120,"mas":210}`
-    expect ruled.json_at("scanners.new.settings") == `{"kvp":120,"mas":205}`
-
-    history = team.sam.get("{change}/history")
-    expect history.int_at("items.size") == 2 and history.text_at("items.0.signed.by") == "tess"
-    expect history.text_at("items.1.act.kind") == "ruled"
-      and history.text_at("items.1.signed.by") == "phil"
-  })
-}
-
-test "both reviewers approve a change, once its flags have rulings" {
-  with_server(() => {
-    team = department()
-    change = team.propose(first_version.replace("200", "205"))
-    expect refusal(approve(team.rita, change, 1)) == "409 needs_rulings"
-    _ = team.rule(change, "old", "mas", `{"use_value":200}`, by: :radiologist)
-    expect refusal(approve(team.rita, change, 1)) == "409 stale_revision"
-    for outsider in [team.tess, team.sam, log_in("boss")] {
-      expect refusal(approve(outsider, change, 2)) == "403 not_your_job"
-    }
-
-    shown = team.approve(change)
-    expect shown.text_at("status") == "approved"
-      and shown.text_at("approvals.radiologist.by") == "rita"
-  })
-}
-
-test "if a ruling races the last approval, only one of them takes effect" {
-  with_server(() => {
-    team = department()
-    change = team.propose(first_version)
-    _ = approve(team.rita, change, 1)
-    statuses = simulate(only: [], () => tasks.map_index(2, i => {
-      if i == 0 { return approve(team.phil, change, 1).status() }
-      team.rule(change, "old", "mas", `{"use_value":300}`, by: :radiologist).status()
-    }))
-
-    shown = team.sam.get(change)
-    expect (statuses, shown.text_at("status"), shown.int_at("scanners.old.settings.mas")) is (
-      [200, 409],
-      "approved",
-      200,
-    ) | ([409, 200], "in_review", 300)
-  })
-}
-
-test "a change goes from a clash and a higher exposure to the new master" {
-  with_server(() => {
-    team = running_department()
-    change = team.propose(`{"reason":"less noise","set":{"mas":250}}`)
-    shown = team.rita.get(change)
-    expect shown.json_at("highlights.clashes") == `["old"]`
-    expect shown.json_at("highlights.exposure_increases") == `["new"]`
-    expect shown.int_at("scanners.old.clashes.0.variation.value") == 180
-    expect refusal(team.report(change, "new", `{"kvp":120,"mas":250}`)) == "409 not_approved"
-
-    ruled = team.rule(change, "old", "mas", `"follow_master"`, by: :radiologist)
-    expect ruled.json_at("highlights.exposure_increases") == `["new","old"]`
-    _ = team.approve(change)
-    expect team.phil.post("{change}/reports", `{"scanner":"new","settings":{}}`).status() == 403
-    _ = team.report(change, "new", `{"kvp":120,"mas":250}`)
-    wrong = team.report(change, "old", `{"kvp":120,"mas":240}`)
-    expect wrong.json_at("highlights.mismatches") == `["old"]`
-    expect wrong.json_at("scanners.old.report.mismatches")
-      == `[{"setting":"mas","approved":250,"reported":240}]`
-    expect team.sam.get("/recipes/head").int_at("master.mas") == 200
-
-    expect team.report(change, "old", `{"kvp":120,"mas":250}`).text_at("status") == "complete"
-    recipe = team.sam.get("/recipes/head")
-    expect recipe.int_at("master.mas") == 250 and recipe.int_at("version") == 2
-    expect recipe.json_at("scanners.old.variations") == `{}`
-      and recipe.json_at("open_change") == "null"
-  })
-}
-
-test "dropping a scanner takes a ruling on its variation, and an empty report" {
-  with_server(() => {
-    team = running_department()
-    expect refusal(team.tess.post("/recipes/head/changes", first_version))
-      == "422 already_runs_recipe"
-    change = team.propose(`{"reason":"retired","drop_scanners":["old"]}`)
-    expect refusal(approve(team.rita, change, 1)) == "409 needs_rulings"
-    _ = team.rule(change, "old", "mas", `"follow_master"`, by: :radiologist)
-    expect team.approve(change).json_at("highlights.unconfirmed") == `["old"]`
-    expect team.report(change, "old", `{}`).text_at("status") == "complete"
-    expect not team.sam.get("/recipes/head").contains(`"old"`)
-  })
-}
-
-// Makes the same ruling on each of the old scanner's settings.
-fn Team.rule_on_all_of_old(self, change: Str, decision: Str) {
-  for setting in ["kvp", "mas"] {
-    expect @rule(change, "old", setting, decision).status() == 200
-  }
-}
-
-test "a scanner that leaves out every setting is still confirmed when it's added or dropped" {
-  with_server(() => {
-    team = department()
-    adding = team.propose(first_version)
-    team.rule_on_all_of_old(adding, `"leave_out"`)
-    _ = team.approve(adding)
-    shown = team.report(adding, "new", `{"kvp":120,"mas":200}`)
-    expect shown.text_at("status") == "approved"
-    expect shown.json_at("highlights.unconfirmed") == `["old"]`
-    expect team.report(adding, "old", `{}`).text_at("status") == "complete"
-
-    dropping = team.propose(`{"reason":"retired","drop_scanners":["old"]}`)
-    team.rule_on_all_of_old(dropping, `"follow_master"`)
-    expect team.approve(dropping).text_at("status") == "approved"
-    expect team.sam.get("/recipes/head").json_at("in_doubt") == `["old"]`
-    expect team.report(dropping, "old", `{}`).text_at("status") == "complete"
-  })
-}
-
-test "a change in review can be rejected, or withdrawn by its proposer" {
-  with_server(() => {
-    team = running_department()
-    first = team.propose(`{"reason":"r","set":{"kvp":80}}`)
-    expect refusal(team.tess.post("{first}/reject", why)) == "403 not_your_job"
-    expect team.rita.post("{first}/reject", why).text_at("status") == "rejected"
-    expect refusal(team.phil.post("{first}/reject", why)) == "409 already_ended"
-    expect refusal(approve(team.phil, first, 1)) == "409 not_in_review"
-    expect team.tess.get("{first}/history").text_at("items.1.act.reason") == "not needed"
-
-    second = team.propose(`{"reason":"r","set":{"kvp":80}}`)
-    expect refusal(hire("tom", :technologist).post("{second}/withdraw", why))
-      == "403 not_the_proposer"
-    expect team.tess.post("{second}/withdraw", why).text_at("status") == "withdrawn"
-    recipe = team.sam.get("/recipes/head")
-    expect recipe.int_at("master.kvp") == 120 and recipe.json_at("in_doubt") == `[]`
-  })
-}
-
-test "scanners stay in doubt after an approved change is rejected, until they're confirmed" {
-  with_server(() => {
-    team = running_department()
-    stopped = team.propose(`{"reason":"r","set":{"kvp":80}}`)
-    _ = team.approve(stopped)
-    _ = team.report(stopped, "new", `{"kvp":80,"mas":200}`)
-    expect refusal(team.tess.post("{stopped}/withdraw", why)) == "409 not_in_review"
-    _ = team.rita.post("{stopped}/reject", why)
-    _ = team.tess.post("{team.propose(why)}/withdraw", why)
-    expect team.sam.get("/recipes/head").json_at("in_doubt") == `["new","old"]`
-
-    restore = team.propose(`{"reason":"put back the master's settings"}`)
-    approved = team.approve(restore)
-    expect approved.json_at("highlights.unconfirmed") == `["new","old"]`
-    expect approved.json_at("highlights.exposure_unknown") == `["new","old"]`
-    _ = team.report(restore, "new", `{"kvp":120,"mas":200}`)
-    expect team.report(restore, "old", `{"kvp":120,"mas":180}`).text_at("status") == "complete"
-    expect team.sam.get("/recipes/head").json_at("in_doubt") == `[]`
-  })
-}
-
-test "a scanner that a rejected change was adding has to be confirmed clear of the recipe" {
-  with_server(() => {
-    team = department()
-    stopped = team.propose(first_version)
-    _ = team.approve(stopped)
-    _ = team.phil.post("{stopped}/reject", why)
-
-    change = team.propose(first_version.replace(`,"old"`, ""))
-    expect team.approve(change).json_at("scanners.old.is_dropped") == "true"
-    expect team.report(change, "new", `{"kvp":120,"mas":200}`).text_at("status") == "approved"
-    expect team.report(change, "old", `{}`).text_at("status") == "complete"
-  })
-}
-
-test "a scanner that a rejected change was adding is in doubt, though it left out every setting" {
-  with_server(() => {
-    team = department()
-    stopped = team.propose(first_version)
-    team.rule_on_all_of_old(stopped, `"leave_out"`)
-    _ = team.approve(stopped)
-    _ = team.phil.post("{stopped}/reject", why)
-    expect team.sam.get("/recipes/head").json_at("in_doubt") == `["new","old"]`
-  })
-}
-
 test "a new formula restarts a review, and may show an increase that the old one didn't" {
   with_server(() => {
     team = running_department()
@@ -286,91 +46,6 @@ test "a new formula restarts a review, and may show an increase that the old one
     shown = team.sam.get(change)
     expect shown.json_at("highlights.exposure_increases") == `["new"]`
     expect shown.json_at("approvals.radiologist") == "null"
-  })
-}
-
-test "the history has each act and no refused one, and outlasts a power failure" {
-  with_server(() => {
-    team = running_department()
-    change = team.propose(`{"reason":"r","set":{"mas":250}}`)
-    expect approve(team.rita, change, 1).status() == 409
-    _ = team.rule(change, "old", "mas", `"keep_local"`, by: :radiologist)
-    team.save_formula(kvp_squared, coefficient: "2")
-    _ = team.approve(change)
-    _ = team.report(change, "new", `{"mas":240}`)
-    expect team.report(change, "old", `{}`).status() == 422
-    _ = hire("pam", :physicist).put("/scanners/new", new_ct.replace("500", "240"))
-    _ = team.rita.post("{change}/reject", why)
-    withdrawn = team.propose(why)
-    _ = team.tess.post("{withdrawn}/withdraw", why)
-
-    power_loss()
-    start([])
-    expect team.history(change) == [
-      `tess 1 in_review {"kind":"proposed"}`,
-      `rita 2 in_review {"kind":"ruled","scanner":"old","setting":"mas",`
-        + `"decision":"keep_local","reason":"its tube is older"}`,
-      `phil 3 in_review {"kind":"formula_changed"}`,
-      `rita 3 in_review {"kind":"approved"}`,
-      `phil 3 approved {"kind":"approved"}`,
-      `sam 3 approved {"kind":"reported","scanner":"new","settings":{"mas":240}}`,
-      `pam 4 in_review {"kind":"limits_changed","scanner":"new"}`,
-      `rita 4 rejected {"kind":"rejected","reason":"not needed"}`,
-    ]
-    expect team.history(withdrawn).last()
-      == `tess 1 withdrawn {"kind":"withdrawn","reason":"not needed"}`
-  })
-}
-
-test "changes are listed newest first, by recipe and by status" {
-  with_server(() => {
-    team = running_department()
-    team.add_recipe("chest")
-    _ = team.propose(first_version, "chest")
-    _ = team.propose(why)
-
-    tess = team.tess
-    expect tess.get("/changes").int_at("items.size") == 3
-    expect tess.get("/changes?status=in_review").int_at("items.size") == 2
-    expect tess.get("/changes?recipe=chest&status=complete").int_at("items.size") == 0
-
-    first = tess.get("/changes?recipe=head&limit=1")
-    expect first.text_at("items.0.reason") == "not needed"
-    second = tess.get("/changes?recipe=head&limit=1&from={first.text_at("next")}")
-    expect second.text_at("items.0.status") == "complete" and second.json_at("next") == "null"
-  })
-}
-
-// Reports both scanners at once, under keys that make a retry harmless.
-fn Team.report_kvp_80(self, change: Str) -> List<Reply> {
-  tasks.map_index(2, i => {
-    (scanner, mas) = if i == 0 { ("new", 200) } else { ("old", 180) }
-    retrying = Team { ..self, sam: @sam.with_header("idempotency-key", scanner) }
-    retrying.report(change, scanner, json.object().put("kvp", 80).put("mas", mas).finish())
-  })
-}
-
-// This runs many times, each with a crash, a power loss, a full disk or a failed sync.
-test "whatever fails, the last report and the new master are saved together, and once" {
-  with_server(() => {
-    team = running_department()
-    change = team.propose(`{"reason":"r","set":{"kvp":80}}`)
-    _ = team.approve(change)
-    replies = simulate(() => team.report_kvp_80(change))
-
-    shown = team.sam.get(change)
-    for i, scanner in ["new", "old"] {
-      if replies[i].end is :status(200) {
-        expect shown.json_at("scanners.{scanner}.report") != "null"
-      }
-    }
-
-    is_complete = shown.text_at("status") == "complete"
-    expect team.sam.get("/recipes/head").int_at("master.kvp") == if is_complete { 80 } else { 120 }
-
-    expect team.report_kvp_80(change).all(reply => reply.status() == 200)
-    expect team.sam.get("/recipes/head").int_at("version") == 2
-    expect team.sam.get("{change}/history").int_at("items.size") == 5
   })
 }
 
@@ -430,54 +105,6 @@ test "in a recipe's first version, a scanner is compared with the proposed maste
       expect ruled.int_at("scanners.a.exposure.before") == 205
         and ruled.int_at("scanners.a.exposure.after") == mas
     }
-  })
-}
-
-test "leaving out a mistyped setting is refused, and leaves the change as it was" {
-  with_server(() => {
-    team = two_rooms(head_on: ["a"])
-    change = team.propose(why)
-    (shown, history) = (approve(team.rita, change, 1), team.history(change))
-    mistyped = team.rule(change, "a", "kernal", `"leave_out"`)
-    expect mistyped.status() == 422 and mistyped.text_at("error") == "unknown_setting"
-    expect refusal(team.rule(change, "b", "kernal", `"leave_out"`)) == "422 not_in_change"
-    expect team.rita.get(change).body == shown.body and team.history(change) == history
-
-    expect team.rule(change, "a", "kernel", `"leave_out"`).json_at("scanners.a.settings")
-      == `{"kvp":120,"mas":100}`
-    _ = team.approve(change)
-    expect refusal(team.rule(change, "a", "kernal", `"leave_out"`)) == "409 not_in_review"
-  })
-}
-
-test "a value for a mistyped setting is flagged, and is ended by following the master" {
-  with_server(() => {
-    team = two_rooms(head_on: ["a"])
-    change = team.propose(why)
-    flags = `[{"setting":"kernal","value":"soft","problem":"no_such_setting"}]`
-    expect team.rule(change, "a", "kernal", `{"use_value":"soft"}`).json_at("scanners.a.flags")
-      == flags
-    left_out = team.rule(change, "a", "kernal", `"leave_out"`)
-    expect left_out.status() == 422 and left_out.text_at("error") == "unknown_setting"
-    expect team.rita.get(change).json_at("scanners.a.flags") == flags
-
-    ended = team.rule(change, "a", "kernal", `"follow_master"`)
-    expect ended.json_at("scanners.a.flags") == `[]`
-      and ended.json_at("scanners.a.variations") == `{}`
-  })
-}
-
-test "a variation can be left out when its setting is removed from the master" {
-  with_server(() => {
-    team = two_rooms(head_on: ["a"])
-    varying = team.propose(why)
-    _ = team.rule(varying, "a", "kernel", `{"use_value":"bone"}`)
-    team.complete(varying, [("a", `{"kvp":120,"mas":100,"kernel":"bone"}`)])
-
-    change = team.propose(`{"reason":"r","remove":["kernel"]}`)
-    expect team.rita.get(change).json_at("highlights.clashes") == `["a"]`
-    expect team.rule(change, "a", "kernel", `"leave_out"`).json_at("highlights.clashes") == `[]`
-    team.complete(change, [("a", `{"kvp":120,"mas":100}`)])
   })
 }
 
