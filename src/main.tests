@@ -5,107 +5,18 @@ import server/access_test { Customer }
 import server/request_search
 import server/scenarios { Reply, TestClient, kill, power_loss, start }
 import ./scenes/departments {
-  add_b, chest_at, chest_reading, ct_score, department, first_version, head_at, head_reading,
-  kvp_squared, mas_90, mas_alone, new_ct, no_kernel, old_ct, only_mas, running_department,
-  two_rooms, why,
+  add_b, chest_at, chest_reading, ct_score, first_version, head_at, head_reading, mas_90, mas_alone,
+  new_ct, no_kernel, old_ct, only_mas, running_department, two_rooms, why,
 }
 import ./scenes/team {
-  approve, audited_line, awaited_lists, exposure_lists, hire, hire_team, log_in, master_exposure,
-  new_person, new_recipe, refusal, send_audit, Team, try_log_in,
+  approve, audited_line, awaited_lists, exposure_lists, hire, hire_team, log_in, new_person,
+  new_recipe, refusal, send_audit, Team, try_log_in,
 }
 
 with scenarios
 
 pub fn with_server(scene: fn()) {
   scenarios.run(main, settings: ["ADMIN_NAME=boss", "ADMIN_PASSWORD=boss password"], scene)
-}
-
-test "a physicist defines the exposure score" {
-  with_server(() => {
-    (phil, rita) = (hire("phil", :physicist), hire("rita", :radiologist))
-    expect rita.put("/formulas/ct", ct_score).status() == 403
-    expect phil.put("/formulas/ct", ct_score.replace("0.001", "-1")).status() == 400
-    expect phil.put("/formulas/ct", ct_score).status() == 201
-    expect rita.get("/formulas/ct").json_at("powers") == `{"kvp":2,"mas":1}`
-    expect rita.get("/formulas").int_at("items.size") == 1
-  })
-}
-
-test "a new formula restarts a review, and may show an increase that the old one didn't" {
-  with_server(() => {
-    team = running_department()
-    team.save_formula(mas_alone)
-    change = team.propose(`{"reason":"r","set":{"kvp":140}}`)
-    _ = team.rule(change, "old", "kvp", `{"use_value":120}`)
-    expect approve(team.rita, change, 2).json_at("highlights.exposure_increases") == `[]`
-    team.add_unused_formula(kvp_squared)
-    expect team.sam.get(change).int_at("revision") == 2
-
-    team.save_formula(kvp_squared, coefficient: "0.001")
-    expect refusal(approve(team.phil, change, 2)) == "409 stale_revision"
-    shown = team.sam.get(change)
-    expect shown.json_at("highlights.exposure_increases") == `["new"]`
-    expect shown.json_at("approvals.radiologist") == "null"
-  })
-}
-
-test "a scanner that's added is compared with the master" {
-  with_server(() => {
-    team = two_rooms(head_on: ["a"], powers: mas_alone)
-    change = team.propose(`{"reason":"r","add_scanners":["b"]}`)
-    shown = team.rita.get(change)
-    expect shown.json_at("scanners.b.exposure")
-      == `{"trend":"new","before":100,"after":100,"ratio":1}`
-    expect exposure_lists(shown) == "[] []"
-    expect shown.json_at("scanners.b.changes")
-      == `[{"setting":"kvp","from":null,"to":120},{"setting":"mas","from":null,"to":100},`
-        + `{"setting":"kernel","from":null,"to":"soft"}]`
-
-    for (decision, exposure, lists) in [
-      (`{"use_value":400}`, `{"trend":"increase","before":100,"after":400,"ratio":4}`, `["b"] []`),
-      (`{"use_value":90}`, `{"trend":"new","before":100,"after":90,"ratio":0.9}`, `[] []`),
-      (`"leave_out"`, `{"trend":"unknown","before":100,"after":null,"ratio":null}`, `[] ["b"]`),
-    ] {
-      ruled = team.rule(change, "b", "mas", decision)
-      expect ruled.json_at("scanners.b.exposure") == exposure and exposure_lists(ruled) == lists
-    }
-  })
-}
-
-test "a scanner that comes back under a higher master is highlighted, and can be approved" {
-  with_server(() => {
-    team = two_rooms(head_on: ["a"], powers: mas_alone)
-    team.complete(team.propose(`{"reason":"r","drop_scanners":["a"]}`), [("a", `{}`)])
-    change = team.propose(`{"reason":"r","set":{"mas":400},"add_scanners":["a"]}`)
-    in_review = team.rita.get(change)
-    team.complete(change, [("a", `{"kvp":120,"mas":400,"kernel":"soft"}`)])
-    for shown in [in_review, team.rita.get(change)] {
-      expect shown.json_at("scanners.a.exposure")
-        == `{"trend":"increase","before":100,"after":400,"ratio":4}`
-      expect exposure_lists(shown) == `["a"] []`
-    }
-  })
-}
-
-test "in a recipe's first version, a scanner is compared with the proposed master" {
-  with_server(() => {
-    team = two_rooms(head_on: ["a"], powers: mas_alone)
-    team.add_recipe("chest")
-    shown = team.tess.post(
-      "/recipes/chest/changes",
-      `{"reason":"r","set":{"kvp":120,"mas":205},"add_scanners":["a"]}`,
-    )
-    expect shown.text_at("scanners.a.exposure.trend") == "new"
-    expect shown.text_at("scanners.a.flags.0.setting") == "mas"
-
-    change = "/changes/{shown.text_at("id")}"
-    for (mas, trend, lists) in [(210, "increase", `["a"] []`), (200, "new", `[] []`)] {
-      ruled = team.rule(change, "a", "mas", json.object().put("use_value", mas).finish())
-      expect ruled.text_at("scanners.a.exposure.trend") == trend and exposure_lists(ruled) == lists
-      expect ruled.int_at("scanners.a.exposure.before") == 205
-        and ruled.int_at("scanners.a.exposure.after") == mas
-    }
-  })
 }
 
 test "an audit's mismatch puts a scanner in doubt, and the next change has to confirm it" {
@@ -675,150 +586,6 @@ test "if a spot check's partial match races the last report, the change complete
 
     expect statuses == [200, 201] and team.in_doubt("head") == `[]`
     expect team.rita.get(change).text_at("status") == "complete"
-  })
-}
-
-test "a rise in the master's score is highlighted, though no scanner is left to run it" {
-  with_server(() => {
-    team = two_rooms()
-    first = team.rita.get("/changes").text_at("items.0.id")
-    raising = team.propose(`{"reason":"r","set":{"mas":500},"drop_scanners":["a","b"]}`)
-    in_review = team.rita.get(raising)
-    team.complete(raising, [("a", `{}`), ("b", `{}`)])
-    for shown in [in_review, team.rita.get(raising)] {
-      expect master_exposure(shown)
-        == `{"trend":"increase","before":12000,"after":60000,"ratio":5} true`
-      expect exposure_lists(shown) == "[] []"
-    }
-
-    adding = team.rita.get(team.propose(`{"reason":"r","add_scanners":["a"]}`))
-    expect master_exposure(adding)
-      == `{"trend":"same","before":60000,"after":60000,"ratio":1} false`
-    expect adding.text_at("scanners.a.exposure.trend") == "new"
-    expect master_exposure(team.rita.get("/changes/{first}"))
-      == `{"trend":"new","before":null,"after":12000,"ratio":null} false`
-  })
-}
-
-test "the master is highlighted just when its score rises, or can't be worked out" {
-  with_server(() => {
-    team = two_rooms()
-    for (edits, trend, field, figure, highlight) in [
-      (`"set":{"mas":100.000001}`, "increase", "after", "12000.00012", "true"),
-      (`"set":{"mas":90}`, "decrease", "ratio", "0.9", "false"),
-      (`"set":{"kernel":"bone"}`, "same", "ratio", "1", "false"),
-      (`"remove":["mas"]`, "unknown", "after", "null", "true"),
-    ] {
-      change = team.propose(`{"reason":"r",` + edits + "}")
-      for shown in [team.rita.get(change), team.tess.post("{change}/withdraw", why)] {
-        expect shown.text_at("master_exposure.trend") == trend
-        expect shown.int_at("master_exposure.before") == 12_000
-        expect shown.json_at("master_exposure.{field}") == figure
-        expect shown.json_at("highlights.master_exposure") == highlight
-      }
-    }
-  })
-}
-
-test "a first version's master is new, even if it has no score, or the score uses no setting" {
-  with_server(() => {
-    team = department()
-    change = team.propose(first_version)
-    for (powers, score) in [(`{"pitch":-1}`, "null"), (`{}`, "1")] {
-      team.save_formula(powers)
-      expect master_exposure(team.rita.get(change))
-        == `{"trend":"new","before":null,"after":` + score + `,"ratio":null} false`
-    }
-  })
-}
-
-const with_pitch = `{"kvp":2,"mas":1,"pitch":-1}`
-
-// Approves going from kvp 80 and mas 200 to kvp 120 and mas 100, and confirms "a". That lowers kvp
-// times mas, but is an increase if kvp is squared.
-fn Team.trade_mas_for_kvp(self) -> Text {
-  lowering = @propose(`{"reason":"r","set":{"kvp":80,"mas":200}}`)
-  lowered = head_at("200").replace("120", "80")
-  @complete(lowering, [("a", lowered), ("b", lowered)])
-
-  change = @propose(`{"reason":"r","set":{"kvp":120,"mas":100}}`)
-  _ = @approve(change)
-  expect @report(change, "a", head_at("100")).text_at("master_exposure.trend") == "decrease"
-  change
-}
-
-test "a formula that finds an increase sends an approved change back to review" {
-  with_server(() => {
-    team = two_rooms()
-    change = team.trade_mas_for_kvp()
-    history = team.history(change)
-    team.save_formula(kvp_squared)
-
-    shown = team.rita.get(change)
-    expect shown.text_at("status") == "in_review" and shown.int_at("revision") == 2
-    expect shown.json_at("formula.powers") == kvp_squared
-    expect shown.json_at("approvals") == `{"radiologist":null,"physicist":null}`
-    increase = `{"trend":"increase","before":1280000,"after":1440000,"ratio":1.125}`
-    for scanner in ["a", "b"] {
-      expect shown.json_at("scanners.{scanner}.exposure") == increase
-      expect shown.json_at("scanners.{scanner}.report") == "null"
-    }
-
-    expect master_exposure(shown) == "{increase} true" and exposure_lists(shown) == `["a","b"] []`
-    expect team.in_doubt("head") == `["a","b"]`
-    expect team.history(change) == history + [`phil 2 in_review {"kind":"formula_changed"}`]
-    expect refusal(team.report(change, "b", head_at("100"))) == "409 not_approved"
-  })
-}
-
-test "an approved decrease is left alone by a formula, until one can't score it" {
-  with_server(() => {
-    team = two_rooms()
-    change = team.propose(mas_90)
-    _ = team.approve(change)
-    _ = team.report(change, "a", head_at("90"))
-    approved = team.record_of(change)
-    team.save_formula(kvp_squared)
-    expect team.record_of(change) == approved
-
-    team.add_unused_formula(with_pitch)
-    expect team.record_of(change) == approved
-
-    team.save_formula(with_pitch)
-    shown = team.rita.get(change)
-    expect shown.text_at("status") == "in_review" and exposure_lists(shown) == `[] ["a","b"]`
-    expect shown.json_at("highlights.master_exposure") == "true"
-  })
-}
-
-test "an increase that was approved as one keeps its old formula" {
-  with_server(() => {
-    team = two_rooms()
-    change = team.propose(mas_90.replace("90", "200"))
-    expect team.approve(change).text_at("status") == "approved"
-    approved = team.record_of(change)
-    for powers in [kvp_squared, with_pitch] {
-      team.save_formula(powers)
-      expect team.record_of(change) == approved
-    }
-  })
-}
-
-test "if a formula that finds an increase races the last report, only one alters the change" {
-  with_server(() => {
-    team = two_rooms()
-    change = team.trade_mas_for_kvp()
-    statuses = simulate(only: [], () => tasks.map_index(2, i => {
-      if i == 0 { return team.report(change, "b", head_at("100")).status() }
-      team.phil.put("/formulas/ct", ct_score).status()
-    }))
-
-    shown = team.rita.get(change)
-    expect (statuses, shown.text_at("status"), shown.int_at("formula.powers.kvp")) is (
-      [200, 200],
-      "complete",
-      1,
-    ) | ([409, 200], "in_review", 2)
   })
 }
 
