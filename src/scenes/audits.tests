@@ -4,7 +4,7 @@ import tasks
 import server/scenarios { Reply, kill, power_loss, start }
 import /src/main { with_server }
 import ./departments {
-  add_b, chest_at, chest_reading, head_at, head_reading, mas_90, mas_alone, two_rooms, why,
+  add_b, chest_at, chest_reading, head_at, head_reading, mas_90, mas_alone, room, two_rooms, why,
 }
 import ./team { approve, audited_line, awaited_lists, exposure_lists, refusal, send_audit }
 
@@ -60,6 +60,16 @@ test "an audit of a recipe that the scanner doesn't have is refused whole" {
     expect refusal(send_audit(team.tess, "b", head_reading("100"))) == "403 not_your_job"
     expect team.tess.get("/scanners/mri/audits").status() == 404
     expect team.tess.get("/audits/unknown").status() == 404
+  })
+}
+
+test "a recipe that a scanner was confirmed to have dropped can't be audited on it" {
+  with_server(() => {
+    team = two_rooms()
+    team.complete(team.propose(`{"reason":"r","drop_scanners":["a"]}`), [("a", `{}`)])
+    expect refusal(send_audit(team.sam, "a", head_reading("100"))) == "422 not_in_recipe"
+    expect team.recipes_of("a") == []
+    expect team.rita.get("/scanners/a/audits").int_at("items.size") == 0
   })
 }
 
@@ -135,6 +145,18 @@ test "an audit goes by the present formula, though an approved change keeps its 
     team.save_formula(`{"mas":-1}`, coefficient: "900")
     expect team.audit("a", head_reading("30")).json_at("findings.head.exposure")
       == `{"trend":"increase","before":6,"after":30,"ratio":5}`
+  })
+}
+
+test "limits play no part in an audit, though the recipe flags what they no longer allow" {
+  with_server(() => {
+    team = two_rooms()
+    expect team.phil.put("/scanners/a", room.replace("[80,100,120]", "[80,100]")).status() == 200
+    expect team.audit("a", head_reading("100")).json_at("highlights")
+      == `{"mismatches":[],"exposure_increases":[],"exposure_unknown":[],"not_audited":[],`
+        + `"unsettled":[]}`
+    expect team.rita.get("/recipes/head").json_at("scanners.a.flags") == `{"kvp":"not_offered"}`
+    expect team.in_doubt("head") == `[]`
   })
 }
 

@@ -38,8 +38,10 @@ pub fn running_department() -> Team {
   team
 }
 
-const room = `{"name":"CT","limits":{"kvp":[80,100,120],"mas":{"min":10,"max":500,"step":10},`
+pub const room = `{"name":"CT","limits":{"kvp":[80,100,120],"mas":{"min":10,"max":500,"step":10},`
   + `"kernel":["soft","bone"]}}`
+
+pub const room_at_mas_100 = room.replace(`{"min":10,"max":500,"step":10}`, "[100]")
 
 pub const add_b = `{"reason":"r","add_scanners":["b"]}`
 pub const no_kernel = `{"kvp":120,"mas":100}`

@@ -2,7 +2,9 @@
 import json
 import server/scenarios
 import /src/main { with_server }
-import ./departments { department, first_version, mas_alone, two_rooms, why }
+import ./departments {
+  department, first_version, mas_90, mas_alone, room_at_mas_100, two_rooms, why,
+}
 import ./team { exposure_lists, master_exposure }
 
 with scenarios
@@ -63,6 +65,25 @@ test "in a recipe's first version, a scanner is compared with the proposed maste
       expect ruled.int_at("scanners.a.exposure.before") == 205
         and ruled.int_at("scanners.a.exposure.after") == mas
     }
+  })
+}
+
+test "a change leaves out the doubt that its own approval causes, until it's sent back" {
+  with_server(() => {
+    team = two_rooms()
+    change = team.propose(mas_90)
+    approved = team.approve(change)
+    expect team.in_doubt("head") == `["a","b"]`
+    expect team.rita.get("/scanners/a/recipes").json_at("items.0.is_in_doubt") == "true"
+    expect approved.json_at("scanners.a.is_in_doubt") == "false"
+      and approved.text_at("scanners.a.exposure.trend") == "decrease"
+
+    expect team.phil.put("/scanners/b", room_at_mas_100).status() == 200
+    shown = team.rita.get(change)
+    expect shown.text_at("status") == "in_review" and shown.int_at("revision") == 2
+    expect shown.json_at("scanners.a.is_in_doubt") == "true"
+    expect shown.json_at("scanners.a.exposure")
+      == `{"trend":"unknown","before":12000,"after":10800,"ratio":0.9}`
   })
 }
 

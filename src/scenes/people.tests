@@ -1,7 +1,8 @@
 // Accounts. The handover to a new admin is in src/main.tests.
 import server/scenarios { anonymous, kill, start }
 import /src/main { with_server }
-import ./team { hire, log_in, new_person, try_log_in }
+import ./departments { head_at, mas_90, two_rooms }
+import ./team { approve, hire, log_in, new_person, refusal, try_log_in }
 
 with scenarios
 
@@ -16,6 +17,17 @@ test "only the admin adds people, and their accounts survive a crash" {
     start([])
     expect try_log_in("ann", "ann password").status() == 200
     expect try_log_in("ann", "wrong password").status() == 401
+  })
+}
+
+test "a retry of adding a person is refused as already done" {
+  with_server(() => {
+    boss = log_in("boss")
+    retrying = boss.with_header("idempotency-key", "hire-ann")
+    expect retrying.post("/people", new_person("ann", :physicist)).status() == 201
+    expect refusal(retrying.post("/people", new_person("ann", :physicist))) == "409 already_done"
+    people = boss.get("/people")
+    expect people.int_at("items.size") == 1 and people.text_at("items.0.name") == "ann"
   })
 }
 
@@ -39,5 +51,22 @@ test "a disabled person is shut out, but stays on the list" {
     expect ann.get("/people").status() == 401
     expect try_log_in("ann", "ann password").status() == 403
     expect boss.get("/people").json_at("items.0.is_disabled") == "true"
+  })
+}
+
+test "a disabled reviewer's approval still counts" {
+  with_server(() => {
+    (team, ray) = (two_rooms(), hire("ray", :radiologist))
+    change = team.propose(mas_90)
+    expect approve(ray, change, 1).status() == 200
+    id = try_log_in("ray", "ray password").text_at("id")
+    expect log_in("boss").post("/people/{id}/disable", "").status() == 204
+
+    expect refusal(approve(team.rita, change, 1)) == "409 already_approved"
+    shown = approve(team.phil, change, 1)
+    expect shown.text_at("status") == "approved"
+      and shown.text_at("approvals.radiologist.by") == "ray"
+    expect team.report(change, "a", head_at("90")).text_at("status") == "approved"
+    expect team.report(change, "b", head_at("90")).text_at("status") == "complete"
   })
 }

@@ -2,8 +2,11 @@
 import tasks
 import server/scenarios
 import /src/main { with_server }
-import ./departments { ct_score, department, kvp_squared, new_ct, old_ct, running_department, why }
-import ./team { approve, hire, log_in, new_recipe, refusal, Team }
+import ./departments {
+  ct_score, department, kvp_squared, kvp_times_mas, mas_90, new_ct, old_ct, room, room_at_mas_100,
+  running_department, two_rooms, why,
+}
+import ./team { approve, formula, hire, log_in, new_recipe, refusal, Team }
 
 with scenarios
 
@@ -41,6 +44,27 @@ test "saving a scanner or a formula under a badly formed id says how to spell on
   })
 }
 
+test "a PUT checks its body, then how its id is spelled, and then the caller's job" {
+  with_server(() => {
+    tess = two_rooms().tess
+    for (path, good, bad, field) in [
+      ("/scanners", room, room.replace(`"CT"`, `""`), "name"),
+      (
+        "/formulas",
+        formula(kvp_times_mas),
+        formula(kvp_times_mas, coefficient: "0"),
+        "coefficient",
+      ),
+    ] {
+      bad_body = tess.put("{path}/CT-1", bad)
+      expect bad_body.status() == 400 and bad_body.text_at("field") == field
+      bad_id = tess.put("{path}/CT-1", good)
+      expect bad_id.status() == 400 and bad_id.text_at("field") == "id"
+      expect refusal(tess.put("{path}/ct-1", good)) == "403 not_your_job"
+    }
+  })
+}
+
 test "new limits send an approved change back to review, only if they alter its flags" {
   with_server(() => {
     team = running_department()
@@ -64,6 +88,27 @@ test "new limits send an approved change back to review, only if they alter its 
     // The new scanner already runs kvp 80, which giving up now mustn't hide.
     _ = team.tess.post("{change}/withdraw", why)
     expect team.sam.get("/recipes/head").json_at("in_doubt") == `["new","old"]`
+  })
+}
+
+test "new limits that send a change back give it the present formula, under one event" {
+  with_server(() => {
+    team = two_rooms()
+    change = team.propose(mas_90)
+    _ = team.approve(change)
+    team.save_formula(kvp_squared)
+    expect team.phil.put("/scanners/b", room_at_mas_100).status() == 200
+
+    shown = team.rita.get(change)
+    expect shown.int_at("revision") == 3 and shown.json_at("formula.powers") == kvp_squared
+    expect shown.json_at("master_exposure")
+      == `{"trend":"decrease","before":1440000,"after":1296000,"ratio":0.9}`
+    expect team.history(change) == [
+      `tess 1 in_review {"kind":"proposed"}`,
+      `rita 1 in_review {"kind":"approved"}`,
+      `phil 1 approved {"kind":"approved"}`,
+      `phil 3 in_review {"kind":"limits_changed","scanner":"b"}`,
+    ]
   })
 }
 
