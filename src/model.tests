@@ -1,13 +1,13 @@
 // Runs random histories on the real State, under its rules, and on a model that's written from
 // SPEC.md and NOTES.md. The model also knows what each machine is really set to.
 import server/saved_state
-import ./board/audit { Audit }
-import ./board/change { Change, Report, Status }
+import ./board/audit { Audit, Visit }
+import ./board/change { Change, Status }
 import ./board/derivation { Decision }
 import ./board/exposure { Formula, Trend }
 import ./board/history { Act, Ended, Entered, Reported, Ruled }
-import ./board/mismatch { Mismatch }
 import ./board/plan { Proposal }
+import ./board/reading { Mismatch, Reading }
 import ./board/recipe { Installed, Recipe }
 import ./board/refusal { Refusal }
 import ./board/samples { limits, ruling, signed, value }
@@ -516,7 +516,7 @@ fn State.apply(edit self, recipe_id: Name, step: Step, model: Model, job: Job) {
     }
     :report(scanner) | :fumble(scanner) => {
       entered = as_settings(model.machines[scanner].real)
-      change.report(scanner_ids[scanner], Report { settings: entered, signed: signed(job) })
+      change.report(scanner_ids[scanner], Reading { settings: entered, signed: signed(job) })
       :reported(Reported { scanner: scanner_ids[scanner], settings: entered })
     }
     :withdraw => {
@@ -587,13 +587,15 @@ fn take_audit(edit state: State, edit models: [Model; 2], recipe: Index, step: S
     )
   }
 
-  found = state.examine(
-    scanner_ids[scanner],
-    "r",
-    signed(:service_manager),
-    readings,
-    scope is not :full,
-  ) catch _ {
+  visit = Visit {
+    scanner: scanner_ids[scanner],
+    reason: "r",
+    signed: signed(:service_manager),
+    recipes: readings,
+    is_spot_check: scope is not :full,
+  }
+
+  found = state.examine(visit) catch _ {
     expect not is_expected
     return
   }
@@ -641,7 +643,7 @@ fn expect_finding(
   finding = found.findings.get(recipe_id) else return
   expect finding.expected == as_settings(expected) and finding.exposure.trend == trend
   expect finding.settings == as_settings(levels)
-  expect found.not_read(finding) == names_that_differ(levels, presumed)
+  expect found.reading(finding).not_read(finding.expected) == names_that_differ(levels, presumed)
 }
 
 fn names_that_differ(first: Levels, second: Levels) -> List<Name> {

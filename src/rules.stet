@@ -311,7 +311,13 @@ fn keeps_doubts(was: Recipe, now: Recipe, change: Change) -> Bool {
 }
 
 // Whether a completed change leaves the scanner with just what was approved, ruled and reported.
-fn is_confirmed(was: Recipe, now: Recipe, scanner: Name, plan: Plan, report: read Report?) -> Bool {
+fn is_confirmed(
+  was: Recipe,
+  now: Recipe,
+  scanner: Name,
+  plan: Plan,
+  report: read Reading?,
+) -> Bool {
   old_copy = was.scanners.get(scanner) else Installed {}
   new_copy = now.scanners.get(scanner) else Installed {}
   needs_report = was.in_doubt.has(scanner)
@@ -380,7 +386,7 @@ fn has_effect(before: State, after: State, audit: Audit, recipe: Name, finding: 
     }
 
     is_reported = change.reports.get(scanner)
-      == Report { settings: finding.settings, signed, is_spot_check }
+      == Reading { settings: finding.settings, signed, is_spot_check }
     finding.expected == plan.outcome.settings
       and (is_reported or is_idle or (is_match and not plan.is_affected()))
   })

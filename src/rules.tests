@@ -413,7 +413,13 @@ fn audit_of(
 ) -> Audit {
   var found = Map<Name, Entered>()
   found["head"] = settings(written)
-  state.examine("a", "monthly", signed(job), found, is_spot_check)
+  state.examine(Visit {
+    scanner: "a",
+    reason: "monthly",
+    signed: signed(job),
+    recipes: found,
+    is_spot_check,
+  })
 }
 
 const in_force = `{"kvp":120,"mas":200}`

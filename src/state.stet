@@ -3,14 +3,14 @@ part rules
 
 import server/saved_state { Tx }
 import server/store
-import ./board/audit { Audit, Baseline, Finding, Readings }
-import ./board/change { Change, Report }
+import ./board/audit { Audit, Expectation, Finding, Visit }
+import ./board/change { Change }
 import ./board/derivation
 import ./board/exposure { Formula }
 import ./board/history { Act, Audited, Event, LimitsChanged, Reported }
 import ./board/limits { Limits }
-import ./board/mismatch { Mismatch }
 import ./board/plan { Plan }
+import ./board/reading { Mismatch, Reading }
 import ./board/recipe { Installed, Recipe }
 import ./board/staff { Job, Person, Signature }
 import ./board/standing { Standing }
@@ -110,9 +110,15 @@ pub fn State.known_mismatches(self, scanner: Name, recipe: Name) -> List<Mismatc
 }
 
 // Every report and audit counts here, even one that alters no change or doubt.
-fn State.note_reading(edit self, scanner: Name, recipe: Name, expected: Settings, reading: Report) {
+fn State.note_reading(
+  edit self,
+  scanner: Name,
+  recipe: Name,
+  expected: Settings,
+  reading: Reading,
+) {
   was = @known_mismatches(scanner, recipe)
-  now = mismatch.after_reading(was, expected, reading.settings, reading.is_spot_check)
+  now = reading.known_mismatches(was, expected)
   if now == was { return }
   if now.is_empty() {
     @mismatches.remove((scanner, recipe))
@@ -178,19 +184,13 @@ pub fn State.save_formula(edit self, id: Name, row: SignedFormula) {
 }
 
 // Compares a scanner's readings with what it should be running now.
-pub fn State.examine(
-  self,
-  scanner: Name,
-  reason: Reason,
-  signed: Signature,
-  readings: Readings,
-  is_spot_check: Bool,
-) -> Audit {
+pub fn State.examine(self, visit: Visit) -> Audit {
+  scanner = visit.scanner
   auditable = @recipes.all()
     .keys()
     .filter(recipe => @read_standing(scanner, recipe, standing => standing.is_auditable()))
-  Audit(scanner, reason, signed, readings, is_spot_check, auditable, recipe => Baseline {
-    expected: @read_standing(scanner, recipe, standing => standing.expected()),
+  Audit(visit, auditable, recipe => Expectation {
+    settings: @read_standing(scanner, recipe, standing => standing.expected()),
     formula: @formula_of(recipe),
   })
 }
@@ -212,7 +212,7 @@ fn State.apply_audit(edit self, id: Str, audit: Audit) {
   for recipe, finding in audit.findings {
     invariant @has_recorded_edits_since(old self)
 
-    reading = Report { settings: finding.settings, signed, is_spot_check }
+    reading = audit.reading(finding)
     @note_reading(scanner, recipe, finding.expected, reading)
     if is_spot_check
         and not reading.contradicts(finding.expected)

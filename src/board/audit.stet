@@ -3,14 +3,27 @@ import json { Json }
 import ./exact
 import ./exposure { Comparison, Formula }
 import ./history { Entered }
+import ./reading { Reading }
 import ./staff { Signature }
-import ./values { filled_in, is_mismatch, Name, Reason, Settings }
+import ./values { Name, Reason, Settings }
 
-// The settings that were read from the machine, by recipe.
-pub type Readings = Map<Name, Entered> where 1 <= it.size <= 200
+pub type EnteredByRecipe = Map<Name, Entered> where 1 <= it.size <= 200
+
+// What a service manager enters for an audit.
+pub data Visit {
+  scanner: Name,
+  reason: Reason,
+  signed: Signature,
+  recipes: EnteredByRecipe,
+  is_spot_check: Bool,
+}
+
+spec fn Visit.reading_of(self, recipe: Name) -> Reading? {
+  Reading { settings: try @recipes.get(recipe), signed: @signed, is_spot_check: @is_spot_check }
+}
 
 // What one reading is judged by.
-pub data Baseline { expected: Settings, formula: Formula }
+pub data Expectation { settings: Settings, formula: Formula }
 
 pub data Finding { expected: Settings, settings: Entered, exposure: Comparison }
 
@@ -38,32 +51,28 @@ pub data NotInRecipe {}
 
 // `auditable` has every recipe that the audit may name. `unsettled` is filled in as it's saved.
 pub fn Audit.new(
-  scanner: Name,
-  reason: Reason,
-  signed: Signature,
-  readings: Readings,
-  is_spot_check: Bool,
+  visit: Visit,
   auditable: [Name],
-  baseline_of: fn(Name) -> Baseline,
+  expectation_of: fn(Name) -> Expectation,
 ) -> Audit {
-  claim succeeds == every recipe, _ in readings { auditable.has(recipe) }
+  claim succeeds == every recipe, _ in visit.recipes { auditable.has(recipe) }
   claim if succeeds {
-    result.scanner == scanner
-      and result.reason == reason
-      and result.signed == signed
-      and result.is_spot_check == is_spot_check
+    result.scanner == visit.scanner
+      and result.reason == visit.reason
+      and result.signed == visit.signed
+      and result.is_spot_check == visit.is_spot_check
   }
 
   // Each reading is recorded just as it was given, and no other is.
   claim if succeeds {
     every recipe: Name {
-      identical(result.findings.get(recipe)?.settings, readings.get(recipe))
+      identical(result.findings.get(recipe)?.settings, visit.recipes.get(recipe))
     }
   }
 
   claim if succeeds {
     every recipe, finding in result.findings {
-      identical(finding.expected, baseline_of(recipe).expected)
+      identical(finding.expected, expectation_of(recipe).settings)
     }
   }
 
@@ -71,61 +80,66 @@ pub fn Audit.new(
   claim if succeeds {
     every recipe: Name {
       result.highlights.mismatches.has(recipe)
-        == (readings.get(recipe) is some(found)
-          and is_mismatch(baseline_of(recipe).expected, found, is_spot_check))
+        == (visit.reading_of(recipe) is some(found)
+          and found.contradicts(expectation_of(recipe).settings))
     }
   }
 
   claim if succeeds {
     every recipe: Name {
       result.highlights.exposure_increases.has(recipe)
-        == (readings.get(recipe) is some(found)
-          and baseline_of(recipe).is_exceeded_by(found, is_spot_check))
+        == (visit.reading_of(recipe) is some(found)
+          and expectation_of(recipe).is_exceeded_by(found))
     }
   }
 
   claim if succeeds {
     every recipe: Name {
       result.highlights.exposure_unknown.has(recipe)
-        == (readings.get(recipe) is some(found)
-          and baseline_of(recipe).cannot_judge(found, is_spot_check))
+        == (visit.reading_of(recipe) is some(found) and expectation_of(recipe).cannot_judge(found))
     }
   }
 
   claim if succeeds {
     every recipe: Name {
       result.highlights.not_audited.has(recipe)
-        == (auditable.has(recipe) and not readings.has(recipe))
+        == (auditable.has(recipe) and not visit.recipes.has(recipe))
     }
   }
 
-  if not readings.all((recipe, _) => auditable.has(recipe)) { fail NotInRecipe {} }
+  Visit { scanner, reason, signed, recipes, is_spot_check } = visit
+  if not recipes.all((recipe, _) => auditable.has(recipe)) { fail NotInRecipe {} }
 
-  var findings = Map<Name, Finding>()
-  for recipe, settings in readings {
+  var findings = Map<Name, Finding>(), mismatches = List<Name>()
+  for recipe, settings in recipes {
     invariant every done, finding in findings {
-      (finding.exposure.trend is :increase)
-          == baseline_of(done).is_exceeded_by(finding.settings, is_spot_check)
-        and (finding.exposure.trend is :unknown)
-          == baseline_of(done).cannot_judge(finding.settings, is_spot_check)
+      visit.reading_of(done) is some(found)
+        and (finding.exposure.trend is :increase) == expectation_of(done).is_exceeded_by(found)
+        and (finding.exposure.trend is :unknown) == expectation_of(done).cannot_judge(found)
     }
 
-    baseline = baseline_of(recipe)
-    exposure = baseline.compare(settings, is_spot_check)
-    findings[recipe] = Finding { expected: baseline.expected, settings, exposure }
+    (reading, expected) = (Reading { settings, signed, is_spot_check }, expectation_of(recipe))
+    if reading.contradicts(expected.settings) { mismatches.push(recipe) }
+    exposure = expected.compare(reading)
+    findings[recipe] = Finding { expected: expected.settings, settings: reading.settings, exposure }
   }
 
   highlights = Highlights {
-    mismatches: recipes_where(
-      findings,
-      finding => is_mismatch(finding.expected, finding.settings, is_spot_check),
-    ),
+    mismatches: mismatches.sorted(),
     exposure_increases: recipes_where(findings, finding => finding.exposure.trend is :increase),
     exposure_unknown: recipes_where(findings, finding => finding.exposure.trend is :unknown),
-    not_audited: auditable.filter(recipe => not readings.has(recipe)).sorted(),
+    not_audited: auditable.filter(recipe => not recipes.has(recipe)).sorted(),
   }
 
   Audit { scanner, reason, signed, findings, highlights, is_spot_check }
+}
+
+pub fn Audit.reading(self, finding: Finding) -> Reading {
+  claim identical(result.settings, finding.settings)
+    and result.signed == @signed
+    and result.is_spot_check == @is_spot_check
+
+  Reading { settings: finding.settings, signed: @signed, is_spot_check: @is_spot_check }
 }
 
 // Returns the recipes whose reading has no mismatch, in order.
@@ -133,22 +147,11 @@ pub fn Audit.matches(self) -> List<Name> {
   @findings.keys().filter(recipe => not @highlights.mismatches.has(recipe)).sorted()
 }
 
-// Returns the expected settings that a spot check left out. In a full audit, those are mismatches.
-pub fn Audit.not_read(self, finding: Finding) -> List<Name> {
-  claim every setting: Name {
-    result.has(setting)
-      == (@is_spot_check and finding.expected.has(setting) and not finding.settings.has(setting))
-  }
-
-  if not @is_spot_check { return [] }
-  finding.expected.keys().filter(setting => not finding.settings.has(setting)).sorted()
-}
-
-fn Baseline.compare(self, found: Settings, is_spot_check: Bool) -> Comparison {
-  if is_spot_check {
-    @formula.compare(@expected, filled_in(@expected, found))
+fn Expectation.compare(self, reading: Reading) -> Comparison {
+  if reading.is_spot_check {
+    @formula.compare(@settings, reading.filled_in(@settings))
   } else {
-    @formula.compare(@expected, found)
+    @formula.compare(@settings, reading.settings)
   }
 }
 
@@ -157,16 +160,16 @@ fn recipes_where(findings: Map<Name, Finding>, is_wanted: fn(Finding) -> Bool) -
 }
 
 // Whether the score is above the expected one by any amount at all.
-spec fn Baseline.is_exceeded_by(self, found: Settings, is_spot_check: Bool) -> Bool {
-  exact.trend(@formula, @expected, @scored(found, is_spot_check)) == :increase
+spec fn Expectation.is_exceeded_by(self, reading: Reading) -> Bool {
+  exact.trend(@formula, @settings, @scored(reading)) == :increase
 }
 
-spec fn Baseline.cannot_judge(self, found: Settings, is_spot_check: Bool) -> Bool {
-  scored = @scored(found, is_spot_check)
-  is_mismatch(@expected, found, is_spot_check)
-    and (exact.score(@formula, @expected) is none or exact.score(@formula, scored) is none)
+spec fn Expectation.cannot_judge(self, reading: Reading) -> Bool {
+  reading.contradicts(@settings)
+    and (exact.score(@formula, @settings) is none
+      or exact.score(@formula, @scored(reading)) is none)
 }
 
-spec fn Baseline.scored(self, found: Settings, is_spot_check: Bool) -> Settings {
-  if is_spot_check { filled_in(@expected, found) } else { found }
+spec fn Expectation.scored(self, reading: Reading) -> Settings {
+  if reading.is_spot_check { reading.filled_in(@settings) } else { reading.settings }
 }

@@ -4,18 +4,17 @@ const routine = `{"kvp":100,"mas":200,"pitch":1}`
 
 // Each of the recipes "a" to "g" may be named, and should have the `expected` settings.
 fn audit_of(written: Str, expected: Str = routine, is_spot_check: Bool = false) -> Audit {
-  readings = json.try_decode<Readings>(written) else panic("the test's readings are invalid")
-  auditable: List<Name> = ["g", "f", "e", "d", "c", "b", "a"]
-  baseline = Baseline { expected: settings(expected), formula: ct_formula() }
-  Audit(
-    "ct",
-    "monthly",
-    signed(:service_manager),
-    readings,
+  recipes = json.try_decode<EnteredByRecipe>(written) else panic("the test's readings are invalid")
+  visit = Visit {
+    scanner: "ct",
+    reason: "monthly",
+    signed: signed(:service_manager),
+    recipes,
     is_spot_check,
-    auditable,
-    _ => copy baseline,
-  )
+  }
+
+  auditable: List<Name> = ["g", "f", "e", "d", "c", "b", "a"]
+  Audit(visit, auditable, _ => Expectation { settings: settings(expected), formula: ct_formula() })
 }
 
 test "each list of highlights is sorted, whatever order the readings come in" {
@@ -71,5 +70,7 @@ test "if a setting that wasn't read has no score, a match is the same and a mism
 test "only a spot check has settings that weren't read, and they're sorted" {
   is_spot_check = each(true, false)
   audit = audit_of(`{"a":{"mas":200,"tilt":0}}`, `{"pitch":1,"mas":200,"kvp":100}`, is_spot_check)
-  expect audit.not_read(audit.findings["a"]) == if is_spot_check { ["kvp", "pitch"] } else { [] }
+  finding = audit.findings["a"]
+  expect audit.reading(finding).not_read(finding.expected)
+    == if is_spot_check { ["kvp", "pitch"] } else { [] }
 }

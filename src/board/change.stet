@@ -6,20 +6,14 @@ import ./exact
 import ./exposure { Comparison, Formula, Trend }
 import ./limits { Limits }
 import ./plan { Plan, Proposal }
+import ./reading { Reading }
 import ./recipe { Installed, Recipe }
 import ./refusal { Refusal }
 import ./staff { Signature }
-import ./values { is_mismatch, Name, Settings }
+import ./values { Name, Settings }
 
 pub type Status = in_review | approved | complete | rejected | withdrawn
 pub Status is Json
-
-// The settings that a service manager read off a scanner. A spot check may have only some.
-pub data Report { settings: Settings, signed: Signature, is_spot_check: Bool = false }
-
-pub fn Report.contradicts(self, expected: Settings) -> Bool {
-  is_mismatch(expected, @settings, @is_spot_check)
-}
 
 pub type Change {
   pub readonly recipe: Name,
@@ -33,7 +27,7 @@ pub type Change {
   pub readonly revision: Int = 1,               // goes up whenever there's something new to review
   pub readonly radiologist: Signature? = none,  // the approvals of this revision
   pub readonly physicist: Signature? = none,
-  pub readonly reports: Map<Name, Report> = Map(),  // the latest for each scanner
+  pub readonly reports: Map<Name, Reading> = Map(),  // the latest for each scanner
 }
   // No variation is altered or lost without a ruling on it.
   claim every _, plan in @plans {
@@ -558,7 +552,7 @@ pub fn Change.approve(edit self, revision: Int, signed: Signature) {
 }
 
 // A report that doesn't match is kept too, since it says what the scanner is really running.
-pub fn Change.report(edit self, scanner: Name, take report: Report) {
+pub fn Change.report(edit self, scanner: Name, take report: Reading) {
   // Any report on a scanner that has to be confirmed is accepted, and replaces just its last one.
   claim succeeds
     == (old @status is :approved
@@ -584,7 +578,7 @@ pub fn Change.report(edit self, scanner: Name, take report: Report) {
 }
 
 // Takes an audit's reading of a scanner into account. Returns true if this alters the change.
-pub fn Change.audit(edit self, scanner: Name, take reading: Report) -> Bool {
+pub fn Change.audit(edit self, scanner: Name, take reading: Reading) -> Bool {
   claim result
     == ((old @plans).get(scanner) is some(plan) and match old @status {
       :in_review => not plan.is_in_doubt and (old reading).contradicts(plan.before.settings)
@@ -651,11 +645,11 @@ pub fn Change.audit(edit self, scanner: Name, take reading: Report) -> Bool {
 }
 
 // Whether the change is still waiting for a matching report from this scanner.
-pub fn is_awaited(plan: Plan, report: read Report?) -> Bool {
+pub fn is_awaited(plan: Plan, report: read Reading?) -> Bool {
   plan.is_affected() and not (report is some(latest) and latest.settings == plan.outcome.settings)
 }
 
-fn status_once_approved(plans: Map<Name, Plan>, reports: Map<Name, Report>) -> Status {
+fn status_once_approved(plans: Map<Name, Plan>, reports: Map<Name, Reading>) -> Status {
   if plans.any((scanner, plan) => is_awaited(plan, reports.get(scanner))) {
     :approved
   } else {

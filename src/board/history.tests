@@ -1,5 +1,5 @@
-import ./change { Report }
 import ./exposure { Formula }
+import ./reading { Reading }
 import ./samples {
   approved, audited, ct_formula, ct_limits, proposed, reported, ruling, settings, signed, value,
 }
@@ -46,9 +46,9 @@ fn after(take change: Change, act: Act, job: Job) -> Change? {
       )
       :approved => change.approve(change.revision, signed(job))
       :reported(sent) =>
-        change.report(sent.scanner, Report { settings: sent.settings, signed: signed(job) })
+        change.report(sent.scanner, Reading { settings: sent.settings, signed: signed(job) })
       :audited(sent) => {
-        reading = Report { settings: sent.settings, signed: signed(job) }
+        reading = Reading { settings: sent.settings, signed: signed(job) }
         if not change.audit(sent.scanner, reading) { return none }
       }
       :rejected(_) => change.reject()

@@ -3,8 +3,9 @@ import json
 import ./exposure { Formula }
 import ./history { Act, Audited, Reported }
 import ./limits { Limits }
-import ./change { Change, Report }
+import ./change { Change }
 import ./plan { Proposal }
+import ./reading { Reading }
 import ./recipe { Installed, Recipe }
 import ./derivation { Decision, Ruling, Variation, Variations }
 import ./staff { Job, Signature }
@@ -75,11 +76,11 @@ pub fn approved(take change: Change) -> Change {
   change
 }
 
-pub fn report(written: Str) -> Report {
-  Report { settings: settings(written), signed: signed(:service_manager) }
+pub fn report(written: Str) -> Reading {
+  Reading { settings: settings(written), signed: signed(:service_manager) }
 }
 
-pub fn spot_check(written: Str) -> Report { Report { ..report(written), is_spot_check: true } }
+pub fn spot_check(written: Str) -> Reading { Reading { ..report(written), is_spot_check: true } }
 
 pub fn reported(scanner: Name, written: Str) -> Act {
   :reported(Reported { scanner, settings: settings(written) })

@@ -63,36 +63,3 @@ pub fn differences(from: Settings, to: Settings) -> List<Difference> {
     .filter(setting => from.get(setting) != to.get(setting))
     .map(setting => Difference { setting, from: from.get(setting), to: to.get(setting) })
 }
-
-// Whether a reading shows that a scanner doesn't have the expected settings. One that's left out is
-// missing, unless the reading is a spot check.
-pub fn is_mismatch(expected: Settings, found: Settings, is_spot_check: Bool) -> Bool {
-  claim result == any setting: Name { is_wrong(setting, expected, found, is_spot_check) }
-
-  if is_spot_check {
-    found.any((setting, value) => expected.get(setting) != value)
-  } else {
-    found != expected
-  }
-}
-
-// Whether one setting is a mismatch. In a spot check, it has to have been read.
-pub spec fn is_wrong(
-  setting: Name,
-  expected: Settings,
-  found: Settings,
-  is_spot_check: Bool,
-) -> Bool {
-  found.get(setting) != expected.get(setting) and (found.has(setting) or not is_spot_check)
-}
-
-// Returns what was found, and the expected value of each setting that wasn't read.
-pub fn filled_in(expected: Settings, found: Settings) -> Settings {
-  claim every setting: Name {
-    result.get(setting) == (found.get(setting) else expected.get(setting))
-  }
-
-  var filled = copy expected
-  for setting, value in found { filled[setting] = value }
-  filled
-}

@@ -4,9 +4,9 @@ import json { Json }
 import server/http { Created, Reply, Request, Response, SignedIn }
 import server/verbs { Verbs }
 import /src/access
-import /src/board/audit { Audit, Finding, Highlights, Readings }
+import /src/board/audit { Audit, EnteredByRecipe, Highlights, Visit }
 import /src/board/exposure { Comparison }
-import /src/board/mismatch { are_mismatches, Mismatch, mismatches }
+import /src/board/reading { Mismatch, Reading }
 import /src/board/staff { Signature }
 import /src/board/values { Name, Reason, Settings }
 import /src/state { database }
@@ -45,18 +45,18 @@ fn view(id: Str, audit: Audit) -> AuditView {
   claim every recipe, finding in audit.findings {
     result.findings.get(recipe) is some(shown)
       and shown.settings == finding.settings
-      and are_mismatches(shown.mismatches, finding.expected, finding.settings, audit.is_spot_check)
+      and audit.reading(finding).has_mismatches(shown.mismatches, finding.expected)
   }
 
   var findings = Map<Name, FindingView>()
   for recipe, finding in audit.findings {
-    Finding { expected, settings, exposure } = finding
+    reading = audit.reading(finding)
     findings[recipe] = FindingView {
-      expected,
-      settings,
-      not_read: audit.not_read(finding),
-      mismatches: mismatches(expected, settings, audit.is_spot_check),
-      exposure,
+      not_read: reading.not_read(finding.expected),
+      mismatches: reading.mismatches(finding.expected),
+      expected: finding.expected,
+      settings: reading.settings,
+      exposure: finding.exposure,
     }
   }
 
@@ -95,7 +95,7 @@ fn show(_: SignedIn<Text>, request: Request, id: Str) -> AuditView {
   database.read(request, state => view(id, error.found(state.audits.get(id))))
 }
 
-data NewAudit is Json { reason: Reason, recipes: Readings, is_spot_check: Bool = false }
+data NewAudit is Json { reason: Reason, recipes: EnteredByRecipe, is_spot_check: Bool = false }
   where not is_spot_check or recipes.all((_, found) => not found.is_empty()),
     "a spot check has to read at least one setting of each recipe"
 
@@ -103,7 +103,8 @@ fn enter(caller: SignedIn<Text>, request: Request, id: Name, sent: NewAudit) -> 
   database.write(request, caller, (state, tx) => {
     signed = access.permit(state, tx, :audit).sign(tx.now)
     if not state.scanners.has(id) { fail error.not_found() }
-    audit = state.examine(id, sent.reason, signed, sent.recipes, sent.is_spot_check) catch _ {
+    NewAudit { reason, recipes, is_spot_check } = sent
+    audit = state.examine(Visit { scanner: id, reason, signed, recipes, is_spot_check }) catch _ {
       fail error.new(
         422,
         "the scanner doesn't run one of those recipes, and isn't in doubt for it",

@@ -1,11 +1,11 @@
 // A change as clients see it.
 import json { Json }
-import /src/board/change { Change, is_awaited, Report, Status }
+import /src/board/change { Change, is_awaited, Status }
 import /src/board/derivation { Rulings, Variation, Variations }
 import /src/board/exposure { Comparison, Formula }
 import /src/board/limits { Misfit }
-import /src/board/mismatch { are_mismatches, Mismatch, mismatches }
 import /src/board/plan { Plan, Proposal }
+import /src/board/reading { Mismatch, Reading }
 import /src/board/staff { Signature }
 import /src/board/values { Difference, Name, Reason, Settings, Value }
 
@@ -121,9 +121,7 @@ pub fn view(id: Str, change: Change) -> ChangeView {
     if change.reports.get(scanner) is some(report) {
       result.scanners.get(scanner)?.report is some(shown)
         and shown.settings == report.settings
-        and are_mismatches(
-          shown.mismatches, plan.outcome.settings, report.settings, report.is_spot_check,
-        )
+        and report.has_mismatches(shown.mismatches, plan.outcome.settings)
     }
   }
 
@@ -164,7 +162,7 @@ pub fn view(id: Str, change: Change) -> ChangeView {
   }
 }
 
-fn plan_view(change: Change, plan: Plan, report: read Report?) -> PlanView {
+fn plan_view(change: Change, plan: Plan, report: read Reading?) -> PlanView {
   outcome = plan.outcome
   PlanView {
     is_affected: plan.is_affected(),
@@ -190,7 +188,10 @@ fn plan_view(change: Change, plan: Plan, report: read Report?) -> PlanView {
   }
 }
 
-fn report_view(report: Report, approved: Settings) -> ReportView {
-  Report { settings, signed, is_spot_check } = report
-  ReportView { signed, settings, mismatches: mismatches(approved, settings, is_spot_check) }
+fn report_view(report: Reading, approved: Settings) -> ReportView {
+  ReportView {
+    signed: report.signed,
+    settings: report.settings,
+    mismatches: report.mismatches(approved),
+  }
 }

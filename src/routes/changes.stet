@@ -4,11 +4,12 @@ import json { Json }
 import server/http { Created, Reply, Request, Response, SignedIn }
 import server/verbs { Verbs }
 import /src/access { Action }
-import /src/board/change { Change, Report, Status }
+import /src/board/change { Change, Status }
 import /src/board/derivation { Ruling }
 import /src/board/history { Act, Ended, Event, Reported, Ruled }
 import /src/board/staff { Signature }
 import /src/board/plan { Proposal }
+import /src/board/reading { Reading }
 import /src/board/refusal { Refusal }
 import /src/board/values { Name }
 import /src/state { database, State }
@@ -122,7 +123,7 @@ fn approve(caller: SignedIn<Text>, request: Request, id: Str, sent: Approval) ->
 
 fn report(caller: SignedIn<Text>, request: Request, id: Str, sent: Reported) -> Response {
   act_on(caller, request, id, :report, (change, _, signed) => {
-    change.report(sent.scanner, Report { settings: sent.settings, signed })
+    change.report(sent.scanner, Reading { settings: sent.settings, signed })
     :reported(sent)
   })
 }

@@ -5,7 +5,7 @@ import server/http { Request, Response, SignedIn }
 import server/verbs { Verbs }
 import /src/access
 import /src/board/limits { Limits }
-import /src/board/mismatch { Mismatch }
+import /src/board/reading { Mismatch }
 import /src/board/staff { Signature }
 import /src/board/values { Name, Settings, Title }
 import /src/state { database, Scanner, State }
