@@ -595,7 +595,7 @@ fn take_audit(edit state: State, edit models: [Model; 2], recipe: Index, step: S
     is_spot_check: scope is not :full,
   }
 
-  found = state.examine(visit) catch _ {
+  examination = state.examine(visit) catch _ {
     expect not is_expected
     return
   }
@@ -603,11 +603,11 @@ fn take_audit(edit state: State, edit models: [Model; 2], recipe: Index, step: S
   expect is_expected
   (before, id) = (copy state, state.audits.size().zero_pad(4))
   var tx = saved_state.fake_tx(Job.service_manager.name, Moment.epoch())
-  state.save_audit(id, found)
+  state.save_audit(id, examination)
   saved_state.run_rules(before, state, edit tx)
   expect tx.broken_rule is none
 
-  saved = state.audits.get(id)?.highlights else panic("the audit was just saved")
+  found = state.audits.get(id) else panic("the audit was just saved")
   for index, recipe_id in recipe_ids {
     expect_finding(found, recipe_id, scanner, models[index], named.has(index), scope)
     if named.has(index) {
@@ -617,7 +617,8 @@ fn take_audit(edit state: State, edit models: [Model; 2], recipe: Index, step: S
 
     // The harm: a reading has no highlight, though the scanner still needs another visit.
     is_match = named.has(index) and not found.highlights.mismatches.has(recipe_id)
-    expect saved.unsettled.has(recipe_id) == (is_match and models[index].needs_visit(scanner))
+    expect found.highlights.unsettled.has(recipe_id)
+      == (is_match and models[index].needs_visit(scanner))
     expect_agreement(state, recipe_id, models[index])
   }
 }

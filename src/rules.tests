@@ -404,13 +404,13 @@ test "an approved change whose formula is out of date is judged at that formula'
   expect state.changes.get("c")?.status == :in_review
 }
 
-// Returns an audit that finds "a" running these settings for "head".
-fn audit_of(
+// Works out an audit that finds "a" running these settings for "head".
+fn examine_a(
   state: State,
   written: Str,
   job: Job = :service_manager,
   is_spot_check: Bool = false,
-) -> Audit {
+) -> Examination {
   var found = Map<Name, Entered>()
   found["head"] = settings(written)
   state.examine(Visit {
@@ -427,22 +427,22 @@ const drifted = `{"kvp":120,"mas":600}`
 
 test "only a service manager enters an audit, and it names them" {
   (before, caller, named) = (department(), each(Job.all), each(Job.all))
-  audit = audit_of(before, drifted, named)
-  broken = broken_rule(before, caller.name, state => state.save_audit("1", audit))
+  examined = examine_a(before, drifted, named)
+  broken = broken_rule(before, caller.name, state => state.save_audit("1", examined))
   is_allowed = caller is :service_manager and named is :service_manager
   expect if is_allowed { broken == "" } else { broken.contains("only a service manager") }
 }
 
 test "an audit is never altered" {
   var before = department()
-  audit = audit_of(before, in_force)
-  before.save_audit("1", audit)
+  examined = examine_a(before, in_force)
+  before.save_audit("1", examined)
   is_removed = each(false, true)
   broken = broken_rule(before, "service_manager", state => {
     if is_removed {
       state.audits.remove("1")
     } else {
-      state.audits.put("1", Audit { ..audit, reason: "reworded" })
+      state.audits.put("1", Audit { ..examined.audit, reason: "reworded" })
     }
   })
 
@@ -461,11 +461,15 @@ test "an audit expects the right settings, and has its effects" {
     (with_change(samples.approved(proposed(`{"kvp":100}`))), `{"kvp":100,"mas":200}`),
     (with_change(samples.approved(only_b)), drifted),
   )
-  var audit = audit_of(before, found)
+  var examined = examine_a(before, found)
   slip = each("none", "no effect", "expected")
-  if slip == "expected" { audit.findings["head"].expected.clear() }
+  if slip == "expected" { examined.audit.findings["head"].expected.clear() }
   broken = broken_rule(before, "service_manager", state => {
-    if slip == "no effect" { state.audits.put("1", audit) } else { state.save_audit("1", audit) }
+    if slip == "no effect" {
+      state.audits.put("1", examined.audit)
+    } else {
+      state.save_audit("1", examined)
+    }
   })
 
   expect if slip == "none" { broken == "" } else { broken.contains("has its effects") }
@@ -488,12 +492,12 @@ test "a spot check is saved with its own effects, and not those of another readi
     (department(), wrong, in_force),
     (in_review, wrong, in_force),
   )
-  audit = audit_of(before, found, is_spot_check: true)
-  expect broken_rule(before, "service_manager", state => state.save_audit("1", audit)) == ""
+  examined = examine_a(before, found, is_spot_check: true)
+  expect broken_rule(before, "service_manager", state => state.save_audit("1", examined)) == ""
 
   broken = broken_rule(before, "service_manager", state => {
-    state.save_audit("1", audit_of(before, other))
-    state.audits.put("1", audit)
+    state.save_audit("1", examine_a(before, other))
+    state.audits.put("1", examined.audit)
   })
 
   expect broken.contains("has its effects")
@@ -503,9 +507,9 @@ test "an audit alters nothing of a recipe but its own scanner's doubt" {
   var before = department()
   _ = before.recipes.update("head", recipe => recipe.in_doubt.add("b"))
   slip = each("none", "settings", "version", "other doubt", "other cleared")
-  audit = audit_of(before, drifted)
+  examined = examine_a(before, drifted)
   broken = broken_rule(before, "service_manager", state => {
-    state.save_audit("1", audit)
+    state.save_audit("1", examined)
     _ = state.recipes.update("head", recipe => match slip {
       "settings" => recipe.scanners["a"].settings = settings(drifted)
       "version" => recipe.version += 1
@@ -521,9 +525,9 @@ test "an audit alters nothing of a recipe but its own scanner's doubt" {
 test "an audit's match clears no doubt while a change is open" {
   var before = with_change(proposed(`{"kvp":100}`))
   _ = before.recipes.update("head", recipe => recipe.in_doubt.add("a"))
-  audit = audit_of(before, in_force)
+  examined = examine_a(before, in_force)
   broken = broken_rule(before, "service_manager", state => {
-    state.save_audit("1", audit)
+    state.save_audit("1", examined)
     state.recipes.put("head", head_recipe())
   })
 
@@ -532,13 +536,13 @@ test "an audit's match clears no doubt while a change is open" {
 
 test "an audit's event repeats a reading that's saved with it" {
   var change = proposed(`{"kvp":100}`), before = with_change(change)
-  audit = audit_of(before, drifted)
+  examined = examine_a(before, drifted)
   slip = each("none", "no audit", "old audit", "settings")
-  if slip == "old audit" { before.audits.put("1", audit) }
+  if slip == "old audit" { before.audits.put("1", examined.audit) }
   entered = if slip == "settings" { `{}` } else { drifted }
   expect change.audit("a", report(entered))
   broken = broken_rule(before, "service_manager", state => {
-    if slip is "none" | "settings" { state.audits.put("1", audit) }
+    if slip is "none" | "settings" { state.audits.put("1", examined.audit) }
     state.save_change("c", change, audited("a", entered), signed(:service_manager))
   })
 

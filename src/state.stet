@@ -1,11 +1,12 @@
-// The stored data.
+// The stored data, and how it's read and saved. What to save is decided in board/.
 part rules
 
 import server/saved_state { Tx }
 import server/store
-import ./board/audit { Audit, Expectation, Finding, Visit }
+import ./board/audit { Audit, Examination, Expectation, Finding, Visit }
 import ./board/change { Change }
 import ./board/derivation
+import ./board/effect { Effect, Suspects }
 import ./board/exposure { Formula }
 import ./board/history { Act, Audited, Event, LimitsChanged, Reported }
 import ./board/limits { Limits }
@@ -127,7 +128,8 @@ fn State.note_reading(
   }
 }
 
-// Saves a change, along with the act that made it so.
+// Saves a change and all that follows from it. The act that made it so goes in its history, a
+// report updates the known mismatches, and a change that has ended is applied to its recipe.
 pub fn State.save_change(edit self, id: Str, take change: Change, act: Act, signed: Signature) {
   event = Event { act, signed, revision: change.revision, status: change.status }
   if act is :proposed and @changes.has(id) { panic("a new change's id is in use") }
@@ -183,45 +185,58 @@ pub fn State.save_formula(edit self, id: Name, row: SignedFormula) {
   }
 }
 
-// Compares a scanner's readings with what it should be running now.
-pub fn State.examine(self, visit: Visit) -> Audit {
+// Works out an audit and its effects, from how things stand now.
+pub fn State.examine(self, visit: Visit) -> Examination {
   scanner = visit.scanner
   auditable = @recipes.all()
     .keys()
     .filter(recipe => @read_standing(scanner, recipe, standing => standing.is_auditable()))
-  Audit(visit, auditable, recipe => Expectation {
-    settings: @read_standing(scanner, recipe, standing => standing.expected()),
-    formula: @formula_of(recipe),
-  })
+  Examination(
+    visit,
+    auditable,
+    recipe => Expectation {
+      settings: @read_standing(scanner, recipe, standing => standing.expected()),
+      formula: @formula_of(recipe),
+    },
+    (recipe, reading) => @read_standing(scanner, recipe, standing => {
+      Effect.of(reading, standing, () => @suspects(scanner, recipe))
+    }),
+  )
 }
 
-// Saves an audit, along with what it does to each recipe that it names, or to its open change.
-pub fn State.save_audit(edit self, id: Str, take audit: Audit) {
-  @apply_audit(id, audit)
+// Goes back through the audits and the changes, for as long as Suspects says that they matter.
+fn State.suspects(self, scanner: Name, recipe: Name) -> Suspects {
+  var suspects = Suspects(scanner, recipe)
+  audits = @audits.all_with_key(it => it.by_scanner_and_recipe, (scanner, recipe))
+  for id in audits.reversed().keys() {
+    wants_more = @audits.read(id, audit => suspects.add_audit(audit))
+      else panic("the index has only stored audits")
+    if not wants_more { break }
+  }
 
-  // This says how things stand just after the audit, so it has to follow the effects.
-  audit.highlights.unsettled = audit.matches().filter(recipe => {
-    @read_standing(audit.scanner, recipe, standing => standing.is_unsettled())
-  })
+  for id in @changes.all_with_key(it => it.by_recipe, recipe).reversed().keys() {
+    wants_more = @changes.read(id, change => suspects.add_change(change))
+      else panic("the index has only stored changes")
+    if not wants_more { break }
+    for row in @history.all().under(id) { suspects.add_event(row.value()) }
+  }
 
-  @audits.insert(id, audit)
+  suspects
 }
 
-fn State.apply_audit(edit self, id: Str, audit: Audit) {
-  Audit { scanner, signed, is_spot_check, .. } = audit
+// Saves an audit with its effects, and updates the known mismatches of each recipe that it names.
+pub fn State.save_audit(edit self, id: Str, take examination: Examination) {
+  Examination { audit, effects } = take examination
+  Audit { scanner, signed, .. } = audit
   for recipe, finding in audit.findings {
     invariant @has_recorded_edits_since(old self)
 
-    reading = audit.reading(finding)
+    (reading, effect) = (audit.reading(finding), effects[recipe])
     @note_reading(scanner, recipe, finding.expected, reading)
-    if is_spot_check
-        and not reading.contradicts(finding.expected)
-        and not @is_settled_by(scanner, recipe, finding) {
-      continue
-    }
+    if effect is :unsettled | :nothing { continue }
 
     change_id = @open_change(recipe) else {
-      @set_doubt(recipe, scanner, finding.settings != finding.expected)
+      @set_doubt(recipe, scanner, effect is :doubt)
       continue
     }
 
@@ -231,56 +246,8 @@ fn State.apply_audit(edit self, id: Str, audit: Audit) {
       @save_change(change_id, change, :audited(audited), signed)
     }
   }
-}
 
-// Whether a spot check's match settles a doubt about the scanner. It can't if what's wrong may be a
-// setting that it didn't read, whether that's an expected one or one that should be gone.
-fn State.is_settled_by(self, scanner: Name, recipe: Name, finding: Finding) -> Bool {
-  if finding.settings != finding.expected { return false }
-  if not @read_standing(scanner, recipe, standing => standing.is_in_doubt()) { return false }
-  suspects = @extras_found(scanner, recipe) + @settings_at_stake(scanner, recipe)
-  suspects.all(setting => finding.settings.has(setting))
-}
-
-// Returns the unexpected settings that the scanner's audits have found, back to its last full one.
-fn State.extras_found(self, scanner: Name, recipe: Name) -> List<Name> {
-  var extras = List<Name>()
-  audits = @audits.all_with_key(it => it.by_scanner_and_recipe, (scanner, recipe))
-  for id in audits.reversed().keys() {
-    was_spot_check = @audits.read(id, audit => {
-      // There may be years of spot checks, most of which matched.
-      if audit.highlights.mismatches.has(recipe) {
-        Finding { expected, settings, .. } = audit.findings[recipe]
-        extras += settings.keys().filter(setting => not expected.has(setting))
-      }
-
-      audit.is_spot_check
-    }) else panic("the index has only stored audits")
-
-    if not was_spot_check { break }
-  }
-
-  extras
-}
-
-// Returns the settings that the recipe's latest changes may have left on the scanner, for as far
-// back as each has it in doubt.
-fn State.settings_at_stake(self, scanner: Name, recipe: Name) -> List<Name> {
-  var at_stake = List<Name>()
-  for id in @changes.all_with_key(it => it.by_recipe, recipe).reversed().keys() {
-    named = @changes.read(id, change => {
-      if change.is_in_doubt(scanner) { some(change.plans[scanner].settings_named()) } else { none }
-    }) else panic("the index has only stored changes")
-
-    at_stake += named else break
-    for row in @history.all().under(id) {
-      if row.value().act is :reported(reported) and reported.scanner == scanner {
-        at_stake += reported.settings.keys()
-      }
-    }
-  }
-
-  at_stake
+  @audits.insert(id, audit)
 }
 
 // A recipe can be large, so it's written only if this alters it.

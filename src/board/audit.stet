@@ -1,5 +1,6 @@
 // What a service manager found a scanner to be running, beside what it should have been.
 import json { Json }
+import ./effect { Effect }
 import ./exact
 import ./exposure { Comparison, Formula }
 import ./history { Entered }
@@ -49,29 +50,33 @@ pub data Audit {
 // An audit named a recipe that its scanner neither runs nor is in doubt for.
 pub data NotInRecipe {}
 
-// `auditable` has every recipe that the audit may name. `unsettled` is filled in as it's saved.
-pub fn Audit.new(
+// An audit that's ready to be saved, and what saving it is to do to each recipe that it names.
+pub data Examination { audit: Audit, effects: Map<Name, Effect> }
+
+// `auditable` has every recipe that the audit may name.
+pub fn Examination.new(
   visit: Visit,
   auditable: [Name],
   expectation_of: fn(Name) -> Expectation,
-) -> Audit {
+  effect_of: fn(Name, Reading) -> Effect,
+) -> Examination {
   claim succeeds == every recipe, _ in visit.recipes { auditable.has(recipe) }
   claim if succeeds {
-    result.scanner == visit.scanner
-      and result.reason == visit.reason
-      and result.signed == visit.signed
-      and result.is_spot_check == visit.is_spot_check
+    result.audit.scanner == visit.scanner
+      and result.audit.reason == visit.reason
+      and result.audit.signed == visit.signed
+      and result.audit.is_spot_check == visit.is_spot_check
   }
 
   // Each reading is recorded just as it was given, and no other is.
   claim if succeeds {
     every recipe: Name {
-      identical(result.findings.get(recipe)?.settings, visit.recipes.get(recipe))
+      identical(result.audit.findings.get(recipe)?.settings, visit.recipes.get(recipe))
     }
   }
 
   claim if succeeds {
-    every recipe, finding in result.findings {
+    every recipe, finding in result.audit.findings {
       identical(finding.expected, expectation_of(recipe).settings)
     }
   }
@@ -79,7 +84,7 @@ pub fn Audit.new(
   // Each list of highlights has all the recipes that it's about, and no others.
   claim if succeeds {
     every recipe: Name {
-      result.highlights.mismatches.has(recipe)
+      result.audit.highlights.mismatches.has(recipe)
         == (visit.reading_of(recipe) is some(found)
           and found.contradicts(expectation_of(recipe).settings))
     }
@@ -87,7 +92,7 @@ pub fn Audit.new(
 
   claim if succeeds {
     every recipe: Name {
-      result.highlights.exposure_increases.has(recipe)
+      result.audit.highlights.exposure_increases.has(recipe)
         == (visit.reading_of(recipe) is some(found)
           and expectation_of(recipe).is_exceeded_by(found))
     }
@@ -95,14 +100,14 @@ pub fn Audit.new(
 
   claim if succeeds {
     every recipe: Name {
-      result.highlights.exposure_unknown.has(recipe)
+      result.audit.highlights.exposure_unknown.has(recipe)
         == (visit.reading_of(recipe) is some(found) and expectation_of(recipe).cannot_judge(found))
     }
   }
 
   claim if succeeds {
     every recipe: Name {
-      result.highlights.not_audited.has(recipe)
+      result.audit.highlights.not_audited.has(recipe)
         == (auditable.has(recipe) and not visit.recipes.has(recipe))
     }
   }
@@ -110,7 +115,8 @@ pub fn Audit.new(
   Visit { scanner, reason, signed, recipes, is_spot_check } = visit
   if not recipes.all((recipe, _) => auditable.has(recipe)) { fail NotInRecipe {} }
 
-  var findings = Map<Name, Finding>(), mismatches = List<Name>()
+  var findings = Map<Name, Finding>(), effects = Map<Name, Effect>()
+  var mismatches = List<Name>()
   for recipe, settings in recipes {
     invariant every done, finding in findings {
       visit.reading_of(done) is some(found)
@@ -120,6 +126,7 @@ pub fn Audit.new(
 
     (reading, expected) = (Reading { settings, signed, is_spot_check }, expectation_of(recipe))
     if reading.contradicts(expected.settings) { mismatches.push(recipe) }
+    effects[recipe] = effect_of(recipe, reading)
     exposure = expected.compare(reading)
     findings[recipe] = Finding { expected: expected.settings, settings: reading.settings, exposure }
   }
@@ -129,9 +136,11 @@ pub fn Audit.new(
     exposure_increases: recipes_where(findings, finding => finding.exposure.trend is :increase),
     exposure_unknown: recipes_where(findings, finding => finding.exposure.trend is :unknown),
     not_audited: auditable.filter(recipe => not recipes.has(recipe)).sorted(),
+    unsettled: effects.keys().filter(recipe => effects[recipe] is :unsettled).sorted(),
   }
 
-  Audit { scanner, reason, signed, findings, highlights, is_spot_check }
+  audit = Audit { scanner, reason, signed, findings, highlights, is_spot_check }
+  Examination { audit, effects }
 }
 
 pub fn Audit.reading(self, finding: Finding) -> Reading {
@@ -140,11 +149,6 @@ pub fn Audit.reading(self, finding: Finding) -> Reading {
     and result.is_spot_check == @is_spot_check
 
   Reading { settings: finding.settings, signed: @signed, is_spot_check: @is_spot_check }
-}
-
-// Returns the recipes whose reading has no mismatch, in order.
-pub fn Audit.matches(self) -> List<Name> {
-  @findings.keys().filter(recipe => not @highlights.mismatches.has(recipe)).sorted()
 }
 
 fn Expectation.compare(self, reading: Reading) -> Comparison {

@@ -14,7 +14,8 @@ fn audit_of(written: Str, expected: Str = routine, is_spot_check: Bool = false) 
   }
 
   auditable: List<Name> = ["g", "f", "e", "d", "c", "b", "a"]
-  Audit(visit, auditable, _ => Expectation { settings: settings(expected), formula: ct_formula() })
+  expectation = Expectation { settings: settings(expected), formula: ct_formula() }
+  Examination(visit, auditable, _ => copy expectation, (_, _) => :nothing).audit
 }
 
 test "each list of highlights is sorted, whatever order the readings come in" {

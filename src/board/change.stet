@@ -577,7 +577,8 @@ pub fn Change.report(edit self, scanner: Name, take report: Reading) {
   @status = status_once_approved(@plans, @reports)
 }
 
-// Takes an audit's reading of a scanner into account. Returns true if this alters the change.
+// Records an audit's reading of a scanner, once `Effect.of` has found that it counts. The claims
+// hold for any reading, even so. Returns true if this alters the change.
 pub fn Change.audit(edit self, scanner: Name, take reading: Reading) -> Bool {
   claim result
     == ((old @plans).get(scanner) is some(plan) and match old @status {

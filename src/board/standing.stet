@@ -43,8 +43,8 @@ pub fn Standing.to_install(self) -> read Settings? {
   }
 }
 
-// Whether the job isn't finished. An approved change keeps even a confirmed scanner in doubt, so
-// then what counts is whether it's still awaited.
-pub fn Standing.is_unsettled(self) -> Bool {
+// Whether a service manager still has to confirm the scanner. An approved change keeps even a
+// confirmed one in doubt, so then what counts is whether it's still awaited.
+pub fn Standing.needs_visit(self) -> Bool {
   if @open_change?.status == :approved { @to_install() is not none } else { @is_in_doubt() }
 }

@@ -104,7 +104,8 @@ fn enter(caller: SignedIn<Text>, request: Request, id: Name, sent: NewAudit) -> 
     signed = access.permit(state, tx, :audit).sign(tx.now)
     if not state.scanners.has(id) { fail error.not_found() }
     NewAudit { reason, recipes, is_spot_check } = sent
-    audit = state.examine(Visit { scanner: id, reason, signed, recipes, is_spot_check }) catch _ {
+    visit = Visit { scanner: id, reason, signed, recipes, is_spot_check }
+    examination = state.examine(visit) catch _ {
       fail error.new(
         422,
         "the scanner doesn't run one of those recipes, and isn't in doubt for it",
@@ -113,8 +114,8 @@ fn enter(caller: SignedIn<Text>, request: Request, id: Name, sent: NewAudit) -> 
     }
 
     audit_id = tx.new_id()
-    state.save_audit(audit_id, audit)
-    saved = state.audits.get(audit_id) else panic("the audit was just saved")
-    Created(view(audit_id, saved)).respond()
+    shown = view(audit_id, examination.audit)
+    state.save_audit(audit_id, examination)
+    Created(shown).respond()
   })
 }
