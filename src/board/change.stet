@@ -1,4 +1,6 @@
 // A change to one recipe, from its proposal to its end. Only this module can edit one.
+part change_exposure
+
 import json { Json }
 import server/store
 import ./derivation { Move, Outcome, Ruling }
@@ -305,36 +307,6 @@ pub fn Change.propose(
 
 pub fn Change.is_open(self) -> Bool { @status is :in_review | :approved }
 
-pub fn Change.exposure(self, plan: Plan, formula: Formula) -> Comparison {
-  is_first_version = @old_master.is_empty()
-  plan.exposure(formula, if is_first_version { @new_master } else { @old_master })
-}
-
-pub fn Change.master_exposure(self, formula: Formula) -> Comparison {
-  if @old_master.is_empty() {
-    Comparison { ..formula.compare(none, @new_master), trend: :new }
-  } else {
-    formula.compare(@old_master, @new_master)
-  }
-}
-
-// Whether the proposed master's score is above the old one's by any amount at all.
-pub spec fn Change.raises_master(self, formula: Formula) -> Bool {
-  @old_master.size > 0 and exact.trend(formula, @old_master, @new_master) == :increase
-}
-
-// Whether it might be, though nobody can work out that it is.
-pub spec fn Change.may_raise_master(self, formula: Formula) -> Bool {
-  @old_master.size > 0
-    and @old_master != @new_master
-    and exact.trend(formula, @old_master, @new_master) is none
-}
-
-// What a scanner that gains the recipe is held to.
-spec fn Change.baseline(self) -> Settings {
-  if @old_master.size > 0 { @old_master } else { @new_master }
-}
-
 fn Change.move_for(self, plan: Plan) -> Move {
   Move { from: @old_master, to: if plan.is_dropped { none } else { @new_master } }
 }
@@ -437,39 +409,6 @@ pub fn Change.apply_formula(edit self, formula: Formula) -> Bool {
   @restart_review()
   @formula = formula
   true
-}
-
-fn Change.has_new_warning(self, formula: Formula) -> Bool {
-  claim result == (@hides_increase(formula) or @hides_unknown(formula))
-
-  is_new_warning(@master_exposure(@formula).trend, @master_exposure(formula).trend)
-    or @plans.any((_, plan) => {
-      is_new_warning(@exposure(plan, @formula).trend, @exposure(plan, formula).trend)
-    })
-}
-
-table is_new_warning(shown: Trend, found: Trend) -> Bool {
-  :increase | _                     => false
-  :unknown  | :unknown              => false
-  _         | :increase or :unknown => true
-  _         | _                     => false
-}
-
-// Whether this formula finds an increase, in the master or a scanner, that the change doesn't show.
-spec fn Change.hides_increase(self, formula: Formula) -> Bool {
-  (@raises_master(formula) and not @raises_master(@formula)) or any _, plan in @plans {
-    plan.raises_score(formula, @baseline()) and not plan.raises_score(@formula, @baseline())
-  }
-}
-
-// Whether it can't rule out an increase, where the change shows no warning at all.
-spec fn Change.hides_unknown(self, formula: Formula) -> Bool {
-  (@may_raise_master(formula) and not (@raises_master(@formula) or @may_raise_master(@formula)))
-    or any _, plan in @plans {
-      plan.may_raise_score(formula, @baseline())
-        and not plan.raises_score(@formula, @baseline())
-        and not plan.may_raise_score(@formula, @baseline())
-    }
 }
 
 spec fn Change.is_restart_of(self, earlier: Change) -> Bool {

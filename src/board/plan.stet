@@ -255,18 +255,19 @@ pub fn Plan.settings_named(self) -> List<Name> {
 // Whether the scanner will have the recipe, and a score above its old one by any amount at all. If
 // it's gaining the recipe, `master` stands in for its old settings.
 pub spec fn Plan.raises_score(self, formula: Formula, master: Settings) -> Bool {
-  not @is_dropped and exact.trend(formula, @baseline(master), @outcome.settings) == :increase
+  not @is_dropped and exact.trend(formula, @compared_with(master), @outcome.settings) == :increase
 }
 
 // Whether its score might rise, though nobody can work out that it does.
 pub spec fn Plan.may_raise_score(self, formula: Formula, master: Settings) -> Bool {
   if @is_dropped { return false }
   if @is_in_doubt { return not @raises_score(formula, master) }
-  @baseline(master) != @outcome.settings
-    and exact.trend(formula, @baseline(master), @outcome.settings) is none
+  @compared_with(master) != @outcome.settings
+    and exact.trend(formula, @compared_with(master), @outcome.settings) is none
 }
 
-spec fn Plan.baseline(self, master: Settings) -> Settings {
+// The settings whose score this scanner's new one is compared with.
+spec fn Plan.compared_with(self, master: Settings) -> Settings {
   if @had_recipe() { @before.settings } else { master }
 }
 
