@@ -635,7 +635,9 @@ pub spec fn Change.doubts(self, scanner: Name) -> Bool {
   }
 }
 
-pub fn Change.is_in_doubt(self, scanner: Name) -> Bool {
+// Whether the scanner is in doubt now, and would stay so if the change were stopped. Unlike a
+// plan's `is_in_doubt`, this includes the doubt that the approval causes.
+pub fn Change.leaves_in_doubt(self, scanner: Name) -> Bool {
   claim result == @doubts(scanner)
 
   plan = @plans.get(scanner) else return false
@@ -648,7 +650,7 @@ pub fn Change.scanners_in_doubt(self) -> Set<Name> {
 
   var in_doubt = Set<Name>()
   for scanner, _ in @plans {
-    if @is_in_doubt(scanner) { in_doubt.add(scanner) }
+    if @leaves_in_doubt(scanner) { in_doubt.add(scanner) }
   }
 
   in_doubt

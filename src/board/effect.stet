@@ -56,7 +56,7 @@ pub fn Suspects.add_audit(edit self, audit: Audit) -> Bool {
 // Adds the settings that a change may have left on the scanner, if it has the scanner in doubt.
 // Returns whether it does, since only then do its events and the change before it matter.
 pub fn Suspects.add_change(edit self, change: Change) -> Bool {
-  if not change.is_in_doubt(@scanner) { return false }
+  if not change.leaves_in_doubt(@scanner) { return false }
   @settings += change.plans[@scanner].settings_named()
   true
 }

@@ -119,10 +119,14 @@ pub fn Proposal.drops(self, recipe: Recipe, scanner: Name) -> Bool {
   @drop_scanners.has(scanner) or not (recipe.scanners.has(scanner) or @add_scanners.has(scanner))
 }
 
-// One scanner's part in a change. If it `is_in_doubt`, it may not be running `before`.
+// One scanner's part in a change.
 pub data Plan {
   before: Installed,
+
+  // Whether the scanner may not be running `before`. This leaves out the doubt that the change's
+  // own approval causes, until it's sent back to review. `Change.leaves_in_doubt` has both.
   is_in_doubt: Bool,
+
   is_dropped: Bool,
   rulings: Rulings,
   outcome: Outcome,

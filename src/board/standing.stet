@@ -11,7 +11,7 @@ pub fn Standing.in_force(self) -> read Settings? { @recipe.scanners.get(@scanner
 
 pub fn Standing.is_in_doubt(self) -> Bool {
   match @open_change {
-    some(change) => change.is_in_doubt(@scanner)
+    some(change) => change.leaves_in_doubt(@scanner)
     none => @recipe.in_doubt.has(@scanner)
   }
 }

@@ -61,7 +61,7 @@ pub data Highlights {
 
 pub data PlanView {
   is_affected: Bool,
-  is_in_doubt: Bool,
+  is_in_doubt: Bool,  // the plan's, which leaves out the doubt that this change's approval causes
   is_dropped: Bool,
   settings: Settings,
   changes: List<Difference>,
