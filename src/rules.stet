@@ -7,7 +7,9 @@ pub State is saved_state.Stored {
 
   // The rules that are written out here are also proved, so no route can break them.
   fn rules(before: State, after: State, edit tx: Tx) {
-    // A new table won't compile until it's listed here.
+    // A new table won't compile until it's listed here. `guard_recipes` has the rules on recipes.
+    // `mismatches` has none, since it's only a summary of the readings for people to look at, and
+    // no decision goes by it. model.tests checks it after every step.
     State { people, scanners, formulas, recipes: _, changes, history, audits, mismatches: _ } =
       after
     caller = before.people.get(tx.user_id)?.sign(tx.now)
@@ -110,6 +112,15 @@ fn test_edit(before: State, after: State, id: Str, rule: fn(read Change?, Change
     == true
 }
 
+// Tests each scanner that this write saves, with each of its open changes.
+fn test_new_limits(before: State, after: State, rule: fn(Name, Change) -> Bool) -> Bool {
+  after.scanners.all_changes(before.scanners, (scanner, _, _) => {
+    after.changes.all_with_key(it => it.open_by_scanner, scanner).keys().all(id => {
+      after.changes.read(id, change => rule(scanner, change)) == true
+    })
+  })
+}
+
 fn guard_events(before: State, after: State, edit tx: Tx) {
   is_their_job = after.history.all_changes(before.history, (_, _, now) => {
     event = now else return true
@@ -138,20 +149,13 @@ table is_job_of(job: Job, act: Act) -> Bool {
 
 // This rule could be broken by saving a change, or by narrowing a scanner's limits.
 fn guard_limits(before: State, after: State, edited: [Text], edit tx: Tx) {
-  State { scanners, changes, .. } = after
-
   changes_fit = edited.all(id => test_edit(before, after, id, (_, change) => {
     change.status is not (:approved | :complete)
       or change.plans.all((scanner, plan) => supports(after, scanner, plan))
   }))
 
-  limits_fit = scanners.all_changes(before.scanners, (scanner, _, _) => {
-    changes.all_with_key(it => it.open_by_scanner, scanner).keys().all(id => {
-      changes.read(
-        id,
-        change => change.status is not :approved or supports(after, scanner, change.plans[scanner]),
-      ) == true
-    })
+  limits_fit = test_new_limits(before, after, (scanner, change) => {
+    change.status is not :approved or supports(after, scanner, change.plans[scanner])
   })
 
   tx.guard_rule("the scanners support every approved value", changes_fit and limits_fit)
@@ -165,7 +169,7 @@ fn supports(state: State, scanner: Name, plan: Plan) -> Bool {
 
 // What the reviewers are shown is never out of date. As above, each rule has two sides.
 fn guard_reviews(before: State, after: State, edited: [Text], edit tx: Tx) {
-  State { scanners, formulas, changes, .. } = after
+  State { formulas, changes, .. } = after
 
   // A plan's settings move only with its rulings, so most plans needn't be worked out again.
   changes_flagged = edited.all(id => test_edit(before, after, id, (was, change) => {
@@ -178,10 +182,8 @@ fn guard_reviews(before: State, after: State, edited: [Text], edit tx: Tx) {
     })
   }))
 
-  limits_flagged = scanners.all_changes(before.scanners, (scanner, _, _) => {
-    changes.all_with_key(it => it.open_by_scanner, scanner).keys().all(id => {
-      changes.read(id, change => is_flagged(after, scanner, change.plans[scanner])) == true
-    })
+  limits_flagged = test_new_limits(before, after, (scanner, change) => {
+    is_flagged(after, scanner, change.plans[scanner])
   })
 
   tx.guard_rule(
@@ -356,38 +358,85 @@ fn guard_audits(before: State, after: State, edit tx: Tx) {
   tx.guard_rule("an audit's event repeats a reading that's saved with it", is_from_audit)
 }
 
-// This doesn't use Standing, which is where the routes get the expected settings.
+// How a finding compares with what was expected. From here on, nothing uses Standing, Effect or
+// Reading's methods, which is how the routes work out the expected settings and the effects.
+type Found =
+  | mismatch
+  | full_match
+  | whole_spot_match    // It read every expected setting. It may count as a full match, or not.
+  | partial_spot_match  // It left one unread, so it mustn't alter anything.
+
+fn what_was_found(finding: Finding, is_spot_check: Bool) -> Found {
+  Finding { expected, settings, .. } = finding
+  if settings == expected {
+    if is_spot_check { :whole_spot_match } else { :full_match }
+  } else if is_spot_check and settings.all((setting, value) => expected.get(setting) == value) {
+    :partial_spot_match
+  } else {
+    :mismatch
+  }
+}
+
 fn has_effect(before: State, after: State, audit: Audit, recipe: Name, finding: Finding) -> Bool {
-  Audit { scanner, signed, is_spot_check, .. } = audit
-  is_match = finding.settings == finding.expected
-
-  // A spot check that matches may do nothing, and it has to if it left an expected setting unread.
-  is_spot_match = is_spot_check
-    and finding.settings.all((setting, value) => finding.expected.get(setting) == value)
-  expects_in_force = before.recipes.read(recipe, row => {
-    finding.expected == (row.scanners.get(scanner)?.settings else Settings())
-  }) == true
-
+  (scanner, found) = (audit.scanner, what_was_found(finding, audit.is_spot_check))
   id = before.open_change(recipe) else {
-    is_in_doubt = after.recipes.read(recipe, row => row.in_doubt.has(scanner)) else return false
     was_in_doubt = before.recipes.read(recipe, row => row.in_doubt.has(scanner)) == true
-    if is_spot_match and is_in_doubt == was_in_doubt { return expects_in_force }
-    return expects_in_force and is_in_doubt != is_match and (is_match or not is_spot_match)
+    is_in_doubt = after.recipes.read(recipe, row => row.in_doubt.has(scanner)) else return false
+    return expects_in_force(before, scanner, recipe, finding)
+      and suits_recipe(found, was_in_doubt, is_in_doubt)
   }
 
   // Every edit of a change has an event.
-  is_idle = is_spot_match and after.history.count_under(id) == before.history.count_under(id)
-  if is_spot_match and not is_match and not is_idle { return false }
-
+  is_untouched = after.history.count_under(id) == before.history.count_under(id)
   test_edit(before, after, id, (was, change) => {
     plan = change.plans.get(scanner) else return false
     if was?.status == :in_review {
-      return expects_in_force and (is_match or is_idle or plan.is_in_doubt)
+      expects_in_force(before, scanner, recipe, finding) and suits_review(found, plan, is_untouched)
+    } else {
+      finding.expected == plan.outcome.settings
+        and suits_approved(found, plan, is_untouched, is_report_of(change, audit, finding))
     }
-
-    is_reported = change.reports.get(scanner)
-      == Reading { settings: finding.settings, signed, is_spot_check }
-    finding.expected == plan.outcome.settings
-      and (is_reported or is_idle or (is_match and not plan.is_affected()))
   })
+}
+
+fn expects_in_force(state: State, scanner: Name, recipe: Name, finding: Finding) -> Bool {
+  state.recipes.read(recipe, row => {
+    finding.expected == (row.scanners.get(scanner)?.settings else Settings())
+  }) == true
+}
+
+// With no change open, a mismatch puts the scanner in doubt, and a full match clears that.
+fn suits_recipe(found: Found, was_in_doubt: Bool, is_in_doubt: Bool) -> Bool {
+  match found {
+    :mismatch => is_in_doubt
+    :full_match => not is_in_doubt
+    :whole_spot_match => not is_in_doubt or was_in_doubt
+    :partial_spot_match => is_in_doubt == was_in_doubt
+  }
+}
+
+// In review, only a mismatch has to do anything.
+fn suits_review(found: Found, plan: Plan, is_untouched: Bool) -> Bool {
+  match found {
+    :mismatch => plan.is_in_doubt
+    :full_match | :whole_spot_match => true
+    :partial_spot_match => is_untouched
+  }
+}
+
+// After approval, a mismatch is the scanner's report. So is a full match, if it needs one.
+fn suits_approved(found: Found, plan: Plan, is_untouched: Bool, is_reported: Bool) -> Bool {
+  match found {
+    :mismatch => is_reported
+    :full_match => is_reported or not plan.is_affected()
+    :whole_spot_match => is_reported or not plan.is_affected() or is_untouched
+    :partial_spot_match => is_untouched
+  }
+}
+
+fn is_report_of(change: Change, audit: Audit, finding: Finding) -> Bool {
+  change.reports.get(audit.scanner) is some(report)
+    and report.settings == finding.settings
+    and report.signed == audit.signed
+    and report.is_spot_check == audit.is_spot_check
 }

@@ -503,6 +503,24 @@ test "a spot check is saved with its own effects, and not those of another readi
   expect broken.contains("has its effects")
 }
 
+test "a spot check that reads every setting may do nothing, but can't raise a doubt" {
+  var doubted = department()
+  _ = doubted.recipes.update("head", recipe => recipe.in_doubt.add("a"))
+  (before, found) = each(
+    (doubted, in_force),
+    (with_change(samples.approved(proposed(`{"kvp":100}`))), `{"kvp":100,"mas":200}`),
+  )
+  held_back = examine_a(before, found, is_spot_check: true).audit
+  expect broken_rule(before, "service_manager", state => state.audits.put("1", held_back)) == ""
+
+  broken = broken_rule(department(), "service_manager", state => {
+    state.save_audit("1", examine_a(state, in_force, is_spot_check: true))
+    _ = state.recipes.update("head", recipe => recipe.in_doubt.add("a"))
+  })
+
+  expect broken.contains("has its effects")
+}
+
 test "an audit alters nothing of a recipe but its own scanner's doubt" {
   var before = department()
   _ = before.recipes.update("head", recipe => recipe.in_doubt.add("b"))
