@@ -118,6 +118,20 @@ pub fn Examination.new(
   var findings = Map<Name, Finding>(), effects = Map<Name, Effect>()
   var mismatches = List<Name>()
   for recipe, settings in recipes {
+    invariant every done: Name {
+      identical(
+        findings.get(done)?.settings,
+        if _rest.has(done) { none } else { recipes.get(done) },
+      )
+    }
+
+    invariant every done: Name {
+      mismatches.has(done)
+        == (findings.has(done)
+          and visit.reading_of(done) is some(found)
+          and found.contradicts(expectation_of(done).settings))
+    }
+
     invariant every done, finding in findings {
       visit.reading_of(done) is some(found)
         and (finding.exposure.trend is :increase) == expectation_of(done).is_exceeded_by(found)
