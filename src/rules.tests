@@ -4,7 +4,7 @@ import ./board/exposure { Formula }
 import ./board/history { Audited, Ended, Entered, Event, LimitsChanged, Reported, Ruled }
 import ./board/plan { Proposal }
 import ./board/samples {
-  audited, ct_formula, head_recipe, proposed, report, reported, ruling, settings, signed,
+  audited, ct_formula, head_recipe, in_force, proposed, report, reported, ruling, settings, signed,
 }
 import ./board/staff { Person }
 import ./state { Scanner, SignedFormula }
@@ -422,7 +422,6 @@ fn examine_a(
   })
 }
 
-const in_force = `{"kvp":120,"mas":200}`
 const drifted = `{"kvp":120,"mas":600}`
 
 test "only a service manager enters an audit, and it names them" {

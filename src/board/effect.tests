@@ -1,6 +1,4 @@
-import ./samples { approved, head_recipe, proposed, report, reported, signed, spot_check }
-
-const in_force = `{"kvp":120,"mas":200}`
+import ./samples { approved, head_recipe, in_force, proposed, report, reported, signed, spot_check }
 
 fn no_suspects() -> Suspects { Suspects("a", "head") }
 

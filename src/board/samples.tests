@@ -44,9 +44,12 @@ pub fn variations(written: Str) -> Variations {
 
 pub fn ct_limits() -> Limits { limits(`{"kvp":[80,100,120],"mas":{"min":10,"max":300}}`) }
 
+// The master of `head_recipe`, which is also what "a" runs.
+pub const in_force = `{"kvp":120,"mas":200}`
+
 // Scanner "a" runs the master as it is, and "b" has a variation.
 pub fn head_recipe() -> Recipe {
-  master = settings(`{"kvp":120,"mas":200}`)
+  master = settings(in_force)
   varied = Installed {
     settings: settings(`{"kvp":120,"mas":180}`),
     variations: variations(`{"mas":180}`),
