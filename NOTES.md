@@ -76,7 +76,6 @@ These are the ones that neither SPEC.md nor README.md gives.
   sent back to review. The recipe's `in_doubt` and the scanner's list of recipes include that doubt.
 
 ### Exposure
-- No exposure highlight blocks approval.
 - The trend is `unknown`, and highlighted, if the settings change and one that the formula uses
   isn't a number above 0. It's also `unknown` for a scanner in doubt, unless it's an increase or the
   scanner is dropped. One that leaves out every setting still has the recipe, so it's neither `new`

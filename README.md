@@ -1,21 +1,38 @@
 # Scanner Settings Change Board
 
-An HTTP service that approves changes to a radiology department's master scan settings, and works
-out what each scanner would actually run.
+A radiology department wants each kind of scan to be done in the same way on all of its scanners,
+but the machines differ in what they can do. This HTTP service works out what a change to the
+department's settings would mean for each scanner. It has two reviewers approve the result, and then
+follows it until every machine is confirmed to match. It holds no patient information.
 
-1. A **technologist** proposes a change to a recipe. The reply has each scanner's settings, and
-   highlights *clashes* with local variations, *flags* on values that a scanner can't support, and
-   increases in a scanner's or the master's exposure score.
-2. A radiologist or a physicist makes a *ruling* on each clash and flag.
-3. A **radiologist** and a **physicist** each approve the result.
-4. **Service managers** report each affected scanner's settings. When they all match exactly, the
-   change is complete and the recipe is updated.
+## How it works
 
-At any time, a service manager can *audit* a scanner, by entering what it really runs. A mismatch
-puts it *in doubt*, and no change of that recipe completes until the scanner is found to match. A
-*spot check* is an audit of just a few settings.
+A **recipe** is one kind of scan, such as a routine head scan. Its **master** is the department's
+standard settings for it, such as a tube voltage (`kvp`) of 120 and a tube charge (`mas`) of 205.
+Each scanner has **limits**, which are the values that it supports. A scanner runs the master,
+except where it has a **variation**, which is an approved local exception for one setting. A
+physicist's **formula** turns a recipe's settings into an **exposure score**.
+
+Only a **change** alters those settings, and it has four steps:
+1. A technologist proposes it. The reply has the settings that each scanner would run, and
+   highlights any rise in a score. It also shows a **flag** on each value that a scanner can't
+   support, and a **clash** wherever the master changes a setting that has a variation.
+2. A radiologist or a physicist makes a **ruling** on each flag and clash, which says what that
+   scanner is to run. The service never rounds a value or overwrites a variation by itself.
+3. A radiologist and a physicist, who are the **reviewers**, each approve the result. They can't
+   while it has a flag or a clash, but no exposure highlight stops them.
+4. Service managers install it, and **report** each affected scanner's settings. When those all
+   match exactly, the change is complete, and its settings are **in force**.
+
+At any time, a service manager can **audit** a scanner, by entering what it really runs. A mismatch
+puts the scanner **in doubt**, and no change of that recipe completes until it's found to match. A
+**spot check** is an audit of just a few settings.
+
+[NOTES.md](NOTES.md) lists what must always hold, and the finer rules.
 
 ## Running it
+
+Build the server and start it:
 
     stet build
     ADMIN_NAME=boss ADMIN_PASSWORD='a long password' tmp/main
@@ -24,15 +41,10 @@ It listens on `HOST` (127.0.0.1) and `PORT` (8080), and saves its data in `DATA`
 is created on the first start, and only manages accounts. They choose each person's first password,
 so they have to be trusted, and each person should replace theirs.
 
-**To hand over to a new admin,** restart with an `ADMIN_NAME` that nobody has had, and their
-`ADMIN_PASSWORD`. Every earlier admin is then shut out for good, and the staff are left as they are.
-The new admin should:
-1. Sign in, to be sure that it worked. If the name is taken, or the account can't be made (say the
-   password is too short), the server still starts, and the old admin stays.
-2. Check the list of people, `GET /people`, and disable any account that they can't vouch for. The
-   old admin may have made one for themselves, or still know someone's first password.
+### A first change
 
-This takes a first recipe through the board:
+With that new server running, paste this into bash in a second terminal. It needs curl 7.82 or
+later. It adds a person in each job, a scanner and a formula, and takes a recipe through the board.
 
 ```sh
 call() { curl -s -X "$2" "127.0.0.1:8080$3" -H "Authorization: Bearer $1" ${4:+--json "$4"}; echo; }
@@ -62,7 +74,13 @@ call $sam POST $change/reports '{"scanner":"ct-1","settings":{"kvp":120,"mas":20
 call $tess GET /recipes/head
 ```
 
-Later, an audit finds three times the approved mas, and a second one finds it put right:
+The last reply shows `head` at version 1. Its master has mas 205, and `ct-1` runs mas 200 as a
+variation.
+
+### A first audit
+
+Go on in the same terminal. One audit finds three times the approved mas, and a second finds it put
+right:
 
 ```sh
 call $sam POST /scanners/ct-1/audits '{"reason":"monthly","recipes":{"head":{"kvp":120,"mas":600}}}'
@@ -99,15 +117,6 @@ call $sam POST /scanners/ct-1/audits \
   "exposure": {"trend": "same", "before": 2880, "after": 2880, "ratio": 1}}}
 ```
 
-Its mismatches have the same effects as any audit's. **But a match clears a doubt, or confirms a
-scanner for a change, only if `not_read` is empty,** and there's no record of another setting that
-should be gone, such as one that the change removes. Otherwise that takes a full audit or a report.
-
-So that such a match isn't taken for a finished job, every audit's highlights have `unsettled`.
-That's the sorted recipes whose reading matches, but which leave the scanner in an approved change's
-`unconfirmed`, or, where the recipe has no approved change, in doubt. It says how things stood just
-after that audit, and never alters. It's empty for audits that were saved before it existed.
-
 ## The API
 
 | Request | Who | Body |
@@ -132,42 +141,100 @@ after that audit, and never alters. It's empty for audits that were saved before
 | `GET /scanners/:id/recipes`, `/scanners/:id/audits`, `/audits/:id` | signed in | |
 | `GET /healthz` | anyone | |
 
-- **A value** is a number, a string or a boolean. A number has at most 9 digits before the point and
-  6 after it, and any other is refused. Ids and settings' names use `a-z`, `0-9`, `_` and `-`.
-  A `PUT` with a badly formed id gets 400 `bad_request`, with `field` `id`.
-- **A limit** is a list of values, or a `min` and `max` with an optional `step` that counts from
-  `min`. A scanner doesn't support a setting that has no limit.
-- **The exposure score** is the `coefficient` times up to 8 settings, each raised to a whole power
-  from -4 to 4. Its `trend` is exact, and the scores that are shown are rounded. A scanner that's
-  gaining the recipe is compared with the master.
-- **A change's `master_exposure`** compares the old master with the proposed one, under the change's
-  formula. It has `trend`, `before`, `after` and `ratio`, as for a scanner that isn't in doubt. A
-  first version is `new`, with `before` and `ratio` null. The highlight `master_exposure` is true
-  just when that trend is `increase` or `unknown`, and doesn't block approval.
-- **Saving a formula** restarts the reviews that used a different version of it. It sends one of its
-  approved changes back to review just when a scanner's trend, or the master's, would be `increase`
-  where the change shows anything else, or `unknown` where it shows neither that nor `increase`. The
-  doubt that comes with its own approval doesn't count. The change then takes the new formula, loses
-  its approvals and reports, and gets one `formula_changed` event, and its affected scanners stay in
-  doubt. Any other approved change keeps its old formula, and is judged again at each save.
-- **A decision** is `"keep_local"`, `"follow_master"`, `{"use_value": 200}` or `"leave_out"`. The
-  last two make a local variation. Only a setting that's in the proposed master, or on which the
-  scanner had a variation before the change, can be left out.
-- **A status** is `in_review`, `approved`, `complete`, `rejected` or `withdrawn`.
-- **A report that doesn't match** gets 200 too. It's saved, and shown with its `mismatches`.
-- **An audit** may name the recipes that the scanner runs or is in doubt for, and `not_audited` has
-  those that it left out. NOTES.md says what it does to an open change. Audits are listed newest
-  first.
-- **A scanner's recipes** are those, and any that an open change is adding it to. Each has `recipe`,
-  the `settings` in force, `is_in_doubt`, `open_change`, `last_audit`, and `to_install`, which is
-  the approved settings while a change awaits this scanner's matching report.
-- **Each also has `known_mismatches`,** sorted by setting. For each setting whose latest reading was
-  a mismatch, that has its `setting`, `approved` and `reported`, as they were then. A spot check
-  reads only the settings that it names, and a full audit or a report replaces the whole list. A
-  reading counts whatever becomes of its change, but not if it was saved before this list existed.
-- Lists have `items` and `next`, which you pass as `?from=`. A page of large items may end early.
-  Errors have `error` and `message`. A write can be retried safely for a day under an
-  `Idempotency-Key` header, though if its reply was very large, the retry gets 409 `already_done`.
+Lists have `items` and `next`, which you pass as `?from=`. A page of large items may end early.
+Errors have `error` and `message`.
+
+A write can be retried safely for a day under an `Idempotency-Key` header, though if its reply was
+very large, the retry gets 409 `already_done`.
+
+### Values and limits
+
+A setting's value is a number, a string or a boolean. A number has at most 9 digits before the point
+and 6 after it, and any other is refused. Ids and settings' names use `a-z`, `0-9`, `_` and `-`. A
+`PUT` with a badly formed id gets 400 `bad_request`, with `field` `id`.
+
+A limit is a list of values, or a `min` and `max` with an optional `step` that counts from `min`. A
+scanner doesn't support a setting that has no limit.
+
+### Changes
+
+A change's status is `in_review`, `approved`, `complete`, `rejected` or `withdrawn`. It's *open*
+while it has one of the first two. Its `revision` goes up whenever there's something new to review.
+
+A ruling's decision is `"keep_local"`, `"follow_master"`, `{"use_value": 200}` or `"leave_out"`. The
+last two make a variation. A setting can be left out only if it's in the proposed master, or the
+scanner had a variation on it before the change.
+
+A report that doesn't match still gets 200. It's saved, and shown with its `mismatches`.
+
+### Exposure
+
+The score is the formula's `coefficient` times up to 8 settings, each raised to a whole power from
+-4 to 4. A change shows each scanner's score `before` and `after`, with their `ratio` and `trend`.
+The trend is exact, and the numbers are rounded. A scanner that's gaining the recipe is compared
+with the master.
+
+A change's `master_exposure` compares the old master with the proposed one under the change's
+formula, as for a scanner that isn't in doubt. A first version is `new`, with `before` and `ratio`
+null. The highlight `master_exposure` is true just when that trend is `increase` or `unknown`.
+
+### Saving a formula
+
+Saving a formula restarts the reviews that used a different version of it. It sends one of its
+approved changes back to review just when a scanner's trend, or the master's, would be:
+- `increase`, where the change shows anything else, or
+- `unknown`, where the change shows neither that nor `increase`.
+
+The doubt that comes with the change's own approval doesn't count. A change that's sent back takes
+the new formula, loses its approvals and reports, and gets one `formula_changed` event. Its affected
+scanners stay in doubt. Any other approved change keeps its old formula, and is judged again at each
+save.
+
+### Audits and spot checks
+
+An audit may name the recipes that the scanner runs or is in doubt for, and `not_audited` has those
+that it left out. NOTES.md says what it does to an open change. Audits are listed newest first.
+
+A spot check's mismatches have the same effects as any audit's. **But a match clears a doubt, or
+confirms a scanner for a change, only if `not_read` is empty,** and there's no record of another
+setting that should be gone, such as one that the change removes. Otherwise that takes a full audit
+or a report.
+
+So that such a match isn't taken for a finished job, every audit's highlights have `unsettled`.
+That's the sorted recipes whose reading matches, but which leave the scanner in an approved change's
+`unconfirmed`, or, where the recipe has no approved change, in doubt. It says how things stood just
+after that audit, and never alters.
+
+### A scanner's list of recipes
+
+`GET /scanners/:id/recipes` lists the recipes that a scanner runs or is in doubt for, and any that
+an open change is adding it to. Each has `recipe`, the `settings` in force, `is_in_doubt`,
+`open_change` and `last_audit`. While a change awaits this scanner's matching report, `to_install`
+has the approved settings.
+
+Each also has `known_mismatches`, sorted by setting. For each setting whose latest reading was a
+mismatch, that has its `setting`, `approved` and `reported`, as they were then. A spot check reads
+only the settings that it names, and a full audit or a report replaces the whole list. A reading
+counts whatever becomes of its change.
+
+## Looking after it
+
+### Handing over to a new admin
+
+Restart with an `ADMIN_NAME` that nobody has had, and their `ADMIN_PASSWORD`. Every earlier admin is
+then shut out for good, and the staff are left as they are. The new admin should:
+1. Sign in, to be sure that it worked. If the name is taken, or the account can't be made (say the
+   password is too short), the server still starts, and the old admin stays.
+2. Check the list of people, `GET /people`, and disable any account that they can't vouch for. The
+   old admin may have made one for themselves, or still know someone's first password.
+
+### Upgrading
+
+A new build opens the data that an earlier one saved. Some things that it shows weren't always kept:
+- `unsettled` is empty for an audit that was saved before that highlight existed.
+- `known_mismatches` leaves out any reading that was saved before that list existed.
+
+### How much it can hold
 
 A recipe may have 100 settings, 100 scanners, and 100 variations on each. Saving a scanner or a
 formula revises its open changes in one write, which has about a second and 64 MiB:
