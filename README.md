@@ -144,8 +144,9 @@ call $sam POST /scanners/ct-1/audits \
 Lists have `items` and `next`, which you pass as `?from=`. A page of large items may end early.
 Errors have `error` and `message`.
 
-A write can be retried safely for a day under an `Idempotency-Key` header, though if its reply was
-very large, the retry gets 409 `already_done`.
+A write can be retried safely for a day under an `Idempotency-Key` header. The retry usually gets
+the first reply again. But a retry of `POST /people`, or of a write whose reply was very large, gets
+409 `already_done`, which means that the first one was saved.
 
 ### Values and limits
 
@@ -155,6 +156,10 @@ and 6 after it, and any other is refused. Ids and settings' names use `a-z`, `0-
 
 A limit is a list of values, or a `min` and `max` with an optional `step` that counts from `min`. A
 scanner doesn't support a setting that has no limit.
+
+If a scanner stops supporting a value that's in force, the value is flagged on its recipe, in
+`GET /recipes/:id`. It isn't flagged in that scanner's list of recipes or in its audits. So after
+narrowing a scanner's limits, open each of the recipes that it runs.
 
 ### Changes
 
@@ -227,12 +232,20 @@ then shut out for good, and the staff are left as they are. The new admin should
    password is too short), the server still starts, and the old admin stays.
 2. Check the list of people, `GET /people`, and disable any account that they can't vouch for. The
    old admin may have made one for themselves, or still know someone's first password.
+3. Have the reviewers check the open changes for approvals by any account that was disabled, since
+   those still count. `GET /changes?status=in_review` and `?status=approved` list the open changes,
+   and a reviewer can reject either kind.
 
 ### Upgrading
 
 A new build opens the data that an earlier one saved. Some things that it shows weren't always kept:
 - `unsettled` is empty for an audit that was saved before that highlight existed.
 - `known_mismatches` leaves out any reading that was saved before that list existed.
+
+After upgrading from a build that had no `master_exposure`, have the reviewers look through the
+approved changes once. A change that raises the master's score stays approved, though they weren't
+shown that rise. Saving a formula won't send it back for that rise either, since it goes by what the
+change shows today.
 
 ### How much it can hold
 
@@ -258,8 +271,17 @@ several audits:
 
 A spot check has the same limits, and takes about as long. Its write also includes each list of
 known mismatches that it alters. With the longest names and values, 200 lists of 1,800 worked, and
-200 of 2,000 got 413, though a full audit still went through. Like everything else, audits are kept
-for good, in memory as well as on disk.
+200 of 2,000 got 413, though a full audit still went through.
+
+After a very long run of mismatching spot checks, a matching one can get 422 `over_cpu`, since it
+looks back through them all to the last full audit. With a mismatch in each of 200 recipes, it
+worked after 1,000, in 0.6 s, and was refused after 2,000. That varies with the machine. A full
+audit still works, and took 0.03 s.
+
+Like everything else, audits are kept for good, in memory as well as on disk. **When memory is full,
+writes get 507, and that includes a reviewer's rejection.** With `STET_MEMORY=600M`, it took 5,423
+audits of 200 long settings to fill it. Retry keys use memory too: after 110,400 writes that had
+them, the server held 3.2 GB.
 
 ## What's proved, checked and tested
 
