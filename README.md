@@ -285,7 +285,11 @@ them, the server held 3.2 GB.
 
 ## What's proved, checked and tested
 
-**Proved,** of the code that works out a change:
+The compiler has shown that what's *proved* holds for every input. What's *checked* is tested by the
+server before it saves each write, and what's *only tested* has been tried on examples. To run the
+proofs and the tests, use `stet prove --thorough` and `stet test --thorough --scripts`.
+
+**Proved,** of the code that works out a change, where a *plan* is one scanner's part in it:
 - **Plans.** A change has a plan for each scanner that runs the recipe, is in doubt or is being
   added. It starts from what the recipe says that scanner runs. It gives the scanner exactly the
   master's settings, except where a variation stands in. A dropped scanner gets none. The reviewers
@@ -331,13 +335,16 @@ them, the server held 3.2 GB.
   be worked out. A spot check is scored with each unread setting at its expected value.
 - **Known mismatches.** A spot check leaves those of the settings that it didn't read just as they
   were. Any other setting has one just when the reading isn't as expected, with both values.
+- **Whether a reading counts.** It's judged to call for doubt just when it has a mismatch. It's
+  never judged to confirm a scanner unless it has exactly the expected settings.
 - **A mismatch during a change** leaves the scanner in doubt, and never completes the change. In
   review, it restarts the review just when the doubt is new. After approval, it becomes the
   scanner's report, and the approvals stand. No other scanner's plan or report is altered.
 - **A match during a change** can alter it only after approval, as the report of an affected
   scanner, and only if every approved setting was read.
 
-For those last two, telling a match from a mismatch isn't proved, but is checked on every write.
+For those last three, acting on the judgment, by passing the reading to its change or setting the
+recipe's doubt, isn't proved, but is checked on every write.
 
 **It's only tested that a spot check can't confirm a scanner, or clear a doubt, while a setting that
 should be gone may still be there,** as when a change removes the kernel.
@@ -383,5 +390,7 @@ These rely on Stet's store, and on its sign-in to say who the caller is.
 - The rest of who may call each route, and shutting out a replaced admin.
 - Surviving crashes and races.
 
-src/model.tests compares random histories of two recipes with a model of the real machines, and
-src/main.tests goes through HTTP.
+src/model.tests compares random histories of two recipes with a model of the real machines. The
+tests in src/scenes/ go through HTTP, with a file for each subject. So does src/main.tests, for the
+admin's handover and for every route at once. The scripts in test/ send the largest change and the
+largest audit to the built server.
