@@ -56,7 +56,8 @@ These are the ones that neither SPEC.md nor README.md gives.
 - A `leave_out` that would break rule 8 gets 422 `unknown_setting`, after `not_in_review` and
   `not_in_change`. Such a ruling or variation that's already saved stays, until `follow_master` ends
   it.
-- Rulings and withdrawal are possible only in review. A reviewer can still reject an approved change.
+- Rulings and withdrawal are possible only in review. A reviewer can still reject an approved
+  change.
 - A ruling voids any approval so far. So do new limits that alter a change's flags, which also send
   an approved change back to review and discard its reports. It then takes the present formula, and
   its `limits_changed` event stands for that too.
